@@ -1,0 +1,49 @@
+// What an author writes to describe a command line.
+
+// A program, or one of its subcommands.
+pub data Command {
+  name: Text,
+  description: Text = "",
+  aliases: List<Text> = [],
+  options: List<Option> = [],
+  // At most one option of each group may be given. A group calls an option by any of its names, and
+  // may include options that the command inherits.
+  exclusive: List<List<Text>> = [],
+  // The positional arguments, in order.
+  arguments: List<Value> = [],
+  // Any number of these may follow the arguments.
+  rest: Value? = none,
+  subcommands: List<Command> = [],
+}
+
+pub data Option {
+  // Each name has its dashes, as in ["-o", "--output"].
+  names: List<Text>,
+  description: Text = "",
+  takes: Takes = :nothing,
+  // Whether the subcommands, at every depth, accept it too.
+  is_inherited: Bool = false,
+  // Whether it's still suggested once it has been given.
+  is_repeatable: Bool = false,
+}
+
+// An optional value has to be attached, as in --color=never, so it never consumes the next word.
+pub type Takes = nothing | value(Value) | optional_value(Value)
+
+// What to suggest for an argument or an option's value. Any other word is accepted too.
+pub data Value { choices: List<Choice> = [], paths: Paths? = none }
+
+pub data Choice { word: Text, description: Text = "" }
+
+// `files` holds the endings that a file's name may have, or none to allow every file. Folders are
+// suggested along with files, since they lead to more.
+pub type Paths = files(List<Text>) | folders
+
+pub fn Command.names(self) -> List<Text> { [@name] + @aliases }
+
+pub fn Takes.to_value(self) -> Value? {
+  match self {
+    :nothing => none
+    :value(value) | :optional_value(value) => value
+  }
+}
