@@ -2,7 +2,10 @@
 
 pub module
 
+import ./engine/answer
+import ./engine/derive
 import ./engine/description
+import ./engine/tables { Tables }
 import ./engine/validate
 
 pub type Command = description.Command
@@ -13,6 +16,26 @@ pub type Choice = description.Choice
 pub type Paths = description.Paths
 pub type Problem = validate.Problem
 pub type Fault = validate.Fault
+pub type Answer = answer.Answer
+pub type Suggestion = answer.Suggestion
+pub type Kind = answer.Kind
+pub type PathRequest = answer.PathRequest
+
+// A compiled description.
+pub type Completer { tables: Tables }
+
+// Fails if a word in the description can't be typed, or could mean two things.
+pub fn compile(program: Command) -> Completer fails Problem {
+  validate.validate(program)
+  Completer { tables: derive.derive(program) }
+}
+
+// Says what may come next. `words` are the finished words after the program's name, and `partial`
+// is the one being typed, which may be empty. They're as the program would get them, without
+// quotes.
+pub fn Completer.complete(self, words: [Text], partial: Str) -> Answer {
+  answer.answer(@tables, words, partial)
+}
 
 // A value for which there's nothing to suggest, such as a message or a number.
 pub fn anything() -> Value { Value {} }

@@ -1,0 +1,87 @@
+// Derives the states that a partly typed command can be in.
+import ./description { Choice, Command, Value }
+import ./tables { Menu, State, Subcommand, Tables, dead_end, no_value }
+import ./validate { printable }
+
+// Rows are sorted and stored once, so that two states that differ only in the order in which the
+// author listed things are equal.
+type Builder { states: List<State>, values: Set<Value> }
+
+// The program has to have been validated.
+pub fn derive(program: Command) -> Tables {
+  var builder = Builder {
+    states: [State { value: no_value, next: none, menu: none }],
+    values: Set.of([Value {}]),
+  }
+
+  start = builder.add_command(program)
+  Tables { states: builder.states, values: builder.values.keys(), start }
+}
+
+// Adds the states of a command and its subcommands, and returns the one just after its name.
+fn Builder.add_command(edit self, command: Command) -> Size {
+  var subcommands = List<Subcommand>()
+  for subcommand in command.subcommands {
+    target = @add_command(subcommand)
+    description = printable(subcommand.description)
+    for word in subcommand.names() { subcommands.push(Subcommand { word, description, target }) }
+  }
+
+  subcommands.sort_by(subcommand => subcommand.word[..])
+  @add_places(command, subcommands)
+}
+
+// Adds two states for each of a command's arguments, one before the marker and one after it, and
+// returns the first. It works from the last argument back, as a state has to follow its targets.
+fn Builder.add_places(edit self, command: Command, take subcommands: List<Subcommand>) -> Size {
+  var value: Size = no_value, next: Size? = dead_end, after_marker: Size = dead_end
+  if command.rest is some(rest) {
+    value = @add_value(rest)
+    next = none
+    after_marker = @add_state(State { value, next, menu: none })
+  }
+
+  for argument in reverse command.arguments {
+    next = @add_state(State { value, next, menu: Menu { subcommands: [], after_marker } })
+    value = @add_value(argument)
+    after_marker = @add_state(State { value, next: after_marker, menu: none })
+  }
+
+  // No subcommand can follow an argument, so even one that repeats has to leave the first state.
+  if next is none and not subcommands.is_empty() {
+    next = @add_state(State { value, next, menu: Menu { subcommands: [], after_marker } })
+  }
+
+  @add_state(State { value, next, menu: Menu { subcommands, after_marker } })
+}
+
+fn Builder.add_state(edit self, take state: State) -> Size {
+  @states.push(state)
+  @states.size - 1
+}
+
+fn Builder.add_value(edit self, value: Value) -> Size {
+  var choices = value.choices.map(choice => {
+    Choice { word: choice.word, description: printable(choice.description) }
+  })
+
+  choices.sort_by(choice => choice.word[..])
+  choices.dedup_by(choice => choice.word[..])
+
+  var paths = copy value.paths
+  if edit paths is some(:files(endings)) {
+    endings.sort()
+    endings.dedup()
+  }
+
+  intern(edit @values, Value { choices, paths })
+}
+
+// Returns the item's position in the set, after adding it if it's new.
+fn intern<T: Key + Copy>(edit items: Set<T>, item: T) -> Size {
+  from item
+
+  if items.position(item) is some(position) { return position }
+  items.add(item)
+  items.size - 1
+}

@@ -1,0 +1,27 @@
+// What a description is compiled to. Both the direct answers and the script come from these tables.
+import ./description { Value }
+
+// A state only refers to states that come before it.
+pub data Tables { states: List<State>, values: List<Value>, start: Size }
+
+// A place in a command line.
+pub data State {
+  // What to suggest for an argument here, as a position in `values`.
+  value: Size,
+  // The state after that argument. It's none if the argument repeats, and the state stays the same.
+  next: Size?,
+  // What may come here besides an argument. It's none once options have ended.
+  menu: Menu?,
+}
+
+pub data Menu { subcommands: List<Subcommand>, after_marker: Size }
+
+// One name of a subcommand, and the state that it leads to.
+pub data Subcommand { word: Text, description: Text, target: Size }
+
+// The first value suggests nothing.
+pub const no_value = 0
+
+// The first state suggests nothing, and no word leaves it. A line ends up there when it has a word
+// that the description doesn't allow.
+pub const dead_end = 0
