@@ -1,7 +1,7 @@
 // Answers a completion request from the tables.
-import ./cursor { Cursor, follow }
+import ./cursor { Cursor, follow, read_options }
 import ./description { Paths, Value }
-import ./tables { Menu, Tables }
+import ./tables { Menu, Tables, dead_end }
 
 // `paths` is there if names from the disk may come next too, which only the shell looks up.
 pub data Answer { suggestions: List<Suggestion> = [], paths: PathRequest? = none }
@@ -22,12 +22,38 @@ pub fn answer(tables: Tables, words: [Text], partial: Str) -> Answer {
 }
 
 fn suggest(tables: Tables, cursor: Cursor, partial: Str) -> Answer {
+  if cursor.awaited is some(value) { return suggest_value(tables.values[value], "", partial) }
+
   state = tables.states[cursor.state]
   argument = tables.values[state.value]
   menu = state.menu else return suggest_value(argument, "", partial)
-  if partial.starts_with("-") { return Answer {} }
+
+  // Options wait for a dash, unless they're all that can come here.
+  has_only_options = menu.subcommands.is_empty() and state.next == dead_end
+  if partial.starts_with("-") or has_only_options { return suggest_option(tables, menu, partial) }
 
   suggest_subcommand_or_argument(menu, argument, partial)
+}
+
+fn suggest_option(tables: Tables, menu: Menu, partial: Str) -> Answer {
+  // Names come first. Otherwise -n with the value "ame" could be suggested, and be read as -name.
+  rows = menu.options.map(id => tables.options[id]).filter(row => row.word.starts_with(partial))
+  if rows.is_empty() { return suggest_attached_value(tables, menu, partial) }
+
+  Answer {
+    suggestions: rows.map(row => Suggestion {
+      word: row.word,
+      description: row.description,
+      kind: :option,
+    }),
+  }
+}
+
+// Completes the value in a word such as --format=j or -fj.
+fn suggest_attached_value(tables: Tables, menu: Menu, partial: Str) -> Answer {
+  reading = read_options(tables, menu, partial) else return Answer {}
+  :attached(value, at) = reading.ending else return Answer {}
+  suggest_value(tables.values[value], partial[..at], partial[at..])
 }
 
 fn suggest_subcommand_or_argument(menu: Menu, argument: Value, partial: Str) -> Answer {

@@ -1,8 +1,19 @@
 // Follows the finished words of a command line through the tables.
-import ./tables { Tables, dead_end }
+import ./tables { Menu, Tables, dead_end }
 
 // Where a line has got to.
-pub data Cursor { state: Size }
+pub data Cursor {
+  state: Size,
+  // The value that the last option is waiting for, as a position in the table of values.
+  awaited: Size? = none,
+}
+
+// The options that one word gives, as positions in the table of options.
+pub data Reading { options: List<Size>, ending: Ending }
+
+// What the last option of a word does about its value. `attached` holds the value's position in its
+// table, and the byte of the word where it starts.
+pub type Ending = complete | awaits(Size) | attached(Size, Size)
 
 pub const marker = "--"
 
@@ -16,12 +27,57 @@ pub fn follow(tables: Tables, words: [Text]) -> Cursor {
 }
 
 pub fn step(tables: Tables, take cursor: Cursor, word: Str) -> Cursor {
+  if cursor.awaited is not none { return Cursor { ..cursor, awaited: none } }
+
   state = tables.states[cursor.state]
   after_argument = state.next else cursor.state
   menu = state.menu else return Cursor { state: after_argument }
   if word == marker { return Cursor { state: menu.after_marker } }
-  if looks_like_option(word) { return Cursor { state: dead_end } }
+  if looks_like_option(word) { return step_over_options(tables, menu, cursor, word) }
 
   subcommand = menu.subcommands.first_where(each => each.word == word)
   Cursor { state: subcommand?.target else after_argument }
+}
+
+fn step_over_options(tables: Tables, menu: Menu, take cursor: Cursor, word: Str) -> Cursor {
+  reading = read_options(tables, menu, word) else return Cursor { state: dead_end }
+  if reading.ending is :awaits(value) { cursor.awaited = value }
+  cursor
+}
+
+// Reads a word as an option's name, or else as a name with =value, or else as a cluster of
+// one-letter options. It returns none if the word is none of those.
+pub fn read_options(tables: Tables, menu: Menu, word: Str) -> Reading? {
+  (name, attached) = word.cut('=')
+  id = find_option(tables, menu, name.bytes) else return read_cluster(tables, menu, word)
+  if attached is none {
+    return Reading { options: [id], ending: ending_without_value(tables, id) }
+  }
+
+  Reading { options: [id], ending: :attached(try tables.options[id].value, name.size + 1) }
+}
+
+// In a cluster such as -xvfout.tar, the first option that takes a value gets the rest of the word.
+fn read_cluster(tables: Tables, menu: Menu, word: Str) -> Reading? {
+  if not looks_like_option(word) { return none }
+
+  var options = List<Size>()
+  for at in 1..word.size {
+    id = try find_option(tables, menu, ['-', word[at]])
+    options.push(id)
+    value = tables.options[id].value else continue
+    if at + 1 < word.size { return Reading { options, ending: :attached(value, at + 1) } }
+    return Reading { options, ending: ending_without_value(tables, id) }
+  }
+
+  Reading { options, ending: :complete }
+}
+
+fn ending_without_value(tables: Tables, id: Size) -> Ending {
+  row = tables.options[id]
+  if row.value is some(value) and row.needs_value { :awaits(value) } else { :complete }
+}
+
+fn find_option(tables: Tables, menu: Menu, name: [u8]) -> Size? {
+  menu.options.first_where(id => tables.options[id].word.bytes == name)
 }

@@ -1,21 +1,27 @@
 // Derives the states that a partly typed command can be in.
-import ./description { Choice, Command, Value }
-import ./tables { Menu, State, Subcommand, Tables, dead_end, no_value }
+import ./description { Choice, Command, Option, Value }
+import ./tables { Menu, OptionRow, State, Subcommand, Tables, dead_end, no_value }
 import ./validate { printable }
 
 // Rows are sorted and stored once, so that two states that differ only in the order in which the
 // author listed things are equal.
-type Builder { states: List<State>, values: Set<Value> }
+type Builder { states: List<State>, options: Set<OptionRow>, values: Set<Value> }
 
 // The program has to have been validated.
 pub fn derive(program: Command) -> Tables {
   var builder = Builder {
     states: [State { value: no_value, next: none, menu: none }],
+    options: Set(),
     values: Set.of([Value {}]),
   }
 
   start = builder.add_command(program)
-  Tables { states: builder.states, values: builder.values.keys(), start }
+  Tables {
+    states: builder.states,
+    options: builder.options.keys(),
+    values: builder.values.keys(),
+    start,
+  }
 }
 
 // Adds the states of a command and its subcommands, and returns the one just after its name.
@@ -28,12 +34,17 @@ fn Builder.add_command(edit self, command: Command) -> Size {
   }
 
   subcommands.sort_by(subcommand => subcommand.word[..])
-  @add_places(command, subcommands)
+  @add_places(command, @add_options(command.options), subcommands)
 }
 
 // Adds two states for each of a command's arguments, one before the marker and one after it, and
 // returns the first. It works from the last argument back, as a state has to follow its targets.
-fn Builder.add_places(edit self, command: Command, take subcommands: List<Subcommand>) -> Size {
+fn Builder.add_places(
+  edit self,
+  command: Command,
+  options: List<Size>,
+  take subcommands: List<Subcommand>,
+) -> Size {
   var value: Size = no_value, next: Size? = dead_end, after_marker: Size = dead_end
   if command.rest is some(rest) {
     value = @add_value(rest)
@@ -42,17 +53,33 @@ fn Builder.add_places(edit self, command: Command, take subcommands: List<Subcom
   }
 
   for argument in reverse command.arguments {
-    next = @add_state(State { value, next, menu: Menu { subcommands: [], after_marker } })
+    next = @add_state(State { value, next, menu: Menu { options, subcommands: [], after_marker } })
     value = @add_value(argument)
     after_marker = @add_state(State { value, next: after_marker, menu: none })
   }
 
   // No subcommand can follow an argument, so even one that repeats has to leave the first state.
   if next is none and not subcommands.is_empty() {
-    next = @add_state(State { value, next, menu: Menu { subcommands: [], after_marker } })
+    next = @add_state(State { value, next, menu: Menu { options, subcommands: [], after_marker } })
   }
 
-  @add_state(State { value, next, menu: Menu { subcommands, after_marker } })
+  @add_state(State { value, next, menu: Menu { options, subcommands, after_marker } })
+}
+
+// Adds a row for each name of each option, and returns the rows' positions.
+fn Builder.add_options(edit self, options: [Option]) -> List<Size> {
+  var rows = List<OptionRow>()
+  for option in options {
+    description = printable(option.description)
+    value = option.takes.to_value().map(each => @add_value(each))
+    needs_value = option.takes is :value(_)
+    for word in option.names {
+      rows.push(OptionRow { word, description, value, needs_value })
+    }
+  }
+
+  rows.sort_by(row => row.word[..])
+  rows.map(row => intern(edit @options, row))
 }
 
 fn Builder.add_state(edit self, take state: State) -> Size {
@@ -78,9 +105,7 @@ fn Builder.add_value(edit self, value: Value) -> Size {
 }
 
 // Returns the item's position in the set, after adding it if it's new.
-fn intern<T: Key + Copy>(edit items: Set<T>, item: T) -> Size {
-  from item
-
+fn intern<T: Key + Copy + Owned>(edit items: Set<T>, item: T) -> Size {
   if items.position(item) is some(position) { return position }
   items.add(item)
   items.size - 1

@@ -2,7 +2,7 @@
 import ./description { Value }
 
 // A state only refers to states that come before it.
-pub data Tables { states: List<State>, values: List<Value>, start: Size }
+pub data Tables { states: List<State>, options: List<OptionRow>, values: List<Value>, start: Size }
 
 // A place in a command line.
 pub data State {
@@ -14,10 +14,21 @@ pub data State {
   menu: Menu?,
 }
 
-pub data Menu { subcommands: List<Subcommand>, after_marker: Size }
+// `options` are positions in the table of options.
+pub data Menu { options: List<Size>, subcommands: List<Subcommand>, after_marker: Size }
 
 // One name of a subcommand, and the state that it leads to.
 pub data Subcommand { word: Text, description: Text, target: Size }
+
+// One name of an option.
+pub data OptionRow {
+  word: Text,
+  description: Text,
+  // What to suggest for its value, as a position in `values`. It's none if it doesn't take one.
+  value: Size?,
+  // Whether it consumes the next word when no value is attached.
+  needs_value: Bool,
+}
 
 // The first value suggests nothing.
 pub const no_value = 0
