@@ -6,6 +6,8 @@ pub data Cursor {
   state: Size,
   // The value that the last option is waiting for, as a position in the table of values.
   awaited: Size? = none,
+  // The marks of the options that have been given.
+  given: List<Size> = [],
 }
 
 // The options that one word gives, as positions in the table of options.
@@ -31,16 +33,17 @@ pub fn step(tables: Tables, take cursor: Cursor, word: Str) -> Cursor {
 
   state = tables.states[cursor.state]
   after_argument = state.next else cursor.state
-  menu = state.menu else return Cursor { state: after_argument }
-  if word == marker { return Cursor { state: menu.after_marker } }
+  menu = state.menu else return Cursor { ..cursor, state: after_argument }
+  if word == marker { return Cursor { ..cursor, state: menu.after_marker } }
   if looks_like_option(word) { return step_over_options(tables, menu, cursor, word) }
 
   subcommand = menu.subcommands.first_where(each => each.word == word)
-  Cursor { state: subcommand?.target else after_argument }
+  Cursor { ..cursor, state: subcommand?.target else after_argument }
 }
 
 fn step_over_options(tables: Tables, menu: Menu, take cursor: Cursor, word: Str) -> Cursor {
-  reading = read_options(tables, menu, word) else return Cursor { state: dead_end }
+  reading = read_options(tables, menu, word) else return Cursor { ..cursor, state: dead_end }
+  cursor.given.append(reading.options.map(id => tables.options[id].mark))
   if reading.ending is :awaits(value) { cursor.awaited = value }
   cursor
 }

@@ -5,7 +5,19 @@ import ./validate { printable }
 
 // Rows are sorted and stored once, so that two states that differ only in the order in which the
 // author listed things are equal.
-type Builder { states: List<State>, options: Set<OptionRow>, values: Set<Value> }
+type Builder {
+  states: List<State>,
+  options: Set<OptionRow>,
+  values: Set<Value>,
+  // A mark stands for a name, and for which option of that name it is on the way down from the
+  // program. So the options of one line never share a mark, and like options of sibling commands
+  // do, which lets their states be merged.
+  marks: Set<(Text, Int)>,
+}
+
+// What a command gets from those above it. `declared` counts their options by name, including those
+// that it doesn't inherit.
+type Scope { inherited: List<OptionRow>, declared: Map<Text, Int> }
 
 // The program has to have been validated.
 pub fn derive(program: Command) -> Tables {
@@ -13,9 +25,10 @@ pub fn derive(program: Command) -> Tables {
     states: [State { value: no_value, next: none, menu: none }],
     options: Set(),
     values: Set.of([Value {}]),
+    marks: Set(),
   }
 
-  start = builder.add_command(program)
+  start = builder.add_command(program, Scope { inherited: [], declared: Map() })
   Tables {
     states: builder.states,
     options: builder.options.keys(),
@@ -25,16 +38,19 @@ pub fn derive(program: Command) -> Tables {
 }
 
 // Adds the states of a command and its subcommands, and returns the one just after its name.
-fn Builder.add_command(edit self, command: Command) -> Size {
+fn Builder.add_command(edit self, command: Command, scope: Scope) -> Size {
+  (rows, inner_scope) = @resolve_options(command, scope)
+  options = rows.map(row => intern(edit @options, row))
+
   var subcommands = List<Subcommand>()
   for subcommand in command.subcommands {
-    target = @add_command(subcommand)
+    target = @add_command(subcommand, inner_scope)
     description = printable(subcommand.description)
     for word in subcommand.names() { subcommands.push(Subcommand { word, description, target }) }
   }
 
   subcommands.sort_by(subcommand => subcommand.word[..])
-  @add_places(command, @add_options(command.options), subcommands)
+  @add_places(command, options, subcommands)
 }
 
 // Adds two states for each of a command's arguments, one before the marker and one after it, and
@@ -66,20 +82,41 @@ fn Builder.add_places(
   @add_state(State { value, next, menu: Menu { options, subcommands, after_marker } })
 }
 
-// Adds a row for each name of each option, and returns the rows' positions.
-fn Builder.add_options(edit self, options: [Option]) -> List<Size> {
-  var rows = List<OptionRow>()
-  for option in options {
-    description = printable(option.description)
-    value = option.takes.to_value().map(each => @add_value(each))
-    needs_value = option.takes is :value(_)
-    for word in option.names {
-      rows.push(OptionRow { word, description, value, needs_value })
-    }
+// Returns a row for each name of each option that the command accepts, and the scope of its
+// subcommands.
+fn Builder.resolve_options(edit self, command: Command, scope: Scope) -> (List<OptionRow>, Scope) {
+  var rows = copy scope.inherited, declared = copy scope.declared, local_marks = Set<Size>()
+  for option in command.options {
+    name = option.names.min() else panic("a validated option has a name")
+    declared.increment(name)
+    mark = intern(edit @marks, (name, declared[name]))
+    rows.append(@option_rows(option, mark))
+    if not option.is_inherited { local_marks.add(mark) }
   }
 
   rows.sort_by(row => row.word[..])
-  rows.map(row => intern(edit @options, row))
+  for group in command.exclusive { apply_group(edit rows, group) }
+  inherited = rows.filter(row => not local_marks.has(row.mark))
+  (rows, Scope { inherited, declared })
+}
+
+fn Builder.option_rows(edit self, option: Option, mark: Size) -> List<OptionRow> {
+  description = printable(option.description)
+  value = option.takes.to_value().map(each => @add_value(each))
+  needs_value = option.takes is :value(_)
+  hidden_by: List<Size> = if option.is_repeatable { [] } else { [mark] }
+  option.names.map(word => OptionRow { word, description, value, needs_value, mark, hidden_by })
+}
+
+// Has each option that the group names hide the others, under all of their names.
+fn apply_group(edit rows: List<OptionRow>, group: [Text]) {
+  members = rows.filter(row => group.has(row.word)).map(row => row.mark)
+  for edit row in rows {
+    mark = row.mark
+    if members.has(mark) {
+      row.hidden_by = Set.of(row.hidden_by + members.filter(other => other != mark)).keys().sorted()
+    }
+  }
 }
 
 fn Builder.add_state(edit self, take state: State) -> Size {
