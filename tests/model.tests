@@ -1,0 +1,190 @@
+// Compares the package with a model that has no states or tables. It reads each line straight from
+// the description, and calls nothing of the package's.
+import random
+import tabwright { Answer, Command, Option, PathRequest, Suggestion, Value, compile }
+import ./samples { sample_line, sample_program }
+
+// An option, and the depth of the command that declares it.
+data Declared { depth: Int, option: Option }
+
+type Line {
+  path: List<Command>,
+  given: List<Declared> = [],
+  argument_count: Int = 0,
+  has_marker: Bool = false,
+  awaited: Value? = none,
+  is_wrong: Bool = false,
+}
+
+fn Line.command(self) -> read Command { @path[@path.size - 1] }
+
+fn Line.argument(self) -> Value? {
+  @command().arguments.get(@argument_count) else @command().rest
+}
+
+fn Line.subcommands(self) -> List<Command> {
+  if @argument_count == 0 and not @has_marker { @command().subcommands } else { [] }
+}
+
+fn Line.options_at(self, depth: Int) -> List<Declared> {
+  var found = List<Declared>()
+  for at in 0..=depth {
+    for option in @path[at].options {
+      if at == depth or option.is_inherited { found.push(Declared { depth: at, option }) }
+    }
+  }
+
+  found
+}
+
+fn Line.option_named(self, name: Str, depth: Int) -> Declared? {
+  @options_at(depth).first_where(each => each.option.names.any(word => word == name))
+}
+
+fn Line.allows(self, wanted: Declared) -> Bool {
+  if @given.has(wanted) and not wanted.option.is_repeatable { return false }
+  for depth, command in @path {
+    for group in command.exclusive {
+      members = group.filter_map(name => @option_named(name, depth))
+      if members.has(wanted) and @given.any(each => each != wanted and members.has(each)) {
+        return false
+      }
+    }
+  }
+
+  true
+}
+
+fn value_of(declared: Declared) -> Value? {
+  match declared.option.takes {
+    :nothing => none
+    :value(value) | :optional_value(value) => value
+  }
+}
+
+// Returns the options in a word that begins with a dash, and the value that's attached to the last.
+fn Line.split_options(self, word: Str) -> (List<Declared>, Text?)? {
+  depth = @path.size - 1
+  if @option_named(word, depth) is some(whole) { return ([whole], none) }
+  if word.cut('=') is (name, some(value)) and @option_named(name, depth) is some(named) {
+    return if value_of(named) is none { none } else { ([named], copy value) }
+  }
+
+  if word.size < 2 or not word.bytes[1..2].is_ascii() { return none }
+  first = try @option_named(word[..2], depth)
+  if value_of(first) is not none { return ([first], copy word[2..]) }
+
+  // The rest of a cluster is only ever letters, so -cab isn't -c and then -ab.
+  var letters: List<Declared> = [first], rest = word[2..]
+  while rest.next_char() is some(letter) {
+    if letter.utf8_size() > 1 { return none }
+    next = try @option_named("-{letter}", depth)
+    letters.push(next)
+    if value_of(next) is not none and not rest.is_empty() { return (letters, copy rest) }
+  }
+
+  (letters, none)
+}
+
+fn Line.read(edit self, word: Text) {
+  if @awaited is not none {
+    @awaited = none
+  } else if not @has_marker and word == "--" {
+    @has_marker = true
+  } else if not @has_marker and word.starts_with("-") and word.size > 1 {
+    (options, attached) = @split_options(word) else {
+      @is_wrong = true
+      return
+    }
+
+    if attached is none and options.last()?.option.takes is some(:value(value)) { @awaited = value }
+    @given.append(options)
+  } else if @subcommands().first_where(each => each.name == word or each.aliases.has(word))
+      is some(subcommand) {
+    @path.push(subcommand)
+  } else {
+    if @argument() is none { @is_wrong = true }
+    @argument_count += 1
+  }
+}
+
+fn values(value: Value, lead: Str, prefix: Str) -> Answer {
+  var answer = Answer { paths: value.paths.map(paths => PathRequest { lead, prefix, paths }) }
+  for choice in value.choices {
+    if choice.word.starts_with(prefix) {
+      word = lead + choice.word
+      answer.suggestions.push(Suggestion { word, description: choice.description, kind: :value })
+    }
+  }
+
+  answer
+}
+
+fn Line.options(self, partial: Str) -> Answer {
+  var answer = Answer {}, begins_a_name = false
+  for declared in @options_at(@path.size - 1) {
+    description = declared.option.description
+    for word in declared.option.names.filter(name => name.starts_with(partial)) {
+      begins_a_name = true
+      if @allows(declared) {
+        answer.suggestions.push(Suggestion { word, description, kind: :option })
+      }
+    }
+  }
+
+  if begins_a_name or not partial.starts_with("-") { return answer }
+  (options, attached) = @split_options(partial) else return answer
+  prefix = attached else return answer
+  var line = copy self
+  for option in options {
+    if not line.allows(option) { return answer }
+    line.given.push(option)
+  }
+
+  value = value_of(options[options.size - 1]) else panic("a value is attached")
+  values(value, partial[..partial.size - prefix.size], prefix)
+}
+
+fn expected(program: Command, words: [Text], partial: Str) -> Answer {
+  var line = Line { path: [program] }
+  for word in words { line.read(word) }
+  if line.is_wrong { return Answer {} }
+  if line.awaited is some(value) { return values(value, "", partial) }
+
+  var answer = values(line.argument() else Value {}, "", partial)
+  if line.has_marker { return answer }
+  if partial.starts_with("-") or (line.argument() is none and line.subcommands().is_empty()) {
+    return line.options(partial)
+  }
+
+  answer.suggestions.retain(each => not each.word.starts_with("-"))
+  for subcommand in line.subcommands() {
+    description = subcommand.description
+    for word in ([subcommand.name] + subcommand.aliases).filter(name => name.starts_with(partial)) {
+      answer.suggestions.retain(each => each.word != word)
+      answer.suggestions.push(Suggestion { word, description, kind: :subcommand })
+    }
+  }
+
+  answer
+}
+
+test "every answer is the model's" (seed: u64) {
+  var rng = random.new(seed)
+  program = sample_program(edit rng)
+  completer = compile(program)
+  for _ in 0..40 {
+    (words, partial) = sample_line(edit rng, completer)
+    var model = expected(program, words, partial)
+    model.suggestions.sort_by(each => (Int(each.kind), each.word[..]))
+    expect (words, partial, completer.complete(words, partial)) == (words, partial, model)
+  }
+}
+
+test "any text at all is answered as the model says" (seed: u64, words: List<Text>, partial: Text) {
+  var rng = random.new(seed)
+  program = sample_program(edit rng)
+  typed = each(partial, "-" + partial, "-a" + partial)
+  found = compile(program).complete(words, typed)
+  expect found.words().sorted() == expected(program, words, typed).words().sorted()
+}
