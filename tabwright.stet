@@ -5,6 +5,7 @@ pub module
 import ./engine/answer
 import ./engine/derive
 import ./engine/description
+import ./engine/merge
 import ./engine/tables { Tables }
 import ./engine/validate
 
@@ -22,13 +23,21 @@ pub type Kind = answer.Kind
 pub type PathRequest = answer.PathRequest
 
 // A compiled description.
-pub type Completer { tables: Tables }
+pub type Completer {
+  tables: Tables,
+  // How many states there were before equivalent ones were merged.
+  pub readonly derived_state_count: Size,
+}
 
 // Fails if a word in the description can't be typed, or could mean two things.
 pub fn compile(program: Command) -> Completer fails Problem {
   validate.validate(program)
-  Completer { tables: derive.derive(program) }
+  derived = derive.derive(program)
+  Completer { tables: merge.merge(derived), derived_state_count: derived.states.size }
 }
+
+// How many states the tables have.
+pub fn Completer.state_count(self) -> Size { @tables.states.size }
 
 // Says what may come next. `words` are the finished words after the program's name, and `partial`
 // is the one being typed, which may be empty. They're as the program would get them, without

@@ -1,6 +1,6 @@
 // Derives the states that a partly typed command can be in.
 import ./description { Choice, Command, Option, Value }
-import ./tables { Menu, OptionRow, State, Subcommand, Tables, dead_end, no_value }
+import ./tables { Menu, OptionRow, State, Subcommand, Tables, dead_end, intern, no_value }
 import ./validate { printable }
 
 // Rows are sorted and stored once, so that two states that differ only in the order in which the
@@ -139,11 +139,4 @@ fn Builder.add_value(edit self, value: Value) -> Size {
   }
 
   intern(edit @values, Value { choices, paths })
-}
-
-// Returns the item's position in the set, after adding it if it's new.
-fn intern<T: Key + Copy + Owned>(edit items: Set<T>, item: T) -> Size {
-  if items.position(item) is some(position) { return position }
-  items.add(item)
-  items.size - 1
 }

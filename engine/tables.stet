@@ -40,3 +40,10 @@ pub const no_value = 0
 // The first state suggests nothing, and no word leaves it. A line ends up there when it has a word
 // that the description doesn't allow.
 pub const dead_end = 0
+
+// Returns the item's position in the set, after adding it if it's new.
+pub fn intern<T: Key + Copy + Owned>(edit items: Set<T>, item: T) -> Size {
+  if items.position(item) is some(position) { return position }
+  items.add(item)
+  items.size - 1
+}
