@@ -2,6 +2,7 @@
 
 pub module
 
+import ./bash/script
 import ./engine/answer
 import ./engine/derive
 import ./engine/description
@@ -24,6 +25,7 @@ pub type PathRequest = answer.PathRequest
 
 // A compiled description.
 pub type Completer {
+  name: Text,
   tables: Tables,
   // How many states there were before equivalent ones were merged.
   pub readonly derived_state_count: Size,
@@ -33,7 +35,11 @@ pub type Completer {
 pub fn compile(program: Command) -> Completer fails Problem {
   validate.validate(program)
   derived = derive.derive(program)
-  Completer { tables: merge.merge(derived), derived_state_count: derived.states.size }
+  Completer {
+    name: program.name,
+    tables: merge.merge(derived),
+    derived_state_count: derived.states.size,
+  }
 }
 
 // How many states the tables have.
@@ -57,3 +63,6 @@ pub fn file(endings: [Str] = []) -> Value {
 }
 
 pub fn folder() -> Value { Value { paths: :folders } }
+
+// Returns a script that bash loads with `source`. It needs no other file, and runs no program.
+pub fn Completer.bash_script(self) -> Text { script.write_script(@tables, @name) }

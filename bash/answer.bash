@@ -1,0 +1,147 @@
+# The functions below treat the tables' text as data. They never evaluate it, expand it a second
+# time or use it as an index. They share their callers' local variables.
+
+# Answers a request, which is the partly typed word and then the finished ones. It sets
+# `suggestions` and `descriptions`. If paths may come next, it sets `path_value` to their row in the
+# table of values, along with `path_lead` and `path_prefix`.
+TOOL_answer() {
+  local LC_ALL=C IFS=' ' partial=$1 word
+  local state=$TOOL_start awaited= given=() option read_options attached_at
+  suggestions=() descriptions=() path_value= path_lead= path_prefix=
+
+  for word in "${@:2}"; do TOOL_step "$word"; done
+
+  if [[ $awaited ]]; then
+    TOOL_suggest_value "$awaited" '' "$partial"
+  elif [[ ! ${TOOL_state_after_marker[state]} ]]; then
+    TOOL_suggest_value "${TOOL_state_value[state]}" '' "$partial"
+  elif [[ $partial == -* || (! ${TOOL_state_subcommands[state]} && ${TOOL_state_next[state]} == 0) ]]; then
+    TOOL_suggest_option
+  else
+    TOOL_suggest_subcommand_or_argument
+  fi
+}
+
+# Moves past one finished word. State 0 is the dead end.
+TOOL_step() {
+  local id
+  if [[ $awaited ]]; then
+    awaited=
+  elif [[ ! ${TOOL_state_after_marker[state]} ]]; then
+    state=${TOOL_state_next[state]}
+  elif [[ $1 == -- ]]; then
+    state=${TOOL_state_after_marker[state]}
+  elif [[ $1 != -?* ]]; then
+    for id in ${TOOL_state_subcommands[state]}; do
+      if [[ ${TOOL_subcommand_word[id]} == "$1" ]]; then
+        state=${TOOL_subcommand_target[id]}
+        return 0
+      fi
+    done
+    state=${TOOL_state_next[state]}
+  elif TOOL_read_options "$1"; then
+    for id in "${read_options[@]}"; do given[${TOOL_option_mark[id]}]=1; done
+    if [[ ! $attached_at && ${TOOL_option_needs_value[option]} ]]; then
+      awaited=${TOOL_option_value[option]}
+    fi
+  else
+    state=0
+  fi
+}
+
+# Reads a word as a name, a name with =value, or a cluster, and fails if it's none of those. It sets
+# `read_options`, `option` to the last of them, and `attached_at` to where its value starts, if any.
+TOOL_read_options() {
+  local name=${1%%=*} at
+  read_options=() attached_at=
+
+  if TOOL_find_option "$name"; then
+    read_options=("$option")
+    [[ $name != "$1" ]] || return 0
+    attached_at=$((${#name} + 1))
+    [[ ${TOOL_option_value[option]} ]]
+    return
+  fi
+
+  [[ $1 == -?* ]] || return 1
+  for ((at = 1; at < ${#1}; at++)); do
+    TOOL_find_option "-${1:at:1}" || return 1
+    read_options+=("$option")
+    if [[ ${TOOL_option_value[option]} ]] && ((at + 1 < ${#1})); then
+      attached_at=$((at + 1))
+      break
+    fi
+  done
+  return 0
+}
+
+TOOL_find_option() {
+  for option in ${TOOL_state_options[state]}; do
+    [[ ${TOOL_option_word[option]} != "$1" ]] || return 0
+  done
+  return 1
+}
+
+TOOL_is_hidden() {
+  local mark
+  for mark in ${TOOL_option_hidden_by[$1]}; do
+    [[ ! ${given[mark]-} ]] || return 0
+  done
+  return 1
+}
+
+TOOL_suggest_option() {
+  local id begins_a_name=
+  for id in ${TOOL_state_options[state]}; do
+    [[ ${TOOL_option_word[id]} == "$partial"* ]] || continue
+    begins_a_name=1
+    TOOL_is_hidden "$id" || TOOL_suggest "${TOOL_option_word[id]}" "${TOOL_option_description[id]}"
+  done
+
+  if [[ ! $begins_a_name ]] && TOOL_read_options "$partial" && [[ $attached_at ]]; then
+    for id in "${read_options[@]}"; do
+      if TOOL_is_hidden "$id"; then return 0; fi
+      given[${TOOL_option_mark[id]}]=1
+    done
+    TOOL_suggest_value "${TOOL_option_value[option]}" "${partial:0:attached_at}" "${partial:attached_at}"
+  fi
+}
+
+TOOL_suggest_subcommand_or_argument() {
+  local id word value=${TOOL_state_value[state]} taken=$'\n'
+  for id in ${TOOL_state_subcommands[state]}; do
+    word=${TOOL_subcommand_word[id]}
+    [[ $word == "$partial"* ]] || continue
+    TOOL_suggest "$word" "${TOOL_subcommand_description[id]}"
+    taken+=$word$'\n'
+  done
+
+  # A choice is left out if it would be read as an option or as a subcommand.
+  for id in ${TOOL_value_choices[value]}; do
+    word=${TOOL_choice_word[id]}
+    if [[ $word == "$partial"* && $word != -* && $taken != *$'\n'"$word"$'\n'* ]]; then
+      TOOL_suggest "$word" "${TOOL_choice_description[id]}"
+    fi
+  done
+  TOOL_ask_for_paths "$value" '' "$partial"
+}
+
+# The arguments are the value's row, what comes before it in the word, and what's typed of it.
+TOOL_suggest_value() {
+  local id
+  for id in ${TOOL_value_choices[$1]}; do
+    if [[ ${TOOL_choice_word[id]} == "$3"* ]]; then
+      TOOL_suggest "$2${TOOL_choice_word[id]}" "${TOOL_choice_description[id]}"
+    fi
+  done
+  TOOL_ask_for_paths "$@"
+}
+
+TOOL_ask_for_paths() {
+  if [[ ${TOOL_value_paths[$1]} ]]; then path_value=$1 path_lead=$2 path_prefix=$3; fi
+}
+
+TOOL_suggest() {
+  suggestions+=("$1")
+  descriptions+=("$2")
+}

@@ -1,0 +1,94 @@
+// Writes the tables as bash arrays, followed by a fixed driver that reads them.
+import ../engine/description { Paths, Value }
+import ../engine/tables { OptionRow, State, Tables }
+import ./quoting { identifier, quote }
+
+const header = "# Completions for bash, written by tabwright. Load this file with `source`.\n"
+const answer_code: Str = embed "answer.bash"
+
+// Each global name in the driver begins with this, which is replaced by the program's own prefix.
+const placeholder = "TOOL_"
+
+type Script { prefix: Text, text: Text }
+
+pub fn write_script(tables: Tables, name: Str) -> Text {
+  var script = Script { prefix: "_tabwright_{identifier(name)}__", text: header }
+  script.text.add("\n{script.prefix}start={tables.start}\n")
+  script.add_states(tables.states)
+  script.add_options(tables.options)
+  script.add_values(tables.values)
+  script.add_code(answer_code)
+  script.text
+}
+
+fn Script.add_states(edit self, states: [State]) {
+  @add_column("state_value", states.map(state => "{state.value}"))
+  @add_column("state_next", List.filled_by(states.size, id => "{states[id].next else id}"))
+  @add_column("state_after_marker", states.map(state => optional_id(state.menu?.after_marker)))
+  @add_column("state_options", states.map(state => id_list(state.menu?.options else [])))
+
+  groups = states.map(state => state.menu?.subcommands else [])
+  subcommands = groups.flat_map(group => group)
+  @add_column("state_subcommands", consecutive_ids(groups.map(group => group.size)))
+  @add_column("subcommand_word", subcommands.map(each => each.word))
+  @add_column("subcommand_description", subcommands.map(each => each.description))
+  @add_column("subcommand_target", subcommands.map(each => "{each.target}"))
+}
+
+fn Script.add_options(edit self, rows: [OptionRow]) {
+  @add_column("option_word", rows.map(row => row.word))
+  @add_column("option_description", rows.map(row => row.description))
+  @add_column("option_value", rows.map(row => optional_id(row.value)))
+  @add_column("option_needs_value", rows.map(row => if row.needs_value { "1" } else { "" }))
+  @add_column("option_mark", rows.map(row => "{row.mark}"))
+  @add_column("option_hidden_by", rows.map(row => id_list(row.hidden_by)))
+}
+
+fn Script.add_values(edit self, values: [Value]) {
+  choices = values.flat_map(value => value.choices)
+  @add_column("value_choices", consecutive_ids(values.map(value => value.choices.size)))
+  @add_column("choice_word", choices.map(choice => choice.word))
+  @add_column("choice_description", choices.map(choice => choice.description))
+
+  endings = values.map(value => file_endings(value.paths))
+  @add_column("value_paths", values.map(value => paths_name(value.paths)))
+  @add_column("value_endings", consecutive_ids(endings.map(group => group.size)))
+  @add_column("ending", endings.flat_map(group => group))
+}
+
+// Every cell of every table is written here, so that none can miss being quoted.
+fn Script.add_column(edit self, name: Str, cells: [Text]) {
+  @text.add("{@prefix}{name}=({cells.map(cell => quote(cell)).join(" ")})\n")
+}
+
+fn Script.add_code(edit self, code: Str) { @text.add("\n{code.replace(placeholder, @prefix)}") }
+
+fn paths_name(paths: Paths?) -> Text {
+  match paths {
+    none => ""
+    some(:files(_)) => "files"
+    some(:folders) => "folders"
+  }
+}
+
+fn file_endings(paths: Paths?) -> List<Text> {
+  if paths is some(:files(endings)) { endings } else { [] }
+}
+
+fn optional_id(id: Size?) -> Text {
+  if id is some(number) { "{number}" } else { "" }
+}
+
+// Bash has no nested arrays, so a cell holds several ids with spaces between them.
+fn id_list(ids: [Size]) -> Text { ids.map(id => "{id}").join(" ") }
+
+// Returns the ids of each group's rows, for groups of these sizes that are laid end to end.
+fn consecutive_ids(sizes: [Size]) -> List<Text> {
+  var cells = List<Text>(), first: Size = 0
+  for size in sizes {
+    cells.push(id_list(List.filled_by(size, at => first + at)))
+    first += size
+  }
+
+  cells
+}
