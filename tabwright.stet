@@ -26,6 +26,7 @@ pub type PathRequest = answer.PathRequest
 // A compiled description.
 pub type Completer {
   name: Text,
+  aliases: List<Text>,
   tables: Tables,
   // How many states there were before equivalent ones were merged.
   pub readonly derived_state_count: Size,
@@ -37,6 +38,7 @@ pub fn compile(program: Command) -> Completer fails Problem {
   derived = derive.derive(program)
   Completer {
     name: program.name,
+    aliases: program.aliases,
     tables: merge.merge(derived),
     derived_state_count: derived.states.size,
   }
@@ -65,4 +67,4 @@ pub fn file(endings: [Str] = []) -> Value {
 pub fn folder() -> Value { Value { paths: :folders } }
 
 // Returns a script that bash loads with `source`. It needs no other file, and runs no program.
-pub fn Completer.bash_script(self) -> Text { script.write_script(@tables, @name) }
+pub fn Completer.bash_script(self) -> Text { script.write_script(@tables, @name, @aliases) }

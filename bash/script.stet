@@ -5,19 +5,23 @@ import ./quoting { identifier, quote }
 
 const header = "# Completions for bash, written by tabwright. Load this file with `source`.\n"
 const answer_code: Str = embed "answer.bash"
+const line_code: Str = embed "line.bash"
+const reply_code: Str = embed "reply.bash"
 
 // Each global name in the driver begins with this, which is replaced by the program's own prefix.
 const placeholder = "TOOL_"
 
 type Script { prefix: Text, text: Text }
 
-pub fn write_script(tables: Tables, name: Str) -> Text {
+// The script completes the program under its name and each of its aliases.
+pub fn write_script(tables: Tables, name: Str, aliases: [Text]) -> Text {
   var script = Script { prefix: "_tabwright_{identifier(name)}__", text: header }
   script.text.add("\n{script.prefix}start={tables.start}\n")
   script.add_states(tables.states)
   script.add_options(tables.options)
   script.add_values(tables.values)
-  script.add_code(answer_code)
+  script.add_column("names", [copy name] + aliases)
+  for code in [answer_code, line_code, reply_code] { script.add_code(code) }
   script.text
 }
 

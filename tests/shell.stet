@@ -24,3 +24,43 @@ pub fn run_bash(folder: Path, code: Str) -> Text {
   check("bash's exit code", "{result.code()}", "0")
   result.unchecked_output.utf8_lossy()
 }
+
+// What to press at a prompt, and the arguments that `tool` should then get, each in brackets.
+pub data Typing { keys: Text, expected: Text }
+
+// Loads the script in an interactive bash, in the folder's subfolder `work`. It types `setup`, and
+// then each line of keys and Enter. Returns all that the screen showed.
+//
+// The tests' hostile text tries to create a file named `ran`, so this checks that there's none.
+pub fn type_lines(folder: Path, script: Str, setup: Str, lines: [Typing]) -> Text {
+  io.make_folders("{folder}/work", durable: false)
+  io.save("{folder}/tool.bash", script, durable: false)
+  prelude = `tool() { { printf '[%s]' "$@"; echo; } >> ../got; }; source ../tool.bash`
+  keys = lines.map(line => "{line.keys}\n").join("")
+  io.save("{folder}/keys", "{prelude}\n{setup}\n{keys}", durable: false)
+
+  got = run_bash(folder, """
+    : > got
+    cd work
+    env -i PATH="$PATH" HOME="$PWD" TERM=dumb COLUMNS=100 LC_ALL=C.UTF-8 INPUTRC=/dev/null \\
+      HISTFILE= bash --norc -i < ../keys &> ../screen
+    cat ../got
+    """)
+
+  found = got.lines()
+  for at, line in lines {
+    check("typing {line.keys}", found.get(at) else "nothing", line.expected)
+  }
+
+  check("whether hostile text ran", "{io.exists("{folder}/work/ran")}", "false")
+  screen = io.read("{folder}/screen").utf8_lossy()
+  check("errors", screen.lines().filter(is_bash_error).join("\n"), "")
+  screen
+}
+
+// With no terminal, bash always complains about job control as it starts.
+fn is_bash_error(line: Str) -> Bool {
+  line.contains("bash: ")
+    and not line.contains("job control")
+    and not line.contains("process group")
+}

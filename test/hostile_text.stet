@@ -1,0 +1,103 @@
+// Checks that text which looks like shell code arrives as it was written, and never runs.
+import io
+import random
+import tabwright { Choice, Command, Option, Value, compile }
+import ../tests/shell { Typing, check, run_bash, type_lines }
+
+const attacks: List<Text> = [
+  "$(>ran)",
+  "`>ran`",
+  ";>ran",
+  "';>ran;'",
+  "\";>ran;\"",
+  "\\';>ran #",
+  "\\\";>ran #",
+  "a[$(>ran)]",
+  "!!",
+  "*",
+  "~",
+  "#",
+  "&",
+  "'",
+  "\"",
+  "\\",
+  "!",
+  "$HOME",
+  "\{a,b}",
+  "%s%n",
+  "é'",
+  "TOOL_x",
+  "a=~",
+]
+
+// The attacks, and random runs of the characters that mean something to bash or Readline.
+fn hostile_words() -> List<Text> {
+  var rng = random.new(1), words = Set.of(attacks)
+  marks = "'\"\\$`!&;|<>()[]\{}*?~#=:@^, a".char_list()
+  while words.size < 200 {
+    words.add(List.filled_by(rng.between(1, 5), _ => "{marks[rng.below(marks.size)]}").join(""))
+  }
+
+  words.keys()
+}
+
+// Each word is the name of a subcommand and of an option, a choice, and the description of each.
+fn tool(words: [Text]) -> Command {
+  var program = Command { name: "tool", description: "\n>ran\n", aliases: words }
+  for at, word in words {
+    description = "{word}\n>ran\n"
+    only = Value { choices: [Choice { word, description }] }
+    option = Option { names: ["--" + word.replace("=", "") + "x"], description }
+    program.subcommands.extend([
+      Command { name: "choice{at}", arguments: [only] },
+      Command { name: "attached{at}", options: [Option { names: ["--to"], takes: :value(only) }] },
+      Command { name: "name{at}", subcommands: [Command { name: word, description, rest: only }] },
+      Command { name: "option{at}", options: [option] },
+    ])
+  }
+
+  program
+}
+
+fn typing(words: [Text]) -> List<Typing> {
+  var lines = List<Typing>()
+  for at, word in words {
+    for quote in ["", "'", "\""] {
+      lines.extend([
+        Typing { keys: "tool choice{at} {quote}\t", expected: "[choice{at}][{word}]" },
+        Typing {
+          keys: "tool attached{at} --to={quote}\t",
+          expected: "[attached{at}][--to={word}]",
+        },
+        // The second Tab only works if the first one's text is read back as the subcommand.
+        Typing { keys: "tool name{at} {quote}\t\t", expected: "[name{at}][{word}][{word}]" },
+        Typing {
+          keys: "tool option{at} {quote}--\t",
+          expected: "[option{at}][--{word.replace("=", "")}x]",
+        },
+      ])
+    }
+
+    // Readline inserts the only reply to Alt-?, which asks for a list, if the last Tab found
+    // nothing.
+    lines.push(Typing {
+      keys: "tool choice{at} zz\t\u{8}\u{8}\u{1b}?\t",
+      expected: "[choice{at}][{word}]",
+    })
+  }
+
+  lines
+}
+
+fn main() {
+  words = hostile_words()
+  io.with_temp_folder(folder => {
+    _ = type_lines(folder, compile(tool(words)).bash_script(), "", typing(words))
+
+    for name in attacks {
+      io.save("{folder}/named.bash", compile(Command { name }).bash_script(), durable: false)
+      printed = run_bash(folder, "source ./named.bash; complete -p | wc -l; [[ ! -e ran ]]")
+      check("loading the script of a program named {name}", printed.trim(), "1")
+    }
+  })
+}

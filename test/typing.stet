@@ -1,0 +1,69 @@
+// Presses Tab in an interactive bash, and checks what the program gets when the line is entered.
+import io
+import tabwright { Command, Option, anything, compile, one_of }
+import ../tests/shell { Typing, check, type_lines }
+
+fn tool() -> Command {
+  places = one_of(["host:8080", "host:9090", "me@example", "new york", "new delhi", "key="])
+  Command {
+    name: "tool",
+    aliases: ["t"],
+    options: [
+      Option { names: ["--json"], description: "Print JSON" },
+      Option { names: ["--jumbo", "-V"], description: "Print large" },
+      Option { names: ["--at", "-v"], takes: :value(places) },
+      Option { names: ["-m"], takes: :value(anything()) },
+    ],
+    exclusive: [["--json", "--jumbo"]],
+    subcommands: [Command { name: "build", arguments: [one_of(["app"])] }],
+  }
+}
+
+const lines: List<(Text, Text)> = [
+  ("tool b\t\t", "[build][app]"),
+  ("t b\t", "[build]"),
+  ("X=1 tool b\t", "[build]"),
+  ("true && tool 'bu'\"ild\" \t", "[build][app]"),
+  ("tool --json --j\t", "[--json][--j]"),
+  ("tool -- --js\t", "[--][--js]"),
+  ("tool --at build \t", "[--at][build][build]"),
+  ("tool -m '' \t", "[-m][][build]"),
+  // Readline breaks words at =, : and @.
+  ("tool --at=h\t9\t", "[--at=host:9090]"),
+  ("tool --at=host:8080 b\t", "[--at=host:8080][build]"),
+  ("tool -vme@e\t", "[-vme@example]"),
+  ("tool --at key=\tb\t", "[--at][key=][build]"),
+  // A common prefix is inserted, and completion goes on from it.
+  ("tool --at n\ty\t", "[--at][new york]"),
+  ("tool --at 'n\td\t", "[--at][new delhi]"),
+  ("tool --at=\"n\ty\t", "[--at=new york]"),
+  ("tool --at 'new 'y\t", "[--at][new york]"),
+  // Ctrl-B moves the cursor back, and only what's before it counts.
+  ("tool --j --json\u{2}\u{2}\u{2}\u{2}\u{2}\u{2}\u{2}u\t", "[--jumbo][--json]"),
+  // An expansion is one word, and a redirection is none. Bash itself calls no completion function
+  // after an unquoted backtick.
+  ("tool -m \"$(echo \"a b\" ')')\" b\t", "[-m][a b )][build]"),
+  ("tool -m \"`echo a`\" -m $\{x+ a}b -m $'c\\\\ d' b\t", "[-m][a][-m][b][-m][c\\ d][build]"),
+  ("tool > out 2>>log < /dev/null b\t", "[build]"),
+  ("tool -m>out a b\t", "[-m][a][build]"),
+  ("tool < /dev/nul\t b\t", "[build]"),
+  // Readline would add a stray quote to anything that was inserted here.
+  ("tool -m $'c\\' d' b\t", "[-m][c' d][b]"),
+  // What the user typed isn't run by Tab either. Ctrl-U discards the line.
+  ("tool $(>ran) \"`>ran`\" \t\t$(>ran)\t\t\u{15}tool b\t", "[build]"),
+  ("tool --j\t\ts\t", "[--json]"),
+  ("tool -V\t-v\th\t8\t", "[-V][-v][host:8080]"),
+]
+
+fn main() {
+  script = compile(tool()).bash_script()
+  typing = lines.map(((keys, expected)) => Typing { keys, expected })
+  for settings in ["", "set -u -f; shopt -s nocasematch extglob failglob; IFS=1"] {
+    io.with_temp_folder(folder => {
+      screen = type_lines(folder, script, `t() { tool "$@"; }; ` + settings, typing)
+      has_list =
+        screen.contains("--json   (Print JSON)") and screen.contains("--jumbo  (Print large)")
+      check("a second Tab lists descriptions", "{has_list}", "true")
+    })
+  }
+}
