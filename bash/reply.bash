@@ -11,7 +11,7 @@ TOOL_complete() {
 
 TOOL_reply() {
   local line=${COMP_LINE:0:COMP_POINT} words partial kept open expands is_target
-  local suggestions descriptions path_value path_lead path_prefix
+  local suggestions descriptions labels path_value path_lead path_prefix
   COMPREPLY=()
 
   TOOL_split_line || return 0
@@ -21,7 +21,13 @@ TOOL_reply() {
   fi
 
   TOOL_answer "$partial" "${words[@]:1}"
-  if [[ $expands ]]; then return 0; fi
+  if [[ $expands ]]; then
+    if [[ $path_value ]]; then TOOL_leave_paths_to_bash; fi
+    return 0
+  fi
+
+  labels=("${suggestions[@]}")
+  if [[ $path_value ]]; then TOOL_suggest_paths; fi
 
   # Type 63 asks for a list to show.
   if [[ ${COMP_TYPE-} == 63 ]] && TOOL_reply_with_listing; then return 0; fi
@@ -31,13 +37,13 @@ TOOL_reply() {
 # Replies with lines for a person to read. They aren't quoted, and Readline may insert a reply if
 # it's the only one, so this fails unless two of them differ.
 TOOL_reply_with_listing() {
-  local at word width=0 entry has_two=
-  for word in "${suggestions[@]}"; do
-    if ((${#word} > width)); then width=${#word}; fi
+  local at width=0 entry has_two=
+  for entry in "${labels[@]}"; do
+    if ((${#entry} > width)); then width=${#entry}; fi
   done
 
-  for at in "${!suggestions[@]}"; do
-    entry=${suggestions[at]}
+  for at in "${!labels[@]}"; do
+    entry=${labels[at]}
     if [[ ${descriptions[at]} ]]; then
       printf -v entry '%s%*s  (%s)' "$entry" "$((width - ${#entry}))" '' "${descriptions[at]}"
     fi

@@ -6,6 +6,7 @@ import ./quoting { identifier, quote }
 const header = "# Completions for bash, written by tabwright. Load this file with `source`.\n"
 const answer_code: Str = embed "answer.bash"
 const line_code: Str = embed "line.bash"
+const paths_code: Str = embed "paths.bash"
 const reply_code: Str = embed "reply.bash"
 
 // Each global name in the driver begins with this, which is replaced by the program's own prefix.
@@ -21,7 +22,7 @@ pub fn write_script(tables: Tables, name: Str, aliases: [Text]) -> Text {
   script.add_options(tables.options)
   script.add_values(tables.values)
   script.add_column("names", [copy name] + aliases)
-  for code in [answer_code, line_code, reply_code] { script.add_code(code) }
+  for code in [answer_code, line_code, paths_code, reply_code] { script.add_code(code) }
   script.text
 }
 

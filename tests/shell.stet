@@ -25,7 +25,8 @@ pub fn run_bash(folder: Path, code: Str) -> Text {
   result.unchecked_output.utf8_lossy()
 }
 
-// What to press at a prompt, and the arguments that `tool` should then get, each in brackets.
+// What to press at a prompt, and the arguments that `tool` should then get, each in brackets
+// and with \n for a line break.
 pub data Typing { keys: Text, expected: Text }
 
 // Loads the script in an interactive bash, in the folder's subfolder `work`. It types `setup`, and
@@ -35,7 +36,7 @@ pub data Typing { keys: Text, expected: Text }
 pub fn type_lines(folder: Path, script: Str, setup: Str, lines: [Typing]) -> Text {
   io.make_folders("{folder}/work", durable: false)
   io.save("{folder}/tool.bash", script, durable: false)
-  prelude = `tool() { { printf '[%s]' "$@"; echo; } >> ../got; }; source ../tool.bash`
+  prelude = `tool() { { printf '[%s]' "${@//$'\n'/\\n}"; echo; } >> "$GOT"; }; source ../tool.bash`
   keys = lines.map(line => "{line.keys}\n").join("")
   io.save("{folder}/keys", "{prelude}\n{setup}\n{keys}", durable: false)
 
@@ -43,7 +44,7 @@ pub fn type_lines(folder: Path, script: Str, setup: Str, lines: [Typing]) -> Tex
     : > got
     cd work
     env -i PATH="$PATH" HOME="$PWD" TERM=dumb COLUMNS=100 LC_ALL=C.UTF-8 INPUTRC=/dev/null \\
-      HISTFILE= bash --norc -i < ../keys &> ../screen
+      GOT="$PWD/../got" HISTFILE= bash --norc -i < ../keys &> ../screen
     cat ../got
     """)
 

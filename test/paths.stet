@@ -1,0 +1,70 @@
+// Presses Tab in an interactive bash, where an argument or an option's value names a file.
+import io
+import tabwright { Choice, Command, Option, Value, anything, compile, file, folder }
+import ../tests/shell { Typing, check, run_bash, type_lines }
+
+fn tool() -> Command {
+  Command {
+    name: "tool",
+    options: [
+      Option { names: ["-c", "--config"], takes: :value(file([".toml", ".yaml"])) },
+      Option { names: ["-C"], takes: :value(folder()) },
+      Option { names: ["-m"], takes: :value(anything()) },
+    ],
+    rest: Value { ..file(), choices: [Choice { word: "HEAD" }, Choice { word: "twin;x" }] },
+  }
+}
+
+const make_files = """
+  mkdir -p work/\{docs,'my src',odd,only}; cd work
+  touch app.toml app.txt Apple.toml docs/\{one.md,two.md,.secret} dots.txt 'my src/main file.c'
+  touch odd/\{'a$(>ran)','b`>ran`',"c';>ran;'",'d";>ran;"',$'e\\n>ran','f*','g!!'}
+  touch 'twin;x' only/-x.toml
+  """
+
+const lines: List<(Text, Text)> = [
+  ("tool app.tx\tH\t", "[app.txt][HEAD]"),
+  ("tool -c a\t", "[-c][app.toml]"),
+  ("tool --config=a\t", "[--config=app.toml]"),
+  ("tool -ca\t", "[-capp.toml]"),
+  ("tool -c do\t", "[-c][docs/]"),
+  ("tool -C do\t\t", "[-C][docs/]"),
+  ("tool -m ap\t", "[-m][ap]"),
+  ("tool my\t\t", "[my src/main file.c]"),
+  ("tool 'my\t\t", "[my src/main file.c]"),
+  ("tool docs/.s\t", "[docs/.secret]"),
+  ("tool docs/..\tapp.to\t", "[docs/../app.toml]"),
+  ("tool docs/\t\to\t", "[docs/one.md]"),
+  // Ctrl-A goes to the start of the line, to set HOME for that line alone.
+  ("tool ~/docs/o\t)\u{1}(HOME=h; ", "[h/docs/one.md]"),
+  ("tool -C ~/do\t)\u{1}(HOME=h; ", "[-C][h/docs/]"),
+  ("tool $HOME/docs/t\t)\u{1}(HOME=h; ", "[h/docs/two.md]"),
+  // A choice that's also a file's name counts as one reply, which Readline may insert from a list.
+  ("tool twz\t\u{8}\u{1b}?\t", "[twin;x]"),
+  ("cd only; tool", "[]"),
+  ("tool -c \t", "[-c][./-x.toml]"),
+  ("tool -- -\t", "[--][-x.toml]"),
+  ("cd ..; tool", "[]"),
+]
+
+fn typing() -> List<Typing> {
+  var all = lines.map(((keys, expected)) => Typing { keys, expected })
+  for name in ["a$(>ran)", "b`>ran`", "c';>ran;'", "d\";>ran;\"", "e\\n>ran", "f*", "g!!"] {
+    for quote in ["", "'", "\""] {
+      all.push(Typing { keys: "tool {quote}odd/{name[..1]}\t", expected: "[odd/{name}]" })
+    }
+  }
+
+  all
+}
+
+fn main() {
+  script = compile(tool()).bash_script()
+  for settings in ["", "set -u -f; shopt -s nocaseglob failglob; GLOBIGNORE='*.toml'; IFS=1"] {
+    io.with_temp_folder(place => {
+      _ = run_bash(place, make_files)
+      screen = type_lines(place, script, settings, typing())
+      check("a second Tab lists file names", "{screen.contains("\none.md  two.md")}", "true")
+    })
+  }
+}
