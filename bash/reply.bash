@@ -66,7 +66,11 @@ TOOL_reply_with_insertions() {
         # Only leaving the quotes hides a ! from history expansion.
         text=${text//\!/\"\\\!\"}
         ;;
-      *) if [[ $text ]]; then printf -v text %q "$text"; fi ;;
+      *)
+        if [[ $text ]]; then printf -v text %q "$text"; fi
+        # At the next Tab, bash would take a bare @ after \; or \{ for the start of a command.
+        if [[ $text != \$* ]]; then text=${text//@/\\@}; fi
+        ;;
     esac
 
     # Readline takes a quote at either end of a reply for the one that opens or closes the word.

@@ -1,7 +1,7 @@
 // Checks that text which looks like shell code arrives as it was written, and never runs.
 import io
 import random
-import tabwright { Choice, Command, Option, Value, compile }
+import tabwright { Choice, Command, Option, Value, compile, one_of }
 import ../tests/shell { Typing, check, run_bash, type_lines }
 
 const attacks: List<Text> = [
@@ -52,6 +52,7 @@ fn tool(words: [Text]) -> Command {
       Command { name: "choice{at}", arguments: [only] },
       Command { name: "attached{at}", options: [Option { names: ["--to"], takes: :value(only) }] },
       Command { name: "name{at}", subcommands: [Command { name: word, description, rest: only }] },
+      Command { name: "pair{at}", arguments: [one_of([word + "1z", word + "2z"])] },
       Command { name: "option{at}", options: [option] },
     ])
   }
@@ -69,6 +70,8 @@ fn typing(words: [Text]) -> List<Typing> {
           keys: "tool attached{at} --to={quote}\t",
           expected: "[attached{at}][--to={word}]",
         },
+        // The first Tab inserts the common prefix, and the second has to go on from there.
+        Typing { keys: "tool pair{at} {quote}\t2\t", expected: "[pair{at}][{word}2z]" },
         // The second Tab only works if the first one's text is read back as the subcommand.
         Typing { keys: "tool name{at} {quote}\t\t", expected: "[name{at}][{word}][{word}]" },
         Typing {
