@@ -10,6 +10,7 @@ const other_words: List<Text> = ["", "--", "--", "-", "--a", "-z", "a", "-ba", "
 
 pub fn sample_program(edit rng: Rng) -> Command { sample_command(edit rng, "tool", [], 3) }
 
+// allow(may-not-terminate): a command at depth 0 gets no subcommands.
 fn sample_command(edit rng: Rng, name: Str, inherited: List<Text>, depth: Int) -> Command {
   var command = Command { name, description: pick(edit rng, ["", "", "about it"]) }
   var visible = copy inherited, passed_down = copy inherited
