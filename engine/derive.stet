@@ -1,6 +1,9 @@
 // Derives the states that a partly typed command can be in.
 import ./description { Choice, Command, Option, Value }
-import ./tables { Menu, OptionRow, State, Subcommand, Tables, dead_end, intern, no_value }
+import ./tables {
+  Menu, OptionRow, State, Subcommand, Tables, are_sound, dead_end, has_ended, has_sound_links,
+  intern, no_value,
+}
 import ./validate { printable }
 
 // Rows are sorted and stored once, so that two states that differ only in the order in which the
@@ -14,6 +17,7 @@ type Builder {
   // do, which lets their states be merged.
   marks: Set<(Text, Int)>,
 }
+  claim are_sound(@states)
 
 // What a command gets from those above it. `declared` counts their options by name, including those
 // that it doesn't inherit.
@@ -21,6 +25,8 @@ type Scope { inherited: List<OptionRow>, declared: Map<Text, Int> }
 
 // The program has to have been validated.
 pub fn derive(program: Command) -> Tables {
+  claim are_sound(result.states)
+
   var builder = Builder {
     states: [State { value: no_value, next: none, menu: none }],
     options: Set(),
@@ -39,11 +45,16 @@ pub fn derive(program: Command) -> Tables {
 
 // Adds the states of a command and its subcommands, and returns the one just after its name.
 fn Builder.add_command(edit self, command: Command, scope: Scope) -> Size {
+  claim result < @states.size and @states.size >= old @states.size
+
   (rows, inner_scope) = @resolve_options(command, scope)
   options = rows.map(row => intern(edit @options, row))
 
   var subcommands = List<Subcommand>()
   for subcommand in command.subcommands {
+    invariant @states.size >= old @states.size
+    invariant every each in subcommands { each.target < @states.size }
+
     target = @add_command(subcommand, inner_scope)
     description = printable(subcommand.description)
     for word in subcommand.names() { subcommands.push(Subcommand { word, description, target }) }
@@ -61,6 +72,9 @@ fn Builder.add_places(
   options: List<Size>,
   take subcommands: List<Subcommand>,
 ) -> Size {
+  proved require every each in subcommands { each.target < @states.size }
+  claim result < @states.size and @states.size >= old @states.size
+
   var value: Size = no_value, next: Size? = dead_end, after_marker: Size = dead_end
   if command.rest is some(rest) {
     value = @add_value(rest)
@@ -69,6 +83,9 @@ fn Builder.add_places(
   }
 
   for argument in reverse command.arguments {
+    invariant @states.size >= old @states.size and has_ended(@states, after_marker)
+    invariant if next is some(id) { id < @states.size }
+
     next = @add_state(State { value, next, menu: Menu { options, subcommands: [], after_marker } })
     value = @add_value(argument)
     after_marker = @add_state(State { value, next: after_marker, menu: none })
@@ -120,6 +137,9 @@ fn apply_group(edit rows: List<OptionRow>, group: [Text]) {
 }
 
 fn Builder.add_state(edit self, take state: State) -> Size {
+  proved require has_sound_links(state, @states, @states.size)
+  claim result == old @states.size and @states == old @states + [old state]
+
   @states.push(state)
   @states.size - 1
 }

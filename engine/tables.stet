@@ -1,7 +1,6 @@
 // What a description is compiled to. Both the direct answers and the script come from these tables.
 import ./description { Value }
 
-// A state only refers to states that come before it.
 pub data Tables { states: List<State>, options: List<OptionRow>, values: List<Value>, start: Size }
 
 // A place in a command line.
@@ -41,8 +40,35 @@ pub const no_value = 0
 // that the description doesn't allow.
 pub const dead_end = 0
 
+// Whether the states begin with the dead end, and each has sound links to those before it.
+pub spec fn are_sound(states: [State]) -> Bool {
+  states.size > 0
+    and states[0].menu is none
+    and every id, state in states { has_sound_links(state, states, id) }
+}
+
+// Whether a state only leads to the first `count` states, and options never come back once they've
+// ended.
+pub spec fn has_sound_links(state: State, states: [State], count: Int) -> Bool {
+  (if state.next is some(next) { next < count })
+    and if state.menu is some(menu) {
+      menu.after_marker < count
+        and has_ended(states, menu.after_marker)
+        and every subcommand in menu.subcommands { subcommand.target < count }
+    } else {
+      if state.next is some(next) { has_ended(states, next) }
+    }
+}
+
+pub spec fn has_ended(states: [State], id: Int) -> Bool {
+  0 <= id < states.size and states[id].menu is none
+}
+
 // Returns the item's position in the set, after adding it if it's new.
 pub fn intern<T: Key + Copy + Owned>(edit items: Set<T>, item: T) -> Size {
+  claim result < items.size and items.keys()[result] == item
+  claim items.keys() == old items.keys() or items.keys() == old items.keys() + [item]
+
   if items.position(item) is some(position) { return position }
   items.add(item)
   items.size - 1
