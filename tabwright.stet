@@ -7,7 +7,7 @@ import ./engine/answer
 import ./engine/derive
 import ./engine/description
 import ./engine/merge
-import ./engine/tables { Tables }
+import ./engine/tables { Tables, are_sound }
 import ./engine/validate
 
 pub type Command = description.Command
@@ -31,6 +31,7 @@ pub type Completer {
   // How many states there were before equivalent ones were merged.
   pub readonly derived_state_count: Size,
 }
+  claim are_sound(@tables.states)
 
 // Fails if a word in the description can't be typed, or could mean two things.
 pub fn compile(program: Command) -> Completer fails Problem {

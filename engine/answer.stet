@@ -1,7 +1,10 @@
 // Answers a completion request from the tables.
-import ./cursor { Cursor, follow, read_options }
+import ./cursor {
+  Cursor, follow, is_marker_at, marks_are_never_forgotten, options_stay_ended, reached,
+  read_options,
+}
 import ./description { Paths, Value }
-import ./tables { Menu, OptionRow, Tables, dead_end }
+import ./tables { Menu, OptionRow, Tables, are_sound, dead_end }
 
 // `paths` is there if names from the disk may come next too, which only the shell looks up.
 pub data Answer { suggestions: List<Suggestion> = [], paths: PathRequest? = none }
@@ -18,10 +21,35 @@ pub data PathRequest { lead: Text, prefix: Text, paths: Paths }
 pub fn Answer.words(self) -> List<Text> { @suggestions.map(suggestion => suggestion.word) }
 
 pub fn answer(tables: Tables, words: [Text], partial: Str) -> Answer {
+  proved require are_sound(tables.states)
+
+  // After the marker, all that's suggested is an argument's own choices.
+  claim every at in 0..words.size {
+    if is_marker_at(tables, words, at) {
+      reached(tables, words) is some(end)
+        and has_only_choices(result, tables.values[tables.states[end.state].value])
+    }
+  } by {
+    if is_marker_at(tables, words, at) { options_stay_ended(tables, words, at) }
+  }
+
+  // No option is suggested if one that hides it was given at any point in the line.
+  claim every count in 0..=words.size {
+    if reached(tables, words[..count]) is some(earlier) {
+      reached(tables, words) is some(end)
+        and has_no_hidden_option(result, tables, end.state, earlier.given)
+    }
+  } by {
+    marks_are_never_forgotten(tables, words, count)
+  }
+
   suggest(tables, follow(tables, words), partial)
 }
 
 fn suggest(tables: Tables, cursor: Cursor, partial: Str) -> Answer {
+  claim has_no_hidden_option(result, tables, cursor.state, cursor.given)
+  claim if cursor.awaited is some(value) { has_only_choices(result, tables.values[value]) }
+
   if cursor.awaited is some(value) { return suggest_value(tables.values[value], "", partial) }
 
   state = tables.states[cursor.state]
@@ -51,12 +79,21 @@ fn suggest_option(tables: Tables, menu: Menu, given: List<Size>, partial: Str) -
 
 // Completes the value in a word such as --format=j or -fj.
 fn suggest_attached_value(tables: Tables, menu: Menu, given: List<Size>, partial: Str) -> Answer {
+  claim every suggestion in result.suggestions { suggestion.kind == :value }
+  claim if read_options(tables, menu, partial) is some(found) and result != (Answer {}) {
+    every at in 0..found.options.size { is_allowed_in_word(tables, found.options, at, given) }
+  }
+
   reading = read_options(tables, menu, partial) else return Answer {}
   :attached(value, at) = reading.ending else return Answer {}
 
   // A suggestion repeats the word's options, so each has to be allowed after those before it.
   var marks = copy given
-  for id in reading.options {
+  for done, id in reading.options {
+    invariant every mark in given { marks.has(mark) }
+    invariant every index in 0..done { marks.has(tables.options[reading.options[index]].mark) }
+    invariant every index in 0..done { is_allowed_in_word(tables, reading.options, index, given) }
+
     if is_hidden(tables.options[id], marks) { return Answer {} }
     marks.push(tables.options[id].mark)
   }
@@ -86,4 +123,32 @@ fn suggest_value(value: Value, lead: Str, prefix: Str) -> Answer {
     .map(each => Suggestion { word: lead + each.word, description: each.description, kind: :value })
 
   Answer { suggestions, paths: value.paths.map(paths => PathRequest { lead, prefix, paths }) }
+}
+
+spec fn has_only_choices(found: Answer, value: Value) -> Bool {
+  (if found.paths is some(request) { request.lead.size == 0 })
+    and every suggestion in found.suggestions {
+      suggestion.kind == :value and any choice in value.choices { choice.word == suggestion.word }
+    }
+}
+
+// Whether each option that's suggested is one of the state's, which none of the marks hides.
+spec fn has_no_hidden_option(found: Answer, tables: Tables, state: Size, marks: [Size]) -> Bool {
+  every suggestion in found.suggestions {
+    if suggestion.kind == :option {
+      tables.states.get(state)?.menu is some(menu) and any id in menu.options {
+        tables.options.get(id) is some(row)
+          and row.word == suggestion.word
+          and every mark in row.hidden_by { not marks.has(mark) }
+      }
+    }
+  }
+}
+
+// Whether one of a word's options is hidden neither by the marks nor by those before it in the
+// word.
+spec fn is_allowed_in_word(tables: Tables, options: [Size], at: Int, marks: [Size]) -> Bool {
+  every mark in tables.options[options[at]].hidden_by {
+    not marks.has(mark) and every before in 0..at { tables.options[options[before]].mark != mark }
+  }
 }

@@ -1,5 +1,5 @@
 // Follows the finished words of a command line through the tables.
-import ./tables { Menu, Tables, dead_end }
+import ./tables { Menu, Tables, are_sound, dead_end, has_ended }
 
 // Where a line has got to.
 pub data Cursor {
@@ -23,12 +23,41 @@ pub const marker = "--"
 pub fn looks_like_option(word: Str) -> Bool { word.starts_with("-") and word != "-" }
 
 pub fn follow(tables: Tables, words: [Text]) -> Cursor {
+  claim reached(tables, words) == result
+
   var cursor = Cursor { state: tables.start }
-  for word in words { cursor = step(tables, cursor, word) }
+  for at, word in words {
+    invariant reached(tables, words[..at]) == cursor
+
+    cursor = step(tables, cursor, word)
+  }
+
   cursor
 }
 
 pub fn step(tables: Tables, take cursor: Cursor, word: Str) -> Cursor {
+  // An option that needs a value and is given by its name waits for one.
+  claim if old cursor.awaited is none
+      and looks_like_option(word)
+      and word != marker
+      and not word.has('=')
+      and tables.states[old cursor.state].menu is some(menu)
+      and find_option(tables, menu, word.bytes) is some(id)
+      and tables.options[id].needs_value {
+    result.state == old cursor.state and result.awaited == tables.options[id].value
+  }
+
+  // A value changes nothing else, whatever it looks like.
+  claim if old cursor.awaited is not none {
+    result.state == old cursor.state and result.given == old cursor.given and result.awaited is none
+  }
+
+  // Each option that a word gives is remembered, and none is ever forgotten.
+  claim every mark in old cursor.given { result.given.has(mark) }
+  claim every id in options_in(tables, old cursor, word) {
+    result.given.has(tables.options[id].mark)
+  }
+
   if cursor.awaited is not none { return Cursor { ..cursor, awaited: none } }
 
   state = tables.states[cursor.state]
@@ -81,6 +110,61 @@ fn ending_without_value(tables: Tables, id: Size) -> Ending {
   if row.value is some(value) and row.needs_value { :awaits(value) } else { :complete }
 }
 
-fn find_option(tables: Tables, menu: Menu, name: [u8]) -> Size? {
+pub fn find_option(tables: Tables, menu: Menu, name: [u8]) -> Size? {
   menu.options.first_where(id => tables.options[id].word.bytes == name)
+}
+
+// The options that a word gives when it comes at the cursor.
+pub fn options_in(tables: Tables, cursor: Cursor, word: Str) -> List<Size> {
+  if cursor.awaited is not none or word == marker or not looks_like_option(word) { return [] }
+  menu = tables.states[cursor.state].menu else return []
+  read_options(tables, menu, word)?.options else []
+}
+
+// Where `follow` gets to, in a form that suits induction. It's none if a step panics.
+pub spec fn reached(tables: Tables, words: [Text]) -> Cursor? {
+  last = words.last() else return Cursor { state: tables.start }
+  before = try reached(tables, words[..words.size - 1])
+  step_if_returns(tables, before, last)
+}
+
+pub fn step_if_returns(tables: Tables, cursor: Cursor, word: Str) -> Cursor? {
+  step(tables, cursor, word)
+}
+
+// Whether the word at this position is the marker, and not an option's value.
+pub spec fn is_marker_at(tables: Tables, words: [Text], at: Int) -> Bool {
+  0 <= at < words.size
+    and words[at] == marker
+    and reached(tables, words[..at]) is some(before)
+    and before.awaited is none
+}
+
+pub proof fn options_stay_ended(tables: Tables, words: [Text], at: Int) {
+  require are_sound(tables.states), is_marker_at(tables, words, at)
+  claim if reached(tables, words) is some(end) {
+    has_ended(tables.states, end.state) and end.awaited is none
+  }
+
+  decreases words.size
+
+  if at < words.size - 1 {
+    prove words[..words.size - 1][..at] == words[..at]
+    options_stay_ended(tables, words[..words.size - 1], at)
+  }
+}
+
+pub proof fn marks_are_never_forgotten(tables: Tables, words: [Text], count: Int) {
+  require 0 <= count <= words.size
+  claim if reached(tables, words[..count]) is some(earlier)
+      and reached(tables, words) is some(end) {
+    every mark in earlier.given { end.given.has(mark) }
+  }
+
+  decreases words.size
+
+  if count < words.size {
+    prove words[..words.size - 1][..count] == words[..count]
+    marks_are_never_forgotten(tables, words[..words.size - 1], count)
+  }
 }

@@ -112,7 +112,7 @@ fn Builder.resolve_options(edit self, command: Command, scope: Scope) -> (List<O
   }
 
   rows.sort_by(row => row.word[..])
-  for group in command.exclusive { apply_group(edit rows, group) }
+  for group in command.exclusive { rows = with_group(rows, group) }
   inherited = rows.filter(row => not local_marks.has(row.mark))
   (rows, Scope { inherited, declared })
 }
@@ -126,14 +126,41 @@ fn Builder.option_rows(edit self, option: Option, mark: Size) -> List<OptionRow>
 }
 
 // Has each option that the group names hide the others, under all of their names.
-fn apply_group(edit rows: List<OptionRow>, group: [Text]) {
-  members = rows.filter(row => group.has(row.word)).map(row => row.mark)
-  for edit row in rows {
-    mark = row.mark
-    if members.has(mark) {
-      row.hidden_by = Set.of(row.hidden_by + members.filter(other => other != mark)).keys().sorted()
+fn with_group(rows: [OptionRow], group: [Text]) -> List<OptionRow> {
+  claim result.size == rows.size
+  claim every at, row in rows {
+    result[at] == (OptionRow { ..row, hidden_by: result[at].hidden_by })
+      and every mark in row.hidden_by { result[at].hidden_by.has(mark) }
+  }
+
+  claim every a in rows {
+    every b in rows {
+      if group.has(a.word) and group.has(b.word) and a.mark != b.mark {
+        every row in result {
+          if row.mark == a.mark { row.hidden_by.has(b.mark) }
+        }
+      }
     }
   }
+
+  members = rows.filter(row => group.has(row.word)).map(row => row.mark)
+  prove every row in rows {
+    if group.has(row.word) { members.has(row.mark) }
+  }
+
+  rows.map(row => with_rivals(row, members))
+}
+
+fn with_rivals(row: OptionRow, members: [Size]) -> OptionRow {
+  claim result == (OptionRow { ..row, hidden_by: result.hidden_by })
+  claim every mark in row.hidden_by { result.hidden_by.has(mark) }
+  claim if members.has(row.mark) {
+    every mark in members { mark == row.mark or result.hidden_by.has(mark) }
+  }
+
+  if not members.has(row.mark) { return row }
+  rivals = members.filter(mark => mark != row.mark)
+  OptionRow { ..row, hidden_by: Set.of(row.hidden_by + rivals).keys().sorted() }
 }
 
 fn Builder.add_state(edit self, take state: State) -> Size {
