@@ -45,10 +45,6 @@ proof fn escaped_text_is_spelled(text: [u8]) {
     spec rest = text[at + 1..]
     spec tail = rest.replace("'", `'\''`) + ['\'']
     escaped_text_is_spelled(rest)
-    prove spells(['\'', '\\', '\'', '\''] + tail, ['\''] + rest, true) by {
-      unfold spells(['\'', '\\', '\'', '\''] + tail, ['\''] + rest, true) 4
-    }
-
     plain_bytes_are_spelled(text[..at], ['\'', '\\', '\'', '\''] + tail, ['\''] + rest)
   } else {
     plain_bytes_are_spelled(text, ['\''], [])

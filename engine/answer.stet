@@ -90,7 +90,6 @@ fn suggest_attached_value(tables: Tables, menu: Menu, given: List<Size>, partial
   // A suggestion repeats the word's options, so each has to be allowed after those before it.
   var marks = copy given
   for done, id in reading.options {
-    invariant every mark in given { marks.has(mark) }
     invariant every index in 0..done { marks.has(tables.options[reading.options[index]].mark) }
     invariant every index in 0..done { is_allowed_in_word(tables, reading.options, index, given) }
 

@@ -128,6 +128,7 @@ pub spec fn reached(tables: Tables, words: [Text]) -> Cursor? {
   step_if_returns(tables, before, last)
 }
 
+// To a proof, an optional result is none if the call doesn't return, so `reached` can call this.
 pub fn step_if_returns(tables: Tables, cursor: Cursor, word: Str) -> Cursor? {
   step(tables, cursor, word)
 }
@@ -148,10 +149,7 @@ pub proof fn options_stay_ended(tables: Tables, words: [Text], at: Int) {
 
   decreases words.size
 
-  if at < words.size - 1 {
-    prove words[..words.size - 1][..at] == words[..at]
-    options_stay_ended(tables, words[..words.size - 1], at)
-  }
+  if at < words.size - 1 { options_stay_ended(tables, words[..words.size - 1], at) }
 }
 
 pub proof fn marks_are_never_forgotten(tables: Tables, words: [Text], count: Int) {
@@ -164,7 +162,6 @@ pub proof fn marks_are_never_forgotten(tables: Tables, words: [Text], count: Int
   decreases words.size
 
   if count < words.size {
-    prove words[..words.size - 1][..count] == words[..count]
     marks_are_never_forgotten(tables, words[..words.size - 1], count)
   }
 }

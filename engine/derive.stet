@@ -52,7 +52,6 @@ fn Builder.add_command(edit self, command: Command, scope: Scope) -> Size {
 
   var subcommands = List<Subcommand>()
   for subcommand in command.subcommands {
-    invariant @states.size >= old @states.size
     invariant every each in subcommands { each.target < @states.size }
 
     target = @add_command(subcommand, inner_scope)
@@ -83,9 +82,6 @@ fn Builder.add_places(
   }
 
   for argument in reverse command.arguments {
-    invariant @states.size >= old @states.size and has_ended(@states, after_marker)
-    invariant if next is some(id) { id < @states.size }
-
     next = @add_state(State { value, next, menu: Menu { options, subcommands: [], after_marker } })
     value = @add_value(argument)
     after_marker = @add_state(State { value, next: after_marker, menu: none })
@@ -144,10 +140,6 @@ fn with_group(rows: [OptionRow], group: [Text]) -> List<OptionRow> {
   }
 
   members = rows.filter(row => group.has(row.word)).map(row => row.mark)
-  prove every row in rows {
-    if group.has(row.word) { members.has(row.mark) }
-  }
-
   rows.map(row => with_rivals(row, members))
 }
 
