@@ -2,12 +2,12 @@
 # time or use it as an index. They share their callers' local variables.
 
 # Answers a request, which is the partly typed word and then the finished ones. It sets
-# `suggestions` and `descriptions`. If paths may come next, it sets `path_value` to their row in the
-# table of values, along with `path_lead` and `path_prefix`.
+# `suggestions` and `descriptions`. If paths may come next, it sets `path_kind` to files or folders,
+# along with `path_endings`, `path_lead` and `path_prefix`.
 TOOL_answer() {
   local LC_ALL=C IFS=' ' partial=$1 word
   local state=$TOOL_start awaited= given=() option read_options attached_at
-  suggestions=() descriptions=() path_value= path_lead= path_prefix=
+  suggestions=() descriptions=() path_kind= path_endings= path_lead= path_prefix=
 
   for word in "${@:2}"; do TOOL_step "$word"; done
 
@@ -138,7 +138,8 @@ TOOL_suggest_value() {
 }
 
 TOOL_ask_for_paths() {
-  if [[ ${TOOL_value_paths[$1]} ]]; then path_value=$1 path_lead=$2 path_prefix=$3; fi
+  path_kind=${TOOL_value_paths[$1]} path_endings=${TOOL_value_endings[$1]}
+  path_lead=$2 path_prefix=$3
 }
 
 TOOL_suggest() {

@@ -1,22 +1,26 @@
-# Splits `line` as bash would, but without expanding anything. COMP_WORDS won't do, since it keeps
+# Splits `line` as bash would, but without running anything. COMP_WORDS won't do, since it keeps
 # quotes and breaks words at = and :. This sets:
-#   words      the finished words, without quotes or redirections
-#   partial    the word at the end of the line, without quotes
-#   kept       the start of `partial` that Readline leaves in place when it inserts a reply
-#   open       the character that would close what's still open, such as a quote, or - if nothing is
-#   expands    if `partial` has an expansion, so that its real text isn't known
-#   is_target  if `partial` is the target of a redirection
+#   words       the finished words, without quotes or redirections
+#   partial     the word at the end of the line, without quotes
+#   kept        the start of `partial` that stays as it was typed
+#   echoed      as much of that typing as Readline replaces, which a reply has to repeat
+#   open        the character that would close what's still open, such as a quote, or else -
+#   is_unknown  if `partial` has an expansion that this can't work out
+#   is_target   if `partial` is the target of a redirection
 # It fails after a \' in a $'...' string, which makes Readline lose track of what's quoted.
 TOOL_split_line() {
-  local at char next closers=- has_word= before_quote=
-  words=() partial= kept= expands= is_target=
+  local at char next closers=- has_word= kept_end=0 after_break=0 after_quote=0
+  words=() partial= kept= is_unknown= is_target=
 
   for ((at = 0; at < ${#line}; at++)); do
     char=${line:at:1} next=${line:at+1:1} open=${closers: -1}
 
     # A $ in `closers` stands for the end of a $'...' string.
     case $open$char in
-      "''" | '""' | '``' | '))' | '}}' | "\$'") closers=${closers%?} ;;
+      "''" | '""' | '``' | '))' | '}}' | "\$'")
+        closers=${closers%?}
+        TOOL_keep_so_far
+        ;;
       \'?) partial+=$char ;;
       ?\\)
         ((++at))
@@ -26,18 +30,14 @@ TOOL_split_line() {
         partial+=$next
         ;;
       \$?) partial+=$char ;;
-      ?\`) partial+=$char expands=1 closers+=$char ;;
-      ?\$)
-        partial+=$char expands=1
-        case $open$next in
-          ?\() closers+=')' && ((++at)) ;;
-          ?\{) closers+='}' && ((++at)) ;;
-          [^\"]\') closers+='$' && ((++at)) ;;
-        esac
-        ;;
+      ?\`) partial+=$char is_unknown=1 closers+=$char ;;
+      ?\$) TOOL_read_dollar ;;
       \"?) partial+=$char ;;
-      ?[\'\"]) before_quote=$partial closers+=$char ;;
-      ?\() partial+=$char expands=1 closers+=')' ;;
+      ?[\'\"])
+        closers+=$char after_quote=$((at + 1))
+        TOOL_keep_so_far
+        ;;
+      ?\() partial+=$char is_unknown=1 closers+=')' ;;
       -[$' \t\n'])
         TOOL_end_word
         continue
@@ -45,32 +45,67 @@ TOOL_split_line() {
       -[\<\>])
         # Before a parenthesis this starts a process substitution, which is an ordinary word.
         if [[ $next != \( ]]; then
-          if [[ $partial != *[^0-9]* && ! $is_target ]]; then has_word= partial=; fi
+          if [[ $partial != *[^0-9]* && ! $is_target ]]; then has_word=; fi
+          if [[ $next == [\&\|] ]]; then ((++at)); fi
           TOOL_end_word
           is_target=1
-          if [[ $next == [\&\|] ]]; then ((++at)); fi
           continue
         fi
         ;;
       -\~)
-        if [[ ! $has_word || $partial == *= ]]; then expands=1; fi
-        partial+=$char
+        if [[ $next == / && (! $has_word || $partial == *=) ]]; then
+          partial+=${HOME-}/ at=$((at + 1))
+          TOOL_keep_so_far
+        else
+          partial+=$char
+        fi
         ;;
       *)
-        partial+=$char
         # Readline replaces what follows the last break, and an @ along with it.
-        if [[ $open == - && ${COMP_WORDBREAKS-} == *"$char"* ]]; then kept=${partial%@}; fi
+        if [[ $open == - && ${COMP_WORDBREAKS-} == *"$char"* ]]; then
+          if [[ $char == @ ]]; then
+            kept=$partial after_break=$at
+          else
+            kept=$partial$char after_break=$((at + 1))
+          fi
+          kept_end=$after_break
+        fi
+        partial+=$char
         ;;
     esac
     has_word=1
   done
 
   open=${closers: -1}
-  if [[ $open != - ]]; then kept=$before_quote; fi
+  if [[ $open != - ]]; then after_break=$after_quote; fi
+  if [[ ! $is_unknown ]]; then echoed=${line:after_break:kept_end-after_break}; fi
+}
+
+# Looks up a plain $NAME that's followed by a / or a ", and skips the start of any other expansion.
+TOOL_read_dollar() {
+  local name=${line:at+1}
+  name=${name%%[^a-zA-Z0-9_]*}
+  if [[ $name == [a-zA-Z_]* && ${line:at+1+${#name}:1} == [/\"] ]]; then
+    partial+=${!name-} at=$((at + ${#name}))
+    TOOL_keep_so_far
+    return 0
+  fi
+
+  partial+=$char is_unknown=1
+  case $open$next in
+    ?\() closers+=')' at=$((at + 1)) ;;
+    ?\{) closers+='}' at=$((at + 1)) ;;
+    [^\"]\') closers+='$' at=$((at + 1)) ;;
+  esac
+}
+
+TOOL_keep_so_far() {
+  kept=$partial kept_end=$((at + 1))
 }
 
 TOOL_end_word() {
   if [[ $has_word && ! $is_target ]]; then words+=("$partial"); fi
   if [[ $has_word ]]; then is_target=; fi
-  has_word= partial= kept= expands=
+  has_word= partial= is_unknown= after_break=$((at + 1))
+  TOOL_keep_so_far
 }

@@ -1,4 +1,5 @@
 # Adds the paths that TOOL_answer asked for to `suggestions`, and their last parts to `labels`.
+# Bash's own completion of paths won't do, since it can leave a $ in a file's name unquoted.
 TOOL_suggest_paths() {
   local path paths name
   mapfile -d '' -t paths < <(TOOL_print_paths)
@@ -31,7 +32,7 @@ TOOL_print_paths() (
       continue
     elif [[ -d $path ]]; then
       printf '%s/\0' "$path"
-    elif [[ ${TOOL_value_paths[path_value]} == files ]] && TOOL_has_ending "$path"; then
+    elif [[ $path_kind == files ]] && TOOL_has_ending "$path"; then
       printf '%s\0' "$path"
     fi
   done
@@ -39,16 +40,8 @@ TOOL_print_paths() (
 
 TOOL_has_ending() {
   local id
-  for id in ${TOOL_value_endings[path_value]}; do
+  for id in $path_endings; do
     [[ $1 != *"${TOOL_ending[id]}" ]] || return 0
   done
-  [[ ! ${TOOL_value_endings[path_value]} ]]
-}
-
-# Bash knows how to complete a path that has a ~ or a variable in it.
-TOOL_leave_paths_to_bash() {
-  case ${TOOL_value_paths[path_value]} in
-    files) compopt -o bashdefault -o default ;;
-    folders) compopt -o dirnames ;;
-  esac
+  [[ ! $path_endings ]]
 }

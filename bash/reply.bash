@@ -10,24 +10,19 @@ TOOL_complete() {
 }
 
 TOOL_reply() {
-  local line=${COMP_LINE:0:COMP_POINT} words partial kept open expands is_target
-  local suggestions descriptions labels path_value path_lead path_prefix
+  local line=${COMP_LINE:0:COMP_POINT} words partial kept echoed open is_unknown is_target
+  local suggestions=() descriptions=() labels path_kind path_endings= path_lead= path_prefix
   COMPREPLY=()
 
-  TOOL_split_line || return 0
+  if ! TOOL_split_line || [[ $is_unknown ]]; then return 0; fi
   if [[ $is_target ]]; then
-    compopt -o default
-    return 0
-  fi
-
-  TOOL_answer "$partial" "${words[@]:1}"
-  if [[ $expands ]]; then
-    if [[ $path_value ]]; then TOOL_leave_paths_to_bash; fi
-    return 0
+    path_kind=files path_prefix=$partial
+  else
+    TOOL_answer "$partial" "${words[@]:1}"
   fi
 
   labels=("${suggestions[@]}")
-  if [[ $path_value ]]; then TOOL_suggest_paths; fi
+  if [[ $path_kind ]]; then TOOL_suggest_paths; fi
 
   # Type 63 asks for a list to show.
   if [[ ${COMP_TYPE-} == 63 ]] && TOOL_reply_with_listing; then return 0; fi
@@ -72,6 +67,7 @@ TOOL_reply_with_insertions() {
         if [[ $text != \$* ]]; then text=${text//@/\\@}; fi
         ;;
     esac
+    text=$echoed$text
 
     # Readline takes a quote at either end of a reply for the one that opens or closes the word.
     if [[ $open != - && $text == "$open"* ]]; then text=$open$text; fi

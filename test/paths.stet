@@ -18,7 +18,7 @@ fn tool() -> Command {
 const make_files = """
   mkdir -p work/\{docs,'my src',odd,only}; cd work
   touch app.toml app.txt Apple.toml docs/\{one.md,two.md,.secret} dots.txt 'my src/main file.c'
-  touch odd/\{'a$(>ran)','b`>ran`',"c';>ran;'",'d";>ran;"',$'e\\n>ran','f*','g!!'}
+  touch odd/\{'a$(>ran)','b`>ran`',"c';>ran;'",'d";>ran;"',$'e\\n>ran','f*','g!!','h$x'}
   touch 'twin;x' only/-x.toml
   """
 
@@ -39,6 +39,10 @@ const lines: List<(Text, Text)> = [
   ("tool ~/docs/o\t)\u{1}(HOME=h; ", "[h/docs/one.md]"),
   ("tool -C ~/do\t)\u{1}(HOME=h; ", "[-C][h/docs/]"),
   ("tool $HOME/docs/t\t)\u{1}(HOME=h; ", "[h/docs/two.md]"),
+  ("tool --config=~/a\t", "[--config=~/app.toml]"),
+  ("tool $HOME\t)\u{1}(HOME=h; ", "[h]"),
+  ("tool $(echo docs)/o\t", "[docs/o]"),
+  ("tool < odd/h\tH\t", "[HEAD]"),
   // A choice that's also a file's name counts as one reply, which Readline may insert from a list.
   ("tool twz\t\u{8}\u{1b}?\t", "[twin;x]"),
   ("cd only; tool", "[]"),
@@ -49,9 +53,14 @@ const lines: List<(Text, Text)> = [
 
 fn typing() -> List<Typing> {
   var all = lines.map(((keys, expected)) => Typing { keys, expected })
-  for name in ["a$(>ran)", "b`>ran`", "c';>ran;'", "d\";>ran;\"", "e\\n>ran", "f*", "g!!"] {
+  for name in ["a$(>ran)", "b`>ran`", "c';>ran;'", "d\";>ran;\"", "e\\n>ran", "f*", "g!!", "h$x"] {
     for quote in ["", "'", "\""] {
       all.push(Typing { keys: "tool {quote}odd/{name[..1]}\t", expected: "[odd/{name}]" })
+    }
+
+    for home in ["~/", "~/'", "$HOME/", "\"$HOME/", "\"$HOME\"/"] {
+      keys = "tool {home}odd/{name[..1]}\t)\u{1}(HOME=h; "
+      all.push(Typing { keys, expected: "[h/odd/{name}]" })
     }
   }
 

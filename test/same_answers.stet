@@ -16,9 +16,7 @@ const ask_code = """
   ask() \{
     _tabwright_tool__answer "$@"
     for at in "$\{!suggestions[@]}"; do printf '[%s|%s]' "$\{suggestions[at]}" "$\{descriptions[at]}"; done
-    if [[ $path_value ]]; then
-      printf '%s|%s|%s' "$\{_tabwright_tool__value_paths[path_value]}" "$path_lead" "$path_prefix"
-    fi
+    if [[ $path_kind ]]; then printf '%s|%s|%s' "$path_kind" "$path_lead" "$path_prefix"; fi
     echo
   }
   """
