@@ -12,3 +12,18 @@
 4. A description or a candidate value never runs as shell code: not when the script is loaded, not on Tab, and not when the completed line is entered.
 5. Merging states never changes an answer.
 6. The script suggests what the package's direct answer says, so an author's tests tell the truth.
+
+## Other rules
+- A subcommand is only recognized before its parent's first argument and before `--`. There it wins over a choice with the same name.
+- A subcommand can't declare an option name that it inherits. It can reuse one that it doesn't inherit, and the two are different options.
+- A group applies to its command and all below it. An option that isn't inherited still excludes inherited ones after a subcommand.
+- An option that isn't repeatable isn't suggested again under any of its names. One that's hidden is still read if the user types it.
+- Choices are suggestions, and any other word is accepted in their place. An argument's choice that begins with `-` is only suggested after `--`.
+- Before `--`, any word that begins with `-` is an option, apart from `-` itself. So a negative number there ends the suggestions, unless it's an option's value.
+- A word is read as a whole name first, then as `name=value`, and then as a cluster of one-letter ASCII options. Abbreviations aren't recognized.
+- A partial word that begins some option's name is completed as a name, and never as an attached value.
+- Suggestions are sorted by their bytes, with subcommands first. A control character in a description becomes a space.
+- Folders are suggested along with files. Hidden files need their dot to be typed, and a name that begins with `-` gets `./` unless the dash was typed.
+- The script looks up `~/`, and a `$NAME` that's followed by `/` or `"`. Any other expansion counts as one unknown word, and isn't completed.
+- A redirection isn't an argument, and its target is completed as any file. Bash itself doesn't call the script after `2>&1`, `&>` or an unquoted backtick.
+- Nothing is suggested after a `\'` inside `$'…'`, since Readline would add a stray quote.
