@@ -49,11 +49,50 @@ TOOL_reply_with_listing() {
 }
 
 # Replies with text that Readline puts in the line as it is, so it's quoted to suit the place.
+#
+# Given several replies, Readline inserts what they have in common. So the suggestions' common
+# prefix is quoted apart from their tails, and the replies are made to differ right after it.
 TOOL_reply_with_insertions() {
-  local word text char
+  local word text start common=${suggestions[0]-} quoted tails
   COMPREPLY=()
   for word in "${suggestions[@]}"; do
-    text=${word#"$kept"}
+    while [[ $word != "$common"* ]]; do common=${common%?}; done
+  done
+
+  TOOL_quote "${common#"$kept"}" "${suggestions[@]#"$common"}"
+  start=$echoed${quoted[0]} tails=("${quoted[@]:1}")
+
+  # The backslash of \( and \[ would be inserted alone, unless empty quotes come before one of them.
+  if TOOL_tails_begin_alike; then
+    if [[ $open == - ]]; then tails[0]="''${tails[0]}"; else tails[0]=$open$open${tails[0]}; fi
+  fi
+
+  for text in "${tails[@]}"; do
+    text=$start$text
+
+    # Readline takes a quote at either end of a reply for the one that opens or closes the word.
+    if [[ $open != - && $text == "$open"* ]]; then text=$open$text; fi
+    if [[ $open != - && $text == *"$open" ]]; then text+=$open; fi
+    COMPREPLY+=("$text")
+  done
+}
+
+# Readline can be set to take A for a, and - for _, so those count as alike too.
+TOOL_tails_begin_alike() {
+  local tail first=${tails[0]-}
+  first=${first:0:1}
+  [[ $first ]] || return 1
+  for tail in "${tails[@]}"; do
+    tail=${tail:0:1}
+    [[ ${tail,} == "${first,}" || $tail$first == [-_][-_] ]] || return 1
+  done
+}
+
+# Sets `quoted` to the arguments, as they have to be typed inside what's `open`.
+TOOL_quote() {
+  local text char
+  quoted=()
+  for text; do
     case $open in
       \') text=${text//\'/\'\\\'\'} ;;
       \")
@@ -67,12 +106,7 @@ TOOL_reply_with_insertions() {
         if [[ $text != \$* ]]; then text=${text//@/\\@}; fi
         ;;
     esac
-    text=$echoed$text
-
-    # Readline takes a quote at either end of a reply for the one that opens or closes the word.
-    if [[ $open != - && $text == "$open"* ]]; then text=$open$text; fi
-    if [[ $open != - && $text == *"$open" ]]; then text+=$open; fi
-    COMPREPLY+=("$text")
+    quoted+=("$text")
   done
 }
 

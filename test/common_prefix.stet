@@ -1,0 +1,88 @@
+// Presses Tab where several candidates fit. Readline inserts what their replies have in common, and
+// that mustn't end in the middle of an escape.
+import io
+import tabwright { Command, compile, file, one_of }
+import ../tests/shell { Typing, run_bash, type_lines }
+
+// The characters that mean something to bash or Readline, and two that don't.
+const marks = "'\"\\$`!&;|<>()[]\{}*?~#=:@^, aé"
+const prefixes: List<Text> = ["x", "", "x y", "x'", "x!"]
+
+// What a person would type for the character, after this opening quote.
+fn typed(char: Char, quote: Str) -> Text {
+  match (quote, char) {
+    ("", 'a' | 'é') => "{char}"
+    ("", _) | ("\"", '"' | '\\' | '$' | '`') => "\\{char}"
+    ("\"", '!') => `"\!"`
+    ("'", '\'') => `'\''`
+    else => "{char}"
+  }
+}
+
+// Tries two choices that first differ at `first` and at each other mark.
+fn complete_choices(folder: Path, first: Char, others: [Char]) {
+  var program = Command { name: "tool" }, lines = List<Typing>()
+  for at, second in others {
+    prefix = prefixes[at % prefixes.size]
+    wanted = "{prefix}{second}2"
+    program.subcommands.push(Command { name: "{at}", rest: one_of(["{prefix}{first}1", wanted]) })
+    for quote in ["", "'", "\""] {
+      lines.extend([
+        // A backslash that was left over would quote what's typed next.
+        Typing { keys: "tool {at} {quote}\t{quote}''", expected: "[{at}][{prefix}]" },
+        Typing {
+          keys: "tool {at} {quote}\t{typed(second, quote)}\t",
+          expected: "[{at}][{wanted}]",
+        },
+      ])
+    }
+  }
+
+  _ = type_lines(folder, compile(program).bash_script(), "", lines)
+}
+
+const make_files = """
+  mkdir -p work; cd work
+  touch 'Report (1).pdf' 'Report [old].pdf' $'line\\n1' $'line\\n2' $'tab\\t' $'tab\\n' $'end1\\n' $'end2\\n'
+  touch 'xA(' 'xa[' 'y-(' 'y_[' z 'z(' 'z['
+  """
+
+const file_lines: List<(Text, Text)> = [
+  ("tool R\t", "[Report ]"),
+  ("tool R\t\\(\t", "[Report (1).pdf]"),
+  ("tool R\t\t\t\\[\t", "[Report [old].pdf]"),
+  ("tool z\t\\[\t", "[z[]"),
+  // A name with a control character is written as $'...', which has to be closed.
+  ("tool l\t2", "[line\\n2]"),
+  ("tool t\t", "[tab]"),
+  ("tool e\t2\t", "[end2\\n]"),
+  // Readline can be set to take A for a, and - for _, as it looks for what's in common.
+  ("tool x\ta\t", "[xa[]"),
+  ("tool y\t_\t", "[y_[]"),
+  // Ctrl-N inserts each candidate in turn, and Alt-* inserts them all.
+  ("tool R\u{e}", "[Report (1).pdf]"),
+  ("tool R\u{e}\u{e}", "[Report [old].pdf]"),
+  ("tool R\u{e}\u{e}\u{e}", "[Report ]"),
+  ("tool R\u{1b}*", "[Report (1).pdf][Report [old].pdf]"),
+]
+
+fn complete_files(folder: Path, settings: [Str]) {
+  _ = run_bash(folder, make_files)
+  script = compile(Command { name: "tool", rest: file() }).bash_script()
+  setup = `bind '"\C-n": menu-complete'` + settings.map(name => " 'set {name} on'").join("")
+  _ = type_lines(folder, script, setup, file_lines.map(((keys, expected)) => Typing {
+    keys,
+    expected,
+  }))
+}
+
+fn main() {
+  io.with_temp_folder(folder => {
+    complete_files(folder, [])
+    complete_files(folder, ["show-all-if-ambiguous"])
+    complete_files(folder, ["completion-ignore-case", "completion-map-case"])
+
+    chars = marks.char_list()
+    for at, first in chars { complete_choices(folder, first, chars[at + 1..]) }
+  })
+}
