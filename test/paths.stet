@@ -8,6 +8,7 @@ fn tool() -> Command {
     name: "tool",
     options: [
       Option { names: ["-c", "--config"], takes: :value(file([".toml", ".yaml"])) },
+      Option { names: ["-e"], takes: :value(file(["*", "$(>ran)", "[x]"])) },
       Option { names: ["-C"], takes: :value(folder()) },
       Option { names: ["-m"], takes: :value(anything()) },
     ],
@@ -19,7 +20,7 @@ const make_files = """
   mkdir -p work/\{docs,'my src',odd,only}; cd work
   touch app.toml app.txt Apple.toml docs/\{one.md,two.md,.secret} dots.txt 'my src/main file.c'
   touch odd/\{'a$(>ran)','b`>ran`',"c';>ran;'",'d";>ran;"',$'e\\n>ran','f*','g!!','h$x'}
-  touch 'twin;x' only/-x.toml
+  touch 'twin;x' only/-x.toml deploy.yaml deploy.yaml.bak
   """
 
 const lines: List<(Text, Text)> = [
@@ -28,6 +29,11 @@ const lines: List<(Text, Text)> = [
   ("tool --config=a\t", "[--config=app.toml]"),
   ("tool -ca\t", "[-capp.toml]"),
   ("tool -c do\t", "[-c][docs/]"),
+  ("tool -c dep\t", "[-c][deploy.yaml]"),
+  // An ending is plain text, and neither a pattern nor code.
+  ("tool -e odd/a\t", "[-e][odd/a$(>ran)]"),
+  ("tool -e odd/f\t", "[-e][odd/f*]"),
+  ("tool -e odd/h\t", "[-e][odd/h]"),
   ("tool -C do\t\t", "[-C][docs/]"),
   ("tool -m ap\t", "[-m][ap]"),
   ("tool my\t\t", "[my src/main file.c]"),

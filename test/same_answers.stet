@@ -1,22 +1,32 @@
-// Checks that the script gives the same answers as the package, for random programs and lines.
+// Checks that the script gives the same answers as the package, for random programs and lines. Each
+// shell loads the scripts of several programs, which mustn't disturb each other.
 import io
-import random
+import random { Rng }
 import shlex
-import tabwright { Answer, compile }
+import tabwright { Answer, Command, Completer, compile }
 import ../tests/samples { sample_line, sample_program }
 import ../tests/shell { check, run_bash }
 
-const program_count = 300
+const shell_count = 50
 const lines_per_program = 40
 
-// Prints an answer on one line, as `show` does.
+// These would clash if the scripts' own names were made from them carelessly.
+const program_names: List<Text> = ["tool", "tool-x", "tool_x", "tool_2dx", "tool__state", "TOOL_"]
+
+// Prints a program's answer on one line, as `show` does. It finds the program's functions by what
+// bash would call on Tab.
 const ask_code = """
   set -eu
-  source ./tool.bash
+  for script in ./*.completion; do source "$script"; done
+  declare -A prefixes
+  while read -r _ _ function program; do prefixes[$program]=$\{function%complete}; done < <(complete -p)
+
   ask() \{
-    _tabwright_tool__answer "$@"
+    local -n endings=$\{prefixes[$1]}ending
+    "$\{prefixes[$1]}answer" "$\{@:2}"
     for at in "$\{!suggestions[@]}"; do printf '[%s|%s]' "$\{suggestions[at]}" "$\{descriptions[at]}"; done
     if [[ $path_kind ]]; then printf '%s|%s|%s' "$path_kind" "$path_lead" "$path_prefix"; fi
+    for at in $path_endings; do printf '<%s>' "$\{endings[at]}"; done
     echo
   }
   """
@@ -26,38 +36,52 @@ fn show(answer: Answer) -> Text {
   if answer.paths is some(request) {
     kind = if request.paths is :folders { "folders" } else { "files" }
     line.add("{kind}|{request.lead}|{request.prefix}")
+    if request.paths is :files(endings) { line.add(endings.map(each => "<{each}>").join("")) }
   }
 
   line
 }
 
-// Returns how many of the answers suggested something.
-fn compare(folder: Path, seed: Int) -> Int {
-  var rng = random.new(u64(seed))
-  completer = compile(sample_program(edit rng))
-  io.save("{folder}/tool.bash", completer.bash_script(), durable: false)
+// A call of `ask`, and what it should print.
+data Request { code: Text, expected: Text }
 
-  var requests = List<Text>(), expected = List<Text>()
-  for _ in 0..lines_per_program {
-    (words, partial) = sample_line(edit rng, completer)
-    requests.push("ask " + ([partial] + words).map(word => shlex.quote(word)).join(" "))
-    expected.push(show(completer.complete(words, partial)))
+fn sample_request(edit rng: Rng, name: Text, completer: Completer) -> Request {
+  (words, partial) = sample_line(edit rng, completer)
+  Request {
+    code: "ask " + ([name, partial] + words).map(word => shlex.quote(word)).join(" "),
+    expected: show(completer.complete(words, partial)),
+  }
+}
+
+// Returns the answers, once they've been found to agree.
+fn compare(folder: Path, seed: Int) -> List<Text> {
+  var rng = random.new(u64(seed)), requests = List<Request>()
+  for at, name in program_names {
+    completer = compile(Command { ..sample_program(edit rng), name })
+    io.save("{folder}/{at}.completion", completer.bash_script(), durable: false)
+    for _ in 0..lines_per_program { requests.push(sample_request(edit rng, name, completer)) }
   }
 
-  printed = run_bash(folder, "{ask_code}\n{requests.join("\n")}\n")
+  rng.shuffle(edit requests)
+  printed = run_bash(folder, "{ask_code}\n{requests.map(each => each.code).join("\n")}\n")
   found = printed.lines()
-  for at, request in requests { check("seed {seed}: {request}", found[at], expected[at]) }
-  expected.count(line => not line.is_empty())
+  for at, request in requests {
+    check("seed {seed}: {request.code}", found[at], request.expected)
+  }
+
+  requests.map(each => each.expected)
 }
 
 fn main() {
   io.with_temp_folder(folder => {
-    var useful = 0
-    for seed in 0..program_count { useful += compare(folder, seed) }
+    var answers = List<Text>()
+    for seed in 0..shell_count { answers.append(compare(folder, seed)) }
 
     // Two drivers that never suggested anything would agree too.
-    total = program_count * lines_per_program
-    Console.print("{total} answers agree, and {useful} of them suggest something")
-    check("a third of the answers suggest something", "{useful * 3 >= total}", "true")
+    useful = answers.count(line => not line.is_empty())
+    with_endings = answers.count(line => line.ends_with(">"))
+    Console.print("{answers.size} answers agree, and {useful} of them suggest something")
+    check("a third of the answers suggest something", "{useful * 3 >= answers.size}", "true")
+    check("some ask for file endings", "{with_endings >= 100}", "true")
   })
 }

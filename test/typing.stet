@@ -19,9 +19,15 @@ fn tool() -> Command {
   }
 }
 
+// A second program, whose script is loaded into the same shell.
+fn other() -> Command {
+  Command { name: "tool-x", options: [Option { names: ["--jam"] }], rest: one_of(["bake"]) }
+}
+
 const lines: List<(Text, Text)> = [
   ("tool b\t\t", "[build][app]"),
   ("t b\t", "[build]"),
+  ("tool-x b\t--j\t", "[bake][--jam]"),
   ("X=1 tool b\t", "[build]"),
   ("true && tool 'bu'\"ild\" \t", "[build][app]"),
   ("tool --json --j\t", "[--json][--j]"),
@@ -56,11 +62,12 @@ const lines: List<(Text, Text)> = [
 ]
 
 fn main() {
-  script = compile(tool()).bash_script()
+  script = compile(tool()).bash_script() + compile(other()).bash_script()
+  functions = `t() { tool "$@"; }; tool-x() { tool "$@"; }; `
   typing = lines.map(((keys, expected)) => Typing { keys, expected })
   for settings in ["", "set -u -f; shopt -s nocasematch extglob failglob; IFS=1"] {
     io.with_temp_folder(folder => {
-      screen = type_lines(folder, script, `t() { tool "$@"; }; ` + settings, typing)
+      screen = type_lines(folder, script, functions + settings, typing)
       has_list =
         screen.contains("--json   (Print JSON)") and screen.contains("--jumbo  (Print large)")
       check("a second Tab lists descriptions", "{has_list}", "true")

@@ -110,6 +110,7 @@ fn Line.read(edit self, word: Text) {
 
 fn values(value: Value, lead: Str, prefix: Str) -> Answer {
   var answer = Answer { paths: value.paths.map(paths => PathRequest { lead, prefix, paths }) }
+  if edit answer.paths is some(PathRequest { paths: :files(endings), .. }) { endings.sort() }
   for choice in value.choices {
     if choice.word.starts_with(prefix) {
       word = lead + choice.word

@@ -6,6 +6,7 @@ import tabwright { Choice, Command, Option, Takes, Value }
 const command_names: List<Text> = ["add", "all", "rm", "é"]
 const option_names: List<Text> = ["-a", "-b", "-c", "-ab", "-é", "--all", "--also", "--out"]
 const choice_words: List<Text> = ["add", "b", "x y", "--all", "-", "k=v", "it's", "*", "a:b"]
+const file_endings: List<Text> = [".c", ".tar.gz", " copy", "*"]
 const other_words: List<Text> = ["", "--", "--", "-", "--a", "-z", "a", "-ba", "-cab", "--="]
 
 pub fn sample_program(edit rng: Rng) -> Command { sample_command(edit rng, "tool", [], 3) }
@@ -62,7 +63,7 @@ fn sample_option(edit rng: Rng, free_names: [Text]) -> Option {
 fn sample_value(edit rng: Rng) -> Value {
   match rng.below(6) {
     0 => Value {}
-    1 => tabwright.file()
+    1 => Value { paths: :files(rng.sample(file_endings, rng.below(3))) }
     2 => Value { choices: [Choice { word: "all", description: "every one" }], paths: :folders }
     else => Value { choices: rng.sample(choice_words, 3).map(word => Choice { word }) }
   }
