@@ -1,10 +1,8 @@
 // Answers a completion request from the tables.
-import ./cursor {
-  Cursor, follow, is_marker_at, marks_are_never_forgotten, options_stay_ended, reached,
-  read_options,
-}
+import ./cursor { Cursor, follow, read_options }
 import ./description { Paths, Value }
 import ./tables { Menu, OptionRow, Tables, are_sound, dead_end }
+import ./spec/walk { is_marker_at, marks_are_never_forgotten, options_stay_ended, reached }
 
 // `paths` is there if names from the disk may come next too, which only the shell looks up.
 pub data Answer { suggestions: List<Suggestion> = [], paths: PathRequest? = none }
@@ -26,8 +24,9 @@ pub fn answer(tables: Tables, words: [Text], partial: Str) -> Answer {
   // After the marker, all that's suggested is an argument's own choices.
   claim every at in 0..words.size {
     if is_marker_at(tables, words, at) {
-      reached(tables, words) is some(end)
-        and has_only_choices(result, tables.values[tables.states[end.state].value])
+      tables.states.get(reached(tables, words).state) is some(state)
+        and tables.values.get(state.value) is some(argument)
+        and has_only_choices(result, argument)
     }
   } by {
     if is_marker_at(tables, words, at) { options_stay_ended(tables, words, at) }
@@ -35,10 +34,12 @@ pub fn answer(tables: Tables, words: [Text], partial: Str) -> Answer {
 
   // No option is suggested if one that hides it was given at any point in the line.
   claim every count in 0..=words.size {
-    if reached(tables, words[..count]) is some(earlier) {
-      reached(tables, words) is some(end)
-        and has_no_hidden_option(result, tables, end.state, earlier.given)
-    }
+    has_no_hidden_option(
+      result,
+      tables,
+      reached(tables, words).state,
+      reached(tables, words[..count]).given,
+    )
   } by {
     marks_are_never_forgotten(tables, words, count)
   }
@@ -80,11 +81,12 @@ fn suggest_option(tables: Tables, menu: Menu, given: List<Size>, partial: Str) -
 // Completes the value in a word such as --format=j or -fj.
 fn suggest_attached_value(tables: Tables, menu: Menu, given: List<Size>, partial: Str) -> Answer {
   claim every suggestion in result.suggestions { suggestion.kind == :value }
-  claim if read_options(tables, menu, partial) is some(found) and result != (Answer {}) {
+  claim if read_options(tables.options, menu.options, partial) is some(found)
+      and result != (Answer {}) {
     every at in 0..found.options.size { is_allowed_in_word(tables, found.options, at, given) }
   }
 
-  reading = read_options(tables, menu, partial) else return Answer {}
+  reading = read_options(tables.options, menu.options, partial) else return Answer {}
   :attached(value, at) = reading.ending else return Answer {}
 
   // A suggestion repeats the word's options, so each has to be allowed after those before it.
@@ -132,7 +134,7 @@ spec fn has_only_choices(found: Answer, value: Value) -> Bool {
 }
 
 // Whether each option that's suggested is one of the state's, which none of the marks hides.
-spec fn has_no_hidden_option(found: Answer, tables: Tables, state: Size, marks: [Size]) -> Bool {
+spec fn has_no_hidden_option(found: Answer, tables: Tables, state: Int, marks: [Int]) -> Bool {
   every suggestion in found.suggestions {
     if suggestion.kind == :option {
       tables.states.get(state)?.menu is some(menu) and any id in menu.options {

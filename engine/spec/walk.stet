@@ -1,0 +1,108 @@
+// Says how the tables are read, in terms that only proofs use. cursor.stet is proved to do the
+// same.
+import ../tables { OptionRow, Tables, are_sound, dead_end, has_ended }
+
+// What a Cursor holds.
+pub spec data Position { state: Int, awaited: Int?, given: [Int] }
+
+// The options that one word gives, and the byte at which the last one's value starts, if it's in
+// the same word.
+pub spec data Split { options: [Int], value_at: Int? }
+
+// Where the finished words of a line lead.
+pub spec fn reached(tables: Tables, words: [Text]) -> Position {
+  last = words.last() else return Position { state: tables.start, awaited: none, given: [] }
+  after_word(tables, reached(tables, words[..words.size - 1]), last.bytes)
+}
+
+pub spec fn after_word(tables: Tables, from: Position, word: [u8]) -> Position {
+  if from.awaited is not none { return Position { ..from, awaited: none } }
+
+  state = tables.states.get(from.state) else return from
+  after_argument = Position { ..from, state: state.next else from.state }
+  menu = state.menu else return after_argument
+  if word == "--" { return Position { ..from, state: menu.after_marker } }
+  if word.size > 1 and word[0] == '-' {
+    split = split_word(tables.options, menu.options, word)
+      else return Position { ..from, state: dead_end }
+
+    return after_options(tables.options, from, split)
+  }
+
+  at = menu.subcommands.find_where(each => each.word.bytes == word) else return after_argument
+  Position { ..from, state: menu.subcommands[at].target }
+}
+
+pub spec fn after_options(rows: [OptionRow], from: Position, split: Split) -> Position {
+  last = rows.get(split.options.last() else -1) else return from
+  Position {
+    state: from.state,
+    awaited: if last.needs_value and split.value_at is none { last.value } else { none },
+    given: from.given + marks_of(rows, split.options),
+  }
+}
+
+pub spec fn marks_of(rows: [OptionRow], ids: [Int]) -> [Int] {
+  ids.map(id => rows.get(id)?.mark else -1)
+}
+
+pub spec fn split_word(rows: [OptionRow], ids: [Size], word: [u8]) -> Split? {
+  (name, value) = word.cut('=')
+  if id_named(rows, ids, name) is some(id) {
+    if value is none { return Split { options: [id], value_at: none } }
+    return if takes_value(rows, id) {
+      Split { options: [id], value_at: name.size + 1 }
+    } else {
+      none
+    }
+  }
+
+  if word.size > 1 and word[0] == '-' { split_cluster(rows, ids, word, []) } else { none }
+}
+
+// `before` has the options of the letters that have been read.
+pub spec fn split_cluster(rows: [OptionRow], ids: [Size], word: [u8], before: [Int]) -> Split? {
+  decreases word.size - before.size
+
+  at = before.size + 1
+  if at >= word.size { return Split { options: before, value_at: none } }
+  id = try id_named(rows, ids, ['-', word[at]])
+  if takes_value(rows, id) and at + 1 < word.size {
+    return Split { options: before + [id], value_at: at + 1 }
+  }
+
+  split_cluster(rows, ids, word, before + [id])
+}
+
+pub spec fn id_named(rows: [OptionRow], ids: [Size], name: [u8]) -> Int? {
+  ids[try ids.find_where(id => rows.get(id) is some(row) and row.word.bytes == name)]
+}
+
+pub spec fn takes_value(rows: [OptionRow], id: Int) -> Bool { rows.get(id)?.value is not none }
+
+// Whether the word at this position is the marker, and not an option's value.
+pub spec fn is_marker_at(tables: Tables, words: [Text], at: Int) -> Bool {
+  0 <= at < words.size and words[at] == "--" and reached(tables, words[..at]).awaited is none
+}
+
+pub proof fn options_stay_ended(tables: Tables, words: [Text], at: Int) {
+  require are_sound(tables.states), is_marker_at(tables, words, at)
+  claim reached(tables, words).awaited is none
+  claim tables.states.get(reached(tables, words).state)?.menu is none
+  decreases words.size
+
+  if at < words.size - 1 { options_stay_ended(tables, words[..words.size - 1], at) }
+}
+
+pub proof fn marks_are_never_forgotten(tables: Tables, words: [Text], count: Int) {
+  require 0 <= count <= words.size
+  claim every mark in reached(tables, words[..count]).given {
+    reached(tables, words).given.has(mark)
+  }
+
+  decreases words.size
+
+  if count < words.size {
+    marks_are_never_forgotten(tables, words[..words.size - 1], count)
+  }
+}
