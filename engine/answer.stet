@@ -1,8 +1,14 @@
 // Answers a completion request from the tables.
-import ./cursor { Cursor, follow, read_options }
+import ./cursor { Cursor, follow, position_of, read_options }
+import ./spec/offers {
+  Slot, asks_for_paths, attached_slot, begins_a_name, completes, has_subcommand, has_unhidden,
+  hides, is_offer, is_taken, suggests,
+}
 import ./description { Paths, Value }
 import ./tables { Menu, OptionRow, Tables, are_sound, dead_end }
-import ./spec/walk { is_marker_at, marks_are_never_forgotten, options_stay_ended, reached }
+import ./spec/walk {
+  marks_of, is_marker_at, marks_are_never_forgotten, options_stay_ended, reached,
+}
 
 // `paths` is there if names from the disk may come next too, which only the shell looks up.
 pub data Answer { suggestions: List<Suggestion> = [], paths: PathRequest? = none }
@@ -20,6 +26,8 @@ pub fn Answer.words(self) -> List<Text> { @suggestions.map(suggestion => suggest
 
 pub fn answer(tables: Tables, words: [Text], partial: Str) -> Answer {
   proved require are_sound(tables.states)
+
+  claim is_offer(result, tables, reached(tables, words), partial.bytes)
 
   // After the marker, all that's suggested is an argument's own choices.
   claim every at in 0..words.size {
@@ -48,6 +56,7 @@ pub fn answer(tables: Tables, words: [Text], partial: Str) -> Answer {
 }
 
 fn suggest(tables: Tables, cursor: Cursor, partial: Str) -> Answer {
+  claim is_offer(result, tables, position_of(cursor), partial.bytes)
   claim has_no_hidden_option(result, tables, cursor.state, cursor.given)
   claim if cursor.awaited is some(value) { has_only_choices(result, tables.values[value]) }
 
@@ -60,51 +69,93 @@ fn suggest(tables: Tables, cursor: Cursor, partial: Str) -> Answer {
   // Options wait for a dash, unless they're all that can come here.
   has_only_options = menu.subcommands.is_empty() and state.next == dead_end
   if partial.starts_with("-") or has_only_options {
-    return suggest_option(tables, menu, cursor.given, partial)
+    return suggest_option(tables.options, tables.values, menu.options, cursor.given, partial)
   }
 
   suggest_subcommand_or_argument(menu, argument, partial)
 }
 
-fn suggest_option(tables: Tables, menu: Menu, given: List<Size>, partial: Str) -> Answer {
+fn suggest_option(
+  rows: [OptionRow],
+  values: [Value],
+  ids: [Size],
+  given: List<Size>,
+  partial: Str,
+) -> Answer {
+  claim if begins_a_name(rows, ids, partial.bytes) {
+    result.paths is none and every kind: Kind {
+      every word: Text {
+        suggests(result, kind, word)
+          == (kind == :option
+            and word.starts_with(partial)
+            and has_unhidden(rows, ids, given, word))
+      }
+    }
+  } else {
+    fills(result, attached_slot(rows, values, ids, given, partial.bytes), partial.bytes)
+  }
+
   // Names come first. Otherwise -n with the value "ame" could be suggested, and be read as -name.
-  rows = menu.options.map(id => tables.options[id]).filter(row => row.word.starts_with(partial))
-  if rows.is_empty() { return suggest_attached_value(tables, menu, given, partial) }
+  named = ids.map(id => rows[id]).filter(row => row.word.starts_with(partial))
+  if named.is_empty() {
+    return suggest_attached_value(rows, values, ids, given, partial)
+  }
 
   Answer {
-    suggestions: rows
+    suggestions: named
       .filter(row => not is_hidden(row, given))
       .map(row => Suggestion { word: row.word, description: row.description, kind: :option }),
   }
 }
 
 // Completes the value in a word such as --format=j or -fj.
-fn suggest_attached_value(tables: Tables, menu: Menu, given: List<Size>, partial: Str) -> Answer {
-  claim every suggestion in result.suggestions { suggestion.kind == :value }
-  claim if read_options(tables.options, menu.options, partial) is some(found)
-      and result != (Answer {}) {
-    every at in 0..found.options.size { is_allowed_in_word(tables, found.options, at, given) }
-  }
+fn suggest_attached_value(
+  rows: [OptionRow],
+  values: [Value],
+  ids: [Size],
+  given: List<Size>,
+  partial: Str,
+) -> Answer {
+  claim fills(result, attached_slot(rows, values, ids, given, partial.bytes), partial.bytes)
 
-  reading = read_options(tables.options, menu.options, partial) else return Answer {}
+  reading = read_options(rows, ids, partial) else return Answer {}
   :attached(value, at) = reading.ending else return Answer {}
+  if has_hidden(rows, reading.options, given) { return Answer {} }
+  suggest_value(values[value], partial[..at], partial[at..])
+}
 
-  // A suggestion repeats the word's options, so each has to be allowed after those before it.
+// A suggestion repeats the word's options, so each has to be allowed after those before it.
+fn has_hidden(rows: [OptionRow], ids: [Size], given: List<Size>) -> Bool {
+  claim result == not offers.are_unhidden(rows, ids, given)
+
   var marks = copy given
-  for done, id in reading.options {
-    invariant every index in 0..done { marks.has(tables.options[reading.options[index]].mark) }
-    invariant every index in 0..done { is_allowed_in_word(tables, reading.options, index, given) }
+  for done, id in ids {
+    invariant marks == given + marks_of(rows, ids[..done])
+    invariant offers.are_unhidden(rows, ids[..done], given)
 
-    if is_hidden(tables.options[id], marks) { return Answer {} }
-    marks.push(tables.options[id].mark)
+    if is_hidden(rows[id], marks) { return true }
+    marks.push(rows[id].mark)
   }
 
-  suggest_value(tables.values[value], partial[..at], partial[at..])
+  false
 }
 
 fn is_hidden(row: OptionRow, given: [Size]) -> Bool { row.hidden_by.any(mark => given.has(mark)) }
 
 fn suggest_subcommand_or_argument(menu: Menu, argument: Value, partial: Str) -> Answer {
+  spec slot = Slot { value: argument, at: 0 }
+
+  claim asks_for_paths(result, slot, partial.bytes)
+  claim every word: Text {
+    not suggests(result, :option, word)
+      and suggests(result, :subcommand, word)
+        == (word.starts_with(partial) and has_subcommand(menu, word))
+      and suggests(result, :value, word)
+        == (word.starts_with(partial)
+          and completes(slot, partial.bytes, word)
+          and not is_taken(menu, word))
+  }
+
   subcommands = menu.subcommands
     .filter(each => each.word.starts_with(partial))
     .map(each => Suggestion { word: each.word, description: each.description, kind: :subcommand })
@@ -119,11 +170,26 @@ fn suggest_subcommand_or_argument(menu: Menu, argument: Value, partial: Str) -> 
 }
 
 fn suggest_value(value: Value, lead: Str, prefix: Str) -> Answer {
+  claim fills(result, Slot { value, at: lead.size }, lead.bytes + prefix.bytes)
+
   suggestions = value.choices
     .filter(each => each.word.starts_with(prefix))
     .map(each => Suggestion { word: lead + each.word, description: each.description, kind: :value })
 
   Answer { suggestions, paths: value.paths.map(paths => PathRequest { lead, prefix, paths }) }
+}
+
+// Whether the answer has the slot's choices and paths that fit the partial word, and nothing else.
+spec fn fills(found: Answer, slot: Slot?, partial: [u8]) -> Bool {
+  asks_for_paths(found, slot, partial) and every kind: Kind {
+    every word: Text {
+      suggests(found, kind, word)
+        == (kind == :value
+          and word.bytes.starts_with(partial)
+          and slot is some(each)
+          and completes(each, partial, word))
+    }
+  }
 }
 
 spec fn has_only_choices(found: Answer, value: Value) -> Bool {
@@ -143,13 +209,5 @@ spec fn has_no_hidden_option(found: Answer, tables: Tables, state: Int, marks: [
           and every mark in row.hidden_by { not marks.has(mark) }
       }
     }
-  }
-}
-
-// Whether one of a word's options is hidden neither by the marks nor by those before it in the
-// word.
-spec fn is_allowed_in_word(tables: Tables, options: [Size], at: Int, marks: [Size]) -> Bool {
-  every mark in tables.options[options[at]].hidden_by {
-    not marks.has(mark) and every before in 0..at { tables.options[options[before]].mark != mark }
   }
 }

@@ -1,0 +1,119 @@
+// Says what the tables offer at a position. answer.stet is proved to suggest just that.
+import ../answer { Answer, Kind }
+import ../description { Value }
+import ../tables { Menu, OptionRow, State, Tables, dead_end }
+import ./walk { Position, marks_of, split_word }
+
+// A value that's being typed, and the byte of the partial word at which it starts. `is_guarded` is
+// true where a word could be taken for an option or a subcommand.
+pub spec data Slot { value: Value, at: Int, is_guarded: Bool = false }
+
+pub spec fn suggests(found: Answer, kind: Kind, word: Text) -> Bool {
+  any suggestion in found.suggestions { suggestion.kind == kind and suggestion.word == word }
+}
+
+// Whether the answer has the words that the tables offer and no others, and asks for their paths.
+pub spec fn is_offer(found: Answer, tables: Tables, at: Position, partial: [u8]) -> Bool {
+  asks_for_paths(found, slot_at(tables, at, partial), partial) and every kind: Kind {
+    every word: Text {
+      suggests(found, kind, word) == offers(tables, at, partial, kind, word)
+    }
+  }
+}
+
+pub spec fn offers(tables: Tables, at: Position, partial: [u8], kind: Kind, word: Text) -> Bool {
+  word.bytes.starts_with(partial) and match kind {
+    :subcommand => menu_at(tables, at) is some(menu)
+      and not wants_option(tables, at, partial)
+      and has_subcommand(menu, word)
+    :option => menu_at(tables, at) is some(menu)
+      and wants_option(tables, at, partial)
+      and has_unhidden(tables.options, menu.options, at.given, word)
+    :value => slot_at(tables, at, partial) is some(slot)
+      and completes(slot, partial, word)
+      and not (slot.is_guarded and is_taken(menu_at(tables, at), word))
+  }
+}
+
+// Whether the word is what's typed before the value, and then one of the value's choices.
+pub spec fn completes(slot: Slot, partial: [u8], word: Text) -> Bool {
+  0 <= slot.at <= partial.size
+    and any choice in slot.value.choices { word.bytes == partial[..slot.at] + choice.word.bytes }
+}
+
+pub spec fn asks_for_paths(found: Answer, slot: Slot?, partial: [u8]) -> Bool {
+  request = found.paths else return slot?.value.paths is none
+  slot is some(each)
+    and each.value.paths == request.paths
+    and request.lead.size == each.at
+    and request.lead.bytes + request.prefix.bytes == partial
+}
+
+pub spec fn slot_at(tables: Tables, at: Position, partial: [u8]) -> Slot? {
+  if at.awaited is some(id) { return Slot { value: try tables.values.get(id), at: 0 } }
+
+  state = try tables.states.get(at.state)
+  if state.menu is some(menu) and wants_option(tables, at, partial) {
+    if begins_a_name(tables.options, menu.options, partial) { return none }
+    return attached_slot(tables.options, tables.values, menu.options, at.given, partial)
+  }
+
+  Slot { value: try tables.values.get(state.value), at: 0, is_guarded: state.menu is not none }
+}
+
+// The value in a word such as --format=j or -fj, unless one of the word's options is hidden.
+pub spec fn attached_slot(
+  rows: [OptionRow],
+  values: [Value],
+  ids: [Size],
+  given: [Int],
+  partial: [u8],
+) -> Slot? {
+  split = try split_word(rows, ids, partial)
+  if not are_unhidden(rows, split.options, given) { return none }
+  last = try rows.get(try split.options.last())
+  Slot { value: try values.get(try last.value), at: try split.value_at }
+}
+
+// Whether each of a word's options is hidden neither by the marks nor by those before it.
+pub spec fn are_unhidden(rows: [OptionRow], ids: [Int], given: [Int]) -> Bool {
+  every at, id in ids {
+    rows.get(id) is some(row) and not hides(given + marks_of(rows, ids[..at]), row)
+  }
+}
+
+pub spec fn hides(given: [Int], row: OptionRow) -> Bool {
+  any mark in row.hidden_by { given.has(mark) }
+}
+
+pub spec fn menu_at(tables: Tables, at: Position) -> Menu? {
+  if at.awaited is none { tables.states.get(at.state)?.menu } else { none }
+}
+
+pub spec fn wants_option(tables: Tables, at: Position, partial: [u8]) -> Bool {
+  partial.first() == '-'
+    or (tables.states.get(at.state) is some(state)
+      and state.next == dead_end
+      and state.menu is some(menu)
+      and menu.subcommands.size == 0)
+}
+
+pub spec fn begins_a_name(rows: [OptionRow], ids: [Size], partial: [u8]) -> Bool {
+  any id in ids {
+    rows.get(id) is some(row) and row.word.bytes.starts_with(partial)
+  }
+}
+
+pub spec fn has_unhidden(rows: [OptionRow], ids: [Size], given: [Int], word: Text) -> Bool {
+  any id in ids {
+    rows.get(id) is some(row) and row.word == word and not hides(given, row)
+  }
+}
+
+pub spec fn has_subcommand(menu: Menu, word: Text) -> Bool {
+  any subcommand in menu.subcommands { subcommand.word == word }
+}
+
+pub spec fn is_taken(menu: Menu?, word: Text) -> Bool {
+  word.bytes.first() == '-' or (menu is some(each) and has_subcommand(each, word))
+}
