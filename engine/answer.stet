@@ -1,11 +1,14 @@
 // Answers a completion request from the tables.
+
+part proofs/answer
+
 import ./cursor { Cursor, follow, position_of, read_options }
 import ./spec/offers {
   Slot, asks_for_paths, attached_slot, begins_a_name, completes, has_subcommand, has_unhidden,
   hides, is_offer, is_taken, suggests,
 }
 import ./description { Paths, Value }
-import ./tables { Menu, OptionRow, Tables, are_sound, dead_end }
+import ./tables { Menu, OptionRow, Subcommand, Tables, are_sound, dead_end }
 import ./spec/walk {
   marks_of, is_marker_at, marks_are_never_forgotten, options_stay_ended, reached,
 }
@@ -156,11 +159,17 @@ fn suggest_subcommand_or_argument(menu: Menu, argument: Value, partial: Str) -> 
           and not is_taken(menu, word))
   }
 
-  subcommands = menu.subcommands
+  with_argument(suggest_subcommands(menu.subcommands, partial), argument, partial)
+}
+
+fn suggest_subcommands(subcommands: [Subcommand], partial: Str) -> List<Suggestion> {
+  subcommands
     .filter(each => each.word.starts_with(partial))
     .map(each => Suggestion { word: each.word, description: each.description, kind: :subcommand })
+}
 
-  // A choice is left out if it would be read as an option or as a subcommand.
+// A choice is left out if it would be read as an option or as a subcommand.
+fn with_argument(subcommands: List<Suggestion>, argument: Value, partial: Str) -> Answer {
   values = suggest_value(argument, "", partial)
   choices = values.suggestions.filter(choice => {
     not choice.word.starts_with("-") and not subcommands.any(each => each.word == choice.word)

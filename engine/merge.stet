@@ -1,6 +1,12 @@
 // Merges equivalent states. Two states are equivalent if they have the same options, subcommands
 // and value, and each word leads from both to equivalent states.
-import ./tables { Menu, State, Subcommand, Tables, are_sound, intern }
+
+part proofs/merge
+
+import ./answer { Answer, Kind, answer, targets_are_ignored }
+import ./spec/offers { is_offer }
+import ./spec/walk { Position, after_word, reached }
+import ./tables { dead_end, Menu, State, Subcommand, Tables, are_sound, intern }
 
 // A state only refers to earlier ones, which have been merged by the time it's reached. So one pass
 // finds every equivalence, by looking for an equal state among those that were kept.
@@ -8,20 +14,46 @@ pub fn merge(tables: Tables) -> Tables {
   proved require are_sound(tables.states)
   claim are_sound(result.states)
 
+  // Every request gets the very same answer, with its order and its descriptions.
+  claim every words: List<Text> {
+    every partial: Text {
+      if answer(tables, words, partial) returns before
+          and answer(result, words, partial) returns after {
+        before == after
+      }
+    }
+  }
+
+  claim offer_the_same(tables, result)
+
   (states, new_ids) = merge_states(tables.states)
-  Tables { ..tables, states, start: new_ids[tables.start] }
+  merged = Tables { ..tables, states, start: new_ids[tables.start] }
+  prove is_image(tables, merged, new_ids)
+  prove every words: List<Text> {
+    every partial: Text {
+      if answer(tables, words, partial) returns before
+          and answer(merged, words, partial) returns after {
+        before == after
+      }
+    }
+  } by {
+    answers_are_kept(tables, merged, new_ids, words, partial)
+  }
+
+  proof offers_are_kept(tables, merged, new_ids)
+  merged
 }
 
 // Returns the states that are kept, and the new id of each old state.
 fn merge_states(states: [State]) -> (List<State>, List<Size>) {
   proved require are_sound(states)
-  claim are_sound(result.0) and result.1.size == states.size
+  claim are_sound(result.0) and result.1.size == states.size and result.1[dead_end] == dead_end
   claim every id in 0..states.size { is_kept(states[id], id, result.0, result.1) }
 
   var kept = Set<State>(), new_ids = List<Size>()
   for at, state in states {
     invariant new_ids.size == at
-    invariant if at == 0 { kept.size == 0 } else { are_sound(kept.keys()) }
+    invariant if at == 0 { kept.size == 0 } else { are_sound(kept.keys()) and new_ids[0] == 0 }
     invariant every id in 0..at { is_kept(states[id], id, kept.keys(), new_ids) }
 
     new_ids.push(keep(edit kept, renumbered(state, new_ids)))
@@ -52,6 +84,17 @@ fn renumbered(state: State, new_ids: [Size]) -> State {
       }),
       after_marker: new_ids[menu.after_marker],
     }),
+  }
+}
+
+pub spec fn offer_the_same(a: Tables, b: Tables) -> Bool {
+  every words: List<Text> {
+    every partial: Text {
+      every found: Answer {
+        is_offer(found, a, reached(a, words), partial.bytes)
+          == is_offer(found, b, reached(b, words), partial.bytes)
+      }
+    }
   }
 }
 

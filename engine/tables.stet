@@ -47,13 +47,14 @@ pub spec fn are_sound(states: [State]) -> Bool {
     and every id, state in states { has_sound_links(state, states, id) }
 }
 
-// Whether a state only leads to the first `count` states, and options never come back once they've
-// ended.
+// Whether a state only leads to the first `count` states, options never come back once they've
+// ended, and an argument only ends them at the dead end.
 pub spec fn has_sound_links(state: State, states: [State], count: Int) -> Bool {
   (if state.next is some(next) { next < count })
     and if state.menu is some(menu) {
       menu.after_marker < count
         and has_ended(states, menu.after_marker)
+        and (if state.next is some(next) { next == dead_end or not has_ended(states, next) })
         and every subcommand in menu.subcommands { subcommand.target < count }
     } else {
       if state.next is some(next) { has_ended(states, next) }
