@@ -3,9 +3,10 @@
 part proofs/answer
 
 import ./cursor { Cursor, follow, position_of, read_options }
+import ./spec/meaning { Slot, completes, suggests }
 import ./spec/offers {
-  Slot, asks_for_paths, attached_slot, begins_a_name, completes, has_subcommand, has_unhidden,
-  hides, is_offer, is_taken, suggests,
+  are_unhidden, asks_for_paths, attached_slot, begins_a_name, has_subcommand, has_unhidden,
+  is_offer, is_taken,
 }
 import ./description { Paths, Value }
 import ./tables { Menu, OptionRow, Subcommand, Tables, are_sound, dead_end }
@@ -129,12 +130,12 @@ fn suggest_attached_value(
 
 // A suggestion repeats the word's options, so each has to be allowed after those before it.
 fn has_hidden(rows: [OptionRow], ids: [Size], given: List<Size>) -> Bool {
-  claim result == not offers.are_unhidden(rows, ids, given)
+  claim result == not are_unhidden(rows, ids, given)
 
   var marks = copy given
   for done, id in ids {
     invariant marks == given + marks_of(rows, ids[..done])
-    invariant offers.are_unhidden(rows, ids[..done], given)
+    invariant are_unhidden(rows, ids[..done], given)
 
     if is_hidden(rows[id], marks) { return true }
     marks.push(rows[id].mark)

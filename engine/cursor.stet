@@ -1,6 +1,7 @@
 // Follows the finished words of a command line through the tables.
 import ./tables { Menu, OptionRow, Tables, dead_end }
-import ./spec/walk { Position, Split, after_word, reached, split_cluster, split_word }
+import ./spec/meaning { Split }
+import ./spec/walk { Position, after_word, reached, split_cluster, split_word }
 
 // Where a line has got to.
 pub data Cursor {

@@ -1,4 +1,5 @@
 // What an author writes to describe a command line.
+import ./spec/meaning { has_name }
 
 // A program, or one of its subcommands.
 pub data Command {
@@ -39,7 +40,11 @@ pub data Choice { word: Text, description: Text = "" }
 // suggested along with files, since they lead to more.
 pub type Paths = files(List<Text>) | folders
 
-pub fn Command.names(self) -> List<Text> { [@name] + @aliases }
+pub fn Command.names(self) -> List<Text> {
+  claim every word: Text { result.has(word) == has_name(self, word.bytes) }
+
+  [@name] + @aliases
+}
 
 pub fn Takes.to_value(self) -> Value? {
   match self {

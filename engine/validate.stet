@@ -1,5 +1,10 @@
 // Refuses a description in which a word can't be typed, or could mean two things.
+
+part proofs/validate
+
 import ./description { Command, Option, Value }
+import ./spec/meaning { Scope, has_name, is_called, no_scope, scope_of }
+import ./spec/valid { are_distinct, has_clear_names, has_dashed_name, is_valid, reads_as_option }
 
 // `command` is the path to the command that's at fault, as in "git remote add".
 pub data Problem { command: Text, fault: Fault }
@@ -31,37 +36,71 @@ pub Problem is Shown {
 
 // Fails with the first problem in the program or its subcommands.
 pub fn validate(program: Command) fails Problem {
-  validate_command(program, program.name, Set<Text>())
+  claim if succeeds { is_valid(program, no_scope()) }
+
+  validate_command(program, program.name, Set<Text>(), proof_only(no_scope()))
 }
 
-fn validate_command(command: Command, path: Str, inherited: Set<Text>) fails Problem {
+fn validate_command(command: Command, path: Str, inherited: Set<Text>, outer: ProofOnly<Scope>)
+    fails Problem {
+  proved require has_clear_names(outer), has_inherited_names(inherited, outer)
+  claim if succeeds { is_valid(command, outer) }
+
   if own_fault(command, inherited) is some(fault) { fail Problem { command: path, fault } }
+  proof new_names_are_clear(command, inherited, outer)
 
   var passed_down = copy inherited
-  for option in command.options {
+  for at, option in command.options {
+    invariant passed_down.has_all(inherited)
+    invariant every each in command.options[..at] {
+      if each.is_inherited {
+        every name in each.names { passed_down.has(name) }
+      }
+    }
+
     if option.is_inherited { passed_down.extend(option.names) }
   }
 
-  for subcommand in command.subcommands {
-    validate_command(subcommand, "{path} {subcommand.name}", passed_down)
+  for at, subcommand in command.subcommands {
+    invariant every each in command.subcommands[..at] { is_valid(each, scope_of(command, outer)) }
+
+    validate_command(
+      subcommand,
+      "{path} {subcommand.name}",
+      passed_down,
+      proof_only(scope_of(command, outer)),
+    )
   }
 }
 
 fn own_fault(command: Command, inherited: Set<Text>) -> Fault? {
+  claim if result is none {
+    not has_dashed_name(command)
+      and are_distinct(command.subcommands)
+      and are_new(command.options, inherited)
+  }
+
   for name in command.names() {
     if not is_word(name) or name.starts_with("-") { return :bad_command_name(name) }
   }
 
-  var subcommand_names = Set<Text>()
-  for name in command.subcommands.flat_map(subcommand => subcommand.names()) {
-    if subcommand_names.has(name) { return :duplicate_name(name) }
-    subcommand_names.add(name)
-  }
+  if repeated_name(command.subcommands) is some(name) { return :duplicate_name(name) }
 
   var option_names = copy inherited
-  for option in command.options {
+  for at, option in command.options {
+    invariant are_new(command.options[..at], inherited) and option_names.has_all(inherited)
+    invariant every each in command.options[..at] {
+      every name in each.names { option_names.has(name) }
+    }
+
     if option.names.is_empty() { return :nameless_option }
-    for name in option.names {
+    spec before = option_names
+    for done, name in option.names {
+      invariant option_names.has_all(before)
+      invariant every each in option.names[..done] {
+        option_names.has(each) and not before.has(each) and reads_as_option(each.bytes)
+      }
+
       if not is_option_name(name) { return :bad_option_name(name) }
       if option_names.has(name) { return :duplicate_name(name) }
       option_names.add(name)
@@ -78,6 +117,30 @@ fn own_fault(command: Command, inherited: Set<Text>) -> Fault? {
   if command.rest is some(rest) { values.push(rest) }
   for value in values {
     if value_fault(value) is some(fault) { return fault }
+  }
+
+  none
+}
+
+fn repeated_name(commands: [Command]) -> Text? {
+  claim if result is none { are_distinct(commands) }
+
+  var seen = Set<Text>()
+  for at, command in commands {
+    invariant are_distinct(commands[..at])
+    invariant every word: Text {
+      if any each in commands[..at] { has_name(each, word.bytes) } { seen.has(word) }
+    }
+
+    spec before = seen
+    names = command.names()
+    for done, name in names {
+      invariant seen.has_all(before)
+      invariant every each in names[..done] { seen.has(each) and not before.has(each) }
+
+      if seen.has(name) { return name }
+      seen.add(name)
+    }
   }
 
   none

@@ -1,16 +1,9 @@
 // Says what the tables offer at a position. answer.stet is proved to suggest just that.
 import ../answer { Answer, Kind }
 import ../description { Value }
-import ../tables { Menu, OptionRow, State, Tables, dead_end }
+import ../tables { Menu, OptionRow, Tables, dead_end }
+import ./meaning { Slot, completes, suggests }
 import ./walk { Position, marks_of, split_word }
-
-// A value that's being typed, and the byte of the partial word at which it starts. `is_guarded` is
-// true where a word could be taken for an option or a subcommand.
-pub spec data Slot { value: Value, at: Int, is_guarded: Bool = false }
-
-pub spec fn suggests(found: Answer, kind: Kind, word: Text) -> Bool {
-  any suggestion in found.suggestions { suggestion.kind == kind and suggestion.word == word }
-}
 
 // Whether the answer has the words that the tables offer and no others, and asks for their paths.
 pub spec fn is_offer(found: Answer, tables: Tables, at: Position, partial: [u8]) -> Bool {
@@ -33,12 +26,6 @@ pub spec fn offers(tables: Tables, at: Position, partial: [u8], kind: Kind, word
       and completes(slot, partial, word)
       and not (slot.is_guarded and is_taken(menu_at(tables, at), word))
   }
-}
-
-// Whether the word is what's typed before the value, and then one of the value's choices.
-pub spec fn completes(slot: Slot, partial: [u8], word: Text) -> Bool {
-  0 <= slot.at <= partial.size
-    and any choice in slot.value.choices { word.bytes == partial[..slot.at] + choice.word.bytes }
 }
 
 pub spec fn asks_for_paths(found: Answer, slot: Slot?, partial: [u8]) -> Bool {

@@ -1,13 +1,10 @@
 // Says how the tables are read, in terms that only proofs use. cursor.stet is proved to do the
 // same.
-import ../tables { OptionRow, Tables, are_sound, dead_end, has_ended }
+import ../tables { OptionRow, Tables, are_sound, dead_end }
+import ./meaning { Split }
 
 // What a Cursor holds.
 pub spec data Position { state: Int, awaited: Int?, given: [Int] }
-
-// The options that one word gives, and the byte at which the last one's value starts, if it's in
-// the same word.
-pub spec data Split { options: [Int], value_at: Int? }
 
 // Where the finished words of a line lead.
 pub spec fn reached(tables: Tables, words: [Text]) -> Position {
