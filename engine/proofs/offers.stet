@@ -1,0 +1,241 @@
+// Shows that labeled tables offer what the description allows.
+import ../answer { Answer, Kind }
+import ../description { Command, Value }
+import ../spec/labels { Label, are_labeled, has_choice, implement, is_same_value, stands_for }
+import ../spec/meaning {
+  Line, Slot, are_allowed, begins_some_name, completes, has_name, has_right_paths, is_allowed,
+  is_right, no_scope, option_named, read_line, read_word, start_of,
+}
+import ../spec/offers {
+  are_unhidden, asks_for_paths, attached_slot, begins_a_name, has_subcommand, has_unhidden, hides,
+  is_offer, offers, slot_at, wants_option,
+}
+import ../spec/walk { Position, marks_of, reached, split_word }
+import ../tables { Tables, are_sound }
+import ./lines {
+  Listing, a_name_has_one_option, are_marks_of, lines_are_tracked, names_are_found,
+  options_are_read, tracks,
+}
+
+pub proof fn labeled_tables_implement(tables: Tables, labels: [Label], program: Command) {
+  require are_sound(tables.states),
+    are_labeled(tables.states, labels, tables.options, tables.values),
+    labels.get(tables.start)?.place == start_of(program, no_scope())
+  claim implement(tables, program)
+
+  prove every words: List<Text> {
+    every partial: Text {
+      every found: Answer {
+        if is_offer(found, tables, reached(tables, words), partial.bytes) {
+          is_right(found, read_line(program, words), partial.bytes)
+        }
+      }
+    }
+  } by {
+    lines_are_tracked(tables, labels, program, words)
+    offer_is_right(
+      tables,
+      labels,
+      reached(tables, words),
+      read_line(program, words),
+      partial.bytes,
+      found,
+    )
+  }
+}
+
+spec fn is_at(tables: Tables, labels: [Label], at: Position, line: Line) -> Bool {
+  are_sound(tables.states)
+    and are_labeled(tables.states, labels, tables.options, tables.values)
+    and tracks(at, line, labels, tables.values)
+}
+
+proof fn offer_is_right(
+  tables: Tables,
+  labels: [Label],
+  at: Position,
+  line: Line,
+  partial: [u8],
+  found: Answer,
+) {
+  require is_at(tables, labels, at, line), is_offer(found, tables, at, partial)
+  claim is_right(found, line, partial)
+
+  slots_are_right(tables, labels, at, line, partial)
+  paths_are_right(found, slot_at(tables, at, partial), line.slot(partial), partial)
+  prove every kind: Kind {
+    every word: Text {
+      offers(tables, at, partial, kind, word) == line.may_suggest(partial, kind, word)
+    }
+  } by {
+    words_are_right(tables, labels, at, line, partial, kind, word)
+  }
+}
+
+proof fn words_are_right(
+  tables: Tables,
+  labels: [Label],
+  at: Position,
+  line: Line,
+  partial: [u8],
+  kind: Kind,
+  word: Text,
+) {
+  require is_at(tables, labels, at, line)
+  claim offers(tables, at, partial, kind, word) == line.may_suggest(partial, kind, word)
+
+  spec state = tables.states[at.state]
+  prove stands_for(state, at.state, labels, tables.options, tables.values)
+  slots_are_right(tables, labels, at, line, partial)
+  choices_are_right(slot_at(tables, at, partial), line.slot(partial), partial, word)
+  if state.menu is some(menu) and line.place.scope is some(scope) {
+    spec listing = Listing {
+      ids: menu.options,
+      rows: tables.options,
+      values: tables.values,
+      scope,
+      marks: labels[at.state].marks,
+    }
+
+    options_are_wanted_alike(tables, labels, at, line, partial)
+    names_are_right(listing, at.given, line.given, word)
+    prove has_subcommand(menu, word) == line.place.has_subcommand(word.bytes)
+  }
+}
+
+proof fn options_are_wanted_alike(
+  tables: Tables,
+  labels: [Label],
+  at: Position,
+  line: Line,
+  partial: [u8],
+) {
+  require is_at(tables, labels, at, line), line.place.scope is not none
+  claim wants_option(tables, at, partial) == line.place.wants_option(partial)
+
+  spec state = tables.states[at.state]
+  prove stands_for(state, at.state, labels, tables.options, tables.values)
+  if state.next is some(next) {
+    prove stands_for(tables.states[next], next, labels, tables.options, tables.values)
+  }
+
+  if state.menu is some(menu) and line.place.subcommands.first() is some(command) {
+    prove has_name(command, command.name.bytes)
+    prove menu.subcommands.size > 0
+  }
+
+  if state.menu is some(menu) and menu.subcommands.first() is some(entry) {
+    prove line.place.subcommands.size > 0
+  }
+}
+
+spec fn are_same_slots(a: Slot?, b: Slot?) -> Bool {
+  first = a else return b is none
+  second = b else return first.at == 0 and is_same_value(first.value, Value {})
+  first.at == second.at
+    and first.is_guarded == second.is_guarded
+    and is_same_value(first.value, second.value)
+}
+
+proof fn paths_are_right(found: Answer, a: Slot?, b: Slot?, partial: [u8]) {
+  require are_same_slots(a, b), asks_for_paths(found, a, partial)
+  claim has_right_paths(found, b, partial)
+}
+
+proof fn choices_are_right(a: Slot?, b: Slot?, partial: [u8], word: Text) {
+  require are_same_slots(a, b)
+  claim (a is some(first) and completes(first, partial, word))
+    == (b is some(second) and completes(second, partial, word))
+
+  if a is some(first) {
+    spec value = b?.value else Value {}
+    prove every choice in first.value.choices {
+      has_choice(first.value, choice.word) and has_choice(value, choice.word)
+    }
+
+    prove every choice in value.choices {
+      has_choice(value, choice.word) and has_choice(first.value, choice.word)
+    }
+  }
+}
+
+proof fn slots_are_right(tables: Tables, labels: [Label], at: Position, line: Line, partial: [u8]) {
+  require is_at(tables, labels, at, line)
+  claim are_same_slots(slot_at(tables, at, partial), line.slot(partial))
+
+  spec state = tables.states[at.state]
+  prove stands_for(state, at.state, labels, tables.options, tables.values)
+  if state.menu is some(menu) and line.place.scope is some(scope) {
+    spec listing = Listing {
+      ids: menu.options,
+      rows: tables.options,
+      values: tables.values,
+      scope,
+      marks: labels[at.state].marks,
+    }
+
+    options_are_wanted_alike(tables, labels, at, line, partial)
+    names_are_begun_alike(listing, partial)
+    options_are_read(listing, partial)
+    if split_word(tables.options, menu.options, partial) is some(first)
+        and read_word(scope, partial) is some(second) {
+      clusters_are_hidden_alike(listing, at.given, line.given, first.options, second.options)
+    }
+  }
+}
+
+proof fn names_are_begun_alike(listing: Listing, partial: [u8]) {
+  require listing.is_right()
+  claim begins_a_name(listing.rows, listing.ids, partial)
+    == begins_some_name(listing.scope, partial)
+}
+
+proof fn rows_are_hidden_alike(listing: Listing, marks: [Int], given: [Int], id: Int, option: Int) {
+  require are_marks_of(marks, given, listing.marks), listing.pairs(id, option)
+  claim hides(marks, listing.rows[id]) == not is_allowed(listing.scope, given, option)
+}
+
+proof fn names_are_right(listing: Listing, marks: [Int], given: [Int], word: Text) {
+  require listing.is_right(), are_marks_of(marks, given, listing.marks)
+  claim has_unhidden(listing.rows, listing.ids, marks, word)
+    == (option_named(listing.scope, word.bytes) is some(option)
+      and is_allowed(listing.scope, given, option))
+
+  names_are_found(listing, word.bytes)
+  prove every id in listing.ids {
+    every option in 0..listing.marks.size {
+      if listing.pairs(id, option) {
+        option_named(listing.scope, listing.rows[id].word.bytes) == option
+          and hides(marks, listing.rows[id]) == not is_allowed(listing.scope, given, option)
+      }
+    }
+  } by {
+    a_name_has_one_option(listing.scope, option, listing.rows[id].word.bytes)
+    rows_are_hidden_alike(listing, marks, given, id, option)
+  }
+}
+
+proof fn clusters_are_hidden_alike(
+  listing: Listing,
+  marks: [Int],
+  given: [Int],
+  ids: [Int],
+  options: [Int],
+) {
+  require are_marks_of(marks, given, listing.marks), listing.pairs_all(ids, options)
+  claim are_unhidden(listing.rows, ids, marks) == are_allowed(listing.scope, given, options)
+
+  prove every at, id in ids {
+    listing.rows.get(id) is some(row)
+      and hides(marks + marks_of(listing.rows, ids[..at]), row)
+        == not is_allowed(listing.scope, given + options[..at], options[at])
+  } by {
+    rows_are_hidden_alike(
+      listing,
+      marks + marks_of(listing.rows, ids[..at]),
+      given + options[..at],
+      id,
+      options[at],
+    )
+  }
+}
