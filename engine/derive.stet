@@ -1,5 +1,16 @@
 // Derives the states that a partly typed command can be in.
-import ./description { Choice, Command, Option, Value }
+
+part resolve
+
+import ./description { Choice, Command, Option, Paths, Value }
+import ./proofs/rows {
+  are_counted, are_grouped, are_local, with_groups, are_own_rows, are_rows_for, passed_down,
+  group_is_added, groups_are_added_in_turn, inherited_rows_are_kept, is_named_in, option_is_added,
+  order_is_ignored, rows_outlast_values, with_option,
+}
+import ./spec/labels { has_choice, holds_value }
+import ./spec/meaning { Scope, are_same_paths, no_scope, scope_of }
+import ./spec/valid { has_clear_names, is_valid }
 import ./tables {
   Menu, OptionRow, State, Subcommand, Tables, are_sound, dead_end, has_ended, has_sound_links,
   intern, no_value,
@@ -21,10 +32,29 @@ type Builder {
 
 // What a command gets from those above it. `declared` counts their options by name, including those
 // that it doesn't inherit.
-type Scope { inherited: List<OptionRow>, declared: Map<Text, Int> }
+type Inheritance {
+  rows: List<OptionRow>,
+  declared: Map<Text, Int>,
+  // The scope of the command above, and the mark of each option in it.
+  scope: ProofOnly<Scope>,
+  marks: ProofOnly<List<Size>>,
+}
 
-// The program has to have been validated.
+spec fn Builder.can_pass_down(self, inheritance: Inheritance) -> Bool {
+  are_rows_for(inheritance.rows, @values.keys(), passed_down(inheritance.scope), inheritance.marks)
+    and are_counted(inheritance.marks, @marks.keys(), inheritance.declared)
+}
+
+// Whether rows have only been added since, so that every position still means the same.
+spec fn Builder.extends(self, earlier: Builder) -> Bool {
+  earlier.states.size <= @states.size
+    and earlier.options.keys().is_prefix_of(@options.keys())
+    and earlier.values.keys().is_prefix_of(@values.keys())
+    and earlier.marks.keys().is_prefix_of(@marks.keys())
+}
+
 pub fn derive(program: Command) -> Tables {
+  proved require is_valid(program, no_scope())
   claim are_sound(result.states)
 
   var builder = Builder {
@@ -34,7 +64,14 @@ pub fn derive(program: Command) -> Tables {
     marks: Set(),
   }
 
-  start = builder.add_command(program, Scope { inherited: [], declared: Map() })
+  nothing = Inheritance {
+    rows: [],
+    declared: Map(),
+    scope: proof_only(no_scope()),
+    marks: proof_only([]),
+  }
+
+  start = builder.add_command(program, nothing)
   Tables {
     states: builder.states,
     options: builder.options.keys(),
@@ -44,17 +81,27 @@ pub fn derive(program: Command) -> Tables {
 }
 
 // Adds the states of a command and its subcommands, and returns the one just after its name.
-fn Builder.add_command(edit self, command: Command, scope: Scope) -> Size {
-  claim result < @states.size and @states.size >= old @states.size
+fn Builder.add_command(edit self, command: Command, outer: Inheritance) -> Size {
+  proved require is_valid(command, outer.scope), @can_pass_down(outer)
+  claim result < @states.size and @extends(old self)
 
-  (rows, inner_scope) = @resolve_options(command, scope)
+  (rows, inner) = @resolve_options(command, outer)
+  spec resolved = self
   options = rows.map(row => intern(edit @options, row))
 
   var subcommands = List<Subcommand>()
   for subcommand in command.subcommands {
     invariant every each in subcommands { each.target < @states.size }
+    invariant @extends(resolved)
 
-    target = @add_command(subcommand, inner_scope)
+    proof rows_outlast_values(
+      inner.rows,
+      resolved.values.keys(),
+      @values.keys(),
+      passed_down(inner.scope),
+      inner.marks,
+    )
+    target = @add_command(subcommand, inner)
     description = printable(subcommand.description)
     for word in subcommand.names() { subcommands.push(Subcommand { word, description, target }) }
   }
@@ -72,7 +119,7 @@ fn Builder.add_places(
   take subcommands: List<Subcommand>,
 ) -> Size {
   proved require every each in subcommands { each.target < @states.size }
-  claim result < @states.size and @states.size >= old @states.size
+  claim result < @states.size and @extends(old self)
 
   var value: Size = no_value, next: Size? = dead_end, after_marker: Size = dead_end
   if command.rest is some(rest) {
@@ -95,66 +142,6 @@ fn Builder.add_places(
   @add_state(State { value, next, menu: Menu { options, subcommands, after_marker } })
 }
 
-// Returns a row for each name of each option that the command accepts, and the scope of its
-// subcommands.
-fn Builder.resolve_options(edit self, command: Command, scope: Scope) -> (List<OptionRow>, Scope) {
-  var rows = copy scope.inherited, declared = copy scope.declared, local_marks = Set<Size>()
-  for option in command.options {
-    name = option.names.min() else panic("a validated option has a name")
-    declared.increment(name)
-    mark = intern(edit @marks, (name, declared[name]))
-    rows.append(@option_rows(option, mark))
-    if not option.is_inherited { local_marks.add(mark) }
-  }
-
-  rows.sort_by(row => row.word[..])
-  for group in command.exclusive { rows = with_group(rows, group) }
-  inherited = rows.filter(row => not local_marks.has(row.mark))
-  (rows, Scope { inherited, declared })
-}
-
-fn Builder.option_rows(edit self, option: Option, mark: Size) -> List<OptionRow> {
-  description = printable(option.description)
-  value = option.takes.to_value().map(each => @add_value(each))
-  needs_value = option.takes is :value(_)
-  hidden_by: List<Size> = if option.is_repeatable { [] } else { [mark] }
-  option.names.map(word => OptionRow { word, description, value, needs_value, mark, hidden_by })
-}
-
-// Has each option that the group names hide the others, under all of their names.
-fn with_group(rows: [OptionRow], group: [Text]) -> List<OptionRow> {
-  claim result.size == rows.size
-  claim every at, row in rows {
-    result[at] == (OptionRow { ..row, hidden_by: result[at].hidden_by })
-      and every mark in row.hidden_by { result[at].hidden_by.has(mark) }
-  }
-
-  claim every a in rows {
-    every b in rows {
-      if group.has(a.word) and group.has(b.word) and a.mark != b.mark {
-        every row in result {
-          if row.mark == a.mark { row.hidden_by.has(b.mark) }
-        }
-      }
-    }
-  }
-
-  members = rows.filter(row => group.has(row.word)).map(row => row.mark)
-  rows.map(row => with_rivals(row, members))
-}
-
-fn with_rivals(row: OptionRow, members: [Size]) -> OptionRow {
-  claim result == (OptionRow { ..row, hidden_by: result.hidden_by })
-  claim every mark in row.hidden_by { result.hidden_by.has(mark) }
-  claim if members.has(row.mark) {
-    every mark in members { mark == row.mark or result.hidden_by.has(mark) }
-  }
-
-  if not members.has(row.mark) { return row }
-  rivals = members.filter(mark => mark != row.mark)
-  OptionRow { ..row, hidden_by: Set.of(row.hidden_by + rivals).keys().sorted() }
-}
-
 fn Builder.add_state(edit self, take state: State) -> Size {
   proved require has_sound_links(state, @states, @states.size)
   claim result == old @states.size and @states == old @states + [old state]
@@ -164,18 +151,35 @@ fn Builder.add_state(edit self, take state: State) -> Size {
 }
 
 fn Builder.add_value(edit self, value: Value) -> Size {
-  var choices = value.choices.map(choice => {
+  claim holds_value(@values.keys(), result, value) and @extends(old self)
+
+  intern(edit @values, Value {
+    choices: tidy_choices(value.choices),
+    paths: tidy_paths(value.paths),
+  })
+}
+
+fn tidy_choices(choices: [Choice]) -> List<Choice> {
+  claim every word: Text {
+    result.any(choice => choice.word == word) == choices.any(choice => choice.word == word)
+  }
+
+  var tidy = choices.map(choice => {
     Choice { word: choice.word, description: printable(choice.description) }
   })
 
-  choices.sort_by(choice => choice.word[..])
-  choices.dedup_by(choice => choice.word[..])
+  tidy.sort_by(choice => choice.word[..])
+  tidy.dedup_by(choice => choice.word[..])
+  tidy
+}
 
-  var paths = copy value.paths
+fn tidy_paths(take paths: Paths?) -> Paths? {
+  claim are_same_paths(result, old paths)
+
   if edit paths is some(:files(endings)) {
     endings.sort()
     endings.dedup()
   }
 
-  intern(edit @values, Value { choices, paths })
+  paths
 }

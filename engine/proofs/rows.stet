@@ -1,0 +1,253 @@
+// Shows that each step in working out a command's rows keeps them right.
+import ../description { Option, Value }
+import ../spec/labels { are_different, holds_any_value, is_row_of, lists_options }
+import ../spec/meaning { Scope, excludes, is_called, members, needs_value, value_of }
+import ../spec/valid { has_clear_names }
+import ../tables { OptionRow }
+
+// Whether there's a row for each name of each option that the scope accepts, and no other.
+pub spec fn are_rows_for(rows: [OptionRow], values: [Value], scope: Scope, marks: [Size]) -> Bool {
+  opaque
+
+  marks.size == scope.options.size
+    and scope.first_own <= marks.size
+    and are_different(marks)
+    and (every group in scope.groups {
+      every option in group { option < marks.size }
+    })
+    and (every row in rows {
+      any option in 0..marks.size { is_row_of(row, values, scope, marks, option) }
+    })
+    and every option in 0..marks.size {
+      every word: Text {
+        if is_called(scope, option, word.bytes) {
+          any row in rows { row.word == word }
+        }
+      }
+    }
+}
+
+// The scope of a subcommand, before it has any options or groups of its own.
+pub spec fn passed_down(scope: Scope) -> Scope { Scope { ..scope, first_own: scope.options.size } }
+
+// Whether each mark stands for a name and a count that's already been reached, so that the next
+// option of any name gets a new one.
+pub spec fn are_counted(marks: [Size], keys: [(Text, Int)], declared: Map<Text, Int>) -> Bool {
+  every mark in marks {
+    keys.get(mark) is some((name, count)) and count <= (declared.get(name) else 0)
+  }
+}
+
+pub proof fn row_outlasts_values(
+  row: OptionRow,
+  values: [Value],
+  more: [Value],
+  scope: Scope,
+  marks: [Size],
+  option: Int,
+) {
+  require values.is_prefix_of(more), is_row_of(row, values, scope, marks, option)
+  claim is_row_of(row, more, scope, marks, option)
+}
+
+pub proof fn rows_outlast_values(
+  rows: [OptionRow],
+  values: [Value],
+  more: [Value],
+  scope: Scope,
+  marks: [Size],
+) {
+  require values.is_prefix_of(more), are_rows_for(rows, values, scope, marks)
+  claim are_rows_for(rows, more, scope, marks)
+
+  prove every row in rows {
+    every option in 0..marks.size {
+      if is_row_of(row, values, scope, marks, option) { is_row_of(row, more, scope, marks, option) }
+    }
+  } by {
+    row_outlasts_values(row, values, more, scope, marks, option)
+  }
+}
+
+// Whether these are the rows of an option that's in no group yet.
+pub spec fn are_own_rows(rows: [OptionRow], values: [Value], option: Option, mark: Size) -> Bool {
+  rows.size == option.names.size and every at, row in rows {
+    row.word == option.names[at]
+      and row.mark == mark
+      and row.needs_value == (option.takes is :value(_))
+      and row.hidden_by == (if option.is_repeatable { [] } else { [mark] })
+      and match option.takes {
+        :nothing => row.value is none
+        :value(value) | :optional_value(value) => holds_any_value(values, row.value, value)
+      }
+  }
+}
+
+pub spec fn with_option(scope: Scope, option: Option) -> Scope {
+  Scope { ..scope, options: scope.options + [option] }
+}
+
+pub proof fn option_is_added(
+  rows: [OptionRow],
+  values: [Value],
+  scope: Scope,
+  marks: [Size],
+  added: [OptionRow],
+  option: Option,
+  mark: Size,
+) {
+  require are_rows_for(rows, values, scope, marks),
+    are_own_rows(added, values, option, mark),
+    not marks.has(mark)
+  claim are_rows_for(rows + added, values, with_option(scope, option), marks + [mark])
+
+  spec wider = with_option(scope, option)
+  prove every row in rows {
+    every each in 0..marks.size {
+      if is_row_of(row, values, scope, marks, each) {
+        is_row_of(row, values, wider, marks + [mark], each)
+      }
+    }
+  }
+
+  prove every row in added { is_row_of(row, values, wider, marks + [mark], marks.size) }
+  prove every row in rows + added {
+    any each in 0..marks.size + 1 { is_row_of(row, values, wider, marks + [mark], each) }
+  }
+
+  prove every each in 0..marks.size + 1 {
+    every word: Text {
+      if is_called(wider, each, word.bytes) {
+        any row in rows + added { row.word == word }
+      }
+    }
+  } by {
+    prove if each < marks.size {
+      is_called(scope, each, word.bytes) and rows.any(row => row.word == word)
+    } else {
+      added.any(row => row.word == word)
+    }
+  }
+}
+
+pub proof fn order_is_ignored(
+  rows: [OptionRow],
+  sorted: [OptionRow],
+  values: [Value],
+  scope: Scope,
+  marks: [Size],
+) {
+  require are_rows_for(rows, values, scope, marks), is_permutation(sorted, rows)
+  claim are_rows_for(sorted, values, scope, marks)
+
+  prove every row in rows { sorted.has(row) }
+  prove every row in sorted { rows.has(row) }
+}
+
+// Whether one of the option's names is in the group.
+pub spec fn is_named_in(rows: [OptionRow], group: [Text], mark: Size) -> Bool {
+  any row in rows { row.mark == mark and group.has(row.word) }
+}
+
+// Whether the only change is that each option in the group is hidden by the others.
+pub spec fn are_grouped(grouped: [OptionRow], rows: [OptionRow], group: [Text]) -> Bool {
+  grouped.size == rows.size and every at, row in rows {
+    grouped[at] == (OptionRow { ..row, hidden_by: grouped[at].hidden_by }) and every mark: Size {
+      grouped[at].hidden_by.has(mark)
+        == (row.hidden_by.has(mark)
+          or (mark != row.mark
+            and is_named_in(rows, group, mark)
+            and is_named_in(rows, group, row.mark)))
+    }
+  }
+}
+
+pub spec fn ungrouped(scope: Scope) -> Scope { Scope { ..scope, groups: [] } }
+
+pub spec fn with_groups(scope: Scope, groups: [List<Text>]) -> Scope {
+  Scope { ..scope, groups: scope.groups + groups.map(names => members(ungrouped(scope), names)) }
+}
+
+pub proof fn groups_are_added_in_turn(scope: Scope, groups: [List<Text>], at: Int) {
+  require 0 <= at < groups.size
+  claim with_members(with_groups(scope, groups[..at]), groups[at])
+    == with_groups(scope, groups[..at + 1])
+}
+
+pub spec fn with_members(scope: Scope, group: [Text]) -> Scope {
+  Scope { ..scope, groups: scope.groups + [members(ungrouped(scope), group)] }
+}
+
+proof fn members_are_named(
+  rows: [OptionRow],
+  values: [Value],
+  scope: Scope,
+  marks: [Size],
+  group: [Text],
+  option: Int,
+) {
+  require are_rows_for(rows, values, scope, marks), 0 <= option < marks.size, has_clear_names(scope)
+  claim members(ungrouped(scope), group).has(option) == is_named_in(rows, group, marks[option])
+
+  prove members(ungrouped(scope), group).has(option)
+    == any name in group { is_called(scope, option, name.bytes) }
+}
+
+pub proof fn group_is_added(
+  rows: [OptionRow],
+  grouped: [OptionRow],
+  values: [Value],
+  scope: Scope,
+  marks: [Size],
+  group: [Text],
+) {
+  require are_rows_for(rows, values, scope, marks),
+    are_grouped(grouped, rows, group),
+    has_clear_names(scope)
+  claim are_rows_for(grouped, values, with_members(scope, group), marks)
+
+  prove every option in 0..marks.size {
+    members(ungrouped(scope), group).has(option) == is_named_in(rows, group, marks[option])
+  } by {
+    members_are_named(rows, values, scope, marks, group, option)
+  }
+
+  prove every at, row in rows {
+    every option in 0..marks.size {
+      if is_row_of(row, values, scope, marks, option) {
+        is_row_of(grouped[at], values, with_members(scope, group), marks, option)
+      }
+    }
+  }
+}
+
+// Whether `local` has the marks of just the command's own options that aren't inherited.
+pub spec fn are_local(local: Set<Size>, scope: Scope, marks: [Size]) -> Bool {
+  (every mark in local { marks.has(mark) }) and every option, mark in marks {
+    scope.options.get(option) is some(each)
+      and local.has(mark) == (option >= scope.first_own and not each.is_inherited)
+  }
+}
+
+pub proof fn inherited_rows_are_kept(
+  rows: [OptionRow],
+  kept: [OptionRow],
+  values: [Value],
+  scope: Scope,
+  marks: [Size],
+  local: Set<Size>,
+) {
+  require are_rows_for(rows, values, scope, marks), has_clear_names(scope)
+  require kept == rows.filter(row => not local.has(row.mark))
+  require are_local(local, scope, marks)
+
+  claim are_rows_for(kept, values, passed_down(scope), marks)
+
+  prove every row in kept {
+    rows.has(row) and every option in 0..marks.size {
+      if is_row_of(row, values, scope, marks, option) {
+        is_row_of(row, values, passed_down(scope), marks, option)
+      }
+    }
+  }
+}

@@ -1,0 +1,145 @@
+// Works out the rows of a command's options: its own, those it inherits, and what hides each.
+part of derive
+
+// Returns a row for each name of each option that the command accepts, and what its subcommands
+// inherit.
+fn Builder.resolve_options(
+  edit self,
+  command: Command,
+  outer: Inheritance,
+) -> (List<OptionRow>, Inheritance) {
+  spec scope = scope_of(command, outer.scope)
+
+  proved require has_clear_names(scope), @can_pass_down(outer)
+  claim result.1.scope == scope and outer.marks.is_prefix_of(result.1.marks)
+  claim are_rows_for(result.0, @values.keys(), scope, result.1.marks) and @can_pass_down(result.1)
+  claim @extends(old self)
+
+  var rows = copy outer.rows, declared = copy outer.declared, local_marks = Set<Size>()
+  spec var marks: [Size] = outer.marks
+  spec var so_far = passed_down(outer.scope)
+  for at, option in command.options {
+    invariant so_far == (Scope {
+      ..passed_down(outer.scope),
+      options: outer.scope.options + command.options[..at],
+    })
+
+    invariant marks.size == so_far.options.size
+      and outer.marks.is_prefix_of(marks)
+      and @extends(old self)
+    invariant are_rows_for(rows, @values.keys(), so_far, marks)
+      and are_counted(marks, @marks.keys(), declared)
+    invariant are_local(local_marks, so_far, marks)
+
+    spec values = @values.keys()
+    mark = new_mark(edit @marks, edit declared, option, proof_only(marks))
+    added = @option_rows(option, mark)
+    proof rows_outlast_values(rows, values, @values.keys(), so_far, marks)
+    proof option_is_added(rows, @values.keys(), so_far, marks, added, option, mark)
+    rows.append(added)
+    if not option.is_inherited { local_marks.add(mark) }
+    spec marks = marks + [mark]
+    spec so_far = with_option(so_far, option)
+  }
+
+  rows = sorted_and_grouped(
+    rows,
+    command.exclusive,
+    proof_only(@values.keys()),
+    proof_only(so_far),
+    proof_only(marks),
+  )
+  prove with_groups(so_far, command.exclusive) == scope
+  inherited = rows.filter(row => not local_marks.has(row.mark))
+  proof inherited_rows_are_kept(rows, inherited, @values.keys(), scope, marks, local_marks)
+  (
+    rows,
+    Inheritance { rows: inherited, declared, scope: proof_only(scope), marks: proof_only(marks) },
+  )
+}
+
+fn sorted_and_grouped(
+  take rows: List<OptionRow>,
+  groups: [List<Text>],
+  values: ProofOnly<List<Value>>,
+  scope: ProofOnly<Scope>,
+  marks: ProofOnly<List<Size>>,
+) -> List<OptionRow> {
+  proved require are_rows_for(rows, values, scope, marks), has_clear_names(scope)
+  claim are_rows_for(result, values, with_groups(scope, groups), marks)
+
+  rows.sort_by(row => row.word[..])
+  proof order_is_ignored(old rows, rows, values, scope, marks)
+  for at, group in groups {
+    invariant are_rows_for(rows, values, with_groups(scope, groups[..at]), marks)
+
+    grouped = with_group(rows, group)
+    proof group_is_added(rows, grouped, values, with_groups(scope, groups[..at]), marks, group)
+    proof groups_are_added_in_turn(scope, groups, at)
+    rows = grouped
+  }
+
+  rows
+}
+
+// Returns a mark for the option that none of those above it has.
+fn new_mark(
+  edit keys: Set<(Text, Int)>,
+  edit declared: Map<Text, Int>,
+  option: Option,
+  used: ProofOnly<List<Size>>,
+) -> Size {
+  proved require are_counted(used, keys.keys(), declared)
+  claim not used.has(result) and are_counted(used + [result], keys.keys(), declared)
+  claim (old keys.keys()).is_prefix_of(keys.keys())
+
+  name = option.names.min() else panic("a validated option has a name")
+  declared.get_or_insert(name, 0) += 1
+  intern(edit keys, (name, declared[name]))
+}
+
+fn Builder.option_rows(edit self, option: Option, mark: Size) -> List<OptionRow> {
+  claim are_own_rows(result, @values.keys(), option, mark) and @extends(old self)
+
+  description = printable(option.description)
+  value = option.takes.to_value().map(each => @add_value(each))
+  needs_value = option.takes is :value(_)
+  hidden_by: List<Size> = if option.is_repeatable { [] } else { [mark] }
+  option.names.map(word => OptionRow { word, description, value, needs_value, mark, hidden_by })
+}
+
+// Has each option that the group names hide the others, under all of their names.
+fn with_group(rows: [OptionRow], group: [Text]) -> List<OptionRow> {
+  claim are_grouped(result, rows, group)
+  claim result.size == rows.size
+  claim every at, row in rows {
+    result[at] == (OptionRow { ..row, hidden_by: result[at].hidden_by })
+      and every mark in row.hidden_by { result[at].hidden_by.has(mark) }
+  }
+
+  claim every a in rows {
+    every b in rows {
+      if group.has(a.word) and group.has(b.word) and a.mark != b.mark {
+        every row in result {
+          if row.mark == a.mark { row.hidden_by.has(b.mark) }
+        }
+      }
+    }
+  }
+
+  marks = rows.filter(row => group.has(row.word)).map(row => row.mark)
+  prove every mark: Size { marks.has(mark) == is_named_in(rows, group, mark) }
+  rows.map(row => with_rivals(row, marks))
+}
+
+fn with_rivals(row: OptionRow, group: [Size]) -> OptionRow {
+  claim result == (OptionRow { ..row, hidden_by: result.hidden_by })
+  claim every mark: Size {
+    result.hidden_by.has(mark)
+      == (row.hidden_by.has(mark) or (mark != row.mark and group.has(mark) and group.has(row.mark)))
+  }
+
+  if not group.has(row.mark) { return row }
+  rivals = group.filter(mark => mark != row.mark)
+  OptionRow { ..row, hidden_by: Set.of(row.hidden_by + rivals).keys().sorted() }
+}
