@@ -7,6 +7,9 @@ import ./engine/answer
 import ./engine/derive
 import ./engine/description
 import ./engine/merge
+import ./engine/spec/labels { implement }
+import ./engine/spec/meaning { is_right, no_scope, read_line }
+import ./engine/spec/valid { is_valid }
 import ./engine/tables { Tables, are_sound }
 import ./engine/validate
 
@@ -30,11 +33,17 @@ pub type Completer {
   tables: Tables,
   // How many states there were before equivalent ones were merged.
   pub readonly derived_state_count: Size,
+  // The description, which only claims read. A build leaves it out.
+  pub readonly program: ProofOnly<Command>,
 }
   claim are_sound(@tables.states)
+    and is_valid(@program, no_scope())
+    and implement(@tables, @program)
 
 // Fails if a word in the description can't be typed, or could mean two things.
 pub fn compile(program: Command) -> Completer fails Problem {
+  claim if succeeds { result.program == program }
+
   validate.validate(program)
   derived = derive.derive(program)
   Completer {
@@ -42,6 +51,7 @@ pub fn compile(program: Command) -> Completer fails Problem {
     aliases: program.aliases,
     tables: merge.merge(derived),
     derived_state_count: derived.states.size,
+    program: proof_only(program),
   }
 }
 
@@ -52,6 +62,9 @@ pub fn Completer.state_count(self) -> Size { @tables.states.size }
 // is the one being typed, which may be empty. They're as the program would get them, without
 // quotes.
 pub fn Completer.complete(self, words: [Text], partial: Str) -> Answer {
+  // The answer has all the words and paths that the description allows here, and no others.
+  claim is_right(result, read_line(@program, words), partial.bytes)
+
   answer.answer(@tables, words, partial)
 }
 

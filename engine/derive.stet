@@ -1,6 +1,6 @@
 // Derives the states that a partly typed command can be in.
 
-part resolve
+part resolve, proofs/derive
 
 import ./description { Choice, Command, Option, Paths, Value }
 import ./proofs/rows {
@@ -8,9 +8,15 @@ import ./proofs/rows {
   group_is_added, groups_are_added_in_turn, inherited_rows_are_kept, is_named_in, option_is_added,
   order_is_ignored, rows_outlast_values, with_option,
 }
-import ./spec/labels { has_choice, holds_value }
-import ./spec/meaning { Scope, are_same_paths, no_scope, scope_of }
-import ./spec/valid { has_clear_names, is_valid }
+import ./proofs/offers { labeled_tables_implement }
+import ./spec/labels {
+  Label, are_labeled, holds_value, implement, is_row_of, leads_to_one_of, lists_options,
+  lists_subcommands, stands_for,
+}
+import ./spec/meaning {
+  Place, Scope, are_same_paths, has_name, is_called, no_scope, nowhere, scope_of, start_of,
+}
+import ./spec/valid { are_distinct, has_clear_names, is_valid }
 import ./tables {
   Menu, OptionRow, State, Subcommand, Tables, are_sound, dead_end, has_ended, has_sound_links,
   intern, no_value,
@@ -27,8 +33,11 @@ type Builder {
   // program. So the options of one line never share a mark, and like options of sibling commands
   // do, which lets their states be merged.
   marks: Set<(Text, Int)>,
+  // What each state stands for in the description.
+  labels: ProofOnly<List<Label>>,
 }
-  claim are_sound(@states)
+  claim are_sound(@states) and @values.keys().first() == (Value {})
+  claim are_labeled(@states, @labels, @options.keys(), @values.keys())
 
 // What a command gets from those above it. `declared` counts their options by name, including those
 // that it doesn't inherit.
@@ -47,7 +56,8 @@ spec fn Builder.can_pass_down(self, inheritance: Inheritance) -> Bool {
 
 // Whether rows have only been added since, so that every position still means the same.
 spec fn Builder.extends(self, earlier: Builder) -> Bool {
-  earlier.states.size <= @states.size
+  earlier.states.is_prefix_of(@states)
+    and earlier.labels.is_prefix_of(@labels)
     and earlier.options.keys().is_prefix_of(@options.keys())
     and earlier.values.keys().is_prefix_of(@values.keys())
     and earlier.marks.keys().is_prefix_of(@marks.keys())
@@ -55,13 +65,14 @@ spec fn Builder.extends(self, earlier: Builder) -> Bool {
 
 pub fn derive(program: Command) -> Tables {
   proved require is_valid(program, no_scope())
-  claim are_sound(result.states)
+  claim are_sound(result.states) and implement(result, program)
 
   var builder = Builder {
     states: [State { value: no_value, next: none, menu: none }],
     options: Set(),
     values: Set.of([Value {}]),
     marks: Set(),
+    labels: proof_only([Label { place: nowhere(), marks: [] }]),
   }
 
   nothing = Inheritance {
@@ -72,42 +83,89 @@ pub fn derive(program: Command) -> Tables {
   }
 
   start = builder.add_command(program, nothing)
-  Tables {
+  spec labels = builder.labels
+  tables = Tables {
     states: builder.states,
     options: builder.options.keys(),
     values: builder.values.keys(),
     start,
   }
+
+  proof labeled_tables_implement(tables, labels, program)
+  tables
 }
 
 // Adds the states of a command and its subcommands, and returns the one just after its name.
 fn Builder.add_command(edit self, command: Command, outer: Inheritance) -> Size {
   proved require is_valid(command, outer.scope), @can_pass_down(outer)
-  claim result < @states.size and @extends(old self)
+  claim @labels.get(result) is some(label)
+    and label.place == start_of(command, outer.scope)
+    and outer.marks.is_prefix_of(label.marks)
+  claim @extends(old self)
 
   (rows, inner) = @resolve_options(command, outer)
+  options = @add_options(rows)
   spec resolved = self
-  options = rows.map(row => intern(edit @options, row))
+  proof rows_are_listed(options, rows, @options.keys(), @values.keys(), inner.scope, inner.marks)
 
-  var subcommands = List<Subcommand>()
-  for subcommand in command.subcommands {
-    invariant every each in subcommands { each.target < @states.size }
-    invariant @extends(resolved)
+  subcommands = @add_subcommands(command.subcommands, inner)
+  proof listing_lasts(options, resolved, self, inner.scope, inner.marks)
+  @add_places(command, options, subcommands, proof_only(inner.scope), proof_only(inner.marks))
+}
 
-    proof rows_outlast_values(
-      inner.rows,
-      resolved.values.keys(),
-      @values.keys(),
-      passed_down(inner.scope),
-      inner.marks,
-    )
-    target = @add_command(subcommand, inner)
-    description = printable(subcommand.description)
-    for word in subcommand.names() { subcommands.push(Subcommand { word, description, target }) }
+fn Builder.add_options(edit self, rows: [OptionRow]) -> List<Size> {
+  claim are_positions_of(result, rows, @options.keys())
+  claim @extends(old self) and @values.keys() == old @values.keys()
+
+  var ids = List<Size>()
+  for at, row in rows {
+    invariant are_positions_of(ids, rows[..at], @options.keys())
+      and (old @options.keys()).is_prefix_of(@options.keys())
+
+    ids.push(intern(edit @options, row))
   }
 
-  subcommands.sort_by(subcommand => subcommand.word[..])
-  @add_places(command, options, subcommands)
+  proof labels_last(
+    @states,
+    @labels,
+    old @options.keys(),
+    @values.keys(),
+    @labels,
+    @options.keys(),
+    @values.keys(),
+  )
+  ids
+}
+
+// Adds the commands' states, and returns each of their names with the state that it leads to.
+fn Builder.add_subcommands(edit self, commands: [Command], outer: Inheritance) -> List<Subcommand> {
+  proved require are_distinct(commands), @can_pass_down(outer)
+  proved require every command in commands { is_valid(command, outer.scope) }
+  claim lists_subcommands(result, @labels, commands, outer.scope, outer.marks)
+    and @extends(old self)
+
+  var entries = List<Subcommand>()
+  for at, command in commands {
+    invariant every entry in entries {
+      leads_to_one_of(entry, @labels, commands, outer.scope, outer.marks)
+    }
+
+    invariant have_entries(commands[..at], entries) and @extends(old self)
+
+    proof rows_outlast_values(
+      outer.rows,
+      old @values.keys(),
+      @values.keys(),
+      passed_down(outer.scope),
+      outer.marks,
+    )
+    target = @add_command(command, outer)
+    description = printable(command.description)
+    entries.append(command.names().map(word => Subcommand { word, description, target }))
+  }
+
+  entries.sort_by(entry => entry.word[..])
+  entries
 }
 
 // Adds two states for each of a command's arguments, one before the marker and one after it, and
@@ -117,46 +175,99 @@ fn Builder.add_places(
   command: Command,
   options: List<Size>,
   take subcommands: List<Subcommand>,
+  scope: ProofOnly<Scope>,
+  marks: ProofOnly<List<Size>>,
 ) -> Size {
-  proved require every each in subcommands { each.target < @states.size }
-  claim result < @states.size and @extends(old self)
+  spec start = Label {
+    place: Place {
+      scope,
+      subcommands: command.subcommands,
+      arguments: command.arguments,
+      rest: command.rest,
+    },
+    marks,
+  }
+
+  proved require lists_options(options, @options.keys(), @values.keys(), scope, marks)
+  proved require lists_subcommands(subcommands, @labels, command.subcommands, scope, marks)
+  claim @labels.get(result) == start and @extends(old self)
 
   var value: Size = no_value, next: Size? = dead_end, after_marker: Size = dead_end
   if command.rest is some(rest) {
     value = @add_value(rest)
     next = none
-    after_marker = @add_state(State { value, next, menu: none })
+    after_marker = @add_state(
+      State { value, next, menu: none },
+      proof_only(start.skipping(command.arguments.size).ended()),
+    )
   }
 
-  for argument in reverse command.arguments {
-    next = @add_state(State { value, next, menu: Menu { options, subcommands: [], after_marker } })
+  for at, argument in reverse command.arguments {
+    invariant @is_ready(start.skipping(at), value, next, after_marker) and @extends(old self)
+
+    proof listing_lasts(options, old self, self, scope, marks)
+    menu = Menu { options, subcommands: [], after_marker }
+    next = @add_state(State { value, next, menu }, proof_only(start.skipping(at + 1)))
     value = @add_value(argument)
-    after_marker = @add_state(State { value, next: after_marker, menu: none })
+    after_marker = @add_state(
+      State { value, next: after_marker, menu: none },
+      proof_only(start.skipping(at).ended()),
+    )
   }
 
   // No subcommand can follow an argument, so even one that repeats has to leave the first state.
+  proof listing_lasts(options, old self, self, scope, marks)
   if next is none and not subcommands.is_empty() {
-    next = @add_state(State { value, next, menu: Menu { options, subcommands: [], after_marker } })
+    menu = Menu { options, subcommands: [], after_marker }
+    next = @add_state(State { value, next, menu }, proof_only(start.skipping(0)))
   }
 
-  @add_state(State { value, next, menu: Menu { options, subcommands, after_marker } })
+  prove if command.subcommands.first() is some(first) {
+    has_name(first, first.name.bytes) and subcommands.size > 0
+  }
+
+  @add_state(
+    State { value, next, menu: Menu { options, subcommands, after_marker } },
+    proof_only(start),
+  )
 }
 
-fn Builder.add_state(edit self, take state: State) -> Size {
+fn Builder.add_state(edit self, take state: State, label: ProofOnly<Label>) -> Size {
   proved require has_sound_links(state, @states, @states.size)
+  proved require stands_for(state, @states.size, @labels + [label], @options.keys(), @values.keys())
   claim result == old @states.size and @states == old @states + [old state]
+  claim @labels == old @labels + [label] and @extends(old self)
+  claim @options.keys() == old @options.keys() and @values.keys() == old @values.keys()
 
+  proof labels_last(
+    @states,
+    @labels,
+    @options.keys(),
+    @values.keys(),
+    @labels + [label],
+    @options.keys(),
+    @values.keys(),
+  )
   @states.push(state)
+  @labels = proof_only(@labels + [label])
   @states.size - 1
 }
 
 fn Builder.add_value(edit self, value: Value) -> Size {
   claim holds_value(@values.keys(), result, value) and @extends(old self)
 
-  intern(edit @values, Value {
-    choices: tidy_choices(value.choices),
-    paths: tidy_paths(value.paths),
-  })
+  tidy = Value { choices: tidy_choices(value.choices), paths: tidy_paths(value.paths) }
+  id = intern(edit @values, tidy)
+  proof labels_last(
+    @states,
+    @labels,
+    @options.keys(),
+    old @values.keys(),
+    @labels,
+    @options.keys(),
+    @values.keys(),
+  )
+  id
 }
 
 fn tidy_choices(choices: [Choice]) -> List<Choice> {

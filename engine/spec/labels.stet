@@ -13,6 +13,14 @@ import ./walk { reached }
 // The place that a state stands for, and the mark of each option in that place's scope.
 pub spec data Label { place: Place, marks: [Size] }
 
+// The label after this many arguments.
+pub spec fn Label.skipping(self, count: Int) -> Label {
+  arguments = @place.arguments[count.clamp(0, @place.arguments.size)..]
+  Label { ..self, place: Place { ..@place, subcommands: [], arguments } }
+}
+
+pub spec fn Label.ended(self) -> Label { Label { ..self, place: @place.after_marker() } }
+
 // Whether what the tables offer is right for the program, after any words.
 pub spec fn implement(tables: Tables, program: Command) -> Bool {
   every words: List<Text> {

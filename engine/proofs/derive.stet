@@ -1,0 +1,109 @@
+// Shows that each state keeps standing for its place while the tables grow.
+part of derive
+
+// Whether these are the value and the links that a state needs to stand for the label.
+spec fn Builder.is_ready(self, label: Label, value: Size, next: Size?, after_marker: Size) -> Bool {
+  holds_value(@values.keys(), value, label.place.argument() else Value {})
+    and @labels.get(after_marker)?.place == label.place.after_marker()
+    and has_ended(@states, after_marker)
+    and if next is some(id) {
+      @labels.get(id) is some(following)
+        and following.place == label.place.after_argument()
+        and (if label.place.argument() is none {
+          id == dead_end
+        } else {
+          following.marks == label.marks and not has_ended(@states, id)
+        })
+    } else {
+      label.place.arguments.size == 0 and label.place.rest is not none
+    }
+}
+
+spec fn are_positions_of(ids: [Size], rows: [OptionRow], stored: [OptionRow]) -> Bool {
+  ids.size == rows.size and every at, id in ids { stored.get(id) == rows[at] }
+}
+
+spec fn have_entries(commands: [Command], entries: [Subcommand]) -> Bool {
+  every command in commands {
+    every word: Text {
+      if has_name(command, word.bytes) {
+        any entry in entries { entry.word == word }
+      }
+    }
+  }
+}
+
+proof fn rows_are_listed(
+  ids: [Size],
+  rows: [OptionRow],
+  stored: [OptionRow],
+  values: [Value],
+  scope: Scope,
+  marks: [Size],
+) {
+  require are_positions_of(ids, rows, stored),
+    are_rows_for(rows, values, scope, marks),
+    has_clear_names(scope)
+  claim lists_options(ids, stored, values, scope, marks)
+}
+
+proof fn options_last(
+  ids: [Size],
+  rows: [OptionRow],
+  values: [Value],
+  more_rows: [OptionRow],
+  more_values: [Value],
+  scope: Scope,
+  marks: [Size],
+) {
+  require lists_options(ids, rows, values, scope, marks),
+    rows.is_prefix_of(more_rows),
+    values.is_prefix_of(more_values)
+  claim lists_options(ids, more_rows, more_values, scope, marks)
+
+  prove every id in ids {
+    id < rows.size and every option in 0..marks.size {
+      if is_row_of(rows[id], values, scope, marks, option) {
+        is_row_of(more_rows[id], more_values, scope, marks, option)
+      }
+    }
+  }
+}
+
+proof fn listing_lasts(ids: [Size], earlier: Builder, later: Builder, scope: Scope, marks: [Size]) {
+  require lists_options(ids, earlier.options.keys(), earlier.values.keys(), scope, marks),
+    later.extends(earlier)
+  claim lists_options(ids, later.options.keys(), later.values.keys(), scope, marks)
+
+  options_last(
+    ids,
+    earlier.options.keys(),
+    earlier.values.keys(),
+    later.options.keys(),
+    later.values.keys(),
+    scope,
+    marks,
+  )
+}
+
+proof fn labels_last(
+  states: [State],
+  labels: [Label],
+  rows: [OptionRow],
+  values: [Value],
+  more_labels: [Label],
+  more_rows: [OptionRow],
+  more_values: [Value],
+) {
+  require are_labeled(states, labels, rows, values),
+    labels.is_prefix_of(more_labels),
+    rows.is_prefix_of(more_rows),
+    values.is_prefix_of(more_values)
+  claim every id, state in states {
+    stands_for(state, id, more_labels, more_rows, more_values)
+  } by {
+    if state.menu is some(menu) and labels[id].place.scope is some(scope) {
+      options_last(menu.options, rows, values, more_rows, more_values, scope, labels[id].marks)
+    }
+  }
+}
