@@ -7,8 +7,10 @@ import ./engine/answer
 import ./engine/derive
 import ./engine/description
 import ./engine/merge
+import ./engine/proofs/harm
 import ./engine/spec/labels { implement }
 import ./engine/spec/meaning { is_right, no_scope, read_line }
+import ./engine/spec/rules { breaks_no_group, ends_options, has_only_values }
 import ./engine/spec/valid { is_valid }
 import ./engine/tables { Tables, are_sound }
 import ./engine/validate
@@ -64,6 +66,26 @@ pub fn Completer.state_count(self) -> Size { @tables.states.size }
 pub fn Completer.complete(self, words: [Text], partial: Str) -> Answer {
   // The answer has all the words and paths that the description allows here, and no others.
   claim is_right(result, read_line(@program, words), partial.bytes)
+
+  // Accepting a suggestion of any kind, even --style=wide or -vfjson, never gives an option that an
+  // earlier one excludes.
+  claim every suggestion in result.suggestions {
+    breaks_no_group(read_line(@program, words), suggestion.word.bytes)
+  } by {
+    harm.suggestions_break_no_group(@program, words, partial.bytes, result)
+  }
+
+  // No option or subcommand is suggested after the marker.
+  claim every at in 0..words.size {
+    if ends_options(@program, words, at) { has_only_values(result) }
+  } by {
+    harm.only_values_follow_the_marker(@program, words, at, partial.bytes, result)
+  }
+
+  // Nor is one suggested in place of an option's value.
+  claim if read_line(@program, words).awaited is not none { has_only_values(result) } by {
+    harm.only_values_are_awaited(read_line(@program, words), partial.bytes, result)
+  }
 
   answer.answer(@tables, words, partial)
 }

@@ -1,0 +1,25 @@
+// The terms in which the rules of NOTES.md are claimed.
+import ../answer { Answer }
+import ../description { Command }
+import ./meaning { Line, are_allowed, read_line }
+
+// Whether typing the word next would give no option that an earlier one excludes.
+pub spec fn breaks_no_group(line: Line, word: [u8]) -> Bool {
+  given = line.after(word).given
+  if line.place.scope is some(scope) {
+    are_allowed(scope, line.given, given[min(line.given.size, given.size)..])
+  } else {
+    given == line.given
+  }
+}
+
+// Whether the answer has only choices and paths, each as a word of its own.
+pub spec fn has_only_values(found: Answer) -> Bool {
+  (every suggestion in found.suggestions { suggestion.kind == :value })
+    and if found.paths is some(request) { request.lead.size == 0 }
+}
+
+// Whether the word at this position is the marker, and not an option's value.
+pub spec fn ends_options(program: Command, words: [Text], at: Int) -> Bool {
+  0 <= at < words.size and words[at] == "--" and read_line(program, words[..at]).awaited is none
+}
