@@ -1,7 +1,7 @@
 // The terms in which the rules of NOTES.md are claimed.
-import ../answer { Answer }
+import ../answer { Answer, Kind }
 import ../description { Command }
-import ./meaning { Line, are_allowed, read_line }
+import ./meaning { Line, are_allowed, read_line, suggests }
 
 // Whether typing the word next would give no option that an earlier one excludes.
 pub spec fn breaks_no_group(line: Line, word: [u8]) -> Bool {
@@ -22,4 +22,10 @@ pub spec fn has_only_values(found: Answer) -> Bool {
 // Whether the word at this position is the marker, and not an option's value.
 pub spec fn ends_options(program: Command, words: [Text], at: Int) -> Bool {
   0 <= at < words.size and words[at] == "--" and read_line(program, words[..at]).awaited is none
+}
+
+pub spec fn have_same_words(a: Answer, b: Answer) -> Bool {
+  (a.paths is none) == (b.paths is none) and every kind: Kind {
+    every word: Text { suggests(a, kind, word) == suggests(b, kind, word) }
+  }
 }
