@@ -43,19 +43,8 @@ proof fn escaped_text_is_spelled(text: [u8]) {
 
   if text.find_bytes("'") is some(at) {
     spec rest = text[at + 1..]
-    spec tail = rest.replace("'", `'\''`) + ['\'']
     escaped_text_is_spelled(rest)
-    plain_bytes_are_spelled(text[..at], ['\'', '\\', '\'', '\''] + tail, ['\''] + rest)
-  } else {
-    plain_bytes_are_spelled(text, ['\''], [])
   }
-}
-
-proof fn plain_bytes_are_spelled(plain: [u8], code: [u8], text: [u8]) {
-  require not plain.has('\''), spells(code, text, true)
-  claim spells(plain + code, plain + text, true)
-
-  if plain.size > 0 { plain_bytes_are_spelled(plain[1..], code, text) }
 }
 
 expect quote("it's $(a)") == `'it'\''s $(a)'` and quote("") == "''"

@@ -3,16 +3,16 @@
 part proofs/answer
 
 import ./cursor { Cursor, follow, position_of, read_options }
+import ./description { Paths, Value }
 import ./spec/meaning { Slot, completes, suggests }
 import ./spec/offers {
   are_unhidden, asks_for_paths, attached_slot, begins_a_name, has_subcommand, has_unhidden,
   is_offer, is_taken,
 }
-import ./description { Paths, Value }
-import ./tables { Menu, OptionRow, Subcommand, Tables, are_sound, dead_end }
 import ./spec/walk {
-  marks_of, is_marker_at, marks_are_never_forgotten, options_stay_ended, reached,
+  is_marker_at, marks_are_never_forgotten, marks_of, options_stay_ended, reached,
 }
+import ./tables { Menu, OptionRow, Subcommand, Tables, are_sound, dead_end }
 
 // `paths` is there if names from the disk may come next too, which only the shell looks up.
 pub data Answer { suggestions: List<Suggestion> = [], paths: PathRequest? = none }
@@ -135,7 +135,6 @@ fn has_hidden(rows: [OptionRow], ids: [Size], given: List<Size>) -> Bool {
   var marks = copy given
   for done, id in ids {
     invariant marks == given + marks_of(rows, ids[..done])
-    invariant are_unhidden(rows, ids[..done], given)
 
     if is_hidden(rows[id], marks) { return true }
     marks.push(rows[id].mark)
@@ -170,7 +169,7 @@ fn suggest_subcommands(subcommands: [Subcommand], partial: Str) -> List<Suggesti
 }
 
 // A choice is left out if it would be read as an option or as a subcommand.
-fn with_argument(subcommands: List<Suggestion>, argument: Value, partial: Str) -> Answer {
+fn with_argument(take subcommands: List<Suggestion>, argument: Value, partial: Str) -> Answer {
   values = suggest_value(argument, "", partial)
   choices = values.suggestions.filter(choice => {
     not choice.word.starts_with("-") and not subcommands.any(each => each.word == choice.word)

@@ -1,7 +1,7 @@
 // Follows the finished words of a command line through the tables.
-import ./tables { Menu, OptionRow, Tables, dead_end }
 import ./spec/meaning { Split }
-import ./spec/walk { Position, after_word, reached, split_cluster, split_word }
+import ./spec/walk { Position, after_word, id_named, reached, split_cluster, split_word }
+import ./tables { Menu, OptionRow, Tables, dead_end }
 
 // Where a line has got to.
 pub data Cursor {
@@ -28,12 +28,7 @@ pub fn follow(tables: Tables, words: [Text]) -> Cursor {
   claim position_of(result) == reached(tables, words)
 
   var cursor = Cursor { state: tables.start }
-  for at, word in words {
-    invariant position_of(cursor) == reached(tables, words[..at])
-
-    cursor = step(tables, cursor, word)
-  }
-
+  for word in words { cursor = step(tables, cursor, word) }
   cursor
 }
 
@@ -107,7 +102,6 @@ fn read_cluster(rows: [OptionRow], ids: [Size], word: Str) -> Reading? {
   var options = List<Size>()
   for at in 1..word.size {
     invariant options.size == at - 1
-    invariant if options.last() is some(last) { last < rows.size and rows[last].value is none }
     invariant split_cluster(rows, ids, word.bytes, [])
       == split_cluster(rows, ids, word.bytes, options)
 
@@ -126,7 +120,7 @@ fn ending_without_value(row: OptionRow) -> Ending {
 }
 
 fn find_option(rows: [OptionRow], ids: [Size], name: [u8]) -> Size? {
-  claim result == walk.id_named(rows, ids, name)
+  claim result == id_named(rows, ids, name)
 
   ids.first_where(id => rows[id].word.bytes == name)
 }

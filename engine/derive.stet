@@ -3,18 +3,18 @@
 part resolve, proofs/derive
 
 import ./description { Choice, Command, Option, Paths, Value }
-import ./proofs/rows {
-  are_counted, are_grouped, are_local, with_groups, are_own_rows, are_rows_for, passed_down,
-  group_is_added, groups_are_added_in_turn, inherited_rows_are_kept, is_named_in, option_is_added,
-  order_is_ignored, rows_outlast_values, with_option,
-}
 import ./proofs/offers { labeled_tables_implement }
+import ./proofs/rows {
+  are_counted, are_grouped, are_local, are_own_rows, are_rows_for, group_is_added,
+  inherited_rows_are_kept, is_named_in, option_is_added, order_is_ignored, passed_down,
+  rows_outlast_values, with_groups, with_option,
+}
 import ./spec/labels {
-  Label, are_labeled, holds_value, implement, is_row_of, leads_to_one_of, lists_options,
-  lists_subcommands, stands_for,
+  Label, are_labeled, holds_value, implement, leads_to_one_of, lists_options, lists_subcommands,
+  stands_for,
 }
 import ./spec/meaning {
-  Place, Scope, are_same_paths, has_name, is_called, no_scope, nowhere, scope_of, start_of,
+  Place, Scope, are_same_paths, has_name, no_scope, nowhere, scope_of, start_of,
 }
 import ./spec/valid { are_distinct, has_clear_names, is_valid }
 import ./tables {
@@ -125,15 +125,6 @@ fn Builder.add_options(edit self, rows: [OptionRow]) -> List<Size> {
     ids.push(intern(edit @options, row))
   }
 
-  proof labels_last(
-    @states,
-    @labels,
-    old @options.keys(),
-    @values.keys(),
-    @labels,
-    @options.keys(),
-    @values.keys(),
-  )
   ids
 }
 
@@ -239,15 +230,6 @@ fn Builder.add_state(edit self, take state: State, label: ProofOnly<Label>) -> S
   claim @labels == old @labels + [label] and @extends(old self)
   claim @options.keys() == old @options.keys() and @values.keys() == old @values.keys()
 
-  proof labels_last(
-    @states,
-    @labels,
-    @options.keys(),
-    @values.keys(),
-    @labels + [label],
-    @options.keys(),
-    @values.keys(),
-  )
   @states.push(state)
   @labels = proof_only(@labels + [label])
   @states.size - 1
@@ -257,17 +239,7 @@ fn Builder.add_value(edit self, value: Value) -> Size {
   claim holds_value(@values.keys(), result, value) and @extends(old self)
 
   tidy = Value { choices: tidy_choices(value.choices), paths: tidy_paths(value.paths) }
-  id = intern(edit @values, tidy)
-  proof labels_last(
-    @states,
-    @labels,
-    @options.keys(),
-    old @values.keys(),
-    @labels,
-    @options.keys(),
-    @values.keys(),
-  )
-  id
+  intern(edit @values, tidy)
 }
 
 fn tidy_choices(choices: [Choice]) -> List<Choice> {

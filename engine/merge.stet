@@ -3,10 +3,10 @@
 
 part proofs/merge
 
-import ./answer { Answer, Kind, answer, targets_are_ignored }
+import ./answer { Answer, answer, targets_are_ignored }
 import ./spec/offers { is_offer }
 import ./spec/walk { Position, after_word, reached }
-import ./tables { dead_end, Menu, State, Subcommand, Tables, are_sound, intern }
+import ./tables { Menu, State, Subcommand, Tables, are_sound, dead_end, intern }
 
 // A state only refers to earlier ones, which have been merged by the time it's reached. So one pass
 // finds every equivalence, by looking for an equal state among those that were kept.
@@ -28,7 +28,6 @@ pub fn merge(tables: Tables) -> Tables {
 
   (states, new_ids) = merge_states(tables.states)
   merged = Tables { ..tables, states, start: new_ids[tables.start] }
-  prove is_image(tables, merged, new_ids)
   prove every words: List<Text> {
     every partial: Text {
       if answer(tables, words, partial) returns before

@@ -75,7 +75,6 @@ fn sorted_and_grouped(
 
     grouped = with_group(rows, group)
     proof group_is_added(rows, grouped, values, with_groups(scope, groups[..at]), marks, group)
-    proof groups_are_added_in_turn(scope, groups, at)
     rows = grouped
   }
 

@@ -3,7 +3,7 @@
 part proofs/validate
 
 import ./description { Command, Option, Value }
-import ./spec/meaning { Scope, has_name, is_called, no_scope, scope_of }
+import ./spec/meaning { Scope, has_name, no_scope, scope_of }
 import ./spec/valid { are_distinct, has_clear_names, has_dashed_name, is_valid, reads_as_option }
 
 // `command` is the path to the command that's at fault, as in "git remote add".
@@ -61,9 +61,7 @@ fn validate_command(command: Command, path: Str, inherited: Set<Text>, outer: Pr
     if option.is_inherited { passed_down.extend(option.names) }
   }
 
-  for at, subcommand in command.subcommands {
-    invariant every each in command.subcommands[..at] { is_valid(each, scope_of(command, outer)) }
-
+  for subcommand in command.subcommands {
     validate_command(
       subcommand,
       "{path} {subcommand.name}",

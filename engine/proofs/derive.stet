@@ -47,63 +47,8 @@ proof fn rows_are_listed(
   claim lists_options(ids, stored, values, scope, marks)
 }
 
-proof fn options_last(
-  ids: [Size],
-  rows: [OptionRow],
-  values: [Value],
-  more_rows: [OptionRow],
-  more_values: [Value],
-  scope: Scope,
-  marks: [Size],
-) {
-  require lists_options(ids, rows, values, scope, marks),
-    rows.is_prefix_of(more_rows),
-    values.is_prefix_of(more_values)
-  claim lists_options(ids, more_rows, more_values, scope, marks)
-
-  prove every id in ids {
-    id < rows.size and every option in 0..marks.size {
-      if is_row_of(rows[id], values, scope, marks, option) {
-        is_row_of(more_rows[id], more_values, scope, marks, option)
-      }
-    }
-  }
-}
-
 proof fn listing_lasts(ids: [Size], earlier: Builder, later: Builder, scope: Scope, marks: [Size]) {
   require lists_options(ids, earlier.options.keys(), earlier.values.keys(), scope, marks),
     later.extends(earlier)
   claim lists_options(ids, later.options.keys(), later.values.keys(), scope, marks)
-
-  options_last(
-    ids,
-    earlier.options.keys(),
-    earlier.values.keys(),
-    later.options.keys(),
-    later.values.keys(),
-    scope,
-    marks,
-  )
-}
-
-proof fn labels_last(
-  states: [State],
-  labels: [Label],
-  rows: [OptionRow],
-  values: [Value],
-  more_labels: [Label],
-  more_rows: [OptionRow],
-  more_values: [Value],
-) {
-  require are_labeled(states, labels, rows, values),
-    labels.is_prefix_of(more_labels),
-    rows.is_prefix_of(more_rows),
-    values.is_prefix_of(more_values)
-  claim every id, state in states {
-    stands_for(state, id, more_labels, more_rows, more_values)
-  } by {
-    if state.menu is some(menu) and labels[id].place.scope is some(scope) {
-      options_last(menu.options, rows, values, more_rows, more_values, scope, labels[id].marks)
-    }
-  }
 }

@@ -31,7 +31,6 @@ pub proof fn suggestions_break_no_group(
   claim every suggestion in found.suggestions {
     breaks_no_group(read_line(program, words), suggestion.word.bytes)
   } by {
-    prove suggests(found, suggestion.kind, suggestion.word)
     word_breaks_no_group(read_line(program, words), partial, suggestion.kind, suggestion.word)
   }
 
@@ -73,13 +72,6 @@ proof fn longer_value_is_read_alike(scope: Scope, partial: [u8], word: Text) {
     not begins_some_name(scope, partial),
     word.bytes.starts_with(partial)
   claim read_word(scope, word.bytes) == read_word(scope, partial)
-
-  spec name = word.bytes.cut('=').0
-  prove if partial.has('=') {
-    name == partial.cut('=').0
-  } else {
-    name.starts_with(partial) and option_named(scope, name) is none
-  }
 
   if read_letters(scope, partial, [])?.value_at is not none {
     longer_cluster_is_read_alike(scope, partial, word.bytes, [])

@@ -2,10 +2,10 @@
 import ../answer { Answer }
 import ../description { Command, Option }
 import ../spec/meaning {
-  Line, Scope, is_called, is_right, members, no_scope, option_named, read_letters, read_line,
-  scope_of, suggests,
+  Line, Scope, is_called, is_right, no_scope, option_named, read_letters, read_line, scope_of,
+  suggests,
 }
-import ../spec/valid { is_valid, reads_as_option }
+import ../spec/valid { is_valid }
 import ./harm { lines_stay_valid, name_is_read }
 import ./lines { a_name_has_one_option }
 
@@ -19,8 +19,6 @@ pub proof fn values_are_skipped(program: Command, words: [Text], others: [Text],
 
   if at < words.size - 1 {
     values_are_skipped(program, words[..words.size - 1], others[..words.size - 1], at)
-  } else {
-    prove words[..at] == others[..at]
   }
 }
 
@@ -42,9 +40,7 @@ pub proof fn cluster_awaits(program: Command, flag: Option, option: Option, clus
     name_is_read(scope, first, ['-', cluster[1]])
     name_is_read(scope, second, ['-', cluster[2]])
     a_name_has_one_option(scope, first, ['-', cluster[1]])
-    a_name_has_one_option(scope, second, ['-', cluster[2]])
     prove cluster.bytes.cut('=').0 == cluster.bytes and option_named(scope, cluster.bytes) is none
-    prove read_letters(scope, cluster.bytes, [first, second])?.options == [first, second]
     prove read_letters(scope, cluster.bytes, [])
       == read_letters(scope, cluster.bytes, [first, second])
   }

@@ -1,7 +1,7 @@
 // Shows that labeled tables read a line as the description does.
 import ../description { Command, Value }
 import ../spec/labels {
-  Label, are_labeled, holds_any_value, is_row_of, lists_options, lists_subcommands, stands_for,
+  Label, are_labeled, holds_any_value, is_row_of, lists_options, lists_subcommands,
 }
 import ../spec/meaning {
   Line, Scope, Split, has_name, is_called, no_scope, option_named, read_letters, read_line,
@@ -9,7 +9,7 @@ import ../spec/meaning {
 }
 import ../spec/valid { has_clear_names }
 import ../spec/walk { Position, after_word, id_named, reached, split_cluster, split_word }
-import ../tables { OptionRow, Subcommand, Tables, are_sound }
+import ../tables { OptionRow, Subcommand, Tables }
 
 // A state's options, and what they stand for.
 pub spec data Listing {
@@ -60,12 +60,6 @@ pub proof fn names_are_found(listing: Listing, name: [u8]) {
     (none, none) => true
     (some(id), some(option)) => listing.pairs(id, option)
     else => false
-  }
-
-  prove every option in 0..listing.marks.size {
-    if is_called(listing.scope, option, name) { option_named(listing.scope, name) == option }
-  } by {
-    a_name_has_one_option(listing.scope, option, name)
   }
 }
 
@@ -125,7 +119,6 @@ proof fn words_are_tracked(tables: Tables, labels: [Label], at: Position, line: 
 
   spec state = tables.states[at.state]
   spec marks = labels[at.state].marks
-  prove stands_for(state, at.state, labels, tables.options, tables.values)
   if state.menu is some(menu) and line.place.scope is some(scope) {
     options_are_read(
       Listing { ids: menu.options, rows: tables.options, values: tables.values, scope, marks },

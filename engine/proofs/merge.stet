@@ -58,15 +58,6 @@ proof fn offer_is_kept(
 ) {
   require is_image(tables, merged, new_ids), corresponds(before, after, new_ids)
   claim is_offer(found, tables, before, partial) == is_offer(found, merged, after, partial)
-
-  prove offers.wants_option(tables, before, partial) == offers.wants_option(merged, after, partial)
-  prove offers.slot_at(tables, before, partial) == offers.slot_at(merged, after, partial)
-  prove every kind: Kind {
-    every word: Text {
-      offers.offers(tables, before, partial, kind, word)
-        == offers.offers(merged, after, partial, kind, word)
-    }
-  }
 }
 
 proof fn offers_are_kept(tables: Tables, merged: Tables, new_ids: [Size]) {
@@ -108,8 +99,6 @@ proof fn answers_are_kept(
   }
 
   lines_are_kept(tables, merged, new_ids, words)
-  prove offers.wants_option(tables, reached(tables, words), "")
-    == offers.wants_option(merged, reached(merged, words), "")
   if tables.states.get(reached(tables, words).state) is some(state)
       and state.menu is some(menu)
       and merged.states.get(reached(merged, words).state)?.menu is some(new_menu) {

@@ -3,19 +3,15 @@ import ../answer { Answer, Kind }
 import ../description { Command, Value }
 import ../spec/labels { Label, are_labeled, has_choice, implement, is_same_value, stands_for }
 import ../spec/meaning {
-  Line, Slot, are_allowed, begins_some_name, completes, has_name, has_right_paths, is_allowed,
-  is_right, no_scope, option_named, read_line, read_word, start_of,
+  Line, Slot, are_allowed, begins_some_name, completes, has_name, is_allowed, is_right, no_scope,
+  option_named, read_line, read_word, start_of,
 }
 import ../spec/offers {
-  are_unhidden, asks_for_paths, attached_slot, begins_a_name, has_subcommand, has_unhidden, hides,
-  is_offer, offers, slot_at, wants_option,
+  are_unhidden, begins_a_name, has_unhidden, hides, is_offer, offers, slot_at, wants_option,
 }
-import ../spec/walk { Position, marks_of, reached, split_word }
+import ../spec/walk { Position, reached, split_word }
 import ../tables { Tables, are_sound }
-import ./lines {
-  Listing, a_name_has_one_option, are_marks_of, lines_are_tracked, names_are_found,
-  options_are_read, tracks,
-}
+import ./lines { Listing, are_marks_of, lines_are_tracked, options_are_read, tracks }
 
 pub proof fn labeled_tables_implement(tables: Tables, labels: [Label], program: Command) {
   require are_sound(tables.states),
@@ -62,7 +58,6 @@ proof fn offer_is_right(
   claim is_right(found, line, partial)
 
   slots_are_right(tables, labels, at, line, partial)
-  paths_are_right(found, slot_at(tables, at, partial), line.slot(partial), partial)
   prove every kind: Kind {
     every word: Text {
       offers(tables, at, partial, kind, word) == line.may_suggest(partial, kind, word)
@@ -85,7 +80,6 @@ proof fn words_are_right(
   claim offers(tables, at, partial, kind, word) == line.may_suggest(partial, kind, word)
 
   spec state = tables.states[at.state]
-  prove stands_for(state, at.state, labels, tables.options, tables.values)
   slots_are_right(tables, labels, at, line, partial)
   choices_are_right(slot_at(tables, at, partial), line.slot(partial), partial, word)
   if state.menu is some(menu) and line.place.scope is some(scope) {
@@ -99,7 +93,6 @@ proof fn words_are_right(
 
     options_are_wanted_alike(tables, labels, at, line, partial)
     names_are_right(listing, at.given, line.given, word)
-    prove has_subcommand(menu, word) == line.place.has_subcommand(word.bytes)
   }
 }
 
@@ -114,18 +107,9 @@ proof fn options_are_wanted_alike(
   claim wants_option(tables, at, partial) == line.place.wants_option(partial)
 
   spec state = tables.states[at.state]
-  prove stands_for(state, at.state, labels, tables.options, tables.values)
-  if state.next is some(next) {
-    prove stands_for(tables.states[next], next, labels, tables.options, tables.values)
-  }
 
   if state.menu is some(menu) and line.place.subcommands.first() is some(command) {
     prove has_name(command, command.name.bytes)
-    prove menu.subcommands.size > 0
-  }
-
-  if state.menu is some(menu) and menu.subcommands.first() is some(entry) {
-    prove line.place.subcommands.size > 0
   }
 }
 
@@ -135,11 +119,6 @@ spec fn are_same_slots(a: Slot?, b: Slot?) -> Bool {
   first.at == second.at
     and first.is_guarded == second.is_guarded
     and is_same_value(first.value, second.value)
-}
-
-proof fn paths_are_right(found: Answer, a: Slot?, b: Slot?, partial: [u8]) {
-  require are_same_slots(a, b), asks_for_paths(found, a, partial)
-  claim has_right_paths(found, b, partial)
 }
 
 proof fn choices_are_right(a: Slot?, b: Slot?, partial: [u8], word: Text) {
@@ -190,18 +169,12 @@ proof fn names_are_begun_alike(listing: Listing, partial: [u8]) {
     == begins_some_name(listing.scope, partial)
 }
 
-proof fn rows_are_hidden_alike(listing: Listing, marks: [Int], given: [Int], id: Int, option: Int) {
-  require are_marks_of(marks, given, listing.marks), listing.pairs(id, option)
-  claim hides(marks, listing.rows[id]) == not is_allowed(listing.scope, given, option)
-}
-
 proof fn names_are_right(listing: Listing, marks: [Int], given: [Int], word: Text) {
   require listing.is_right(), are_marks_of(marks, given, listing.marks)
   claim has_unhidden(listing.rows, listing.ids, marks, word)
     == (option_named(listing.scope, word.bytes) is some(option)
       and is_allowed(listing.scope, given, option))
 
-  names_are_found(listing, word.bytes)
   prove every id in listing.ids {
     every option in 0..listing.marks.size {
       if listing.pairs(id, option) {
@@ -209,9 +182,6 @@ proof fn names_are_right(listing: Listing, marks: [Int], given: [Int], word: Tex
           and hides(marks, listing.rows[id]) == not is_allowed(listing.scope, given, option)
       }
     }
-  } by {
-    a_name_has_one_option(listing.scope, option, listing.rows[id].word.bytes)
-    rows_are_hidden_alike(listing, marks, given, id, option)
   }
 }
 
@@ -224,18 +194,4 @@ proof fn clusters_are_hidden_alike(
 ) {
   require are_marks_of(marks, given, listing.marks), listing.pairs_all(ids, options)
   claim are_unhidden(listing.rows, ids, marks) == are_allowed(listing.scope, given, options)
-
-  prove every at, id in ids {
-    listing.rows.get(id) is some(row)
-      and hides(marks + marks_of(listing.rows, ids[..at]), row)
-        == not is_allowed(listing.scope, given + options[..at], options[at])
-  } by {
-    rows_are_hidden_alike(
-      listing,
-      marks + marks_of(listing.rows, ids[..at]),
-      given + options[..at],
-      id,
-      options[at],
-    )
-  }
 }

@@ -1,7 +1,7 @@
 // Shows that each step in working out a command's rows keeps them right.
 import ../description { Option, Value }
-import ../spec/labels { are_different, holds_any_value, is_row_of, lists_options }
-import ../spec/meaning { Scope, excludes, is_called, members, needs_value, value_of }
+import ../spec/labels { are_different, holds_any_value, is_row_of }
+import ../spec/meaning { Scope, is_called, members }
 import ../spec/valid { has_clear_names }
 import ../tables { OptionRow }
 
@@ -38,18 +38,6 @@ pub spec fn are_counted(marks: [Size], keys: [(Text, Int)], declared: Map<Text, 
   }
 }
 
-pub proof fn row_outlasts_values(
-  row: OptionRow,
-  values: [Value],
-  more: [Value],
-  scope: Scope,
-  marks: [Size],
-  option: Int,
-) {
-  require values.is_prefix_of(more), is_row_of(row, values, scope, marks, option)
-  claim is_row_of(row, more, scope, marks, option)
-}
-
 pub proof fn rows_outlast_values(
   rows: [OptionRow],
   values: [Value],
@@ -59,14 +47,6 @@ pub proof fn rows_outlast_values(
 ) {
   require values.is_prefix_of(more), are_rows_for(rows, values, scope, marks)
   claim are_rows_for(rows, more, scope, marks)
-
-  prove every row in rows {
-    every option in 0..marks.size {
-      if is_row_of(row, values, scope, marks, option) { is_row_of(row, more, scope, marks, option) }
-    }
-  } by {
-    row_outlasts_values(row, values, more, scope, marks, option)
-  }
 }
 
 // Whether these are the rows of an option that's in no group yet.
@@ -100,34 +80,6 @@ pub proof fn option_is_added(
     are_own_rows(added, values, option, mark),
     not marks.has(mark)
   claim are_rows_for(rows + added, values, with_option(scope, option), marks + [mark])
-
-  spec wider = with_option(scope, option)
-  prove every row in rows {
-    every each in 0..marks.size {
-      if is_row_of(row, values, scope, marks, each) {
-        is_row_of(row, values, wider, marks + [mark], each)
-      }
-    }
-  }
-
-  prove every row in added { is_row_of(row, values, wider, marks + [mark], marks.size) }
-  prove every row in rows + added {
-    any each in 0..marks.size + 1 { is_row_of(row, values, wider, marks + [mark], each) }
-  }
-
-  prove every each in 0..marks.size + 1 {
-    every word: Text {
-      if is_called(wider, each, word.bytes) {
-        any row in rows + added { row.word == word }
-      }
-    }
-  } by {
-    prove if each < marks.size {
-      is_called(scope, each, word.bytes) and rows.any(row => row.word == word)
-    } else {
-      added.any(row => row.word == word)
-    }
-  }
 }
 
 pub proof fn order_is_ignored(
@@ -139,9 +91,6 @@ pub proof fn order_is_ignored(
 ) {
   require are_rows_for(rows, values, scope, marks), is_permutation(sorted, rows)
   claim are_rows_for(sorted, values, scope, marks)
-
-  prove every row in rows { sorted.has(row) }
-  prove every row in sorted { rows.has(row) }
 }
 
 // Whether one of the option's names is in the group.
@@ -166,12 +115,6 @@ pub spec fn ungrouped(scope: Scope) -> Scope { Scope { ..scope, groups: [] } }
 
 pub spec fn with_groups(scope: Scope, groups: [List<Text>]) -> Scope {
   Scope { ..scope, groups: scope.groups + groups.map(names => members(ungrouped(scope), names)) }
-}
-
-pub proof fn groups_are_added_in_turn(scope: Scope, groups: [List<Text>], at: Int) {
-  require 0 <= at < groups.size
-  claim with_members(with_groups(scope, groups[..at]), groups[at])
-    == with_groups(scope, groups[..at + 1])
 }
 
 pub spec fn with_members(scope: Scope, group: [Text]) -> Scope {

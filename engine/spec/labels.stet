@@ -1,10 +1,10 @@
 // Says what each derived state stands for in the description.
 import ../answer { Answer }
 import ../description { Command, Value }
-import ../tables { OptionRow, State, Subcommand, Tables, are_sound, dead_end }
+import ../tables { OptionRow, State, Subcommand, Tables, dead_end }
 import ./meaning {
-  Place, Scope, are_same_paths, excludes, has_name, is_called, is_right, needs_value, no_scope,
-  nowhere, read_line, start_of, value_of,
+  Place, Scope, are_same_paths, excludes, has_name, is_called, is_right, needs_value, nowhere,
+  read_line, start_of, value_of,
 }
 import ./offers { is_offer }
 import ./valid { are_distinct, has_clear_names }
