@@ -17,10 +17,10 @@ fn tool() -> Command {
 }
 
 const make_files = """
-  mkdir -p work/\{docs,'my src',odd,only}; cd work
+  mkdir -p work/\{docs,'my src',odd,only,shy}; cd work
   touch app.toml app.txt Apple.toml docs/\{one.md,two.md,.secret} dots.txt 'my src/main file.c'
-  touch odd/\{'a$(>ran)','b`>ran`',"c';>ran;'",'d";>ran;"',$'e\\n>ran','f*','g!!','h$x'}
-  touch 'twin;x' only/-x.toml deploy.yaml deploy.yaml.bak
+  touch odd/\{'a$(>ran)','b`>ran`',"c';>ran;'",'d";>ran;"',$'e\\n>ran',$'i\\n@x','f*','g!!','h$x'}
+  touch 'twin;x' only/-x.toml deploy.yaml deploy.yaml.bak shy/\{.hidden,seen}
   """
 
 const lines: List<(Text, Text)> = [
@@ -39,6 +39,7 @@ const lines: List<(Text, Text)> = [
   ("tool my\t\t", "[my src/main file.c]"),
   ("tool 'my\t\t", "[my src/main file.c]"),
   ("tool docs/.s\t", "[docs/.secret]"),
+  ("tool shy/\t", "[shy/seen]"),
   ("tool docs/..\tapp.to\t", "[docs/../app.toml]"),
   ("tool docs/\t\to\t", "[docs/one.md]"),
   // Ctrl-A goes to the start of the line, to set HOME for that line alone.
@@ -59,7 +60,9 @@ const lines: List<(Text, Text)> = [
 
 fn typing() -> List<Typing> {
   var all = lines.map(((keys, expected)) => Typing { keys, expected })
-  for name in ["a$(>ran)", "b`>ran`", "c';>ran;'", "d\";>ran;\"", "e\\n>ran", "f*", "g!!", "h$x"] {
+  for name in [
+    "a$(>ran)", "b`>ran`", "c';>ran;'", "d\";>ran;\"", "e\\n>ran", "f*", "g!!", "h$x", "i\\n@x",
+  ] {
     for quote in ["", "'", "\""] {
       all.push(Typing { keys: "tool {quote}odd/{name[..1]}\t", expected: "[odd/{name}]" })
     }
@@ -75,7 +78,10 @@ fn typing() -> List<Typing> {
 
 fn main() {
   script = compile(tool()).bash_script()
-  for settings in ["", "set -u -f; shopt -s nocaseglob failglob; GLOBIGNORE='*.toml'; IFS=1"] {
+  for settings in [
+    "",
+    "set -u -f; shopt -s dotglob nocaseglob failglob; GLOBIGNORE='*.toml'; IFS=1",
+  ] {
     io.with_temp_folder(place => {
       _ = run_bash(place, make_files)
       screen = type_lines(place, script, settings, typing())

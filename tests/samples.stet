@@ -7,7 +7,7 @@ const command_names: List<Text> = ["add", "all", "rm", "é"]
 const option_names: List<Text> = ["-a", "-b", "-c", "-ab", "-é", "--all", "--also", "--out"]
 const choice_words: List<Text> = ["add", "b", "x y", "--all", "-", "k=v", "it's", "*", "a:b"]
 const file_endings: List<Text> = [".c", ".tar.gz", " copy", "*"]
-const other_words: List<Text> = ["", "--", "--", "-", "--a", "-z", "a", "-ba", "-cab", "--="]
+const other_words: List<Text> = ["", "--", "--", "-", "--a", "-z", "-?", "a", "-ba", "-cab", "--="]
 
 pub fn sample_program(edit rng: Rng) -> Command { sample_command(edit rng, "tool", [], 3) }
 

@@ -32,13 +32,16 @@ pub data Typing { keys: Text, expected: Text }
 // Loads the script in an interactive bash, in the folder's subfolder `work`. It types `setup`, and
 // then each line of keys and Enter. Returns all that the screen showed.
 //
-// The tests' hostile text tries to create a file named `ran`, so this checks that there's none.
+// The tests' hostile text tries to create a file named `ran`, so this checks that there's none. It
+// also checks that Tab left the shell's variables and settings alone.
 pub fn type_lines(folder: Path, script: Str, setup: Str, lines: [Typing]) -> Text {
   io.make_folders("{folder}/work", durable: false)
   io.save("{folder}/tool.bash", script, durable: false)
   prelude = `tool() { { printf '[%s]' "${@//$'\n'/\\n}"; echo; } >> "$GOT"; }; source ../tool.bash`
   keys = lines.map(line => "{line.keys}\n").join("")
-  io.save("{folder}/keys", "{prelude}\n{setup}\n{keys}", durable: false)
+  snapshot = `{ compgen -v | grep '^[a-z]'; shopt; set +o; declare -p IFS LC_ALL; } > "$GOT"`
+  session = "{prelude}\n{setup}\n{snapshot}.before\n{keys}{snapshot}.after\n"
+  io.save("{folder}/keys", session, durable: false)
 
   got = run_bash(folder, """
     : > got
@@ -54,6 +57,7 @@ pub fn type_lines(folder: Path, script: Str, setup: Str, lines: [Typing]) -> Tex
   }
 
   check("whether hostile text ran", "{io.exists("{folder}/work/ran")}", "false")
+  check("what Tab changed", run_bash(folder, "diff got.before got.after || true"), "")
   screen = io.read("{folder}/screen").utf8_lossy()
   check("errors", screen.lines().filter(is_bash_error).join("\n"), "")
   screen
