@@ -42,7 +42,7 @@ const literals: List<Text> = [
   "$known/",
 ]
 
-// Parts that it can't work out, and only has to find the end of. Each gives an X.
+// Parts that it can't work out, and only has to find the end of. None gives an empty word.
 const expansions: List<Text> = [
   "$(echo X)",
   `"$(echo "X )" ')')"`,
@@ -53,14 +53,14 @@ const expansions: List<Text> = [
   `"${none-X y}"`,
   `$'X \\'`,
   "X$((1 + (2)))",
-  "X<(: a b)",
+  "<(: a b)",
   `"X$1/"`,
   "X$/",
 ]
 
 const gaps: List<Text> = [
   " ", " ", " ", " ", "  ", "\t", " \\\n", " \\\n ", " 3>log ", " 3>> 'a log' ", " <run.bash ",
-  " 3>|log ", " 3<&0 ", " 3<>log ", " <<< 'a b' ",
+  " 3>| log ", " 3<&0 ", " 3<>log ", " <<< 'a b' ",
 ]
 
 // Prints both readings of a line, with an X for each word that the second argument has an X for.
