@@ -55,15 +55,24 @@ Options may be written `--name value`, `--name=value`, `-name`, `-o value`, `-ov
 A state is a place in the command line: a command, the number of its arguments so far, and whether options have ended. States that offer the same words, and lead to equivalent states, are merged. The options that were given, and the value that one is waiting for, are kept beside the state, so adding options adds no states. The script is those tables and a fixed driver. A program with 15,000 subcommands compiles in about 0.3 s, and its 15,302 states merge into 2,302.
 
 ## What's proved
-These hold for the direct answers, on every call that returns:
-- After a `--` that isn't an option's value, only an argument's own choices and paths are suggested.
-- An option that's given by its name waits for its value, if the tables say that it needs one. The word that follows changes nothing else, so it's never a subcommand. Values after a cluster such as `-vf` are only tested.
-- No option that was read is forgotten, and an option's name isn't suggested if the tables say that one of those hides it. Applying an exclusive group makes each member hide the others. Recognizing the options in a word, carrying them and their groups down to subcommands, and hiding forms such as `--style=wide` are only tested.
-- Each state is merged into one with the same options, subcommands and value, whose words lead to the corresponding states.
+These hold for `compile(program).complete(words, partial)`, for every description that compiles and every request, on every call that returns:
+- **It suggests exactly what the description allows.** Every subcommand, option and choice that may come next is there, nothing else is, and paths are asked for just where the description has them, with its endings. "Allows" is defined in engine/spec/meaning.stet, which reads a line straight from the description. The proof covers inheritance, groups, clusters, attached values and merging.
+- **No suggestion gives an option that an earlier one excludes,** whether it's a name or a word such as `--style=wide` or `-vfjson`.
+- **After a `--` that isn't an option's value,** only choices and paths are suggested.
+- **An option's value is never a subcommand,** even after a cluster such as `-vf`. Only choices and paths are suggested for it, and the same words are suggested afterwards whatever it was.
+- **Merging states changes no answer,** down to the order and the descriptions.
 
-The function that quotes each cell of the script's tables is proved to give one literal word with exactly the original text, by a model of the shell's single quotes.
+A description that compiles is proved to have no name that could mean two subcommands or two options at one place. The function that quotes each cell of the script's tables is proved to give one literal word with exactly the original text, by a model of the shell's single quotes.
+
+The claims are on `compile` and `complete` in tabwright.stet, on `merge`, `validate` and `quote`, and in proved.stet. None of them is about the script's bash code.
 
 ## What's only tested
-- That everything which should be suggested is. The answers are compared with a model that reads the description directly.
-- That no two equivalent states are left, and that bad descriptions are refused.
-- All of the script's bash code. Its answers are compared with the direct ones on 12,000 random requests. Hostile names, descriptions, choices and file names are completed in an interactive bash, which checks that they arrive unchanged and that nothing runs.
+- The order of the suggestions, their descriptions, and that none is repeated. The answers are compared with a separate model, in tests/model.tests.
+- That a good description is accepted, that the other kinds of bad one are refused, and that neither `compile` nor `complete` panics.
+- That no two equivalent states are left.
+- The helpers `one_of`, `file`, `folder` and `anything`, and `Answer.words`.
+- That the tables reach the script intact, with every cell quoted, and all of the script's bash code:
+  - Its answers, file endings included, are compared with the direct ones on 12,000 random requests, with six programs' scripts loaded into each shell.
+  - Its splitting of 3,000 random lines is compared with bash's own.
+  - Hostile names, descriptions, choices, endings and file names are completed in an interactive bash, which checks that they arrive unchanged, that nothing runs, and that Tab leaves no variable or changed setting behind.
+  - Candidates that first differ at each pair of special characters are completed in each kind of quotes.
