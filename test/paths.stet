@@ -52,6 +52,9 @@ const lines: List<(Text, Text)> = [
   ("tool < odd/h\tH\t", "[HEAD]"),
   // A choice that's also a file's name counts as one reply, which Readline may insert from a list.
   ("tool twz\t\u{8}\u{1b}?\t", "[twin;x]"),
+  // Alt-* inserts every candidate, and removes the quote that was open.
+  ("tool 'odd/a\u{1b}*", "[odd/a$(>ran)]"),
+  ("tool --config=d\u{1b}*", "[--config=deploy.yaml][--config=docs/]"),
   ("cd only; tool", "[]"),
   ("tool -c \t", "[-c][./-x.toml]"),
   ("tool -- -\t", "[--][-x.toml]"),
