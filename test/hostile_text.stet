@@ -48,11 +48,16 @@ fn tool(words: [Text]) -> Command {
     description = "{word}\n>ran\n"
     only = Value { choices: [Choice { word, description }] }
     option = Option { names: ["--" + word.replace("=", "") + "x"], description }
+    pair = one_of([word + "1z", word + "2z"])
     program.subcommands.extend([
       Command { name: "choice{at}", arguments: [only] },
       Command { name: "attached{at}", options: [Option { names: ["--to"], takes: :value(only) }] },
       Command { name: "name{at}", subcommands: [Command { name: word, description, rest: only }] },
-      Command { name: "pair{at}", arguments: [one_of([word + "1z", word + "2z"])] },
+      Command {
+        name: "pair{at}",
+        options: [Option { names: ["--to"], takes: :value(pair) }],
+        arguments: [pair],
+      },
       Command { name: "option{at}", options: [option] },
     ])
   }
@@ -79,6 +84,16 @@ fn typing(words: [Text]) -> List<Typing> {
           expected: "[option{at}][--{word.replace("=", "")}x]",
         },
       ])
+
+      // Readline's other ways to insert: Ctrl-N takes each candidate in turn, and Alt-* takes all.
+      for lead in ["", "--to="] {
+        start = "tool pair{at} {lead}{quote}"
+        (first, second) = ("[{lead}{word}1z]", "[{lead}{word}2z]")
+        lines.extend([
+          Typing { keys: "{start}\u{e}\u{e}", expected: "[pair{at}]{second}" },
+          Typing { keys: "{start}\u{1b}*", expected: "[pair{at}]{first}{second}" },
+        ])
+      }
     }
 
     // Readline inserts the only reply to Alt-?, which asks for a list, if the last Tab found
@@ -95,7 +110,8 @@ fn typing(words: [Text]) -> List<Typing> {
 fn main() {
   words = hostile_words()
   io.with_temp_folder(folder => {
-    _ = type_lines(folder, compile(tool(words)).bash_script(), "", typing(words))
+    setup = `bind '"\C-n": menu-complete'`
+    _ = type_lines(folder, compile(tool(words)).bash_script(), setup, typing(words))
 
     for name in attacks {
       io.save("{folder}/named.bash", compile(Command { name }).bash_script(), durable: false)
