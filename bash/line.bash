@@ -4,12 +4,13 @@
 #   partial     the word at the end of the line, without quotes
 #   kept        the start of `partial` that stays as it was typed
 #   echoed      as much of that typing as Readline replaces, which a reply has to repeat
+#   untouched   the typing of the word before that, apart from a quote that's still open
 #   open        the character that would close what's still open, such as a quote, or else -
 #   is_unknown  if `partial` has an expansion that this can't work out
 #   is_target   if `partial` is the target of a redirection
 # It fails after a \' in a $'...' string, which makes Readline lose track of what's quoted.
 TOOL_split_line() {
-  local at char next closers=- has_word= kept_end=0 after_break=0 after_quote=0
+  local at char next closers=- has_word= word_start=0 kept_end=0 after_break=0 after_quote=0
   words=() partial= kept= is_unknown= is_target=
 
   for ((at = 0; at < ${#line}; at++)); do
@@ -77,8 +78,11 @@ TOOL_split_line() {
   done
 
   open=${closers: -1}
+  if [[ $is_unknown ]]; then return 0; fi
   if [[ $open != - ]]; then after_break=$after_quote; fi
-  if [[ ! $is_unknown ]]; then echoed=${line:after_break:kept_end-after_break}; fi
+  echoed=${line:after_break:kept_end-after_break}
+  untouched=${line:word_start:after_break-word_start}
+  if [[ $open != - ]]; then untouched=${untouched%?}; fi
 }
 
 # Looks up a plain $NAME that's followed by a / or a ", and skips the start of any other expansion.
@@ -106,6 +110,6 @@ TOOL_keep_so_far() {
 TOOL_end_word() {
   if [[ $has_word && ! $is_target ]]; then words+=("$partial"); fi
   if [[ $has_word ]]; then is_target=; fi
-  has_word= partial= is_unknown= after_break=$((at + 1))
+  has_word= partial= is_unknown= word_start=$((at + 1)) after_break=$((at + 1))
   TOOL_keep_so_far
 }

@@ -10,7 +10,7 @@ TOOL_complete() {
 }
 
 TOOL_reply() {
-  local line=${COMP_LINE:0:COMP_POINT} words partial kept echoed open is_unknown is_target
+  local line=${COMP_LINE:0:COMP_POINT} words partial kept echoed untouched open is_unknown is_target
   local suggestions=() descriptions=() labels path_kind path_endings= path_lead= path_prefix
   COMPREPLY=()
 
@@ -24,9 +24,30 @@ TOOL_reply() {
   labels=("${suggestions[@]}")
   if [[ $path_kind ]]; then TOOL_suggest_paths; fi
 
-  # Type 63 asks for a list to show.
-  if [[ ${COMP_TYPE-} == 63 ]] && TOOL_reply_with_listing; then return 0; fi
-  TOOL_reply_with_insertions
+  # Type 42 inserts every reply, and type 63 asks for a list to show.
+  case ${COMP_TYPE-} in
+    42) TOOL_reply_with_whole_words ;;
+    63) TOOL_reply_with_listing || TOOL_reply_with_insertions ;;
+    *) TOOL_reply_with_insertions ;;
+  esac
+}
+
+# Readline removes the open quote before it inserts every reply, so each needs quotes of its own.
+TOOL_reply_with_whole_words() {
+  local text quoted quote=${open#-}
+
+  # A closing quote after the cursor would be left over.
+  if [[ $quote && ${COMP_LINE:COMP_POINT} ]]; then return 0; fi
+
+  TOOL_quote "${suggestions[@]#"$kept"}"
+  for text in "${quoted[@]}"; do COMPREPLY+=("$untouched$quote$echoed$text$quote"); done
+
+  # The first word's start, such as --to=, is on the line already. Readline would sort that word
+  # among the others, so they go as one reply.
+  if [[ $untouched && ${#quoted[@]} != 0 ]]; then
+    printf -v text '%s ' "${COMPREPLY[@]}"
+    COMPREPLY=("${text:${#untouched}:-1}")
+  fi
 }
 
 # Replies with lines for a person to read. They aren't quoted, and Readline may insert a reply if

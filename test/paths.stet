@@ -55,6 +55,9 @@ const lines: List<(Text, Text)> = [
   // Alt-* inserts every candidate, and removes the quote that was open.
   ("tool 'odd/a\u{1b}*", "[odd/a$(>ran)]"),
   ("tool --config=d\u{1b}*", "[--config=deploy.yaml][--config=docs/]"),
+  ("tool \"$HOME/docs/\u{1b}*)\u{1}(HOME=h; ", "[h/docs/one.md][h/docs/two.md]"),
+  ("tool --config=z\u{1b}*", "[--config=z]"),
+  ("tool 'odd/a'\u{2}\u{1b}*", "[odd/a]"),
   ("cd only; tool", "[]"),
   ("tool -c \t", "[-c][./-x.toml]"),
   ("tool -- -\t", "[--][-x.toml]"),
