@@ -111,7 +111,9 @@ fn main() {
   words = hostile_words()
   io.with_temp_folder(folder => {
     setup = `bind '"\C-n": menu-complete'`
-    _ = type_lines(folder, compile(tool(words)).bash_script(), setup, typing(words))
+    for batch in words.chunks(20) {
+      _ = type_lines(folder, compile(tool(batch)).bash_script(), setup, typing(batch))
+    }
 
     for name in attacks {
       io.save("{folder}/named.bash", compile(Command { name }).bash_script(), durable: false)
