@@ -20,6 +20,7 @@ const make_files = """
   mkdir -p work/\{docs,'my src',odd,only,shy}; cd work
   touch app.toml app.txt Apple.toml docs/\{one.md,two.md,.secret} dots.txt 'my src/main file.c'
   touch odd/\{'a$(>ran)','b`>ran`',"c';>ran;'",'d";>ran;"',$'e\\n>ran',$'i\\n@x','f*','g!!','h$x'}
+  touch odd/$'j\\n>ran #'
   touch 'twin;x' only/-x.toml deploy.yaml deploy.yaml.bak shy/\{.hidden,seen}
   """
 
@@ -58,6 +59,8 @@ const lines: List<(Text, Text)> = [
   ("tool \"$HOME/docs/\u{1b}*)\u{1}(HOME=h; ", "[h/docs/one.md][h/docs/two.md]"),
   ("tool --config=z\u{1b}*", "[--config=z]"),
   ("tool 'odd/a'\u{2}\u{1b}*", "[odd/a]"),
+  // A line break would end a comment, whatever quotes it's in.
+  ("tool # 'odd/j\t", "[]"),
   ("cd only; tool", "[]"),
   ("tool -c \t", "[-c][./-x.toml]"),
   ("tool -- -\t", "[--][-x.toml]"),
