@@ -71,9 +71,17 @@ fn typing() -> List<Typing> {
   var all = lines.map(((keys, expected)) => Typing { keys, expected })
   for name in [
     "a$(>ran)", "b`>ran`", "c';>ran;'", "d\";>ran;\"", "e\\n>ran", "f*", "g!!", "h$x", "i\\n@x",
+    "j\\n>ran #",
   ] {
     for quote in ["", "'", "\""] {
       all.push(Typing { keys: "tool {quote}odd/{name[..1]}\t", expected: "[odd/{name}]" })
+
+      // Whatever is inserted into a comment stays in it. Bash doesn't show the script the second #.
+      for start in ["tool # ", "tool #; tool "] {
+        for key in ["\t", "\u{1b}*"] {
+          all.push(Typing { keys: "{start}{quote}odd/{name[..1]}{key}", expected: "[]" })
+        }
+      }
     }
 
     for home in ["~/", "~/'", "$HOME/", "\"$HOME/", "\"$HOME\"/"] {
