@@ -127,6 +127,9 @@ TOOL_quote() {
         if [[ $text != \$* ]]; then text=${text//@/\\@}; fi
         ;;
     esac
+
+    # The word may be in a comment, which a real line break would end.
+    if [[ $open != - ]]; then text=${text//$'\n'/"$open\$'\\n'$open"}; fi
     quoted+=("$text")
   done
 }
