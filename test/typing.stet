@@ -21,7 +21,12 @@ fn tool() -> Command {
 
 // A second program, whose script is loaded into the same shell.
 fn other() -> Command {
-  Command { name: "tool-x", options: [Option { names: ["--jam"] }], rest: one_of(["bake"]) }
+  Command {
+    name: "tool-x",
+    options: [Option { names: ["--jam"] }, Option { names: ["--purée"] }],
+    exclusive: [["--jam", "--purée"]],
+    rest: one_of(["bake"]),
+  }
 }
 
 const lines: List<(Text, Text)> = [
@@ -57,6 +62,9 @@ const lines: List<(Text, Text)> = [
   ("tool -m $'c\\' d' b\t", "[-m][c' d][b]"),
   // What the user typed isn't run by Tab either. Ctrl-U discards the line.
   ("tool $(>ran) \"`>ran`\" \t\t$(>ran)\t\t\u{15}tool b\t", "[build]"),
+  // $'...' is read like any other quotes. It's how Tab writes an é in the C locale.
+  ("tool-x $'--pur\\303\\251e' --j\t", "[--purée][--j]"),
+  ("tool-x $'\\055\\x2d' --j\t", "[--][--j]"),
   ("tool --j\t\ts\t", "[--json]"),
   ("tool -V\t-v\th\t8\t", "[-V][-v][host:8080]"),
 ]
