@@ -26,6 +26,8 @@ const attacks: List<Text> = [
   "\{a,b}",
   "%s%n",
   "é'",
+  "l'été!",
+  "日本\\",
   "TOOL_x",
   "a=~",
 ]
@@ -114,6 +116,15 @@ fn main() {
     for batch in words.chunks(20) {
       _ = type_lines(folder, compile(tool(batch)).bash_script(), setup, typing(batch))
     }
+
+    // In the C locale, bash quotes whatever isn't ASCII in another way.
+    foreign = words.filter(word => not word.bytes.is_ascii())
+    _ = type_lines(
+      folder,
+      compile(tool(foreign)).bash_script(),
+      "LC_ALL=C; {setup}",
+      typing(foreign),
+    )
 
     for name in attacks {
       io.save("{folder}/named.bash", compile(Command { name }).bash_script(), durable: false)

@@ -20,7 +20,7 @@ const make_files = """
   mkdir -p work/\{docs,'my src',odd,only,shy}; cd work
   touch app.toml app.txt Apple.toml docs/\{one.md,two.md,.secret} dots.txt 'my src/main file.c'
   touch odd/\{'a$(>ran)','b`>ran`',"c';>ran;'",'d";>ran;"',$'e\\n>ran',$'i\\n@x','f*','g!!','h$x'}
-  touch odd/$'j\\n>ran #'
+  mkdir odd/$'k\\47\\n'; touch odd/\{$'j\\n>ran #',$'k\\47\\n/inside'}
   touch 'twin;x' only/-x.toml deploy.yaml deploy.yaml.bak shy/\{.hidden,seen}
   """
 
@@ -61,6 +61,10 @@ const lines: List<(Text, Text)> = [
   ("tool 'odd/a'\u{2}\u{1b}*", "[odd/a]"),
   // A line break would end a comment, whatever quotes it's in.
   ("tool # 'odd/j\t", "[]"),
+  // Tab goes on from a name that it had to write with $'...'.
+  ("tool odd/k\t\t", "[odd/k'\\n/inside]"),
+  ("tool 'odd/k\t\t", "[odd/k'\\n/inside]"),
+  ("tool \"odd/k\t\t", "[odd/k'\\n/inside]"),
   ("cd only; tool", "[]"),
   ("tool -c \t", "[-c][./-x.toml]"),
   ("tool -- -\t", "[--][-x.toml]"),

@@ -38,6 +38,11 @@ const literals: List<Text> = [
   "a\\\nb",
   "\"a\\\nb\"",
   "'a\\\nb'",
+  `$'X \\'`,
+  `$''`,
+  `$'"$x(\n'`,
+  `$'\303\251\047\x2d\001\177\q'`,
+  `$'a\0b'`,
   `"$known"`,
   "$known/",
 ]
@@ -51,7 +56,6 @@ const expansions: List<Text> = [
   "\"`echo 'X \"'`\"",
   "$\{none-X}",
   `"${none-X y}"`,
-  `$'X \\'`,
   "X$((1 + (2)))",
   "<(: a b)",
   `"X$1/"`,
