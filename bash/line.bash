@@ -10,27 +10,31 @@
 #   is_target   if `partial` is the target of a redirection
 # It fails after a \' in a $'...' string, which makes Readline lose track of what's quoted.
 TOOL_split_line() {
-  local at char next closers=- has_word= word_start=0 kept_end=0 after_break=0 after_quote=0
+  local at char next closers=- escaped= has_word= word_start=0 kept_end=0 after_break=0 after_quote=0
   words=() partial= kept= is_unknown= is_target=
 
   for ((at = 0; at < ${#line}; at++)); do
     char=${line:at:1} next=${line:at+1:1} open=${closers: -1}
 
-    # A $ in `closers` stands for the end of a $'...' string.
+    # A $ in `closers` stands for the end of a $'...' string, whose text so far is in `escaped`.
     case $open$char in
       "''" | '""' | '``' | '))' | '}}' | "\$'")
+        if [[ $escaped ]]; then partial+=${escaped@E} escaped=; fi
         closers=${closers%?}
         TOOL_keep_so_far
         ;;
       \'?) partial+=$char ;;
+      \$\\)
+        if [[ $next == \' ]]; then return 1; fi
+        escaped+=$char$next at=$((at + 1))
+        ;;
+      \$?) escaped+=$char ;;
       ?\\)
         ((++at))
-        if [[ $open$next == "\$'" ]]; then return 1; fi
         if [[ $next == $'\n' ]]; then continue; fi
         if [[ $open == \" && $next == [^\$\`\"\\] ]]; then partial+=$char; fi
         partial+=$next
         ;;
-      \$?) partial+=$char ;;
       ?\`) partial+=$char is_unknown=1 closers+=$char ;;
       ?\$) TOOL_read_dollar ;;
       \"?) partial+=$char ;;
@@ -78,6 +82,7 @@ TOOL_split_line() {
   done
 
   open=${closers: -1}
+  if [[ $open == \$ ]]; then is_unknown=1; fi
   if [[ $is_unknown ]]; then return 0; fi
   if [[ $open != - ]]; then after_break=$after_quote; fi
   echoed=${line:after_break:kept_end-after_break}
@@ -85,8 +90,14 @@ TOOL_split_line() {
   if [[ $open != - ]]; then untouched=${untouched%?}; fi
 }
 
-# Looks up a plain $NAME that's followed by a / or a ", and skips the start of any other expansion.
+# Opens a $'...' string, or looks up a plain $NAME that's followed by a / or a ", or else skips the
+# start of an expansion.
 TOOL_read_dollar() {
+  if [[ $open$next == [^\"]\' ]]; then
+    closers+='$' at=$((at + 1))
+    return 0
+  fi
+
   local name=${line:at+1}
   name=${name%%[^a-zA-Z0-9_]*}
   if [[ $name == [a-zA-Z_]* && ${line:at+1+${#name}:1} == [/\"] ]]; then
@@ -96,10 +107,9 @@ TOOL_read_dollar() {
   fi
 
   partial+=$char is_unknown=1
-  case $open$next in
-    ?\() closers+=')' at=$((at + 1)) ;;
-    ?\{) closers+='}' at=$((at + 1)) ;;
-    [^\"]\') closers+='$' at=$((at + 1)) ;;
+  case $next in
+    \() closers+=')' at=$((at + 1)) ;;
+    \{) closers+='}' at=$((at + 1)) ;;
   esac
 }
 

@@ -123,8 +123,15 @@ TOOL_quote() {
         ;;
       *)
         if [[ $text ]]; then printf -v text %q "$text"; fi
-        # At the next Tab, bash would take a bare @ after \; or \{ for the start of a command.
-        if [[ $text != \$* ]]; then text=${text//@/\\@}; fi
+        if [[ $text == \$* ]]; then
+          # A \' or \\' in $'...' makes Readline lose track of what's quoted, so these use octal.
+          text=${text:2:-1}
+          text=${text//\\\\/'\134'}
+          text="\$'${text//\'/047}'"
+        else
+          # At the next Tab, bash would take a bare @ after \; or \{ for the start of a command.
+          text=${text//@/\\@}
+        fi
         ;;
     esac
 
