@@ -60,6 +60,9 @@ const lines: List<(Text, Text)> = [
   ("tool < /dev/nul\t b\t", "[build]"),
   // Readline would add a stray quote to anything that was inserted here.
   ("tool -m $'c\\' d' b\t", "[-m][c' d][b]"),
+  // Here it would replace a part of the message too.
+  ("tool -m $'c\\\\' b\t", "[-m][c\\][b]"),
+  ("tool -m \"$(echo \"it's\")\" b\t", "[-m][it's][b]"),
   // What the user typed isn't run by Tab either. Ctrl-U discards the line.
   ("tool $(>ran) \"`>ran`\" \t\t$(>ran)\t\t\u{15}tool b\t", "[build]"),
   // $'...' is read like any other quotes. It's how Tab writes an é in the C locale.
