@@ -1,0 +1,68 @@
+// Readline has its own idea of where the current word starts, and earlier quotes can mislead it.
+// Whatever comes before, Tab has to complete that word or else leave the line alone.
+import io
+import tabwright { Command, Option, anything, compile, one_of }
+import ../tests/shell { Typing, type_lines }
+
+const choice = "x $(>ran)"
+
+// Words that Readline can follow, and what the program gets for each.
+const clear_words: List<(Text, Text)> = [
+  (`"it's"`, "it's"),
+  (`'"'`, `"`),
+  (`'a\'`, `a\`),
+  (`it\'s`, "it's"),
+  (`$'a\\ \047'`, `a\ '`),
+  (`"$(echo a)"`, "a"),
+  (`$(echo "it's")`, "it's"),
+]
+
+// Words that mislead it.
+const misleading_words: List<(Text, Text)> = [
+  (`$'it\'s'`, "it's"),
+  (`$'a\\'`, `a\`),
+  (`"$(echo "it's")"`, "it's"),
+  (`"$(echo '"')"`, `"`),
+  (`"${none-"it's"}"`, "it's"),
+  ("\"`echo \"it's\"`\"", "it's"),
+]
+
+// `via` stands for a command such as sudo, whose completion calls the script with other arguments.
+const setup = """
+  via() \{ "$@"; }
+  complete_via() \{ local COMP_LINE=$\{COMP_LINE#via } COMP_POINT=$((COMP_POINT - 4)); $function tool = =; }
+  read -r _ _ function _ <<< "$(complete -p tool)"; complete -F complete_via via
+  """
+
+// Types the start, and then presses Tab after an x in each kind of quotes. Ctrl-B moves the cursor
+// back inside them.
+fn in_each_quote(start: Str, expected: Str) -> List<Typing> {
+  ["x", "'x'\u{2}", "\"x\"\u{2}"].map(word => Typing { keys: "{start} {word}\t", expected })
+}
+
+fn main() {
+  var lines = List<Typing>()
+  for command in ["tool", "via tool"] {
+    for (word, value) in clear_words {
+      lines.append(in_each_quote("{command} -m {word}", "[-m][{value}][{choice}]"))
+    }
+
+    for (word, value) in misleading_words {
+      lines.append(in_each_quote("{command} -m {word}", "[-m][{value}][x]"))
+    }
+  }
+
+  // Bash doesn't show the script what comes before the program's name.
+  for (word, _) in clear_words { lines.append(in_each_quote("X={word} tool", "[{choice}]")) }
+  for (word, _) in misleading_words { lines.append(in_each_quote("X={word} tool", "[x]")) }
+
+  program = Command {
+    name: "tool",
+    options: [Option { names: ["-m"], takes: :value(anything()) }],
+    rest: one_of([choice]),
+  }
+
+  io.with_temp_folder(folder => {
+    _ = type_lines(folder, compile(program).bash_script(), setup, lines)
+  })
+}
