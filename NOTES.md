@@ -28,4 +28,4 @@
 - Alt-* inserts every candidate as a whole word, as in `--style=plain --style=wide`. Inside quotes, it only works at the end of the command.
 - The script looks up `~/`, and a `$NAME` that's followed by `/` or `"`. Any other expansion counts as one unknown word, and isn't completed. Nor is a `$'…'` that's still open.
 - A redirection isn't an argument, and its target is completed as any file. Bash itself doesn't call the script after `2>&1`, `&>` or an unquoted backtick.
-- Nothing is suggested after a `\'` inside `$'…'`, since Readline would add a stray quote.
+- Nothing is suggested where earlier quotes make Readline misjudge where the current word starts, as `$'it\'s'` and `"$(echo "it's")"` do. Through a wrapper such as sudo's completion, the script only sees such quotes if they follow the program's name.

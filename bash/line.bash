@@ -3,12 +3,12 @@
 #   words       the finished words, without quotes or redirections
 #   partial     the word at the end of the line, without quotes
 #   kept        the start of `partial` that stays as it was typed
-#   echoed      as much of that typing as Readline replaces, which a reply has to repeat
-#   untouched   the typing of the word before that, apart from a quote that's still open
+#   replaced    the end of the word as it was typed, which Readline should replace
+#   echoed      as much of `replaced` as is kept, which a reply has to repeat
+#   untouched   the typing of the word before `replaced`, apart from a quote that's still open
 #   open        the character that would close what's still open, such as a quote, or else -
 #   is_unknown  if `partial` has an expansion that this can't work out
 #   is_target   if `partial` is the target of a redirection
-# It fails after a \' in a $'...' string, which makes Readline lose track of what's quoted.
 TOOL_split_line() {
   local at char next closers=- escaped= has_word= word_start=0 kept_end=0 after_break=0 after_quote=0
   words=() partial= kept= is_unknown= is_target=
@@ -24,10 +24,7 @@ TOOL_split_line() {
         TOOL_keep_so_far
         ;;
       \'?) partial+=$char ;;
-      \$\\)
-        if [[ $next == \' ]]; then return 1; fi
-        escaped+=$char$next at=$((at + 1))
-        ;;
+      \$\\) escaped+=$char$next at=$((at + 1)) ;;
       \$?) escaped+=$char ;;
       ?\\)
         ((++at))
@@ -85,7 +82,7 @@ TOOL_split_line() {
   if [[ $open == \$ ]]; then is_unknown=1; fi
   if [[ $is_unknown ]]; then return 0; fi
   if [[ $open != - ]]; then after_break=$after_quote; fi
-  echoed=${line:after_break:kept_end-after_break}
+  replaced=${line:after_break} echoed=${line:after_break:kept_end-after_break}
   untouched=${line:word_start:after_break-word_start}
   if [[ $open != - ]]; then untouched=${untouched%?}; fi
 }

@@ -2,19 +2,21 @@
 TOOL_complete() {
   if shopt -q nocasematch; then
     shopt -u nocasematch
-    TOOL_reply
+    TOOL_reply "$@"
     shopt -s nocasematch
   else
-    TOOL_reply
+    TOOL_reply "$@"
   fi
 }
 
 TOOL_reply() {
-  local line=${COMP_LINE:0:COMP_POINT} words partial kept echoed untouched open is_unknown is_target
+  local line=${COMP_LINE:0:COMP_POINT} words partial kept replaced echoed untouched open
+  local is_unknown is_target
   local suggestions=() descriptions=() labels path_kind path_endings= path_lead= path_prefix
   COMPREPLY=()
 
-  if ! TOOL_split_line || [[ $is_unknown ]]; then return 0; fi
+  TOOL_split_line
+  if [[ $is_unknown ]] || ! TOOL_readline_agrees "$@"; then return 0; fi
   if [[ $is_target ]]; then
     path_kind=files path_prefix=$partial
   else
@@ -30,6 +32,26 @@ TOOL_reply() {
     63) TOOL_reply_with_listing || TOOL_reply_with_insertions ;;
     *) TOOL_reply_with_insertions ;;
   esac
+}
+
+# A reply only fits the line if Readline agrees on which quote is open, and on what it replaces.
+TOOL_readline_agrees() {
+  local at char quote=-
+
+  # It knows neither $'...' nor that quotes can nest, as in "$(echo "it's")".
+  for ((at = 0; at < ${#line}; at++)); do
+    char=${line:at:1}
+    case $quote$char in
+      "''" | '""') quote=- ;;
+      -[\'\"]) quote=$char ;;
+      [^\']\\) ((++at)) ;;
+    esac
+  done
+  [[ $quote == "$open" ]] || return 1
+
+  # Bash passes what's replaced as $2. A wrapper, such as sudo's completion, passes something else,
+  # so then this can only look for the $'...\\' that's known to put it off.
+  if [[ ${FUNCNAME[3]-} ]]; then [[ $line != *\$\'*\\\\\'* ]]; else [[ $2 == "$replaced" ]]; fi
 }
 
 # Readline removes the open quote before it inserts every reply, so each needs quotes of its own.

@@ -15,12 +15,12 @@ const clear_words: List<(Text, Text)> = [
   (`$'a\\ \047'`, `a\ '`),
   (`"$(echo a)"`, "a"),
   (`$(echo "it's")`, "it's"),
+  (`"$(echo "'a'")"`, "'a'"),
 ]
 
 // Words that mislead it.
 const misleading_words: List<(Text, Text)> = [
   (`$'it\'s'`, "it's"),
-  (`$'a\\'`, `a\`),
   (`"$(echo "it's")"`, "it's"),
   (`"$(echo '"')"`, `"`),
   (`"${none-"it's"}"`, "it's"),
@@ -55,6 +55,16 @@ fn main() {
   // Bash doesn't show the script what comes before the program's name.
   for (word, _) in clear_words { lines.append(in_each_quote("X={word} tool", "[{choice}]")) }
   for (word, _) in misleading_words { lines.append(in_each_quote("X={word} tool", "[x]")) }
+
+  // This one only misleads Readline about a word outside quotes, which a wrapper can't tell apart.
+  lines.extend([
+    Typing { keys: "tool -m $'a\\\\' x\t", expected: `[-m][a\][x]` },
+    Typing { keys: "tool -m $'a\\\\' 'x\t", expected: "[-m][a\\][{choice}]" },
+    Typing { keys: "tool -m $'a\\\\' \"x\t", expected: "[-m][a\\][{choice}]" },
+  ])
+
+  lines.append(in_each_quote(`via tool -m $'a\\'`, `[-m][a\][x]`))
+  lines.append(in_each_quote(`X=$'a\\' tool`, "[x]"))
 
   program = Command {
     name: "tool",

@@ -40,6 +40,7 @@ const literals: List<Text> = [
   "'a\\\nb'",
   `$'X \\'`,
   `$''`,
+  `$'it\'s'`,
   `$'"$x(\n'`,
   `$'\303\251\047\x2d\001\177\q'`,
   `$'a\0b'`,
