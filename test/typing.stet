@@ -4,7 +4,9 @@ import tabwright { Command, Option, anything, compile, one_of }
 import ../tests/shell { Typing, check, type_lines }
 
 fn tool() -> Command {
-  places = one_of(["host:8080", "host:9090", "me@example", "new york", "new delhi", "key="])
+  places = one_of([
+    "host:8080", "host:9090", "me@example", "new york", "new delhi", "key=", "Hi!1", "Hi!2",
+  ])
   Command {
     name: "tool",
     aliases: ["t"],
@@ -51,6 +53,7 @@ const lines: List<(Text, Text)> = [
   ("tool --at 'new 'y\t", "[--at][new york]"),
   // Ctrl-B moves the cursor back, and only what's before it counts.
   ("tool --j --json\u{2}\u{2}\u{2}\u{2}\u{2}\u{2}\u{2}u\t", "[--jumbo][--json]"),
+  ("tool --at \"H\" build\u{2}\u{2}\u{2}\u{2}\u{2}\u{2}\u{2}\t2", "[--at][Hi!2][build]"),
   // An expansion is one word, and a redirection is none. Bash itself calls no completion function
   // after an unquoted backtick.
   ("tool -m \"$(echo \"a b\" ')')\" b\t", "[-m][a b )][build]"),
