@@ -6,7 +6,8 @@ import ../tests/shell { Typing, run_bash, type_lines }
 
 // The characters that mean something to bash or Readline, and two that don't.
 const marks = "'\"\\$`!&;|<>()[]\{}*?~#=:@^, aé"
-const prefixes: List<Text> = ["x", "", "x y", "x'", "x!"]
+const prefixes: List<Text> = ["x", "", "x y", "x'", "x!", "x\""]
+const bind_menu = `bind '"\C-n": menu-complete'`
 
 // What a person would type for the character, after this opening quote.
 fn typed(char: Char, quote: Str) -> Text {
@@ -36,9 +37,20 @@ fn complete_choices(folder: Path, first: Char, others: [Char]) {
         },
       ])
     }
+
+    // With the cursor before a closing quote, the rest of the line has to keep its meaning, after
+    // Tab or after Ctrl-N has gone through both choices and back to their prefix.
+    for quote in ["'", "\""] {
+      for keys in ["\t", "\u{e}\u{e}\u{e}"] {
+        lines.push(Typing {
+          keys: "tool {at} {quote}{quote} z\u{2}\u{2}\u{2}{keys}",
+          expected: "[{at}][{prefix}][z]",
+        })
+      }
+    }
   }
 
-  _ = type_lines(folder, compile(program).bash_script(), "", lines)
+  _ = type_lines(folder, compile(program).bash_script(), bind_menu, lines)
 }
 
 const make_files = """
@@ -69,7 +81,7 @@ const file_lines: List<(Text, Text)> = [
 fn complete_files(folder: Path, settings: [Str]) {
   _ = run_bash(folder, make_files)
   script = compile(Command { name: "tool", rest: file() }).bash_script()
-  setup = `bind '"\C-n": menu-complete'` + settings.map(name => " 'set {name} on'").join("")
+  setup = bind_menu + settings.map(name => " 'set {name} on'").join("")
   _ = type_lines(folder, script, setup, file_lines.map(((keys, expected)) => Typing {
     keys,
     expected,
