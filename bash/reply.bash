@@ -96,7 +96,7 @@ TOOL_reply_with_listing() {
 # Given several replies, Readline inserts what they have in common. So the suggestions' common
 # prefix is quoted apart from their tails, and the replies are made to differ right after it.
 TOOL_reply_with_insertions() {
-  local word text start common=${suggestions[0]-} quoted tails
+  local word text start common=${suggestions[0]-} quoted tails must_close=
   COMPREPLY=()
   for word in "${suggestions[@]}"; do
     while [[ $word != "$common"* ]]; do common=${common%?}; done
@@ -105,8 +105,12 @@ TOOL_reply_with_insertions() {
   TOOL_quote "${common#"$kept"}" "${suggestions[@]#"$common"}"
   start=$echoed${quoted[0]} tails=("${quoted[@]:1}")
 
-  # The backslash of \( and \[ would be inserted alone, unless empty quotes come before one of them.
-  if TOOL_tails_begin_alike; then
+  if TOOL_would_lose_closing_quote; then
+    # The prefix and every reply close the quote themselves, so that it's there whichever is left.
+    start+=$open tails=("${tails[@]/#/$open}") must_close=1
+    tails[0]="\$''${tails[0]}"
+  elif TOOL_tails_begin_alike; then
+    # The backslash of \( and \[ would be inserted alone, unless empty quotes come before one.
     if [[ $open == - ]]; then tails[0]="''${tails[0]}"; else tails[0]=$open$open${tails[0]}; fi
   fi
 
@@ -115,9 +119,19 @@ TOOL_reply_with_insertions() {
 
     # Readline takes a quote at either end of a reply for the one that opens or closes the word.
     if [[ $open != - && $text == "$open"* ]]; then text=$open$text; fi
-    if [[ $open != - && $text == *"$open" ]]; then text+=$open; fi
+    if [[ $must_close || ($open != - && $text == *"$open") ]]; then text+=$open; fi
     COMPREPLY+=("$text")
   done
+}
+
+# If what Readline inserts ends in a quote, it writes that over a closing one after the cursor.
+TOOL_would_lose_closing_quote() {
+  local text
+  [[ $open != - && ${COMP_LINE:COMP_POINT:1} == "$open" && ${#tails[@]} -gt 1 ]] || return 1
+  for text in "$start" "${tails[@]}"; do
+    [[ $text != *"$open" ]] || return 0
+  done
+  return 1
 }
 
 # Readline can be set to take A for a, and - for _, so those count as alike too.
