@@ -1,40 +1,39 @@
 # Adds the paths that TOOL_answer asked for to `suggestions`, and their last parts to `labels`.
 # Bash's own completion of paths won't do, since it can leave a $ in a file's name unquoted.
 TOOL_suggest_paths() {
-  local path paths name
-  mapfile -d '' -t paths < <(TOOL_print_paths)
-  for path in "${paths[@]}"; do
-    # Unless the user typed the dash, a name that begins with one mustn't be read as an option.
-    if [[ $path == -* && ! $partial ]]; then path=./$path; fi
-    TOOL_suggest "$path_lead$path" ''
+  local IFS=' ' folder=${path_prefix%"${path_prefix##*/}"} names name path
 
-    name=${path%/}
-    name=${name##*/}
-    if [[ $path == */ ]]; then
+  # A process substitution would change $!. The last item is only the here-string's line break.
+  mapfile -d / -t names <<< "$(TOOL_print_names)"
+  unset 'names[-1]'
+
+  for name in "${names[@]}"; do
+    if [[ -d $folder$name ]]; then
       name+=/
       compopt -o nospace
+    elif [[ $path_kind != files ]] || ! TOOL_has_ending "$folder$name"; then
+      continue
     fi
+
+    # Unless the user typed the dash, a name that begins with one mustn't be read as an option.
+    path=$folder$name
+    if [[ $path == -* && ! $partial ]]; then path=./$path; fi
+    TOOL_suggest "$path_lead$path" ''
     labels+=("$name")
   done
 }
 
-# Prints each path and a NUL, with a / after a folder. It's a subshell, as it changes how globs work.
-TOOL_print_paths() (
-  local IFS=' ' path
+# Prints the last part of each path that fits, and a /. It's a subshell, as it changes how globs work.
+TOOL_print_names() (
+  local path
   unset GLOBIGNORE
   set +f
   shopt -s nullglob
   shopt -u dotglob failglob nocaseglob
 
-  if [[ /$path_prefix == */.. && -d $path_prefix ]]; then printf '%s/\0' "$path_prefix"; fi
+  if [[ /$path_prefix == */.. && -d $path_prefix ]]; then printf ../; fi
   for path in "$path_prefix"*; do
-    if [[ /$path == */. || /$path == */.. ]]; then
-      continue
-    elif [[ -d $path ]]; then
-      printf '%s/\0' "$path"
-    elif [[ $path_kind == files ]] && TOOL_has_ending "$path"; then
-      printf '%s\0' "$path"
-    fi
+    if [[ /$path != */. && /$path != */.. ]]; then printf %s/ "${path##*/}"; fi
   done
 )
 

@@ -1,5 +1,6 @@
 # Bash calls this on Tab.
 TOOL_complete() {
+  local TOOL_last_argument=$_
   if shopt -q nocasematch; then
     shopt -u nocasematch
     TOOL_reply "$@"
@@ -7,6 +8,9 @@ TOOL_complete() {
   else
     TOOL_reply "$@"
   fi
+
+  # This puts $_ back.
+  : "$TOOL_last_argument"
 }
 
 TOOL_reply() {
