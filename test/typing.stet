@@ -54,6 +54,8 @@ const lines: List<(Text, Text)> = [
   // Ctrl-B moves the cursor back, and only what's before it counts.
   ("tool --j --json\u{2}\u{2}\u{2}\u{2}\u{2}\u{2}\u{2}u\t", "[--jumbo][--json]"),
   ("tool --at \"H\" build\u{2}\u{2}\u{2}\u{2}\u{2}\u{2}\u{2}\t2", "[--at][Hi!2][build]"),
+  // A variable is the user's, even if the script has one of that name.
+  ("name=--purée\ntool-x \"$name\" --j\t; unset name", "[--purée][--j]"),
   // An expansion is one word, and a redirection is none. Bash itself calls no completion function
   // after an unquoted backtick.
   ("tool -m \"$(echo \"a b\" ')')\" b\t", "[-m][a b )][build]"),
