@@ -100,8 +100,23 @@ fn typing() -> List<Typing> {
   all
 }
 
+// The user may have a variable with the same name as any of the script's, so this tries every
+// lowercase word that the script has.
+fn complete_in_variables(place: Path, script: Str) {
+  others = ascii_set_where(byte => byte is not 'a'..='z' | '_')
+  names = Set.of(script.split_in(others).map(word => copy word))
+    .keys()
+    .filter(word => not word.is_empty() and not word.starts_with("_"))
+
+  var all = names.map(name => Typing { keys: "tool ${name}/o\t", expected: "[docs/one.md]" })
+  all.push(Typing { keys: ": docs\ntool $_/o\t", expected: "[docs/one.md]" })
+  _ = run_bash(place, make_files)
+  _ = type_lines(place, script, names.map(name => "{name}=docs").join(" "), all)
+}
+
 fn main() {
   script = compile(tool()).bash_script()
+  io.with_temp_folder(place => complete_in_variables(place, script))
   for settings in [
     "",
     "set -u -f; shopt -s dotglob nocaseglob failglob; GLOBIGNORE='*.toml'; IFS=1",
