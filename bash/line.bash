@@ -1,3 +1,14 @@
+# Copies the variables that the text names into TOOL_variables. A local would hide the user's
+# variable of the same name, so until this has run, every local needs the script's prefix.
+TOOL_copy_variables() {
+  local TOOL_rest=$1 TOOL_name
+  while [[ $TOOL_rest == *\$* ]]; do
+    TOOL_rest=${TOOL_rest#*\$}
+    TOOL_name=${TOOL_rest%%[^a-zA-Z0-9_]*}
+    if [[ $TOOL_name == [a-zA-Z_]* ]]; then TOOL_variables[$TOOL_name]=${!TOOL_name-}; fi
+  done
+}
+
 # Splits `line` as bash would, but without running anything. COMP_WORDS won't do, since it keeps
 # quotes and breaks words at = and :. This sets:
 #   words       the finished words, without quotes or redirections
@@ -98,7 +109,7 @@ TOOL_read_dollar() {
   local name=${line:at+1}
   name=${name%%[^a-zA-Z0-9_]*}
   if [[ $name == [a-zA-Z_]* && ${line:at+1+${#name}:1} == [/\"] ]]; then
-    partial+=${!name-} at=$((at + ${#name}))
+    partial+=${TOOL_variables[$name]-} at=$((at + ${#name}))
     TOOL_keep_so_far
     return 0
   fi

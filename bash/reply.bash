@@ -1,6 +1,10 @@
 # Bash calls this on Tab.
 TOOL_complete() {
   local TOOL_last_argument=$_
+  local -A TOOL_variables=()
+  TOOL_copy_variables "$COMP_LINE"
+  TOOL_variables[_]=$TOOL_last_argument
+
   if shopt -q nocasematch; then
     shopt -u nocasematch
     TOOL_reply "$@"

@@ -73,6 +73,7 @@ const compare_code = """
   set -euf
   source ./tool.bash
   known=here
+  declare -A _tabwright_tool__variables=([known]=$known)
   show() \{
     local at=0 word
     for word; do
