@@ -67,7 +67,7 @@ const lines: List<(Text, Text)> = [
   ("tool \"odd/k\t\t", "[odd/k'\\n/inside]"),
   // Tab changes neither the last argument nor the last background job.
   (": last\ntool H\t$_", "[HEAD][last]"),
-  (": & : $!\ntool H\t$(($! - _))", "[HEAD][0]"),
+  (": & : \"$!\"\ntool H\t\"$(($! - _))\"", "[HEAD][0]"),
   ("cd only; tool", "[]"),
   ("tool -c \t", "[-c][./-x.toml]"),
   ("tool -- -\t", "[--][-x.toml]"),
