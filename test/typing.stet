@@ -62,6 +62,8 @@ const lines: List<(Text, Text)> = [
   ("tool -m \"`echo a`\" -m $\{x+ a}b -m $'c\\\\ d' b\t", "[-m][a][-m][b][-m][c\\ d][build]"),
   ("tool > out 2>>log < /dev/null b\t", "[build]"),
   ("tool -m>out a b\t", "[-m][a][build]"),
+  ("tool -m \"5\">out b\t", "[-m][5][build]"),
+  ("tool -m \{FD}>out b\t b\t", "[-m][b][build]"),
   ("tool < /dev/nul\t b\t", "[build]"),
   // Readline would add a stray quote to anything that was inserted here.
   ("tool -m $'c\\' d' b\t", "[-m][c' d][b]"),
