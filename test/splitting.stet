@@ -14,6 +14,8 @@ const literals: List<Text> = [
   "--",
   "-f=",
   "7",
+  "'7'",
+  `\7`,
   "é",
   "x:y@z",
   "''",
@@ -64,15 +66,32 @@ const expansions: List<Text> = [
 ]
 
 const gaps: List<Text> = [
-  " ", " ", " ", " ", "  ", "\t", " \\\n", " \\\n ", " 3>log ", " 3>> 'a log' ", " <run.bash ",
-  " 3>| log ", " 3<&0 ", " 3<>log ", " <<< 'a b' ",
+  " ",
+  " ",
+  " ",
+  " ",
+  "  ",
+  "\t",
+  " \\\n",
+  " \\\n ",
+  " 3>log ",
+  " 3>> 'a log' ",
+  " <run.bash ",
+  " 3>| log ",
+  " 3<&0 ",
+  " 3<>log ",
+  " <<< 'a b' ",
+  "<run.bash ",
+  "<&0 ",
+  " \{fd}<&- ",
+  " \\\n3<&0 ",
 ]
 
 // Prints both readings of a line, with an X for each word that the second argument has an X for.
 const compare_code = """
   set -euf
   source ./tool.bash
-  known=here
+  known=here fd=9
   declare -A _tabwright_tool__variables=([known]=$known)
   show() \{
     local at=0 word
@@ -102,7 +121,11 @@ fn sample_request(edit rng: Rng) -> Text {
       parts.insert(rng.below(parts.size + 1), pick(edit rng, expansions))
     }
 
-    line.add(parts.join("") + pick(edit rng, gaps))
+    gap = pick(edit rng, gaps)
+    line.add(parts.join("") + gap)
+
+    // The 7 of 7<&0 isn't a word.
+    if gap.starts_with("<") and parts.all(part => part == "7") { continue }
     unknown.add(if has_expansion { "X" } else { "-" })
   }
 
