@@ -58,7 +58,7 @@ TOOL_split_line() {
       -[\<\>])
         # Before a parenthesis this starts a process substitution, which is an ordinary word.
         if [[ $next != \( ]]; then
-          if [[ $partial != *[^0-9]* && ! $is_target ]]; then has_word=; fi
+          if [[ ! $is_target ]] && TOOL_is_descriptor; then has_word=; fi
           if [[ $next == [\&\|] ]]; then ((++at)); fi
           TOOL_end_word
           is_target=1
@@ -119,6 +119,13 @@ TOOL_read_dollar() {
     \() closers+=')' at=$((at + 1)) ;;
     \{) closers+='}' at=$((at + 1)) ;;
   esac
+}
+
+# Whether the word so far is the 2 of 2> or the {name} of {name}>, neither of which has any quotes.
+TOOL_is_descriptor() {
+  local typed=${line:word_start:at-word_start}
+  typed=${typed//\\$'\n'/}
+  [[ $typed != *[^0-9]* || ($typed == \{[a-zA-Z_]*\} && $typed != \{*[^a-zA-Z0-9_]*\}) ]]
 }
 
 TOOL_keep_so_far() {
