@@ -1,0 +1,34 @@
+// Completes at the end of a line as long as Alt-* leaves in a large folder.
+import io
+import shlex
+import tabwright { Command, Option, compile, file }
+import ../tests/shell { check, run_bash }
+
+const word_count = 2500
+
+// The line takes a second or two if it's read in linear time, and over a minute otherwise.
+const time_limit = 20s
+
+fn complete_after(folder: Path, words: Str) {
+  started = Clock.monotonic()
+  replies = run_bash(folder, """
+    source ./tool.bash
+    LC_ALL=C.UTF-8 COMP_LINE={shlex.quote("tool --json {words} --j")}
+    COMP_POINT=$\{#COMP_LINE}
+    _tabwright_tool__complete tool --j
+    echo "$\{COMPREPLY[*]}"
+    """)
+
+  took = Clock.monotonic() - started
+  check("the replies after {words.first_chars(30)}…", replies.trim(), "--jam")
+  check("whether {took} is in time", "{took < time_limit}", "true")
+}
+
+fn main() {
+  options = [Option { names: ["--json"] }, Option { names: ["--jam"] }]
+  script = compile(Command { name: "tool", options, rest: file() }).bash_script()
+  io.with_temp_folder(folder => {
+    io.save("{folder}/tool.bash", script, durable: false)
+    complete_after(folder, List.filled_by(word_count, n => "été-photo-{n}.jpeg").join(" "))
+  })
+}
