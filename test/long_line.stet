@@ -29,6 +29,11 @@ fn main() {
   script = compile(Command { name: "tool", options, rest: file() }).bash_script()
   io.with_temp_folder(folder => {
     io.save("{folder}/tool.bash", script, durable: false)
-    complete_after(folder, List.filled_by(word_count, n => "été-photo-{n}.jpeg").join(" "))
+    names = List.filled_by(word_count, n => "été-photo-{n}.jpeg")
+    complete_after(folder, names.join(" "))
+    complete_after(folder, "'{names.join(" ")}' $HOME/")
+    for (before, after) in [("$HOME/", ""), ("$'", "'"), ("\"$(", ")\""), (">", "")] {
+      complete_after(folder, names.map(name => before + name + after).join(" "))
+    }
   })
 }
