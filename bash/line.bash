@@ -1,16 +1,18 @@
 # Copies the variables that the text names into TOOL_variables. A local would hide the user's
 # variable of the same name, so until this has run, every local needs the script's prefix.
 TOOL_copy_variables() {
-  local TOOL_rest=$1 TOOL_name
-  while [[ $TOOL_rest == *\$* ]]; do
-    TOOL_rest=${TOOL_rest#*\$}
-    TOOL_name=${TOOL_rest%%[^a-zA-Z0-9_]*}
+  local TOOL_pieces TOOL_name
+  [[ $1 == *\$* ]] || return 0
+  mapfile -d \$ -s 1 -t TOOL_pieces <<< "$1"
+  for TOOL_name in "${TOOL_pieces[@]}"; do
+    TOOL_name=${TOOL_name%%[^a-zA-Z0-9_]*}
     if [[ $TOOL_name == [a-zA-Z_]* ]]; then TOOL_variables[$TOOL_name]=${!TOOL_name-}; fi
   done
 }
 
 # Splits `line` as bash would, but without running anything. COMP_WORDS won't do, since it keeps
 # quotes and breaks words at = and :. This sets:
+#   chars       each character of the line
 #   words       the finished words, without quotes or redirections
 #   partial     the word at the end of the line, without quotes
 #   kept        the start of `partial` that stays as it was typed
@@ -24,8 +26,9 @@ TOOL_split_line() {
   local at char next closers=- escaped= has_word= word_start=0 kept_end=0 after_break=0 after_quote=0
   words=() partial= kept= is_unknown= is_target=
 
-  for ((at = 0; at < ${#line}; at++)); do
-    char=${line:at:1} next=${line:at+1:1} open=${closers: -1}
+  TOOL_list_chars
+  for ((at = 0; at < ${#chars[@]}; at++)); do
+    char=${chars[at]} next=${chars[at + 1]-} open=${closers: -1}
 
     # A $ in `closers` stands for the end of a $'...' string, whose text so far is in `escaped`.
     case $open$char in
@@ -98,6 +101,17 @@ TOOL_split_line() {
   if [[ $open != - ]]; then untouched=${untouched%?}; fi
 }
 
+# In a UTF-8 locale, bash goes through all of a text to fetch one character. So this cuts the line
+# into short pieces first.
+TOOL_list_chars() {
+  local start at piece
+  chars=()
+  for ((start = 0; start < ${#line}; start += 256)); do
+    piece=${line:start:256}
+    for ((at = 0; at < ${#piece}; at++)); do chars+=("${piece:at:1}"); done
+  done
+}
+
 # Opens a $'...' string, or looks up a plain $NAME that's followed by a / or a ", or else skips the
 # start of an expansion.
 TOOL_read_dollar() {
@@ -106,10 +120,10 @@ TOOL_read_dollar() {
     return 0
   fi
 
-  local name=${line:at+1}
-  name=${name%%[^a-zA-Z0-9_]*}
-  if [[ $name == [a-zA-Z_]* && ${line:at+1+${#name}:1} == [/\"] ]]; then
-    partial+=${TOOL_variables[$name]-} at=$((at + ${#name}))
+  local name= end=$((at + 1))
+  while [[ ${chars[end]-} == [a-zA-Z0-9_] ]]; do name+=${chars[end]} end=$((end + 1)); done
+  if [[ $name == [a-zA-Z_]* && ${chars[end]-} == [/\"] ]]; then
+    partial+=${TOOL_variables[$name]-} at=$((end - 1))
     TOOL_keep_so_far
     return 0
   fi

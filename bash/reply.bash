@@ -18,8 +18,8 @@ TOOL_complete() {
 }
 
 TOOL_reply() {
-  local line=${COMP_LINE:0:COMP_POINT} words partial kept replaced echoed untouched open
-  local is_unknown is_target
+  local line=${COMP_LINE:0:COMP_POINT} chars words partial kept replaced echoed untouched
+  local open is_unknown is_target
   local suggestions=() descriptions=() labels path_kind path_endings= path_lead= path_prefix
   COMPREPLY=()
 
@@ -44,14 +44,13 @@ TOOL_reply() {
 
 # A reply only fits the line if Readline agrees on which quote is open, and on what it replaces.
 TOOL_readline_agrees() {
-  local at char quote=-
+  local at quote=-
 
   # It knows neither $'...' nor that quotes can nest, as in "$(echo "it's")".
-  for ((at = 0; at < ${#line}; at++)); do
-    char=${line:at:1}
-    case $quote$char in
+  for ((at = 0; at < ${#chars[@]}; at++)); do
+    case $quote${chars[at]} in
       "''" | '""') quote=- ;;
-      -[\'\"]) quote=$char ;;
+      -[\'\"]) quote=${chars[at]} ;;
       [^\']\\) ((++at)) ;;
     esac
   done

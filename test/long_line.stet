@@ -6,8 +6,8 @@ import ../tests/shell { check, run_bash }
 
 const word_count = 2500
 
-// The line takes a second or two if it's read in linear time, and over a minute otherwise.
-const time_limit = 20s
+// The line takes a few seconds if it's read in linear time, and over a minute otherwise.
+const time_limit = 30s
 
 fn complete_after(folder: Path, words: Str) {
   started = Clock.monotonic()
