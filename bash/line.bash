@@ -23,7 +23,8 @@ TOOL_copy_variables() {
 #   is_unknown  if `partial` has an expansion that this can't work out
 #   is_target   if `partial` is the target of a redirection
 TOOL_split_line() {
-  local at char next closers=- escaped= has_word= word_start=0 kept_end=0 after_break=0 after_quote=0
+  local at char next closers=- escaped= has_word=
+  local word_start=0 kept_end=0 after_break=0 after_quote=0
   words=() partial= kept= is_unknown= is_target=
 
   TOOL_list_chars

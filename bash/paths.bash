@@ -23,7 +23,7 @@ TOOL_suggest_paths() {
   done
 }
 
-# Prints the last part of each path that fits, and a /. It's a subshell, as it changes how globs work.
+# Prints each name that fits, and a / after it. It's a subshell, as it changes how globs work.
 TOOL_print_names() (
   local path
   unset GLOBIGNORE
