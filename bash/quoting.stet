@@ -2,7 +2,8 @@
 
 // Returns one shell word that stands for exactly this text, with nothing expanded or run.
 pub fn quote(text: Str) -> Text {
-  claim spells(result.bytes, text.bytes, false)
+  // Even an empty text needs a word, or the cells after it would each move up a row.
+  claim not result.is_empty() and spells(result.bytes, text.bytes, false)
 
   proof escaped_text_is_spelled(text.bytes)
   "'" + text.replace("'", `'\''`) + "'"
