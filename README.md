@@ -74,5 +74,8 @@ The claims are on `compile` and `complete` in tabwright.stet, on `merge`, `valid
 - That the tables reach the script intact, with every cell quoted, and all of the script's bash code:
   - Its answers, file endings included, are compared with the direct ones on 12,000 random requests, with six programs' scripts loaded into each shell.
   - Its splitting of 3,000 random lines is compared with bash's own.
-  - Hostile names, descriptions, choices, endings and file names are completed in an interactive bash, which checks that they arrive unchanged, that nothing runs, and that Tab leaves no variable or changed setting behind.
-  - Candidates that first differ at each pair of special characters are completed in each kind of quotes.
+  - Hostile names, descriptions, choices, endings and file names are completed in an interactive bash, which checks that they arrive unchanged and that nothing runs. That includes menu-complete, Alt-*, the C locale and comments.
+  - Candidates that first differ at each pair of special characters are completed in each kind of quotes, and before a closing quote.
+  - After quotes that mislead Readline, Tab leaves the line alone.
+  - Tab changes none of the shell's variables or settings, and a typed `$name/` is the user's own, whatever its name.
+  - A line of 50 KB is completed in a few seconds.
