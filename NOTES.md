@@ -1,19 +1,18 @@
 # Notes
 
 ## Open questions
-- **Which shell?** SPEC.md says "a shell". The script is for bash, the one shell that it could be tested in. The tables don't depend on it.
-- **Is the set of options typed so far a part of the state?** If it were, a command with 40 options would have 2^40 states. So a state is a place in the command line, and the options that were typed, and the value that one of them waits for, are kept beside it.
-- **What follows a word that the description doesn't allow?** Nothing is suggested. An unknown option may take a value, or be an abbreviation of one that excludes others, so any guess could break a rule below.
-- **What follows an expansion that the script can't work out?** It counts as one word, and suggestions go on. So after `tool $FLAGS`, rules 1 to 3 can't take account of what's in `FLAGS`, or of its being empty or several words. The alternative is to suggest nothing after any unquoted expansion or pattern, even `*.txt`.
-- **Should `--config=~/` be completed?** It is, as bash does for other commands, but the shell passes that `~` on as it is. The alternative is to write out the home folder.
+- **Is a pattern an expansion that the script can't work out?** For a source it is. So are braces such as `{a,b}`, a `!` that history would expand, and a `~` other than a leading `~/`. A source isn't run with such a word, since the command would get something else. The alternative is to pass it as it was typed.
+- **What if a source exits, and leaves a child running?** Its output ends when it exits. If it succeeded, Tab neither waits for the child nor stops it. The alternative is to wait until the child closes the output, and fail if that takes too long.
+- **What if a source prints something that isn't UTF-8?** Such a word is skipped, since the direct answer couldn't give it, and such a description is left out.
 
 ## Rules that must always hold
 1. An option is never suggested after one that excludes it.
 2. An option is never suggested after `--`, the marker that ends options.
 3. A word that is an option's value is never treated as a subcommand.
-4. A description or a candidate value never runs as shell code: not when the script is loaded, not on Tab, and not when the completed line is entered.
+4. A description, a candidate value or a source's output never runs as shell code: not when the script is loaded, not on Tab, and not when the completed line is entered. Tab never runs what's typed either, and a completed word reaches the command unchanged.
 5. Merging states never changes an answer.
-6. The script suggests what the package's direct answer says, so an author's tests tell the truth.
+6. The script suggests what the package's direct answer says, given the same output from a source, so an author's tests tell the truth.
+7. Tab runs a source only where its value may come next, once, and with exactly the arguments described.
 
 ## Other rules
 - A subcommand is only recognized before its parent's first argument and before `--`. There it wins over a choice with the same name.
@@ -28,8 +27,15 @@
 - Folders are suggested along with files. Hidden files need their dot to be typed, and a name that begins with `-` gets `./` unless the dash was typed.
 - Where several candidates fit, Tab inserts just their common prefix, and never half of an escape. For that, one reply may have empty quotes after the prefix, as in `Report\ ''\(1\).pdf`, which shows if you cycle through them.
 - Alt-* inserts every candidate as a whole word, as in `--style=plain --style=wide`. Inside quotes, it only works at the end of the command.
+- `--config=~/` is completed in the home folder, as bash does for other commands, though the shell passes that `~` on as it is.
 - The script looks up `~/`, and a `$NAME` that's followed by `/` or `"`. Any other expansion counts as one unknown word, and isn't completed. Nor is a `$'…'` that's still open. A `$NAME` is taken for one word even if its value has spaces.
 - A redirection isn't an argument, and its target is completed as any file.
 - Bash itself doesn't call the script after `2>&1`, `&>` or an unquoted backtick, or for a command inside `$(…)` or `<(…)`. There it uses its own completion of files, which rule 4 doesn't cover: inside `"$(…` it leaves a file's name unquoted.
 - Where several lines were pasted at one prompt, bash passes them as one command, and the script reads a line break as a space.
 - Nothing is suggested where earlier quotes make Readline misjudge where the current word starts, as `$'it\'s'` and `"$(echo "it's")"` do. Through a wrapper such as sudo's completion, the script only sees such quotes if they follow the program's name.
+- A source's option is the nearest one of that name, from the command that declares the source upwards, inherited or not. If that one takes no value, compiling is refused, whatever is above it.
+- An option that's given without its optional value keeps the value that it had. An empty value counts as given.
+- A source's argument by position counts from 0, in the deepest command on the line. It includes `rest`, and what follows `--`.
+- A source isn't run if a word to be passed from the line begins with `-`, even `-` itself, or has an expansion that the script can't work out.
+- A line of a source's output is skipped if its word couldn't be a fixed choice, so a line that ends in CR LF needs a description. Of repeated words, a fixed choice wins, and then the earliest line.
+- A source that's missing, exits with an error, outlasts its time or prints over 1,000,000 bytes is killed with its children, and the rest is suggested as if it had printed nothing.

@@ -51,6 +51,10 @@ Save what it prints, and `source` that file in bash 5 (it's tested with 5.2). Th
 
 Options may be written `--name value`, `--name=value`, `-name`, `-o value`, `-ovalue` or `-abc`, and may come between arguments. They're suggested once a `-` is typed, or where nothing else can come. After `--`, every word is an argument. After a word that the description doesn't allow, nothing is suggested. NOTES.md has the finer rules.
 
+The script has two limits:
+- An expansion such as `$FLAGS` counts as one unknown word. So Tab can't take account of an option or a `--` that it holds.
+- Tab inside `$(…)` is the shell's own, which can leave a name unquoted.
+
 ## How it works
 A state is a place in the command line: a command, the number of its arguments so far, and whether options have ended. States that offer the same words, and lead to equivalent states, are merged. The options that were given, and the value that one is waiting for, are kept beside the state, so adding options adds no states. The script is those tables and a fixed driver. A program with 15,000 subcommands compiles in about 0.3 s, and its 15,302 states merge into 2,302.
 
