@@ -21,6 +21,9 @@ pub type Takes = description.Takes
 pub type Value = description.Value
 pub type Choice = description.Choice
 pub type Paths = description.Paths
+pub type Source = description.Source
+pub type SourceArgument = description.SourceArgument
+pub type Origin = description.Origin
 pub type Problem = validate.Problem
 pub type Fault = validate.Fault
 pub type Answer = answer.Answer
@@ -42,7 +45,8 @@ pub type Completer {
     and is_valid(@program, no_scope())
     and implement(@tables, @program)
 
-// Fails if a word in the description can't be typed, or could mean two things.
+// Fails if a word in the description can't be typed, or could mean two things, or if a source
+// couldn't be run.
 pub fn compile(program: Command) -> Completer fails Problem {
   claim if succeeds { result.program == program }
 
@@ -101,6 +105,26 @@ pub fn file(endings: [Str] = []) -> Value {
 }
 
 pub fn folder() -> Value { Value { paths: :folders } }
+
+// A value whose choices a program lists when Tab is pressed. The next four make its arguments.
+pub fn listed_by(program: Str, arguments: [SourceArgument] = []) -> Value {
+  Value { source: Source { program, arguments } }
+}
+
+pub fn fixed(word: Str) -> SourceArgument { SourceArgument { origin: :fixed(word) } }
+
+// The last value that was given to an option of the command that declares the source, or else of
+// the nearest one above that has the name.
+pub fn option_value(name: Str, flag: Str? = none) -> SourceArgument {
+  SourceArgument { origin: :option(name), flag }
+}
+
+// An argument of the command that's being typed. The first is at 0.
+pub fn argument_at(position: Size, flag: Str? = none) -> SourceArgument {
+  SourceArgument { origin: :argument(position), flag }
+}
+
+pub fn typed_so_far(flag: Str? = none) -> SourceArgument { SourceArgument { origin: :typed, flag } }
 
 // Returns a script that bash loads with `source`. It needs no other file, and runs no program.
 pub fn Completer.bash_script(self) -> Text { script.write_script(@tables, @name, @aliases) }

@@ -32,13 +32,30 @@ pub data Option {
 pub type Takes = nothing | value(Value) | optional_value(Value)
 
 // What to suggest for an argument or an option's value. Any other word is accepted too.
-pub data Value { choices: List<Choice> = [], paths: Paths? = none }
+pub data Value { choices: List<Choice> = [], paths: Paths? = none, source: Source? = none }
 
 pub data Choice { word: Text, description: Text = "" }
 
 // `files` holds the endings that a file's name may have, or none to allow every file. Folders are
 // suggested along with files, since they lead to more.
 pub type Paths = files(List<Text>) | folders
+
+// A program that Tab runs to list more choices. Each line that it prints is a word, and then
+// perhaps a tab and a description.
+pub data Source { program: Text, arguments: List<SourceArgument> = [], time_limit: Duration = 2s }
+
+// The flag goes before the argument, as a word of its own. If the line hasn't given the argument,
+// both are left out.
+pub data SourceArgument { origin: Origin, flag: Text? = none }
+
+pub type Origin =
+  | fixed(Text)
+  // The last value that was given to the option with this name.
+  | option(Text)
+  // The argument at this position, counting from 0, of the command that's being typed.
+  | argument(Size)
+  // What's typed so far of the value itself.
+  | typed
 
 pub fn Command.names(self) -> List<Text> {
   claim every word: Text { result.has(word) == has_name(self, word.bytes) }

@@ -2,7 +2,7 @@
 
 part proofs/validate
 
-import ./description { Command, Option, Value }
+import ./description { Command, Option, Source, Value }
 import ./spec/meaning { Scope, has_name, no_scope, scope_of }
 import ./spec/valid { are_distinct, has_clear_names, has_dashed_name, is_valid, reads_as_option }
 
@@ -17,6 +17,11 @@ pub type Fault =
   | bad_file_ending(Text)
   | duplicate_name(Text)
   | unknown_in_group(Text)
+  | source_without_program
+  | source_without_time
+  | nul_in_source(Text)
+  | unknown_in_source(Text)
+  | valueless_in_source(Text)
 
 pub Problem is Shown {
   fn text(self) -> Text {
@@ -28,6 +33,11 @@ pub Problem is Shown {
       :bad_file_ending(ending) => "the file ending '{ending}' is empty or isn't printable"
       :duplicate_name(name) => "'{name}' is declared twice, or is already inherited"
       :unknown_in_group(name) => "an exclusive group has '{name}', which isn't an option here"
+      :source_without_program => "a source has no program"
+      :source_without_time => "a source's time limit isn't above zero"
+      :nul_in_source(word) => "a source's word '{word}' has a NUL"
+      :unknown_in_source(name) => "a source names '{name}', which isn't an option here or above"
+      :valueless_in_source(name) => "a source names '{name}', which takes no value"
     }
 
     printable("{@command}: {reason}")
@@ -38,16 +48,26 @@ pub Problem is Shown {
 pub fn validate(program: Command) fails Problem {
   claim if succeeds { is_valid(program, no_scope()) }
 
-  validate_command(program, program.name, Set<Text>(), proof_only(no_scope()))
+  validate_command(program, program.name, Set<Text>(), [], proof_only(no_scope()))
 }
 
-fn validate_command(command: Command, path: Str, inherited: Set<Text>, outer: ProofOnly<Scope>)
-    fails Problem {
+// `above` has all the options of the commands above this one, the program's first.
+fn validate_command(
+  command: Command,
+  path: Str,
+  inherited: Set<Text>,
+  above: [read Option],
+  outer: ProofOnly<Scope>,
+) fails Problem {
   proved require has_clear_names(outer), has_inherited_names(inherited, outer)
   claim if succeeds { is_valid(command, outer) }
 
   if own_fault(command, inherited) is some(fault) { fail Problem { command: path, fault } }
   proof new_names_are_clear(command, inherited, outer)
+
+  var declared = copy above
+  for option in command.options { declared.push(option) }
+  if values_fault(command, declared) is some(fault) { fail Problem { command: path, fault } }
 
   var passed_down = copy inherited
   for at, option in command.options {
@@ -66,6 +86,7 @@ fn validate_command(command: Command, path: Str, inherited: Set<Text>, outer: Pr
       subcommand,
       "{path} {subcommand.name}",
       passed_down,
+      declared,
       proof_only(scope_of(command, outer)),
     )
   }
@@ -111,12 +132,6 @@ fn own_fault(command: Command, inherited: Set<Text>) -> Fault? {
     }
   }
 
-  var values = command.arguments + command.options.filter_map(option => option.takes.to_value())
-  if command.rest is some(rest) { values.push(rest) }
-  for value in values {
-    if value_fault(value) is some(fault) { return fault }
-  }
-
   none
 }
 
@@ -144,7 +159,17 @@ fn repeated_name(commands: [Command]) -> Text? {
   none
 }
 
-fn value_fault(value: Value) -> Fault? {
+fn values_fault(command: Command, declared: [read Option]) -> Fault? {
+  var values = command.arguments + command.options.filter_map(option => option.takes.to_value())
+  if command.rest is some(rest) { values.push(rest) }
+  for value in values {
+    if value_fault(value, declared) is some(fault) { return fault }
+  }
+
+  none
+}
+
+fn value_fault(value: Value, declared: [read Option]) -> Fault? {
   for choice in value.choices {
     if not is_word(choice.word) { return :bad_choice(choice.word) }
   }
@@ -155,7 +180,28 @@ fn value_fault(value: Value) -> Fault? {
     }
   }
 
-  none
+  source_fault(try value.source, declared)
+}
+
+fn source_fault(source: Source, declared: [read Option]) -> Fault? {
+  if source.program.is_empty() { return :source_without_program }
+  if source.time_limit <= 0s { return :source_without_time }
+
+  var words: List<Text> = [source.program]
+  for argument in source.arguments {
+    if argument.flag is some(flag) { words.push(flag) }
+    match argument.origin {
+      :fixed(word) => words.push(word)
+      :option(name) => {
+        option =
+          declared.last_where(each => each.names.has(name)) else return :unknown_in_source(name)
+        if option.takes is :nothing { return :valueless_in_source(name) }
+      }
+      :argument(_) | :typed => {}
+    }
+  }
+
+  :nul_in_source(try words.first_where(word => word.has(0)))
 }
 
 // A shell can't hold a NUL, and other control characters could send commands to the terminal.

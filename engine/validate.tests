@@ -1,4 +1,4 @@
-import ./description { Choice }
+import ./description { Choice, SourceArgument }
 
 fn tool(take options: List<Option> = [], take subcommands: List<Command> = []) -> Command {
   Command { name: "tool", options, subcommands }
@@ -52,6 +52,75 @@ test "a group may name only the options that its command accepts" {
   expect validate(tool([Option { names: ["-v"] }], [run])) fails Problem {
     command: "tool run",
     fault: :unknown_in_group("-v"),
+  }
+}
+
+fn naming(name: Str) -> Value {
+  Value { source: Source { program: "ls", arguments: [SourceArgument { origin: :option(name) }] } }
+}
+
+fn refusal(source: Source) -> Fault? {
+  value = Value { source }
+  command = each(
+    Command { name: "tool", arguments: [value] },
+    Command { name: "tool", rest: value },
+    tool([Option { names: ["-x"], takes: :value(value) }]),
+    tool([Option { names: ["-x"], takes: :optional_value(value) }]),
+  )
+
+  validate(command) catch problem { return problem.fault }
+  none
+}
+
+test "a source needs a program and some time, wherever it is" {
+  source = each(Source { program: "" }, Source { program: "ls", time_limit: each(0s, -1s) })
+  expect refusal(source)
+    == if source.program == "" { :source_without_program } else { :source_without_time }
+}
+
+test "a source's words may have anything but a NUL" {
+  word = each("a\0b", "\n\u{1b}", "-")
+  source = each(
+    Source { program: word, time_limit: 1us },
+    Source { program: "ls", arguments: [SourceArgument { origin: :fixed(word) }] },
+    Source { program: "ls", arguments: [SourceArgument { origin: :typed, flag: word }] },
+  )
+
+  expect refusal(source) == if word == "a\0b" { :nul_in_source(word) } else { none }
+}
+
+// The source is on `tool run`, whose -s hides the program's.
+fn with_source_naming(name: Str) -> Command {
+  run = Command { name: "run", options: [Option { names: ["-s"] }], arguments: [naming(name)] }
+  options = [
+    Option { names: ["-s"], takes: :value(naming("--later")) },
+    Option { names: ["-l", "--later"], takes: :optional_value(naming("-l")) },
+    Option { names: ["-v"], is_inherited: true },
+  ]
+
+  tool(options, [run])
+}
+
+test "a source may name the nearest option at or above its command, if that takes a value" {
+  validate(with_source_naming(each("-l", "--later")))
+  expect validate(with_source_naming(each("-v", "-s"))) fails Problem {
+    command: "tool run",
+    fault: :valueless_in_source(_),
+  }
+
+  expect validate(with_source_naming("--nope")) fails Problem {
+    command: "tool run",
+    fault: :unknown_in_source("--nope"),
+  }
+}
+
+test "an inherited option's source can't name a subcommand's option" {
+  namespace = Option { names: ["-n"], takes: :value(naming("--container")), is_inherited: true }
+  container = Option { names: ["--container"], takes: :value(Value {}) }
+  logs = Command { name: "logs", options: [container] }
+  expect validate(tool([namespace], [logs])) fails Problem {
+    command: "tool",
+    fault: :unknown_in_source("--container"),
   }
 }
 
