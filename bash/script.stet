@@ -1,6 +1,6 @@
 // Writes the tables as bash arrays, followed by a fixed driver that reads them.
-import ../engine/description { Paths, Value }
-import ../engine/tables { OptionRow, State, Tables }
+import ../engine/description { Paths }
+import ../engine/tables { OptionRow, State, Tables, ValueRow }
 import ./quoting { identifier, quote }
 
 const header = "# Completions for bash, written by tabwright. Load this file with `source`.\n"
@@ -49,7 +49,7 @@ fn Script.add_options(edit self, rows: [OptionRow]) {
   @add_column("option_hidden_by", rows.map(row => id_list(row.hidden_by)))
 }
 
-fn Script.add_values(edit self, values: [Value]) {
+fn Script.add_values(edit self, values: [ValueRow]) {
   choices = values.flat_map(value => value.choices)
   @add_column("value_choices", consecutive_ids(values.map(value => value.choices.size)))
   @add_column("choice_word", choices.map(choice => choice.word))

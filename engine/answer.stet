@@ -3,16 +3,16 @@
 part proofs/answer
 
 import ./cursor { Cursor, follow, position_of, read_options }
-import ./description { Paths, Value }
+import ./description { Paths }
 import ./spec/meaning { Slot, completes, suggests }
 import ./spec/offers {
-  are_unhidden, asks_for_paths, attached_slot, begins_a_name, has_subcommand, has_unhidden,
-  is_offer, is_taken,
+  are_unhidden, asks_for_paths, attached_slot, begins_a_name, candidates_in, has_subcommand,
+  has_unhidden, is_offer, is_taken,
 }
 import ./spec/walk {
   is_marker_at, marks_are_never_forgotten, marks_of, options_stay_ended, reached,
 }
-import ./tables { Menu, OptionRow, Subcommand, Tables, are_sound, dead_end }
+import ./tables { Menu, OptionRow, Subcommand, Tables, are_sound, dead_end, ValueRow }
 
 // `paths` is there if names from the disk may come next too, which only the shell looks up.
 pub data Answer { suggestions: List<Suggestion> = [], paths: PathRequest? = none }
@@ -81,7 +81,7 @@ fn suggest(tables: Tables, cursor: Cursor, partial: Str) -> Answer {
 
 fn suggest_option(
   rows: [OptionRow],
-  values: [Value],
+  values: [ValueRow],
   ids: [Size],
   given: List<Size>,
   partial: Str,
@@ -115,7 +115,7 @@ fn suggest_option(
 // Completes the value in a word such as --format=j or -fj.
 fn suggest_attached_value(
   rows: [OptionRow],
-  values: [Value],
+  values: [ValueRow],
   ids: [Size],
   given: List<Size>,
   partial: Str,
@@ -145,8 +145,8 @@ fn has_hidden(rows: [OptionRow], ids: [Size], given: List<Size>) -> Bool {
 
 fn is_hidden(row: OptionRow, given: [Size]) -> Bool { row.hidden_by.any(mark => given.has(mark)) }
 
-fn suggest_subcommand_or_argument(menu: Menu, argument: Value, partial: Str) -> Answer {
-  spec slot = Slot { value: argument, at: 0 }
+fn suggest_subcommand_or_argument(menu: Menu, argument: ValueRow, partial: Str) -> Answer {
+  spec slot = Slot { value: candidates_in(argument), at: 0 }
 
   claim asks_for_paths(result, slot, partial.bytes)
   claim every word: Text {
@@ -169,7 +169,7 @@ fn suggest_subcommands(subcommands: [Subcommand], partial: Str) -> List<Suggesti
 }
 
 // A choice is left out if it would be read as an option or as a subcommand.
-fn with_argument(take subcommands: List<Suggestion>, argument: Value, partial: Str) -> Answer {
+fn with_argument(take subcommands: List<Suggestion>, argument: ValueRow, partial: Str) -> Answer {
   values = suggest_value(argument, "", partial)
   choices = values.suggestions.filter(choice => {
     not choice.word.starts_with("-") and not subcommands.any(each => each.word == choice.word)
@@ -178,8 +178,12 @@ fn with_argument(take subcommands: List<Suggestion>, argument: Value, partial: S
   Answer { suggestions: subcommands + choices, paths: values.paths }
 }
 
-fn suggest_value(value: Value, lead: Str, prefix: Str) -> Answer {
-  claim fills(result, Slot { value, at: lead.size }, lead.bytes + prefix.bytes)
+fn suggest_value(value: ValueRow, lead: Str, prefix: Str) -> Answer {
+  claim fills(
+    result,
+    Slot { value: candidates_in(value), at: lead.size },
+    lead.bytes + prefix.bytes,
+  )
 
   suggestions = value.choices
     .filter(each => each.word.starts_with(prefix))
@@ -201,7 +205,7 @@ spec fn fills(found: Answer, slot: Slot?, partial: [u8]) -> Bool {
   }
 }
 
-spec fn has_only_choices(found: Answer, value: Value) -> Bool {
+spec fn has_only_choices(found: Answer, value: ValueRow) -> Bool {
   (if found.paths is some(request) { request.lead.size == 0 })
     and every suggestion in found.suggestions {
       suggestion.kind == :value and any choice in value.choices { choice.word == suggestion.word }

@@ -2,7 +2,7 @@
 
 part resolve, proofs/derive
 
-import ./description { Choice, Command, Option, Paths, Value }
+import ./description { Choice, Command, Option, Origin, Paths, Source, Value }
 import ./proofs/offers { labeled_tables_implement }
 import ./proofs/rows {
   are_counted, are_grouped, are_local, are_own_rows, are_rows_for, group_is_added,
@@ -18,8 +18,8 @@ import ./spec/meaning {
 }
 import ./spec/valid { are_distinct, has_clear_names, is_valid }
 import ./tables {
-  Menu, OptionRow, State, Subcommand, Tables, are_sound, dead_end, has_ended, has_sound_links,
-  intern, no_value,
+  ArgumentRow, Menu, OptionRow, OriginRow, SourceRow, State, Subcommand, Tables, ValueRow,
+  are_sound, dead_end, has_ended, has_sound_links, intern, no_value,
 }
 import ./validate { printable }
 
@@ -28,7 +28,7 @@ import ./validate { printable }
 type Builder {
   states: List<State>,
   options: Set<OptionRow>,
-  values: Set<Value>,
+  values: Set<ValueRow>,
   // A mark stands for a name, and for which option of that name it is on the way down from the
   // program. So the options of one line never share a mark, and like options of sibling commands
   // do, which lets their states be merged.
@@ -36,7 +36,7 @@ type Builder {
   // What each state stands for in the description.
   labels: ProofOnly<List<Label>>,
 }
-  claim are_sound(@states) and @values.keys().first() == (Value {})
+  claim are_sound(@states) and @values.keys().first() == (ValueRow {})
   claim are_labeled(@states, @labels, @options.keys(), @values.keys())
 
 // What a command gets from those above it. `declared` counts their options by name, including those
@@ -44,10 +44,14 @@ type Builder {
 type Inheritance {
   rows: List<OptionRow>,
   declared: Map<Text, Int>,
+  // Every option of those commands, the program's first. A source may name any of them.
+  known: List<Known>,
   // The scope of the command above, and the mark of each option in it.
   scope: ProofOnly<Scope>,
   marks: ProofOnly<List<Size>>,
 }
+
+type Known { names: [Text], mark: Size }
 
 spec fn Builder.can_pass_down(self, inheritance: Inheritance) -> Bool {
   are_rows_for(inheritance.rows, @values.keys(), passed_down(inheritance.scope), inheritance.marks)
@@ -70,7 +74,7 @@ pub fn derive(program: Command) -> Tables {
   var builder = Builder {
     states: [State { value: no_value, next: none, menu: none }],
     options: Set(),
-    values: Set.of([Value {}]),
+    values: Set.of([ValueRow {}]),
     marks: Set(),
     labels: proof_only([Label { place: nowhere(), marks: [] }]),
   }
@@ -78,6 +82,7 @@ pub fn derive(program: Command) -> Tables {
   nothing = Inheritance {
     rows: [],
     declared: Map(),
+    known: [],
     scope: proof_only(no_scope()),
     marks: proof_only([]),
   }
@@ -110,7 +115,14 @@ fn Builder.add_command(edit self, command: Command, outer: Inheritance) -> Size 
 
   subcommands = @add_subcommands(command.subcommands, inner)
   proof listing_lasts(options, resolved, self, inner.scope, inner.marks)
-  @add_places(command, options, subcommands, proof_only(inner.scope), proof_only(inner.marks))
+  @add_places(
+    command,
+    options,
+    subcommands,
+    inner.known,
+    proof_only(inner.scope),
+    proof_only(inner.marks),
+  )
 }
 
 fn Builder.add_options(edit self, rows: [OptionRow]) -> List<Size> {
@@ -166,6 +178,7 @@ fn Builder.add_places(
   command: Command,
   options: List<Size>,
   take subcommands: List<Subcommand>,
+  known: [Known],
   scope: ProofOnly<Scope>,
   marks: ProofOnly<List<Size>>,
 ) -> Size {
@@ -185,7 +198,7 @@ fn Builder.add_places(
 
   var value: Size = no_value, next: Size? = dead_end, after_marker: Size = dead_end
   if command.rest is some(rest) {
-    value = @add_value(rest)
+    value = @add_value(rest, known)
     next = none
     after_marker = @add_state(
       State { value, next, menu: none },
@@ -199,7 +212,7 @@ fn Builder.add_places(
     proof listing_lasts(options, old self, self, scope, marks)
     menu = Menu { options, subcommands: [], after_marker }
     next = @add_state(State { value, next, menu }, proof_only(start.skipping(at + 1)))
-    value = @add_value(argument)
+    value = @add_value(argument, known)
     after_marker = @add_state(
       State { value, next: after_marker, menu: none },
       proof_only(start.skipping(at).ended()),
@@ -235,11 +248,37 @@ fn Builder.add_state(edit self, take state: State, label: ProofOnly<Label>) -> S
   @states.size - 1
 }
 
-fn Builder.add_value(edit self, value: Value) -> Size {
+fn Builder.add_value(edit self, value: Value, known: [Known]) -> Size {
   claim holds_value(@values.keys(), result, value) and @extends(old self)
 
-  tidy = Value { choices: tidy_choices(value.choices), paths: tidy_paths(value.paths) }
-  intern(edit @values, tidy)
+  row = ValueRow {
+    choices: tidy_choices(value.choices),
+    paths: tidy_paths(value.paths),
+    source: value.source.map(source => source_row(source, known)),
+  }
+
+  intern(edit @values, row)
+}
+
+fn source_row(source: Source, known: [Known]) -> SourceRow {
+  arguments = source.arguments.map(argument => {
+    ArgumentRow { origin: origin_row(argument.origin, known), flag: argument.flag }
+  })
+
+  SourceRow { program: source.program, arguments, time_limit: source.time_limit }
+}
+
+fn origin_row(origin: Origin, known: [Known]) -> OriginRow {
+  match origin {
+    :fixed(word) => :fixed(word)
+    :option(name) => {
+      option = known.last_where(each => each.names.has(name))
+        else panic("a validated source names an option")
+      :option(option.mark)
+    }
+    :argument(position) => :argument(position)
+    :typed => :typed
+  }
 }
 
 fn tidy_choices(choices: [Choice]) -> List<Choice> {

@@ -1,5 +1,5 @@
 import random
-import ../tabwright { Command, Option, compile, file, one_of }
+import ../tabwright { Command, Option, compile, file, fixed, listed_by, one_of, option_value }
 import ../tests/samples { sample_program }
 import ./derive { derive }
 
@@ -29,6 +29,19 @@ test "a file and then any more files is the same as any number of files" {
   many = compile(Command { name: "cat", rest: file() })
   expect compile(Command { name: "cat", arguments: [file(), file()], rest: file() }).state_count()
     == many.state_count()
+}
+
+fn listing(name: Str, argument: tabwright.SourceArgument) -> Command {
+  namespace = Option { names: ["-n", "--namespace"], takes: :value(file()) }
+  Command { name, options: [namespace], arguments: [listed_by("lister", [argument])] }
+}
+
+test "subcommands share their states only if their sources are passed the same" {
+  by_short_name = listing("a", option_value("-n"))
+  alone = compile(with_subcommands([by_short_name])).state_count()
+  alike = compile(with_subcommands([by_short_name, listing("b", option_value("--namespace"))]))
+  unlike = compile(with_subcommands([listing("a", fixed("pods")), listing("b", fixed("jobs"))]))
+  expect alike.state_count() == alone and unlike.state_count() > alone
 }
 
 test "the number of states doesn't grow with the number of options" {

@@ -15,7 +15,14 @@ fn Builder.resolve_options(
   claim are_rows_for(result.0, @values.keys(), scope, result.1.marks) and @can_pass_down(result.1)
   claim @extends(old self)
 
-  var rows = copy outer.rows, declared = copy outer.declared, local_marks = Set<Size>()
+  // A source may name a later option of its command, so they all get their marks first.
+  var declared = copy outer.declared, known = copy outer.known
+  for option in command.options {
+    mark = new_mark(edit @marks, edit declared, option, proof_only(known.map(each => each.mark)))
+    known.push(Known { names: option.names, mark })
+  }
+
+  var rows = copy outer.rows, local_marks = Set<Size>()
   spec var marks: [Size] = outer.marks
   spec var so_far = passed_down(outer.scope)
   for at, option in command.options {
@@ -32,8 +39,8 @@ fn Builder.resolve_options(
     invariant are_local(local_marks, so_far, marks)
 
     spec values = @values.keys()
-    mark = new_mark(edit @marks, edit declared, option, proof_only(marks))
-    added = @option_rows(option, mark)
+    mark = known[outer.known.size + at].mark
+    added = @option_rows(option, mark, known)
     proof rows_outlast_values(rows, values, @values.keys(), so_far, marks)
     proof option_is_added(rows, @values.keys(), so_far, marks, added, option, mark)
     rows.append(added)
@@ -54,14 +61,20 @@ fn Builder.resolve_options(
   proof inherited_rows_are_kept(rows, inherited, @values.keys(), scope, marks, local_marks)
   (
     rows,
-    Inheritance { rows: inherited, declared, scope: proof_only(scope), marks: proof_only(marks) },
+    Inheritance {
+      rows: inherited,
+      declared,
+      known,
+      scope: proof_only(scope),
+      marks: proof_only(marks),
+    },
   )
 }
 
 fn sorted_and_grouped(
   take rows: List<OptionRow>,
   groups: [List<Text>],
-  values: ProofOnly<List<Value>>,
+  values: ProofOnly<List<ValueRow>>,
   scope: ProofOnly<Scope>,
   marks: ProofOnly<List<Size>>,
 ) -> List<OptionRow> {
@@ -97,11 +110,11 @@ fn new_mark(
   intern(edit keys, (name, declared[name]))
 }
 
-fn Builder.option_rows(edit self, option: Option, mark: Size) -> List<OptionRow> {
+fn Builder.option_rows(edit self, option: Option, mark: Size, known: [Known]) -> List<OptionRow> {
   claim are_own_rows(result, @values.keys(), option, mark) and @extends(old self)
 
   description = printable(option.description)
-  value = option.takes.to_value().map(each => @add_value(each))
+  value = option.takes.to_value().map(each => @add_value(each, known))
   needs_value = option.takes is :value(_)
   hidden_by: List<Size> = if option.is_repeatable { [] } else { [mark] }
   option.names.map(word => OptionRow { word, description, value, needs_value, mark, hidden_by })

@@ -1,7 +1,12 @@
 // What a description is compiled to. Both the direct answers and the script come from these tables.
-import ./description { Value }
+import ./description { Choice, Paths }
 
-pub data Tables { states: List<State>, options: List<OptionRow>, values: List<Value>, start: Size }
+pub data Tables {
+  states: List<State>,
+  options: List<OptionRow>,
+  values: List<ValueRow>,
+  start: Size,
+}
 
 // A place in a command line.
 pub data State {
@@ -32,6 +37,16 @@ pub data OptionRow {
   // The marks of the options after which this one isn't suggested.
   hidden_by: List<Size>,
 }
+
+// A Value, with the options that its source names looked up.
+pub data ValueRow { choices: List<Choice> = [], paths: Paths? = none, source: SourceRow? = none }
+
+pub data SourceRow { program: Text, arguments: List<ArgumentRow>, time_limit: Duration }
+
+pub data ArgumentRow { origin: OriginRow, flag: Text? }
+
+// `option` holds the option's mark.
+pub type OriginRow = fixed(Text) | option(Size) | argument(Size) | typed
 
 // The first value suggests nothing.
 pub const no_value = 0

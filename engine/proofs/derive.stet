@@ -37,7 +37,7 @@ proof fn rows_are_listed(
   ids: [Size],
   rows: [OptionRow],
   stored: [OptionRow],
-  values: [Value],
+  values: [ValueRow],
   scope: Scope,
   marks: [Size],
 ) {

@@ -1,5 +1,5 @@
 // Shows that labeled tables read a line as the description does.
-import ../description { Command, Value }
+import ../description { Command }
 import ../spec/labels {
   Label, are_labeled, holds_any_value, is_row_of, lists_options, lists_subcommands,
 }
@@ -9,13 +9,13 @@ import ../spec/meaning {
 }
 import ../spec/valid { has_clear_names }
 import ../spec/walk { Position, after_word, id_named, reached, split_cluster, split_word }
-import ../tables { OptionRow, Subcommand, Tables }
+import ../tables { OptionRow, Subcommand, Tables, ValueRow }
 
 // A state's options, and what they stand for.
 pub spec data Listing {
   ids: [Size],
   rows: [OptionRow],
-  values: [Value],
+  values: [ValueRow],
   scope: Scope,
   marks: [Size],
 }
@@ -38,7 +38,7 @@ pub spec fn Listing.pairs_splits(self, a: Split?, b: Split?) -> Bool {
 }
 
 // Whether the position stands for the line.
-pub spec fn tracks(at: Position, line: Line, labels: [Label], values: [Value]) -> Bool {
+pub spec fn tracks(at: Position, line: Line, labels: [Label], values: [ValueRow]) -> Bool {
   labels.get(at.state) is some(label)
     and label.place == line.place
     and holds_any_value(values, at.awaited, line.awaited)

@@ -3,8 +3,8 @@ import ../answer { Answer, Kind }
 import ../description { Command, Value }
 import ../spec/labels { Label, are_labeled, has_choice, implement, is_same_value, stands_for }
 import ../spec/meaning {
-  Line, Slot, are_allowed, begins_some_name, completes, has_name, is_allowed, is_right, no_scope,
-  option_named, read_line, read_word, start_of,
+  Line, Slot, are_allowed, begins_some_name, candidates_of, completes, has_name, is_allowed,
+  is_right, no_scope, option_named, read_line, read_word, start_of,
 }
 import ../spec/offers {
   are_unhidden, begins_a_name, has_unhidden, hides, is_offer, offers, slot_at, wants_option,
@@ -115,7 +115,7 @@ proof fn options_are_wanted_alike(
 
 spec fn are_same_slots(a: Slot?, b: Slot?) -> Bool {
   first = a else return b is none
-  second = b else return first.at == 0 and is_same_value(first.value, Value {})
+  second = b else return first.at == 0 and is_same_value(first.value, candidates_of(Value {}))
   first.at == second.at
     and first.is_guarded == second.is_guarded
     and is_same_value(first.value, second.value)
@@ -127,7 +127,7 @@ proof fn choices_are_right(a: Slot?, b: Slot?, partial: [u8], word: Text) {
     == (b is some(second) and completes(second, partial, word))
 
   if a is some(first) {
-    spec value = b?.value else Value {}
+    spec value = b?.value else candidates_of(Value {})
     prove every choice in first.value.choices {
       has_choice(first.value, choice.word) and has_choice(value, choice.word)
     }

@@ -1,12 +1,17 @@
 // Shows that each step in working out a command's rows keeps them right.
-import ../description { Option, Value }
+import ../description { Option }
 import ../spec/labels { are_different, holds_any_value, is_row_of }
 import ../spec/meaning { Scope, is_called, members }
 import ../spec/valid { has_clear_names }
-import ../tables { OptionRow }
+import ../tables { OptionRow, ValueRow }
 
 // Whether there's a row for each name of each option that the scope accepts, and no other.
-pub spec fn are_rows_for(rows: [OptionRow], values: [Value], scope: Scope, marks: [Size]) -> Bool {
+pub spec fn are_rows_for(
+  rows: [OptionRow],
+  values: [ValueRow],
+  scope: Scope,
+  marks: [Size],
+) -> Bool {
   opaque
 
   marks.size == scope.options.size
@@ -40,8 +45,8 @@ pub spec fn are_counted(marks: [Size], keys: [(Text, Int)], declared: Map<Text, 
 
 pub proof fn rows_outlast_values(
   rows: [OptionRow],
-  values: [Value],
-  more: [Value],
+  values: [ValueRow],
+  more: [ValueRow],
   scope: Scope,
   marks: [Size],
 ) {
@@ -50,7 +55,12 @@ pub proof fn rows_outlast_values(
 }
 
 // Whether these are the rows of an option that's in no group yet.
-pub spec fn are_own_rows(rows: [OptionRow], values: [Value], option: Option, mark: Size) -> Bool {
+pub spec fn are_own_rows(
+  rows: [OptionRow],
+  values: [ValueRow],
+  option: Option,
+  mark: Size,
+) -> Bool {
   rows.size == option.names.size and every at, row in rows {
     row.word == option.names[at]
       and row.mark == mark
@@ -69,7 +79,7 @@ pub spec fn with_option(scope: Scope, option: Option) -> Scope {
 
 pub proof fn option_is_added(
   rows: [OptionRow],
-  values: [Value],
+  values: [ValueRow],
   scope: Scope,
   marks: [Size],
   added: [OptionRow],
@@ -85,7 +95,7 @@ pub proof fn option_is_added(
 pub proof fn order_is_ignored(
   rows: [OptionRow],
   sorted: [OptionRow],
-  values: [Value],
+  values: [ValueRow],
   scope: Scope,
   marks: [Size],
 ) {
@@ -123,7 +133,7 @@ pub spec fn with_members(scope: Scope, group: [Text]) -> Scope {
 
 proof fn members_are_named(
   rows: [OptionRow],
-  values: [Value],
+  values: [ValueRow],
   scope: Scope,
   marks: [Size],
   group: [Text],
@@ -139,7 +149,7 @@ proof fn members_are_named(
 pub proof fn group_is_added(
   rows: [OptionRow],
   grouped: [OptionRow],
-  values: [Value],
+  values: [ValueRow],
   scope: Scope,
   marks: [Size],
   group: [Text],
@@ -175,7 +185,7 @@ pub spec fn are_local(local: Set<Size>, scope: Scope, marks: [Size]) -> Bool {
 pub proof fn inherited_rows_are_kept(
   rows: [OptionRow],
   kept: [OptionRow],
-  values: [Value],
+  values: [ValueRow],
   scope: Scope,
   marks: [Size],
   local: Set<Size>,

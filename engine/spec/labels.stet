@@ -1,12 +1,12 @@
 // Says what each derived state stands for in the description.
 import ../answer { Answer }
 import ../description { Command, Value }
-import ../tables { OptionRow, State, Subcommand, Tables, dead_end }
+import ../tables { OptionRow, State, Subcommand, Tables, dead_end, ValueRow }
 import ./meaning {
-  Place, Scope, are_same_paths, excludes, has_name, is_called, is_right, needs_value, nowhere,
-  read_line, start_of, value_of,
+  Candidates, Place, Scope, are_same_paths, candidates_of, excludes, has_name, is_called, is_right,
+  needs_value, nowhere, read_line, start_of, value_of,
 }
-import ./offers { is_offer }
+import ./offers { candidates_in, is_offer }
 import ./valid { are_distinct, has_clear_names }
 import ./walk { reached }
 
@@ -38,7 +38,7 @@ pub spec fn are_labeled(
   states: [State],
   labels: [Label],
   rows: [OptionRow],
-  values: [Value],
+  values: [ValueRow],
 ) -> Bool {
   labels.size == states.size
     and labels.get(dead_end)?.place == nowhere()
@@ -51,7 +51,7 @@ pub spec fn stands_for(
   id: Int,
   labels: [Label],
   rows: [OptionRow],
-  values: [Value],
+  values: [ValueRow],
 ) -> Bool {
   label = labels.get(id) else return false
   next = labels.get(state.next else id) else return false
@@ -68,18 +68,18 @@ pub spec fn stands_for(
     }
 }
 
-pub spec fn holds_value(values: [Value], id: Int, value: Value) -> Bool {
-  values.get(id) is some(stored) and is_same_value(stored, value)
+pub spec fn holds_value(values: [ValueRow], id: Int, value: Value) -> Bool {
+  values.get(id) is some(stored) and is_same_value(candidates_in(stored), candidates_of(value))
 }
 
-pub spec fn is_same_value(a: Value, b: Value) -> Bool {
+pub spec fn is_same_value(a: Candidates, b: Candidates) -> Bool {
   opaque
 
   are_same_paths(a.paths, b.paths)
     and every word: Text { has_choice(a, word) == has_choice(b, word) }
 }
 
-pub spec fn has_choice(value: Value, word: Text) -> Bool {
+pub spec fn has_choice(value: Candidates, word: Text) -> Bool {
   any choice in value.choices { choice.word == word }
 }
 
@@ -118,7 +118,7 @@ pub spec fn leads_to_one_of(
 pub spec fn lists_options(
   ids: [Size],
   rows: [OptionRow],
-  values: [Value],
+  values: [ValueRow],
   scope: Scope,
   marks: [Size],
 ) -> Bool {
@@ -148,7 +148,7 @@ pub spec fn are_different(marks: [Size]) -> Bool {
 // just those options that exclude it.
 pub spec fn is_row_of(
   row: OptionRow,
-  values: [Value],
+  values: [ValueRow],
   scope: Scope,
   marks: [Size],
   option: Int,
@@ -161,7 +161,7 @@ pub spec fn is_row_of(
     and every other, mark in marks { row.hidden_by.has(mark) == excludes(scope, other, option) }
 }
 
-pub spec fn holds_any_value(values: [Value], id: Int?, value: Value?) -> Bool {
+pub spec fn holds_any_value(values: [ValueRow], id: Int?, value: Value?) -> Bool {
   position = id else return value is none
   value is some(each) and holds_value(values, position, each)
 }

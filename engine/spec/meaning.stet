@@ -1,7 +1,7 @@
 // Says what a description means, with no states, tables or marks. It's what the claims on `compile`
 // and `complete` are measured against, so it calls none of the code.
 import ../answer { Answer, Kind }
-import ../description { Command, Option, Paths, Value }
+import ../description { Choice, Command, Option, Paths, Value }
 
 // The options of a command and of all those above it, the program's first. An option is known by
 // its position in `options`, and the command's own begin at `first_own`.
@@ -19,7 +19,9 @@ pub spec data Split { options: [Int], value_at: Int? }
 
 // A value that's being typed, and the byte of the partial word at which it starts. `is_guarded` is
 // true where a word could be taken for an option or a subcommand.
-pub spec data Slot { value: Value, at: Int, is_guarded: Bool = false }
+pub spec data Slot { value: Candidates, at: Int, is_guarded: Bool = false }
+
+pub spec data Candidates { choices: [Choice], paths: Paths? }
 
 pub spec fn no_scope() -> Scope { Scope { options: [], first_own: 0, groups: [] } }
 
@@ -200,15 +202,22 @@ pub spec fn Place.wants_option(self, partial: [u8]) -> Bool {
 
 // The value that the partial word is, or ends with.
 pub spec fn Line.slot(self, partial: [u8]) -> Slot? {
-  if @awaited is some(value) { return Slot { value, at: 0 } }
+  if @awaited is some(value) { return Slot { value: candidates_of(value), at: 0 } }
   if @place.scope is some(scope) and @place.wants_option(partial) {
     if begins_some_name(scope, partial) { return none }
     split = try read_word(scope, partial)
     if not are_allowed(scope, @given, split.options) { return none }
-    return Slot { value: try value_of(scope, try split.options.last()), at: try split.value_at }
+    return Slot {
+      value: candidates_of(try value_of(scope, try split.options.last())),
+      at: try split.value_at,
+    }
   }
 
-  Slot { value: try @place.argument(), at: 0, is_guarded: @place.scope is not none }
+  Slot { value: candidates_of(try @place.argument()), at: 0, is_guarded: @place.scope is not none }
+}
+
+pub spec fn candidates_of(value: Value) -> Candidates {
+  Candidates { choices: value.choices, paths: value.paths }
 }
 
 pub spec fn begins_some_name(scope: Scope, partial: [u8]) -> Bool {

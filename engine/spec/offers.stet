@@ -1,8 +1,7 @@
 // Says what the tables offer at a position. answer.stet is proved to suggest just that.
 import ../answer { Answer, Kind }
-import ../description { Value }
-import ../tables { Menu, OptionRow, Tables, dead_end }
-import ./meaning { Slot, completes, suggests }
+import ../tables { Menu, OptionRow, Tables, dead_end, ValueRow }
+import ./meaning { Candidates, Slot, completes, suggests }
 import ./walk { Position, marks_of, split_word }
 
 // Whether the answer has the words that the tables offer and no others, and asks for their paths.
@@ -37,7 +36,9 @@ pub spec fn asks_for_paths(found: Answer, slot: Slot?, partial: [u8]) -> Bool {
 }
 
 pub spec fn slot_at(tables: Tables, at: Position, partial: [u8]) -> Slot? {
-  if at.awaited is some(id) { return Slot { value: try tables.values.get(id), at: 0 } }
+  if at.awaited is some(id) {
+    return Slot { value: candidates_in(try tables.values.get(id)), at: 0 }
+  }
 
   state = try tables.states.get(at.state)
   if state.menu is some(menu) and wants_option(tables, at, partial) {
@@ -45,13 +46,21 @@ pub spec fn slot_at(tables: Tables, at: Position, partial: [u8]) -> Slot? {
     return attached_slot(tables.options, tables.values, menu.options, at.given, partial)
   }
 
-  Slot { value: try tables.values.get(state.value), at: 0, is_guarded: state.menu is not none }
+  Slot {
+    value: candidates_in(try tables.values.get(state.value)),
+    at: 0,
+    is_guarded: state.menu is not none,
+  }
+}
+
+pub spec fn candidates_in(row: ValueRow) -> Candidates {
+  Candidates { choices: row.choices, paths: row.paths }
 }
 
 // The value in a word such as --format=j or -fj, unless one of the word's options is hidden.
 pub spec fn attached_slot(
   rows: [OptionRow],
-  values: [Value],
+  values: [ValueRow],
   ids: [Size],
   given: [Int],
   partial: [u8],
@@ -59,7 +68,7 @@ pub spec fn attached_slot(
   split = try split_word(rows, ids, partial)
   if not are_unhidden(rows, split.options, given) { return none }
   last = try rows.get(try split.options.last())
-  Slot { value: try values.get(try last.value), at: try split.value_at }
+  Slot { value: candidates_in(try values.get(try last.value)), at: try split.value_at }
 }
 
 // Whether each of a word's options is hidden neither by the marks nor by those before it.
