@@ -2,8 +2,9 @@
 
 part proofs/answer
 
-import ./cursor { Cursor, follow, position_of, read_options }
+import ./cursor { Cursor, Earlier, follow, position_of, read_options }
 import ./description { Paths }
+import ./source { arguments_for }
 import ./spec/meaning { Slot, completes, suggests }
 import ./spec/offers {
   are_unhidden, asks_for_paths, attached_slot, begins_a_name, candidates_in, has_subcommand,
@@ -15,7 +16,12 @@ import ./spec/walk {
 import ./tables { Menu, OptionRow, Subcommand, Tables, are_sound, dead_end, ValueRow }
 
 // `paths` is there if names from the disk may come next too, which only the shell looks up.
-pub data Answer { suggestions: List<Suggestion> = [], paths: PathRequest? = none }
+// `source` is there if Tab would run a program for more choices.
+pub data Answer {
+  suggestions: List<Suggestion> = [],
+  paths: PathRequest? = none,
+  source: SourceRequest? = none,
+}
 
 // `word` replaces all of the partly typed word. It isn't quoted.
 pub data Suggestion { word: Text, description: Text, kind: Kind }
@@ -25,6 +31,17 @@ pub type Kind = subcommand | option | value
 // Asks for the paths that begin with `prefix`. `lead` is what comes before the path in the same
 // word, such as "--output=".
 pub data PathRequest { lead: Text, prefix: Text, paths: Paths }
+
+// The program that Tab would run, and which of its words would fit. `lead` and `prefix` are as in a
+// PathRequest. `is_guarded` is true where a word that begins with - would be read as an option.
+pub data SourceRequest {
+  program: Text,
+  arguments: List<Text>,
+  time_limit: Duration,
+  lead: Text,
+  prefix: Text,
+  is_guarded: Bool,
+}
 
 pub fn Answer.words(self) -> List<Text> { @suggestions.map(suggestion => suggestion.word) }
 
@@ -64,19 +81,23 @@ fn suggest(tables: Tables, cursor: Cursor, partial: Str) -> Answer {
   claim has_no_hidden_option(result, tables, cursor.state, cursor.given)
   claim if cursor.awaited is some(value) { has_only_choices(result, tables.values[value]) }
 
-  if cursor.awaited is some(value) { return suggest_value(tables.values[value], "", partial) }
+  if cursor.awaited is some(value) {
+    return suggest_value(tables.values[value], cursor.earlier, "", partial)
+  }
 
   state = tables.states[cursor.state]
   argument = tables.values[state.value]
-  menu = state.menu else return suggest_value(argument, "", partial)
+  menu = state.menu else return suggest_value(argument, cursor.earlier, "", partial)
 
   // Options wait for a dash, unless they're all that can come here.
   has_only_options = menu.subcommands.is_empty() and state.next == dead_end
   if partial.starts_with("-") or has_only_options {
-    return suggest_option(tables.options, tables.values, menu.options, cursor.given, partial)
+    return suggest_option(
+      tables.options, tables.values, menu.options, cursor.given, cursor.earlier, partial,
+    )
   }
 
-  suggest_subcommand_or_argument(menu, argument, partial)
+  suggest_subcommand_or_argument(menu, argument, cursor.earlier, partial)
 }
 
 fn suggest_option(
@@ -84,6 +105,7 @@ fn suggest_option(
   values: [ValueRow],
   ids: [Size],
   given: List<Size>,
+  earlier: Earlier,
   partial: Str,
 ) -> Answer {
   claim if begins_a_name(rows, ids, partial.bytes) {
@@ -102,7 +124,7 @@ fn suggest_option(
   // Names come first. Otherwise -n with the value "ame" could be suggested, and be read as -name.
   named = ids.map(id => rows[id]).filter(row => row.word.starts_with(partial))
   if named.is_empty() {
-    return suggest_attached_value(rows, values, ids, given, partial)
+    return suggest_attached_value(rows, values, ids, given, earlier, partial)
   }
 
   Answer {
@@ -118,6 +140,7 @@ fn suggest_attached_value(
   values: [ValueRow],
   ids: [Size],
   given: List<Size>,
+  earlier: Earlier,
   partial: Str,
 ) -> Answer {
   claim fills(result, attached_slot(rows, values, ids, given, partial.bytes), partial.bytes)
@@ -125,7 +148,7 @@ fn suggest_attached_value(
   reading = read_options(rows, ids, partial) else return Answer {}
   :attached(value, at) = reading.ending else return Answer {}
   if has_hidden(rows, reading.options, given) { return Answer {} }
-  suggest_value(values[value], partial[..at], partial[at..])
+  suggest_value(values[value], earlier, partial[..at], partial[at..])
 }
 
 // A suggestion repeats the word's options, so each has to be allowed after those before it.
@@ -145,7 +168,12 @@ fn has_hidden(rows: [OptionRow], ids: [Size], given: List<Size>) -> Bool {
 
 fn is_hidden(row: OptionRow, given: [Size]) -> Bool { row.hidden_by.any(mark => given.has(mark)) }
 
-fn suggest_subcommand_or_argument(menu: Menu, argument: ValueRow, partial: Str) -> Answer {
+fn suggest_subcommand_or_argument(
+  menu: Menu,
+  argument: ValueRow,
+  earlier: Earlier,
+  partial: Str,
+) -> Answer {
   spec slot = Slot { value: candidates_in(argument), at: 0 }
 
   claim asks_for_paths(result, slot, partial.bytes)
@@ -159,7 +187,7 @@ fn suggest_subcommand_or_argument(menu: Menu, argument: ValueRow, partial: Str) 
           and not is_taken(menu, word))
   }
 
-  with_argument(suggest_subcommands(menu.subcommands, partial), argument, partial)
+  with_argument(suggest_subcommands(menu.subcommands, partial), argument, earlier, partial)
 }
 
 fn suggest_subcommands(subcommands: [Subcommand], partial: Str) -> List<Suggestion> {
@@ -169,16 +197,22 @@ fn suggest_subcommands(subcommands: [Subcommand], partial: Str) -> List<Suggesti
 }
 
 // A choice is left out if it would be read as an option or as a subcommand.
-fn with_argument(take subcommands: List<Suggestion>, argument: ValueRow, partial: Str) -> Answer {
-  values = suggest_value(argument, "", partial)
+fn with_argument(
+  take subcommands: List<Suggestion>,
+  argument: ValueRow,
+  earlier: Earlier,
+  partial: Str,
+) -> Answer {
+  values = suggest_value(argument, earlier, "", partial)
   choices = values.suggestions.filter(choice => {
     not choice.word.starts_with("-") and not subcommands.any(each => each.word == choice.word)
   })
 
-  Answer { suggestions: subcommands + choices, paths: values.paths }
+  source = values.source.map(request => SourceRequest { ..request, is_guarded: true })
+  Answer { suggestions: subcommands + choices, paths: values.paths, source }
 }
 
-fn suggest_value(value: ValueRow, lead: Str, prefix: Str) -> Answer {
+fn suggest_value(value: ValueRow, earlier: Earlier, lead: Str, prefix: Str) -> Answer {
   claim fills(
     result,
     Slot { value: candidates_in(value), at: lead.size },
@@ -189,7 +223,24 @@ fn suggest_value(value: ValueRow, lead: Str, prefix: Str) -> Answer {
     .filter(each => each.word.starts_with(prefix))
     .map(each => Suggestion { word: lead + each.word, description: each.description, kind: :value })
 
-  Answer { suggestions, paths: value.paths.map(paths => PathRequest { lead, prefix, paths }) }
+  Answer {
+    suggestions,
+    paths: value.paths.map(paths => PathRequest { lead, prefix, paths }),
+    source: ask_source(value, earlier, lead, prefix),
+  }
+}
+
+fn ask_source(value: ValueRow, earlier: Earlier, lead: Str, prefix: Str) -> SourceRequest? {
+  source = try value.source
+  arguments = try arguments_for(source.arguments, earlier, prefix)
+  SourceRequest {
+    program: source.program,
+    arguments,
+    time_limit: source.time_limit,
+    lead,
+    prefix,
+    is_guarded: false,
+  }
 }
 
 // Whether the answer has the slot's choices and paths that fit the partial word, and nothing else.

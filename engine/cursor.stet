@@ -10,7 +10,13 @@ pub data Cursor {
   awaited: Size? = none,
   // The marks of the options that have been given.
   given: List<Size> = [],
+  earlier: Earlier = Earlier {},
 }
+
+// What a source may be passed from the finished words: each value that an option was given, with
+// the option's mark, and the arguments. No subcommand follows an argument, so they're all the
+// current command's.
+pub data Earlier { values: List<(Size, Str)> = [], arguments: List<Str> = [] }
 
 // The options that one word gives, as positions in the table of options.
 pub data Reading { options: List<Size>, ending: Ending }
@@ -55,24 +61,40 @@ pub fn step(tables: Tables, take cursor: Cursor, word: Str) -> Cursor {
   // No option is ever forgotten.
   claim every mark in old cursor.given { result.given.has(mark) }
 
-  if cursor.awaited is not none { return Cursor { ..cursor, awaited: none } }
+  if cursor.awaited is not none { return with_value(cursor, word) }
 
   state = tables.states[cursor.state]
   after_argument = state.next else cursor.state
-  menu = state.menu else return Cursor { ..cursor, state: after_argument }
+  menu = state.menu else return with_argument(cursor, word, after_argument)
   if word == marker { return Cursor { ..cursor, state: menu.after_marker } }
   if looks_like_option(word) { return step_over_options(tables, menu, cursor, word) }
 
   subcommand = menu.subcommands.first_where(each => each.word == word)
-  Cursor { ..cursor, state: subcommand?.target else after_argument }
+    else return with_argument(cursor, word, after_argument)
+  Cursor { ..cursor, state: subcommand.target }
+}
+
+fn with_argument(take cursor: Cursor, word: Str, next: Size) -> Cursor {
+  cursor.earlier.arguments.push(word)
+  Cursor { ..cursor, state: next }
+}
+
+// A value belongs to the last option that was given.
+fn with_value(take cursor: Cursor, value: Str) -> Cursor {
+  mark = cursor.given.last() else panic("a value follows an option")
+  cursor.earlier.values.push((mark, value))
+  Cursor { ..cursor, awaited: none }
 }
 
 fn step_over_options(tables: Tables, menu: Menu, take cursor: Cursor, word: Str) -> Cursor {
   reading = read_options(tables.options, menu.options, word)
     else return Cursor { ..cursor, state: dead_end }
   cursor.given.append(reading.options.map(id => tables.options[id].mark))
-  if reading.ending is :awaits(value) { cursor.awaited = value }
-  cursor
+  match reading.ending {
+    :complete => cursor
+    :awaits(value) => Cursor { ..cursor, awaited: value }
+    :attached(_, at) => with_value(cursor, word[at..])
+  }
 }
 
 // Reads a word as the name of one of the options in `ids`, or else as a name with =value, or else

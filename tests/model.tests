@@ -1,7 +1,9 @@
 // Compares the package with a model that has no states or tables. It reads each line straight from
 // the description, and calls nothing of the package's.
 import random
-import tabwright { Answer, Command, Option, PathRequest, Suggestion, Value, compile }
+import tabwright {
+  Answer, Command, Option, PathRequest, Source, SourceRequest, Suggestion, Value, compile,
+}
 import ./samples { sample_line, sample_program }
 
 // An option, and the depth of the command that declares it.
@@ -10,20 +12,21 @@ data Declared { depth: Int, option: Option }
 type Line {
   path: List<Command>,
   given: List<Declared> = [],
-  argument_count: Int = 0,
+  values: List<(Declared, Text)> = [],
+  arguments: List<Text> = [],
   has_marker: Bool = false,
-  awaited: Value? = none,
+  awaited: Declared? = none,
   is_wrong: Bool = false,
 }
 
 fn Line.command(self) -> read Command { @path[@path.size - 1] }
 
 fn Line.argument(self) -> Value? {
-  @command().arguments.get(@argument_count) else @command().rest
+  @command().arguments.get(@arguments.size) else @command().rest
 }
 
 fn Line.subcommands(self) -> List<Command> {
-  if @argument_count == 0 and not @has_marker { @command().subcommands } else { [] }
+  if @arguments.is_empty() and not @has_marker { @command().subcommands } else { [] }
 }
 
 fn Line.options_at(self, depth: Int) -> List<Declared> {
@@ -87,7 +90,8 @@ fn Line.split_options(self, word: Str) -> (List<Declared>, Text?)? {
 }
 
 fn Line.read(edit self, word: Text) {
-  if @awaited is not none {
+  if @awaited is some(option) {
+    @values.push((option, word))
     @awaited = none
   } else if not @has_marker and word == "--" {
     @has_marker = true
@@ -97,20 +101,70 @@ fn Line.read(edit self, word: Text) {
       return
     }
 
-    if attached is none and options.last()?.option.takes is some(:value(value)) { @awaited = value }
+    last = options[options.size - 1]
+    if attached is some(value) {
+      @values.push((last, value))
+    } else if last.option.takes is :value(_) {
+      @awaited = last
+    }
+
     @given.append(options)
   } else if @subcommands().first_where(each => each.name == word or each.aliases.has(word))
       is some(subcommand) {
     @path.push(subcommand)
   } else {
     if @argument() is none { @is_wrong = true }
-    @argument_count += 1
+    @arguments.push(word)
   }
 }
 
-fn values(value: Value, lead: Str, prefix: Str) -> Answer {
+// Looks at the command at this depth, and then at each one above it.
+fn Line.last_value(self, name: Str, depth: Int) -> Text? {
+  for at in reverse 0..=depth {
+    if @option_named(name, at) is some(option) {
+      return @values.filter(each => each.0 == option).last()?.1
+    }
+  }
+
+  panic("the source names an option")
+}
+
+// `depth` is that of the command that declares the source.
+fn Line.request(self, source: Source, depth: Int, lead: Str, prefix: Str) -> SourceRequest? {
+  var arguments = List<Text>(), from_line = List<Text>()
+  for argument in source.arguments {
+    found: Text? = match argument.origin {
+      :fixed(word) => word
+      :option(name) => @last_value(name, depth)
+      :argument(position) => @arguments.get(position)
+      :typed => copy prefix
+    }
+
+    if found is some(word) {
+      arguments.append(if argument.flag is some(flag) { [flag, word] } else { [word] })
+      if argument.origin is not :fixed(_) { from_line.push(word) }
+    }
+  }
+
+  if from_line.any(word => word.starts_with("-")) { return none }
+  SourceRequest {
+    program: source.program,
+    arguments,
+    time_limit: source.time_limit,
+    lead,
+    prefix,
+    is_guarded: false,
+  }
+}
+
+fn Line.option_values(self, option: Declared, lead: Str, prefix: Str) -> Answer {
+  @candidates(value_of(option) else panic("it takes a value"), option.depth, lead, prefix)
+}
+
+fn Line.candidates(self, value: Value, depth: Int, lead: Str, prefix: Str) -> Answer {
   var answer = Answer { paths: value.paths.map(paths => PathRequest { lead, prefix, paths }) }
   if edit answer.paths is some(PathRequest { paths: :files(endings), .. }) { endings.sort() }
+  if value.source is some(source) { answer.source = @request(source, depth, lead, prefix) }
   for choice in value.choices {
     if choice.word.starts_with(prefix) {
       word = lead + choice.word
@@ -142,23 +196,23 @@ fn Line.options(self, partial: Str) -> Answer {
     line.given.push(option)
   }
 
-  value = value_of(options[options.size - 1]) else panic("a value is attached")
-  values(value, partial[..partial.size - prefix.size], prefix)
+  @option_values(options[options.size - 1], partial[..partial.size - prefix.size], prefix)
 }
 
 fn expected(program: Command, words: [Text], partial: Str) -> Answer {
   var line = Line { path: [program] }
   for word in words { line.read(word) }
   if line.is_wrong { return Answer {} }
-  if line.awaited is some(value) { return values(value, "", partial) }
+  if line.awaited is some(option) { return line.option_values(option, "", partial) }
 
-  var answer = values(line.argument() else Value {}, "", partial)
+  var answer = line.candidates(line.argument() else Value {}, line.path.size - 1, "", partial)
   if line.has_marker { return answer }
   if partial.starts_with("-") or (line.argument() is none and line.subcommands().is_empty()) {
     return line.options(partial)
   }
 
   answer.suggestions.retain(each => not each.word.starts_with("-"))
+  if edit answer.source is some(request) { request.is_guarded = true }
   for subcommand in line.subcommands() {
     description = subcommand.description
     for word in ([subcommand.name] + subcommand.aliases).filter(name => name.starts_with(partial)) {
@@ -187,5 +241,6 @@ test "any text at all is answered as the model says" (seed: u64, words: List<Tex
   program = sample_program(edit rng)
   typed = each(partial, "-" + partial, "-a" + partial)
   found = compile(program).complete(words, typed)
-  expect found.words().sorted() == expected(program, words, typed).words().sorted()
+  model = expected(program, words, typed)
+  expect found.words().sorted() == model.words().sorted() and found.source == model.source
 }

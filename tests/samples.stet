@@ -1,7 +1,7 @@
 // Random descriptions and lines. They draw on few words, so that names collide, values look like
 // subcommands and options, and commands often resemble each other.
 import random { Rng }
-import tabwright { Choice, Command, Option, Takes, Value }
+import tabwright { Choice, Command, Option, Origin, Source, SourceArgument, Takes, Value }
 
 const command_names: List<Text> = ["add", "all", "rm", "é"]
 const option_names: List<Text> = ["-a", "-b", "-c", "-ab", "-é", "--all", "--also", "--out"]
@@ -9,7 +9,11 @@ const choice_words: List<Text> = ["add", "b", "x y", "--all", "-", "k=v", "it's"
 const file_endings: List<Text> = [".c", ".tar.gz", " copy", "*"]
 const other_words: List<Text> = ["", "--", "--", "-", "--a", "-z", "-?", "a", "-ba", "-cab", "--="]
 
-pub fn sample_program(edit rng: Rng) -> Command { sample_command(edit rng, "tool", [], 3) }
+pub fn sample_program(edit rng: Rng) -> Command {
+  var program = sample_command(edit rng, "tool", [], 3)
+  if rng.chance(0.7) { add_sources(edit rng, edit program, []) }
+  program
+}
 
 // allow(may-not-terminate): a command at depth 0 gets no subcommands.
 fn sample_command(edit rng: Rng, name: Str, inherited: List<Text>, depth: Int) -> Command {
@@ -66,6 +70,45 @@ fn sample_value(edit rng: Rng) -> Value {
     1 => Value { paths: :files(rng.sample(file_endings, rng.below(3))) }
     2 => Value { choices: [Choice { word: "all", description: "every one" }], paths: :folders }
     else => Value { choices: rng.sample(choice_words, 3).map(word => Choice { word }) }
+  }
+}
+
+// `above` has the options of the commands above this one.
+// allow(may-not-terminate): each call goes down to a subcommand.
+fn add_sources(edit rng: Rng, edit command: Command, above: List<Option>) {
+  declared = above + command.options
+  names = option_names.filter(name => {
+    declared.last_where(each => each.names.has(name))?.takes is some(:value(_) | :optional_value(_))
+  })
+
+  for edit value in command.arguments { value.source = sample_source(edit rng, names) }
+  if edit command.rest is some(value) { value.source = sample_source(edit rng, names) }
+  for edit option in command.options {
+    if edit option.takes is :value(value) | :optional_value(value) {
+      value.source = sample_source(edit rng, names)
+    }
+  }
+
+  for edit subcommand in command.subcommands { add_sources(edit rng, edit subcommand, declared) }
+}
+
+fn sample_source(edit rng: Rng, names: [Text]) -> Source? {
+  if rng.chance(0.3) { return none }
+  var origins: List<Origin> = [
+    :fixed(pick(edit rng, ["", "--list"])),
+    :argument(0),
+    :argument(1),
+    :typed,
+  ]
+  origins.append(names.map(name => Origin.option(name)))
+  arguments = rng.sample(origins, rng.below(origins.size + 1)).map(origin => {
+    SourceArgument { origin, flag: if rng.chance(0.5) { pick(edit rng, ["-f", ""]) } else { none } }
+  })
+
+  Source {
+    program: pick(edit rng, ["ls", "git"]),
+    arguments,
+    time_limit: 1500ms * rng.between(1, 2),
   }
 }
 
