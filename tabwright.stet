@@ -67,7 +67,8 @@ pub fn Completer.state_count(self) -> Size { @tables.states.size }
 
 // Says what may come next. `words` are the finished words after the program's name, and `partial`
 // is the one being typed, which may be empty. They're as the program would get them, without
-// quotes. It runs nothing, and only says which source Tab would run.
+// quotes. It runs nothing, and only says which source Tab would run. Hand what that prints to the
+// answer's `with_output`.
 pub fn Completer.complete(self, words: [Text], partial: Str) -> Answer {
   // The answer has all the words and paths that the description allows here, and no others.
   claim is_right(result, read_line(@program, words), partial.bytes)

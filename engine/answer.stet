@@ -4,7 +4,7 @@ part proofs/answer
 
 import ./cursor { Cursor, Earlier, follow, position_of, read_options }
 import ./description { Paths }
-import ./source { arguments_for }
+import ./source { arguments_for, read_output }
 import ./spec/meaning { Slot, completes, suggests }
 import ./spec/offers {
   are_unhidden, asks_for_paths, attached_slot, begins_a_name, candidates_in, has_subcommand,
@@ -44,6 +44,27 @@ pub data SourceRequest {
 }
 
 pub fn Answer.words(self) -> List<Text> { @suggestions.map(suggestion => suggestion.word) }
+
+// Returns what the script would suggest if the source printed this, and didn't fail. With no source
+// to run, the output is ignored.
+pub fn Answer.with_output(self, output: [u8]) -> Answer {
+  request = @source else return self
+  var suggestions = copy @suggestions, taken = Set.of(@words())
+  for choice in read_output(output) {
+    word = request.lead + choice.word
+    if request.fits(choice.word) and not taken.has(word) {
+      taken.add(word)
+      suggestions.push(Suggestion { word, description: choice.description, kind: :value })
+    }
+  }
+
+  suggestions.sort_by(each => (Int(each.kind), each.word[..]))
+  Answer { suggestions, paths: @paths, source: @source }
+}
+
+fn SourceRequest.fits(self, word: Str) -> Bool {
+  word.starts_with(@prefix) and not (@is_guarded and word.starts_with("-"))
+}
 
 pub fn answer(tables: Tables, words: [Text], partial: Str) -> Answer {
   proved require are_sound(tables.states)

@@ -1,6 +1,11 @@
-// Works out what a value's source is run with. Only the script runs it.
+// Works out what a value's source is run with, and reads its output. Only the script runs it.
 import ./cursor { Earlier }
+import ./description { Choice }
 import ./tables { ArgumentRow, OriginRow }
+import ./validate { is_word, printable }
+
+// A source that prints more bytes than this has failed.
+pub const output_limit = 1_000_000
 
 // `typed` is what's typed so far of the value. Returns none if the source mustn't be run, since it
 // could take something from the line for an option of its own.
@@ -23,4 +28,17 @@ fn word_from(origin: OriginRow, earlier: Earlier, typed: Str) -> Str? {
     :argument(position) => earlier.arguments.get(position)
     :typed => typed
   }
+}
+
+// Returns a choice for each line that has a word, in the order in which they were printed.
+pub fn read_output(output: [u8]) -> List<Choice> {
+  if output.size > output_limit { return [] }
+  output.split('\n').filter_map(line => read_choice(line))
+}
+
+fn read_choice(line: [u8]) -> Choice? {
+  (before, after) = line.cut('\t')
+  word = try before.utf8()
+  if not is_word(word) { return none }
+  Choice { word, description: printable(after?.utf8() else "") }
 }

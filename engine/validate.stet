@@ -205,7 +205,7 @@ fn source_fault(source: Source, declared: [read Option]) -> Fault? {
 }
 
 // A shell can't hold a NUL, and other control characters could send commands to the terminal.
-fn is_word(text: Str) -> Bool {
+pub fn is_word(text: Str) -> Bool {
   not text.is_empty() and not text.char_list().any(char => char.is_unsafe_to_print())
 }
 

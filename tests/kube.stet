@@ -34,3 +34,5 @@ pub fn kube() -> Command {
     subcommands: [logs],
   }
 }
+
+pub const pod_lines = "web\tRunning\napi\n\nweb\tAgain\nall\tOther\nhelp\n-x\ndb"

@@ -2,9 +2,9 @@
 // the description, and calls nothing of the package's.
 import random
 import tabwright {
-  Answer, Command, Option, PathRequest, Source, SourceRequest, Suggestion, Value, compile,
+  Answer, Choice, Command, Option, PathRequest, Source, SourceRequest, Suggestion, Value, compile,
 }
-import ./samples { sample_line, sample_program }
+import ./samples { sample_line, sample_output, sample_program }
 
 // An option, and the depth of the command that declares it.
 data Declared { depth: Int, option: Option }
@@ -17,6 +17,8 @@ type Line {
   has_marker: Bool = false,
   awaited: Declared? = none,
   is_wrong: Bool = false,
+  // What a source prints, if it's run.
+  output: List<u8>,
 }
 
 fn Line.command(self) -> read Command { @path[@path.size - 1] }
@@ -157,6 +159,21 @@ fn Line.request(self, source: Source, depth: Int, lead: Str, prefix: Str) -> Sou
   }
 }
 
+fn printed_choices(output: [u8]) -> List<Choice> {
+  var choices = List<Choice>()
+  for line in output.split('\n') {
+    fields = line.split('\t').map(field => field.utf8())
+    word = fields[0] else continue
+    if word == "" or word.char_list().any(char => char.is_unsafe_to_print()) { continue }
+
+    chars = fields[1..].map(field => field else "").join(" ").char_list()
+    shown = chars.map(char => if char.is_unsafe_to_print() { " " } else { "{char}" }).join("")
+    choices.push(Choice { word, description: if line.utf8() is none { "" } else { shown } })
+  }
+
+  choices
+}
+
 fn Line.option_values(self, option: Declared, lead: Str, prefix: Str) -> Answer {
   @candidates(value_of(option) else panic("it takes a value"), option.depth, lead, prefix)
 }
@@ -165,8 +182,9 @@ fn Line.candidates(self, value: Value, depth: Int, lead: Str, prefix: Str) -> An
   var answer = Answer { paths: value.paths.map(paths => PathRequest { lead, prefix, paths }) }
   if edit answer.paths is some(PathRequest { paths: :files(endings), .. }) { endings.sort() }
   if value.source is some(source) { answer.source = @request(source, depth, lead, prefix) }
-  for choice in value.choices {
-    if choice.word.starts_with(prefix) {
+  choices = value.choices + if answer.source is none { [] } else { printed_choices(@output) }
+  for at, choice in choices {
+    if choice.word.starts_with(prefix) and not choices[..at].any(each => each.word == choice.word) {
       word = lead + choice.word
       answer.suggestions.push(Suggestion { word, description: choice.description, kind: :value })
     }
@@ -199,8 +217,8 @@ fn Line.options(self, partial: Str) -> Answer {
   @option_values(options[options.size - 1], partial[..partial.size - prefix.size], prefix)
 }
 
-fn expected(program: Command, words: [Text], partial: Str) -> Answer {
-  var line = Line { path: [program] }
+fn expected(program: Command, words: [Text], partial: Str, output: [u8] = []) -> Answer {
+  var line = Line { path: [program], output }
   for word in words { line.read(word) }
   if line.is_wrong { return Answer {} }
   if line.awaited is some(option) { return line.option_values(option, "", partial) }
@@ -233,6 +251,12 @@ test "every answer is the model's" (seed: u64) {
     var model = expected(program, words, partial)
     model.suggestions.sort_by(each => (Int(each.kind), each.word[..]))
     expect (words, partial, completer.complete(words, partial)) == (words, partial, model)
+
+    output = sample_output(edit rng)
+    model = expected(program, words, partial, output)
+    model.suggestions.sort_by(each => (Int(each.kind), each.word[..]))
+    expect (words, partial, output, completer.complete(words, partial).with_output(output))
+      == (words, partial, output, model)
   }
 }
 

@@ -9,6 +9,19 @@ const choice_words: List<Text> = ["add", "b", "x y", "--all", "-", "k=v", "it's"
 const file_endings: List<Text> = [".c", ".tar.gz", " copy", "*"]
 const other_words: List<Text> = ["", "--", "--", "-", "--a", "-z", "-?", "a", "-ba", "-cab", "--="]
 
+// Each is at the edge of what's printable, on one side or the other.
+const odd_chars =
+  "\0\u{1}\t\r\u{1f}~\u{7f}\u{80}\u{9f}\u{a0}é\u{61b}\u{61c}\u{7ff}\u{800}\u{200d}\u{200e}"
+    + "\u{200f}\u{2027}\u{2028}\u{202e}\u{202f}\u{2065}\u{2066}\u{2069}\u{206a}\u{d7ff}\u{ffff}"
+    + "\u{10000}\u{10fe7f}\u{10fe80}\u{10feff}\u{10ff00}\u{10ffff}"
+
+// And these are at the edges of UTF-8.
+const first_bytes: List<u8> = [
+  0x80, 0xbf, 0xc1, 0xc2, 0xdf, 0xe0, 0xed, 0xef, 0xf0, 0xf4, 0xf5, 0xff,
+]
+
+const later_bytes: List<u8> = [0x80, 0x8f, 0x90, 0x9f, 0xa0, 0xbf]
+
 pub fn sample_program(edit rng: Rng) -> Command {
   var program = sample_command(edit rng, "tool", [], 3)
   if rng.chance(0.7) { add_sources(edit rng, edit program, []) }
@@ -133,6 +146,31 @@ fn sample_word(edit rng: Rng, completer: tabwright.Completer, words: [Text]) -> 
   } else {
     word
   }
+}
+
+// What a source might print.
+pub fn sample_output(edit rng: Rng) -> List<u8> {
+  lines = List.filled_by(rng.below(12), _ => {
+    word = sample_field(edit rng)
+    if rng.chance(0.5) { word } else { concat([word, "\t", sample_field(edit rng)]) }
+  })
+
+  lines.join("\n")
+}
+
+fn sample_field(edit rng: Rng) -> List<u8> {
+  var field = copy pick(edit rng, command_names + choice_words + other_words).bytes
+  match rng.below(5) {
+    0 => field.extend(pick(edit rng, odd_chars.char_list().map(char => "{char}")))
+    1 => {
+      field.extend(rng.sample(first_bytes, 1))
+      field.extend(rng.sample(later_bytes, rng.below(5)))
+    }
+    else => {}
+  }
+
+  if rng.chance(0.2) { field.push('z') }
+  field
 }
 
 fn pick(edit rng: Rng, words: [Text]) -> Text { rng.choice(words) else panic("there are words") }

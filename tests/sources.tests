@@ -1,6 +1,8 @@
-import tabwright { Command, Option, anything, argument_at, compile, listed_by, option_value }
+import tabwright {
+  Command, Option, Suggestion, anything, argument_at, compile, listed_by, option_value,
+}
 import ./helpers { ask, offered }
-import ./kube { kube }
+import ./kube { kube, pod_lines }
 
 // What would be run, with each argument in brackets.
 fn run_by(program: Command, line: Str) -> Text {
@@ -67,4 +69,45 @@ test "an argument is one of the command being typed, and never an option's value
   expect run_by(nested(), "inner a --to b c --to=") == "ls[c]"
   expect run_by(nested(), "inner a -- b c") == "ls[b]"
   expect run_by(nested(), "inner a b") == "ls"
+}
+
+fn listed(line: Str, output: [u8]) -> List<Text> { ask(kube(), line).with_output(output).words() }
+
+test "a source's words join the fixed choices, and follow their rules" {
+  expect ask(kube(), "logs ").with_output(pod_lines).suggestions == [
+    Suggestion { word: "help", description: "", kind: :subcommand },
+    Suggestion { word: "all", description: "Every pod", kind: :value },
+    Suggestion { word: "api", description: "", kind: :value },
+    Suggestion { word: "db", description: "", kind: :value },
+    Suggestion { word: "web", description: "Running", kind: :value },
+  ]
+
+  after_marker = ask(kube(), "logs -- ").with_output(pod_lines)
+  expect after_marker.words() == ["-x", "all", "api", "db", "help", "web"]
+  expect after_marker.suggestions.all(each => each.kind == :value)
+  expect listed("--namespace=dev logs -vnhelp a", pod_lines) == ["all", "api"]
+  expect listed("logs web --container=s", "app\nsidecar\n") == ["--container=sidecar"]
+  expect listed("logs -c ", "app\nsidecar\n") == ["app", "sidecar"]
+}
+
+test "output is ignored where no source would run" {
+  expect listed("-n --help logs ", pod_lines) == ["help", "all"]
+  expect listed("logs --every --container=", pod_lines) == []
+}
+
+test "a line is skipped if its word couldn't be a fixed choice" {
+  bad = each("", "\tabout", "x\u{1b}", "x\0y", "x\r", "x\u{9b}", "x\u{202e}")
+  expect listed("logs -c ", "{bad}\nx y;$(touch ran)") == ["x y;$(touch ran)"]
+  expect listed("logs -c ", ['x', 0xff, '\n', 'y']) == ["y"]
+}
+
+test "a description is made printable, or left out if it isn't text" {
+  found = ask(kube(), "logs -c ").with_output(concat(["a\tb\tc\u{1b}\r\nd\te", [0xff]]))
+  expect found.suggestions.map(each => each.description) == ["b c  ", ""]
+}
+
+test "none of the output is used if it's over 1,000,000 bytes" {
+  full = "web" + "\n".repeat(999_997)
+  expect listed("logs ", full) == ["help", "all", "web"]
+  expect listed("logs ", full + "\n") == ["help", "all"]
 }
