@@ -1,13 +1,16 @@
 # The functions below treat the tables' text as data. They never evaluate it, expand it a second
-# time or use it as an index. They share their callers' local variables.
+# time or do arithmetic on it. They share their callers' local variables.
 
 # Answers a request, which is the partly typed word and then the finished ones. It sets
 # `suggestions` and `descriptions`. If paths may come next, it sets `path_kind` to files or folders,
-# along with `path_endings`, `path_lead` and `path_prefix`.
+# along with `path_endings`, `path_lead` and `path_prefix`. If a source should run, it
+# sets TOOL_call to the program and its arguments, and TOOL_seconds to its time limit. It takes
+# TOOL_output for what that printed.
 TOOL_answer() {
   local LC_ALL=C IFS=' ' partial=$1 word
   local state=$TOOL_start awaited= given=() option read_options attached_at
-  suggestions=() descriptions=() path_kind= path_endings= path_lead= path_prefix=
+  local option_values=() arguments=()
+  suggestions=() descriptions=() path_kind= path_endings= path_lead= path_prefix= TOOL_call=()
 
   for word in "${@:2}"; do TOOL_step "$word"; done
 
@@ -26,9 +29,9 @@ TOOL_answer() {
 TOOL_step() {
   local id
   if [[ $awaited ]]; then
-    awaited=
+    option_values[${TOOL_option_mark[option]}]=$1 awaited=
   elif [[ ! ${TOOL_state_after_marker[state]} ]]; then
-    state=${TOOL_state_next[state]}
+    arguments+=("$1") state=${TOOL_state_next[state]}
   elif [[ $1 == -- ]]; then
     state=${TOOL_state_after_marker[state]}
   elif [[ $1 != -?* ]]; then
@@ -38,10 +41,12 @@ TOOL_step() {
         return 0
       fi
     done
-    state=${TOOL_state_next[state]}
+    arguments+=("$1") state=${TOOL_state_next[state]}
   elif TOOL_read_options "$1"; then
     for id in "${read_options[@]}"; do given[${TOOL_option_mark[id]}]=1; done
-    if [[ ! $attached_at && ${TOOL_option_needs_value[option]} ]]; then
+    if [[ $attached_at ]]; then
+      option_values[${TOOL_option_mark[option]}]=${1:attached_at}
+    elif [[ ${TOOL_option_needs_value[option]} ]]; then
       awaited=${TOOL_option_value[option]}
     fi
   else
@@ -124,6 +129,7 @@ TOOL_suggest_subcommand_or_argument() {
     fi
   done
   TOOL_ask_for_paths "$value" '' "$partial"
+  TOOL_ask_source "$value" '' "$partial" guarded
 }
 
 # The arguments are the value's row, what comes before it in the word, and what's typed of it.
@@ -135,11 +141,35 @@ TOOL_suggest_value() {
     fi
   done
   TOOL_ask_for_paths "$@"
+  TOOL_ask_source "$@" ''
 }
 
 TOOL_ask_for_paths() {
   path_kind=${TOOL_value_paths[$1]} path_endings=${TOOL_value_endings[$1]}
   path_lead=$2 path_prefix=$3
+}
+
+# This has a fourth argument, which isn't empty where a word that begins with - would be an option.
+TOOL_ask_source() {
+  local id key word call=("${TOOL_value_program[$1]}")
+  [[ ${call[0]} ]] || return 0
+
+  for id in ${TOOL_value_arguments[$1]}; do
+    key=${TOOL_argument_key[id]}
+    case ${TOOL_argument_origin[id]} in
+      fixed) word=$key ;;
+      option) if [[ ${option_values[key]+1} ]]; then word=${option_values[key]}; else continue; fi ;;
+      argument) if [[ ${arguments[key]+1} ]]; then word=${arguments[key]}; else continue; fi ;;
+      typed) word=$3 ;;
+    esac
+
+    if [[ $word == -* && ${TOOL_argument_origin[id]} != fixed ]]; then return 0; fi
+    if [[ ${TOOL_argument_has_flag[id]} ]]; then call+=("${TOOL_argument_flag[id]}"); fi
+    call+=("$word")
+  done
+
+  TOOL_call=("${call[@]}") TOOL_seconds=${TOOL_value_seconds[$1]}
+  if [[ ${TOOL_output-} ]]; then TOOL_suggest_output "${@:2}"; fi
 }
 
 TOOL_suggest() {

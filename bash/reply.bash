@@ -1,6 +1,6 @@
 # Bash calls this on Tab.
 TOOL_complete() {
-  local TOOL_last_argument=$_
+  local TOOL_last_argument=$_ TOOL_call=() TOOL_seconds
   local -A TOOL_variables=()
   TOOL_copy_variables "$COMP_LINE"
   TOOL_variables[_]=$TOOL_last_argument

@@ -1,10 +1,11 @@
 // Writes the tables as bash arrays, followed by a fixed driver that reads them.
 import ../engine/description { Paths }
-import ../engine/tables { OptionRow, State, Tables, ValueRow }
+import ../engine/tables { OptionRow, OriginRow, SourceRow, State, Tables, ValueRow }
 import ./quoting { identifier, quote }
 
 const header = "# Completions for bash, written by tabwright. Load this file with `source`.\n"
 const answer_code: Str = embed "answer.bash"
+const output_code: Str = embed "output.bash"
 const line_code: Str = embed "line.bash"
 const paths_code: Str = embed "paths.bash"
 const reply_code: Str = embed "reply.bash"
@@ -21,8 +22,12 @@ pub fn write_script(tables: Tables, name: Str, aliases: [Text]) -> Text {
   script.add_states(tables.states)
   script.add_options(tables.options)
   script.add_values(tables.values)
+  script.add_sources(tables.values.map(value => value.source))
   script.add_column("names", [copy name] + aliases)
-  for code in [answer_code, line_code, paths_code, reply_code] { script.add_code(code) }
+  for code in [answer_code, output_code, line_code, paths_code, reply_code] {
+    script.add_code(code)
+  }
+
   script.text
 }
 
@@ -61,6 +66,23 @@ fn Script.add_values(edit self, values: [ValueRow]) {
   @add_column("ending", endings.flat_map(group => group))
 }
 
+// There's a row for each value, which is empty if it has no source.
+fn Script.add_sources(edit self, sources: [SourceRow?]) {
+  @add_column("value_program", sources.map(source => source?.program else ""))
+  @add_column(
+    "value_seconds",
+    sources.map(source => source.map(each => seconds(each.time_limit)) else ""),
+  )
+
+  groups = sources.map(source => source?.arguments else [])
+  arguments = groups.flat_map(group => group)
+  @add_column("value_arguments", consecutive_ids(groups.map(group => group.size)))
+  @add_column("argument_origin", arguments.map(each => origin_cells(each.origin).0))
+  @add_column("argument_key", arguments.map(each => origin_cells(each.origin).1))
+  @add_column("argument_has_flag", arguments.map(each => if each.flag is none { "" } else { "1" }))
+  @add_column("argument_flag", arguments.map(each => each.flag else ""))
+}
+
 // Every cell of every table is written here, so that none can miss being quoted.
 fn Script.add_column(edit self, name: Str, cells: [Text]) {
   @text.add("{@prefix}{name}=({cells.map(cell => quote(cell)).join(" ")})\n")
@@ -79,6 +101,23 @@ fn paths_name(paths: Paths?) -> Text {
 fn file_endings(paths: Paths?) -> List<Text> {
   if paths is some(:files(endings)) { endings } else { [] }
 }
+
+fn origin_cells(origin: OriginRow) -> (Text, Text) {
+  match origin {
+    :fixed(word) => ("fixed", word)
+    :option(mark) => ("option", "{mark}")
+    :argument(position) => ("argument", "{position}")
+    :typed => ("typed", "")
+  }
+}
+
+// Bash counts a timeout's seconds in 32 bits, so one of over 68 years would wrap around.
+fn seconds(limit: Duration) -> Text {
+  micros = min(limit, Duration.from_seconds((1 << 31) - 1)).micros()
+  "{micros / 1_000_000}.{(micros % 1_000_000).zero_pad(6)}"
+}
+
+expect seconds(2s) == "2.000000" and seconds(50us) == "0.000050"
 
 fn optional_id(id: Size?) -> Text {
   if id is some(number) { "{number}" } else { "" }

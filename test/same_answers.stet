@@ -4,7 +4,7 @@ import io
 import random { Rng }
 import shlex
 import tabwright { Answer, Command, Completer, compile }
-import ../tests/samples { sample_line, sample_program }
+import ../tests/samples { sample_line, sample_output, sample_program }
 import ../tests/shell { check, run_bash }
 
 const shell_count = 50
@@ -14,17 +14,28 @@ const lines_per_program = 40
 const program_names: List<Text> = ["tool", "tool-x", "tool_x", "tool_2dx", "tool__state", "TOOL_"]
 
 // Prints a program's answer on one line, as `show` does. It finds the program's functions by what
-// bash would call on Tab.
+// bash would call on Tab. `ask_given` first takes a source's output, and prints as `show_sorted`
+// does.
 const ask_code = """
   set -eu
   for script in ./*.completion; do source "$script"; done
   declare -A prefixes
   while read -r _ _ function program; do prefixes[$program]=$\{function%complete}; done < <(complete -p)
 
+  ask_given() \{
+    local "$\{prefixes[$2]}output"
+    printf -v "$\{prefixes[$2]}output" %b "$1"
+    "$\{prefixes[$2]}answer" "$\{@:3}"
+    for at in "$\{!suggestions[@]}"; do echo "[$\{suggestions[at]}|$\{descriptions[at]}]"; done |
+      LC_ALL=C sort | tr -d '\\n'
+    echo
+  }
+
   ask() \{
-    local -n endings=$\{prefixes[$1]}ending
+    local -n endings=$\{prefixes[$1]}ending call=$\{prefixes[$1]}call limit=$\{prefixes[$1]}seconds
     "$\{prefixes[$1]}answer" "$\{@:2}"
     for at in "$\{!suggestions[@]}"; do printf '[%s|%s]' "$\{suggestions[at]}" "$\{descriptions[at]}"; done
+    if (($\{#call[@]})); then printf '(%s)' "$limit" "$\{call[@]}"; fi
     if [[ $path_kind ]]; then printf '%s|%s|%s' "$path_kind" "$path_lead" "$path_prefix"; fi
     for at in $path_endings; do printf '<%s>' "$\{endings[at]}"; done
     echo
@@ -33,6 +44,11 @@ const ask_code = """
 
 fn show(answer: Answer) -> Text {
   var line = answer.suggestions.map(each => "[{each.word}|{each.description}]").join("")
+  if answer.source is some(request) {
+    line.add("({request.time_limit.float_seconds().to_fixed(6)})({request.program})")
+    line.add(request.arguments.map(word => "({word})").join(""))
+  }
+
   if answer.paths is some(request) {
     kind = if request.paths is :folders { "folders" } else { "files" }
     line.add("{kind}|{request.lead}|{request.prefix}")
@@ -42,24 +58,38 @@ fn show(answer: Answer) -> Text {
   line
 }
 
+// The script leaves a source's words in the order in which they were printed.
+fn show_sorted(answer: Answer) -> Text {
+  answer.suggestions.map(each => "[{each.word}|{each.description}]").sorted().join("")
+}
+
 // A call of `ask`, and what it should print.
 data Request { code: Text, expected: Text }
 
-fn sample_request(edit rng: Rng, name: Text, completer: Completer) -> Request {
+// Where there's a source to run, a second request hands over some output.
+fn sample_requests(edit rng: Rng, name: Text, completer: Completer) -> List<Request> {
   (words, partial) = sample_line(edit rng, completer)
-  Request {
-    code: "ask " + ([name, partial] + words).map(word => shlex.quote(word)).join(" "),
-    expected: show(completer.complete(words, partial)),
+  line = ([name, partial] + words).map(word => shlex.quote(word)).join(" ")
+  answer = completer.complete(words, partial)
+  var requests: List<Request> = [Request { code: "ask {line}", expected: show(answer) }]
+  if answer.source is not none {
+    output = sample_output(edit rng).filter(byte => byte != 0)
+    requests.push(Request {
+      code: "ask_given '{output.map(byte => "\\x{byte.hex(2)}").join("")}' {line}",
+      expected: show_sorted(answer.with_output(output)),
+    })
   }
+
+  requests
 }
 
-// Returns the answers, once they've been found to agree.
+// Returns the answers to `ask`, once they've been found to agree.
 fn compare(folder: Path, seed: Int) -> List<Text> {
   var rng = random.new(u64(seed)), requests = List<Request>()
   for at, name in program_names {
     completer = compile(Command { ..sample_program(edit rng), name })
     io.save("{folder}/{at}.completion", completer.bash_script(), durable: false)
-    for _ in 0..lines_per_program { requests.push(sample_request(edit rng, name, completer)) }
+    for _ in 0..lines_per_program { requests.append(sample_requests(edit rng, name, completer)) }
   }
 
   rng.shuffle(edit requests)
@@ -69,7 +99,7 @@ fn compare(folder: Path, seed: Int) -> List<Text> {
     check("seed {seed}: {request.code}", found[at], request.expected)
   }
 
-  requests.map(each => each.expected)
+  requests.filter(each => each.code.starts_with("ask ")).map(each => each.expected)
 }
 
 fn main() {
@@ -78,10 +108,12 @@ fn main() {
     for seed in 0..shell_count { answers.append(compare(folder, seed)) }
 
     // Two drivers that never suggested anything would agree too.
-    useful = answers.count(line => not line.is_empty())
+    useful = answers.count(line => not line.is_empty() and not line.starts_with("("))
     with_endings = answers.count(line => line.ends_with(">"))
+    with_sources = answers.count(line => line.contains("(git)"))
     Console.print("{answers.size} answers agree, and {useful} of them suggest something")
     check("a third of the answers suggest something", "{useful * 3 >= answers.size}", "true")
     check("some ask for file endings", "{with_endings >= 100}", "true")
+    check("many run a source", "{with_sources >= 500}", "true")
   })
 }

@@ -1,0 +1,52 @@
+# The characters besides ASCII's controls that are unsafe to print, as patterns for their bytes.
+TOOL_unsafe=(
+  $'\xc2[\x80-\x9f]' $'\xd8\x9c' $'\xe2\x80[\x8e\x8f\xa8-\xae]' $'\xe2\x81[\xa6-\xa9]'
+  $'\xf4\x8f[\xba\xbb][\x80-\xbf]'
+)
+
+# Adds the words in TOOL_output that fit, and that haven't been suggested already. The arguments are
+# the last three of TOOL_ask_source's.
+TOOL_suggest_output() {
+  local lines entry word description pattern
+
+  # An associative array's key is never evaluated. The x keeps it from being @ or *.
+  local -A seen=()
+  for word in "${suggestions[@]}"; do seen[x$word]=1; done
+
+  mapfile -t lines <<< "$TOOL_output"
+  for entry in "${lines[@]}"; do
+    [[ $entry == "$2"* ]] || continue
+
+    # With %%, this would take quadratic time.
+    word=${entry/$'\t'*}
+    [[ $word && $word == "$2"* && ! ${seen[x$1$word]-} && ! ($3 && $word == -*) ]] || continue
+    description=${entry:${#word}+1}
+
+    if [[ $word$description == *[^\ -~]* ]]; then
+      [[ $word != *[[:cntrl:]]* ]] && TOOL_is_utf8 "$word" || continue
+      TOOL_is_utf8 "$description" || description=
+      description=${description//[[:cntrl:]]/ }
+      for pattern in "${TOOL_unsafe[@]}"; do
+        [[ $word != *$pattern* ]] || continue 2
+        description=${description//$pattern/ }
+      done
+    fi
+
+    seen[x$1$word]=1 suggestions+=("$1$word") descriptions+=("$description")
+  done
+}
+
+TOOL_is_utf8() {
+  case " $1 " in
+    # A character has too few bytes, or too many.
+    *[$'\xc2'-$'\xf4'][^$'\x80'-$'\xbf']* | *[$'\xe0'-$'\xf4']?[^$'\x80'-$'\xbf']*) ;;
+    *[$'\xf0'-$'\xf4']??[^$'\x80'-$'\xbf']* | *[^$'\x80'-$'\xff'][$'\x80'-$'\xbf']*) ;;
+    *[$'\xc2'-$'\xdf']?[$'\x80'-$'\xbf']* | *[$'\xe0'-$'\xef']??[$'\x80'-$'\xbf']*) ;;
+    *[$'\xf0'-$'\xf4']???[$'\x80'-$'\xbf']*) ;;
+    # It has a shorter form, is a surrogate or is past the end of Unicode.
+    *[$'\xc0\xc1\xf5'-$'\xff']* | *$'\xe0'[$'\x80'-$'\x9f']* | *$'\xf0'[$'\x80'-$'\x8f']*) ;;
+    *$'\xed'[$'\xa0'-$'\xbf']* | *$'\xf4'[$'\x90'-$'\xbf']*) ;;
+    *) return 0 ;;
+  esac
+  return 1
+}
