@@ -128,5 +128,6 @@ pub fn argument_at(position: Size, flag: Str? = none) -> SourceArgument {
 
 pub fn typed_so_far(flag: Str? = none) -> SourceArgument { SourceArgument { origin: :typed, flag } }
 
-// Returns a script that bash loads with `source`. It needs no other file, and runs no program.
+// Returns a script that bash loads with `source`. It needs no other file, and runs no program but
+// the sources.
 pub fn Completer.bash_script(self) -> Text { script.write_script(@tables, @name, @aliases) }

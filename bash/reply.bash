@@ -1,10 +1,24 @@
 # Bash calls this on Tab.
 TOOL_complete() {
-  local TOOL_last_argument=$_ TOOL_call=() TOOL_seconds
+  local TOOL_last_argument=$_ TOOL_call=() TOOL_seconds TOOL_output= TOOL_has_run=
   local -A TOOL_variables=()
   TOOL_copy_variables "$COMP_LINE"
   TOOL_variables[_]=$TOOL_last_argument
 
+  # A source is run from here, where no local hides the user's environment, and then the line is
+  # answered again.
+  TOOL_reply_matching_case "$@"
+  if ((${#TOOL_call[@]})); then
+    TOOL_output=$(TOOL_run_source) || TOOL_output=
+    TOOL_has_run=1
+    TOOL_reply_matching_case "$@"
+  fi
+
+  # This puts $_ back.
+  : "$TOOL_last_argument"
+}
+
+TOOL_reply_matching_case() {
   if shopt -q nocasematch; then
     shopt -u nocasematch
     TOOL_reply "$@"
@@ -12,9 +26,6 @@ TOOL_complete() {
   else
     TOOL_reply "$@"
   fi
-
-  # This puts $_ back.
-  : "$TOOL_last_argument"
 }
 
 TOOL_reply() {
@@ -29,6 +40,7 @@ TOOL_reply() {
     path_kind=files path_prefix=$partial
   else
     TOOL_answer "$partial" "${words[@]:1}"
+    if [[ ${#TOOL_call[@]} != 0 && ! $TOOL_has_run ]]; then return 0; fi
   fi
 
   labels=("${suggestions[@]}")
@@ -58,7 +70,7 @@ TOOL_readline_agrees() {
 
   # Bash passes what's replaced as $2. A wrapper, such as sudo's completion, passes something else,
   # so then this can only look for the $'...\\' that's known to put it off.
-  if [[ ${FUNCNAME[3]-} ]]; then [[ $line != *\$\'*\\\\\'* ]]; else [[ $2 == "$replaced" ]]; fi
+  if [[ ${FUNCNAME[4]-} ]]; then [[ $line != *\$\'*\\\\\'* ]]; else [[ $2 == "$replaced" ]]; fi
 }
 
 # Readline removes the open quote before it inserts every reply, so each needs quotes of its own.

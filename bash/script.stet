@@ -1,5 +1,6 @@
 // Writes the tables as bash arrays, followed by a fixed driver that reads them.
 import ../engine/description { Paths }
+import ../engine/source { output_limit }
 import ../engine/tables { OptionRow, OriginRow, SourceRow, State, Tables, ValueRow }
 import ./quoting { identifier, quote }
 
@@ -8,6 +9,7 @@ const answer_code: Str = embed "answer.bash"
 const output_code: Str = embed "output.bash"
 const line_code: Str = embed "line.bash"
 const paths_code: Str = embed "paths.bash"
+const run_code: Str = embed "run.bash"
 const reply_code: Str = embed "reply.bash"
 
 // Each global name in the driver begins with this, which is replaced by the program's own prefix.
@@ -19,12 +21,13 @@ type Script { prefix: Text, text: Text }
 pub fn write_script(tables: Tables, name: Str, aliases: [Text]) -> Text {
   var script = Script { prefix: "_tabwright_{identifier(name)}__", text: header }
   script.text.add("\n{script.prefix}start={tables.start}\n")
+  script.text.add("{script.prefix}output_limit={output_limit}\n")
   script.add_states(tables.states)
   script.add_options(tables.options)
   script.add_values(tables.values)
   script.add_sources(tables.values.map(value => value.source))
   script.add_column("names", [copy name] + aliases)
-  for code in [answer_code, output_code, line_code, paths_code, reply_code] {
+  for code in [answer_code, output_code, run_code, line_code, paths_code, reply_code] {
     script.add_code(code)
   }
 

@@ -14,8 +14,8 @@ const lines_per_program = 40
 const program_names: List<Text> = ["tool", "tool-x", "tool_x", "tool_2dx", "tool__state", "TOOL_"]
 
 // Prints a program's answer on one line, as `show` does. It finds the program's functions by what
-// bash would call on Tab. `ask_given` first takes a source's output, and prints as `show_sorted`
-// does.
+// bash would call on Tab. `ask_given` first takes a source's output, and prints just the
+// suggestions, each with a tab after it.
 const ask_code = """
   set -eu
   for script in ./*.completion; do source "$script"; done
@@ -23,11 +23,11 @@ const ask_code = """
   while read -r _ _ function program; do prefixes[$program]=$\{function%complete}; done < <(complete -p)
 
   ask_given() \{
-    local "$\{prefixes[$2]}output"
-    printf -v "$\{prefixes[$2]}output" %b "$1"
+    local -n call=$\{prefixes[$2]}call limit=$\{prefixes[$2]}seconds
+    call=(printf %b "$1") limit=60
+    local "$\{prefixes[$2]}output=$("$\{prefixes[$2]}run_source")"
     "$\{prefixes[$2]}answer" "$\{@:3}"
-    for at in "$\{!suggestions[@]}"; do echo "[$\{suggestions[at]}|$\{descriptions[at]}]"; done |
-      LC_ALL=C sort | tr -d '\\n'
+    for at in "$\{!suggestions[@]}"; do printf '%s|%s\\t' "$\{suggestions[at]}" "$\{descriptions[at]}"; done
     echo
   }
 
@@ -59,9 +59,7 @@ fn show(answer: Answer) -> Text {
 }
 
 // The script leaves a source's words in the order in which they were printed.
-fn show_sorted(answer: Answer) -> Text {
-  answer.suggestions.map(each => "[{each.word}|{each.description}]").sorted().join("")
-}
+fn sort_fields(line: Str) -> Text { line.split('\t').list().sorted().join("\t") }
 
 // A call of `ask`, and what it should print.
 data Request { code: Text, expected: Text }
@@ -73,10 +71,11 @@ fn sample_requests(edit rng: Rng, name: Text, completer: Completer) -> List<Requ
   answer = completer.complete(words, partial)
   var requests: List<Request> = [Request { code: "ask {line}", expected: show(answer) }]
   if answer.source is not none {
-    output = sample_output(edit rng).filter(byte => byte != 0)
+    output = sample_output(edit rng)
+    given = answer.with_output(output).suggestions
     requests.push(Request {
       code: "ask_given '{output.map(byte => "\\x{byte.hex(2)}").join("")}' {line}",
-      expected: show_sorted(answer.with_output(output)),
+      expected: sort_fields(given.map(each => "{each.word}|{each.description}\t").join("")),
     })
   }
 
@@ -96,7 +95,8 @@ fn compare(folder: Path, seed: Int) -> List<Text> {
   printed = run_bash(folder, "{ask_code}\n{requests.map(each => each.code).join("\n")}\n")
   found = printed.lines()
   for at, request in requests {
-    check("seed {seed}: {request.code}", found[at], request.expected)
+    line = if request.code.starts_with("ask ") { copy found[at] } else { sort_fields(found[at]) }
+    check("seed {seed}: {request.code}", line, request.expected)
   }
 
   requests.filter(each => each.code.starts_with("ask ")).map(each => each.expected)

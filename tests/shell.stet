@@ -63,6 +63,15 @@ pub fn type_lines(folder: Path, script: Str, setup: Str, lines: [Typing]) -> Tex
   screen
 }
 
+// Writes a bash program into the folder's subfolder `bin`, which `use_programs` adds to the PATH.
+pub fn write_program(folder: Path, name: Str, code: Str) {
+  io.make_folders("{folder}/bin", durable: false)
+  io.save("{folder}/bin/{name}", "#!/usr/bin/env bash\n{code}\n", durable: false)
+  _ = run_bash(folder, "chmod +x bin/{name}")
+}
+
+pub const use_programs = `PATH=$PWD/../bin:$PATH`
+
 // With no terminal, bash always complains about job control as it starts.
 fn is_bash_error(line: Str) -> Bool {
   line.contains("bash: ")

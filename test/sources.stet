@@ -1,0 +1,100 @@
+// Presses Tab in an interactive bash, and checks what's run and what becomes of its output.
+import io
+import tabwright { Command, Option, anything, compile, fixed, listed_by, option_value }
+import ../tests/kube { kube, pod_lines }
+import ../tests/shell { Typing, check, run_bash, type_lines, use_programs, write_program }
+
+// It notes its arguments, and anything that it can read.
+const lister = """
+  printf '(%s)' "$@" >> ../runs; cat >> ../runs; printf ';' >> ../runs
+  cat "../$1"
+  """
+
+// `runs` passes on what was run since it was last called.
+const setup = """
+  {use_programs}; kube() \{ tool "$@"; }; runs() \{ tool "$(< ../runs)"; : >| ../runs; }; : >> ../runs
+  NS=dev
+  """
+
+// The keys, what the command gets, and what was run. Alt-* inserts every candidate.
+const lines: List<(Text, Text, Text)> = [
+  ("kube logs w\t", "[logs][web]", "(pods);"),
+  ("kube logs \u{1b}*", "[logs][all][api][db][help][web]", "(pods);"),
+  ("kube logs -- \u{1b}*", "[logs][--][-x][all][api][db][help][web]", "(pods);"),
+  (
+    "kube -C 'my dir' --namespace=dev logs -vnhelp a\u{1b}*",
+    "[-C][my dir][--namespace=dev][logs][-vnhelp][all][api]",
+    "(pods)(-C)(my dir)(--ns)(help);",
+  ),
+  (
+    "kube logs web --container=s\t",
+    "[logs][web][--container=sidecar]",
+    "(containers)(--pod)(web)(s);",
+  ),
+  ("kube logs -c \u{1b}*", "[logs][-c][app][sidecar]", "(containers)();"),
+  ("kube \t", "[logs]", ""),
+  ("kube logs -\t", "[logs][-]", ""),
+  ("kube logs -n \t", "[logs][-n]", ""),
+  ("kube logs web \t", "[logs][web][-]", ""),
+  ("kube logs --nope \t", "[logs][--nope]", ""),
+  ("kube logs --every --container=\t", "[logs][--every][--container=]", ""),
+  ("kube logs > w\t", "[logs]", ""),
+  (
+    "kube -n '$(touch ran)' logs w\t",
+    "[-n][$(touch ran)][logs][web]",
+    "(pods)(--ns)($(touch ran));",
+  ),
+  ("kube -n \"$NS\" logs w\t", "[-n][dev][logs][web]", "(pods)(--ns)(dev);"),
+  ("kube -n --help logs \u{1b}*", "[-n][--help][logs][all][help]", ""),
+  // Ctrl-B moves the cursor back, and only what's before it counts.
+  ("kube logs w -na\u{2}\u{2}\u{2}\u{2}\t", "[logs][web][-na]", "(pods);"),
+  // The second Tab lists the descriptions.
+  ("kube logs \t\t", "[logs]", "(pods);(pods);"),
+]
+
+fn complete(folder: Path, program: Command, settings: Str, cases: [(Text, Text, Text)]) -> Text {
+  var typing: List<Typing> = [Typing { keys: "runs", expected: "[]" }]
+  for (keys, expected, runs) in cases {
+    typing.extend([Typing { keys, expected }, Typing { keys: "runs", expected: "[{runs}]" }])
+  }
+
+  type_lines(folder, compile(program).bash_script(), "{setup}\n{settings}", typing)
+}
+
+fn complete_pods(folder: Path, settings: Str) {
+  io.save("{folder}/pods", pod_lines, durable: false)
+  io.save("{folder}/containers", "app\nsidecar\n", durable: false)
+  screen = complete(folder, kube(), settings, lines)
+  has_list = screen.contains("web   (Running)") and screen.contains("all   (Every pod)")
+  check("a second Tab lists descriptions", "{has_list}", "true")
+
+  io.save("{folder}/pods", "x y;$(touch ran)\nxz\u{1b}\nx\0\n", durable: false)
+  _ = complete(folder, kube(), settings, [("kube logs x\t", "[logs][x y;$(touch ran)]", "(pods);")])
+}
+
+// The subcommands differ only in one fixed word, and their states mustn't be merged.
+fn complete_twins(folder: Path) {
+  odd = "'$(>ran)' \u{1}\u{7f}\t*\\"
+  twins = ["one", "two"].map(name => {
+    Command {
+      name,
+      rest: listed_by("lister", [fixed(name), fixed(""), option_value("-n", flag: odd)]),
+    }
+  })
+
+  _ = run_bash(folder, "echo first > one; echo second > two")
+  options = [Option { names: ["-n"], takes: :value(anything()) }]
+  _ = complete(folder, Command { name: "kube", options, subcommands: twins }, "", [
+    ("kube one \t", "[one][first]", "(one)();"),
+    ("kube -na two \t", "[-na][two][second]", "(two)()({odd})(a);"),
+  ])
+}
+
+fn main() {
+  io.with_temp_folder(folder => {
+    write_program(folder, "lister", lister)
+    complete_pods(folder, "")
+    complete_pods(folder, "set -u -f -o pipefail; shopt -s nocasematch lastpipe; IFS=1")
+    complete_twins(folder)
+  })
+}
