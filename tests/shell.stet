@@ -33,21 +33,29 @@ pub data Typing { keys: Text, expected: Text }
 // then each line of keys and Enter. Returns all that the screen showed.
 //
 // The tests' hostile text tries to create a file named `ran`, so this checks that there's none. It
-// also checks that Tab left the shell's variables and settings alone.
-pub fn type_lines(folder: Path, script: Str, setup: Str, lines: [Typing]) -> Text {
+// also checks that Tab left the shell's variables and settings alone. Bash only controls jobs
+// if it has a terminal.
+pub fn type_lines(
+  folder: Path,
+  script: Str,
+  setup: Str,
+  lines: [Typing],
+  has_terminal: Bool = false,
+) -> Text {
   io.make_folders("{folder}/work", durable: false)
   io.save("{folder}/tool.bash", script, durable: false)
   prelude = `tool() { { printf '[%s]' "${@//$'\n'/\\n}"; echo; } >> "$GOT"; }; source ../tool.bash`
   keys = lines.map(line => "{line.keys}\n").join("")
   snapshot = `{ compgen -v | grep '^[a-z]'; shopt; set +o; declare -p IFS LC_ALL; } > "$GOT"`
-  session = "{prelude}\n{setup}\n{snapshot}.before\n{keys}{snapshot}.after\n"
+  session = "{prelude}\n{setup}\n{snapshot}.before\n{keys}{snapshot}.after\nexit\n"
   io.save("{folder}/keys", session, durable: false)
 
+  bash = if has_terminal { "script -qc 'exec bash --norc -i' /dev/null" } else { "bash --norc -i" }
   got = run_bash(folder, """
     : > got
     cd work
     env -i PATH="$PATH" HOME="$PWD" TERM=dumb COLUMNS=100 LC_ALL=C.UTF-8 INPUTRC=/dev/null \\
-      GOT="$PWD/../got" HISTFILE= bash --norc -i < ../keys &> ../screen
+      GOT="$PWD/../got" HISTFILE= {bash} < ../keys &> ../screen
     cat ../got
     """)
 
