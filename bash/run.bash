@@ -6,16 +6,15 @@
 TOOL_run_source() (
   local TOOL_out TOOL_job TOOL_status
   set +e
-  export -n "${!TOOL_@}" "${!COMP_@}"
 
   # Job control puts the job in a process group of its own. It's only on while that starts.
   exec {TOOL_out}>&1
   exec < <(set -m; TOOL_run_job & set +m; wait)
-  read -r TOOL_job || exit
+  IFS= read -r TOOL_job || exit
 
   # The trap also covers Ctrl-C, which doesn't reach that group.
   trap 'TOOL_stop "$TOOL_job"' EXIT
-  read -r -t "$TOOL_seconds" TOOL_status && [[ $TOOL_status == 0 ]] || exit 1
+  IFS= read -r -t "$TOOL_seconds" TOOL_status && [[ $TOOL_status == 0 ]] || exit 1
   trap - EXIT
   wait "$!"
   exit 0
@@ -29,7 +28,8 @@ TOOL_run_job() {
   # A child of the source may keep the pipe open, so a random mark says where the output ends.
   local TOOL_end=$RANDOM.$BASHPID.$RANDOM.$RANDOM
   {
-    # Unlike `command`, exec finds no builtin.
+    # `set -a` would have exported these. Unlike `command`, exec finds no builtin.
+    export -n "${!TOOL_@}" "${!COMP_@}"
     (exec -- "${TOOL_call[@]}" < /dev/null {TOOL_out}>&-)
     printf '%s%d\0' "$TOOL_end" "$(($? != 0))"
   } | {

@@ -1,7 +1,7 @@
 // Checks that all of the shell's state is the same after Tab as before it.
 import io
-import tabwright { Command, Option, compile, file }
-import ../tests/shell { Typing, type_lines }
+import tabwright { Command, Option, compile, file, fixed, listed_by }
+import ../tests/shell { Typing, type_lines, use_programs, write_program }
 
 // `state` prints everything but the variables that change by themselves. Bash only shows the
 // value of COMP_WORDBREAKS once it has been read.
@@ -23,13 +23,38 @@ const requests: List<Text> = [
   "> $HOME/\t",
   "$(unknown)\t",
   "--nothing \t",
+  "build \t\t",
+  "build a \t",
 ]
 
+// A source has to get what the same program would get at the prompt, even if the user exports a
+// variable with the name of one of the script's. So this tries every word that the script has.
+fn compare_environments(folder: Path, settings: Str) {
+  script =
+    compile(Command { name: "tool", rest: listed_by("lister", [fixed("on-tab")]) }).bash_script()
+  others = ascii_set_where(byte => byte is not 'a'..='z' | '_')
+  exports = Set.of(script.split_in(others).map(word => copy word))
+    .keys()
+    .filter(word => not word.is_empty() and not word.starts_with("_"))
+    .map(name => "{name}=mine")
+
+  write_program(folder, "lister", `{ pwd; env | sort; } > "$GOT.$1"; echo web`)
+  start = "{use_programs}; export {exports.join(" ")} IFS TMOUT=600 SHELLOPTS BASHOPTS; {settings}"
+  _ = type_lines(folder, script, start, [
+    Typing { keys: "tool \t", expected: "[web]" },
+    Typing { keys: `lister typed; tool "$(diff "$GOT.typed" "$GOT.on-tab")"`, expected: "[]" },
+  ])
+}
+
 fn main() {
+  for settings in ["", "set -a -u -f; shopt -s nocasematch; mkdir docs; cd docs"] {
+    io.with_temp_folder(folder => compare_environments(folder, settings))
+  }
+
   script = compile(Command {
     name: "tool",
     options: [Option { names: ["--to"], takes: :value(file()) }, Option { names: ["--all"] }],
-    subcommands: [Command { name: "build" }],
+    subcommands: [Command { name: "build", arguments: [listed_by("ls"), listed_by("false")] }],
     rest: file(),
   }).bash_script()
 

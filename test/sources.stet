@@ -94,7 +94,7 @@ fn main() {
   io.with_temp_folder(folder => {
     write_program(folder, "lister", lister)
     complete_pods(folder, "")
-    complete_pods(folder, "set -u -f -o pipefail; shopt -s nocasematch lastpipe; IFS=1")
+    complete_pods(folder, "set -u -f -o pipefail; shopt -s nocasematch lastpipe; IFS=01")
     complete_twins(folder)
   })
 }
