@@ -5,14 +5,17 @@
 # `suggestions` and `descriptions`. If paths may come next, it sets `path_kind` to files or folders,
 # along with `path_endings`, `path_lead` and `path_prefix`. If a source should run, it
 # sets TOOL_call to the program and its arguments, and TOOL_seconds to its time limit. It takes
-# TOOL_output for what that printed.
+# TOOL_output for what that printed, and reads `inexact` as TOOL_split_line sets it.
 TOOL_answer() {
   local LC_ALL=C IFS=' ' partial=$1 word
   local state=$TOOL_start awaited= given=() option read_options attached_at
-  local option_values=() arguments=()
+  local option_values=() arguments=() position=1
   suggestions=() descriptions=() path_kind= path_endings= path_lead= path_prefix= TOOL_call=()
 
-  for word in "${@:2}"; do TOOL_step "$word"; done
+  for word in "${@:2}"; do
+    TOOL_step "$word"
+    position=$((position + 1))
+  done
 
   if [[ $awaited ]]; then
     TOOL_suggest_value "$awaited" '' "$partial"
@@ -26,12 +29,14 @@ TOOL_answer() {
 }
 
 # Moves past one finished word. State 0 is the dead end.
+#
+# What's kept for a source gets a dash in front if it's inexact, since that too stops it being run.
 TOOL_step() {
-  local id
+  local id dash=${inexact[position]:+-}
   if [[ $awaited ]]; then
-    option_values[${TOOL_option_mark[option]}]=$1 awaited=
+    option_values[${TOOL_option_mark[option]}]=$dash$1 awaited=
   elif [[ ! ${TOOL_state_after_marker[state]} ]]; then
-    arguments+=("$1") state=${TOOL_state_next[state]}
+    arguments+=("$dash$1") state=${TOOL_state_next[state]}
   elif [[ $1 == -- ]]; then
     state=${TOOL_state_after_marker[state]}
   elif [[ $1 != -?* ]]; then
@@ -41,11 +46,11 @@ TOOL_step() {
         return 0
       fi
     done
-    arguments+=("$1") state=${TOOL_state_next[state]}
+    arguments+=("$dash$1") state=${TOOL_state_next[state]}
   elif TOOL_read_options "$1"; then
     for id in "${read_options[@]}"; do given[${TOOL_option_mark[id]}]=1; done
     if [[ $attached_at ]]; then
-      option_values[${TOOL_option_mark[option]}]=${1:attached_at}
+      option_values[${TOOL_option_mark[option]}]=$dash${1:attached_at}
     elif [[ ${TOOL_option_needs_value[option]} ]]; then
       awaited=${TOOL_option_value[option]}
     fi
@@ -160,7 +165,7 @@ TOOL_ask_source() {
       fixed) word=$key ;;
       option) if [[ ${option_values[key]+1} ]]; then word=${option_values[key]}; else continue; fi ;;
       argument) if [[ ${arguments[key]+1} ]]; then word=${arguments[key]}; else continue; fi ;;
-      typed) word=$3 ;;
+      typed) word=${inexact[position]:+-}$3 ;;
     esac
 
     if [[ $word == -* && ${TOOL_argument_origin[id]} != fixed ]]; then return 0; fi

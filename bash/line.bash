@@ -14,6 +14,7 @@ TOOL_copy_variables() {
 # quotes and breaks words at = and :. This sets:
 #   chars       each character of the line
 #   words       the finished words, without quotes or redirections
+#   inexact     a 1 at the position of each word, `partial` included, that the shell may expand
 #   partial     the word at the end of the line, without quotes
 #   kept        the start of `partial` that stays as it was typed
 #   replaced    the end of the word as it was typed, which Readline should replace
@@ -23,9 +24,9 @@ TOOL_copy_variables() {
 #   is_unknown  if `partial` has an expansion that this can't work out
 #   is_target   if `partial` is the target of a redirection
 TOOL_split_line() {
-  local at char next closers=- escaped= has_word=
+  local at char next closers=- escaped= has_word= is_inexact= bare= literal= literal_end=0
   local word_start=0 kept_end=0 after_break=0 after_quote=0
-  words=() partial= kept= is_unknown= is_target=
+  words=() inexact=() partial= kept= is_unknown= is_target=
 
   TOOL_list_chars
   for ((at = 0; at < ${#chars[@]}; at++)); do
@@ -33,6 +34,10 @@ TOOL_split_line() {
 
     # A $ in `closers` stands for the end of a $'...' string, whose text so far is in `escaped`.
     case $open$char in
+      [-\"]\!)
+        # History may expand this. Otherwise it's an ordinary character, so the cases go on.
+        if [[ $- == *H* && $next == [^$' \t\n'=] && $open$next != '""' ]]; then is_inexact=1; fi
+        ;;&
       "''" | '""' | '``' | '))' | '}}' | "\$'")
         if [[ $escaped ]]; then partial+=${escaped@E} escaped=; fi
         closers=${closers%?}
@@ -70,10 +75,11 @@ TOOL_split_line() {
         fi
         ;;
       -\~)
+        bare+=$char
         if [[ $next == / && (! $has_word || $partial == *=) ]]; then
-          partial+=${HOME-}/ at=$((at + 1))
-          TOOL_keep_so_far
+          TOOL_read_home
         else
+          if [[ ! $has_word ]]; then is_inexact=1; fi
           partial+=$char
         fi
         ;;
@@ -87,7 +93,7 @@ TOOL_split_line() {
           fi
           kept_end=$after_break
         fi
-        partial+=$char
+        partial+=$char bare+=$char
         ;;
     esac
     has_word=1
@@ -96,6 +102,7 @@ TOOL_split_line() {
   open=${closers: -1}
   if [[ $open == \$ ]]; then is_unknown=1; fi
   if [[ $is_unknown ]]; then return 0; fi
+  TOOL_note_expansions
   if [[ $open != - ]]; then after_break=$after_quote; fi
   replaced=${line:after_break} echoed=${line:after_break:kept_end-after_break}
   untouched=${line:word_start:after_break-word_start}
@@ -136,6 +143,17 @@ TOOL_read_dollar() {
   esac
 }
 
+# Looks up ~/. The command gets the one in --to=~/ as it was typed, so `literal` keeps that reading
+# of the word, as far as `literal_end` in `partial`.
+TOOL_read_home() {
+  local home=${HOME-}
+  if [[ $has_word ]]; then
+    literal+=${partial:literal_end}'~' literal_end=$((${#partial} + ${#home}))
+  fi
+  partial+=$home/ at=$((at + 1))
+  TOOL_keep_so_far
+}
+
 # Whether the word so far is the 2 of 2> or the {name} of {name}>, neither of which has any quotes.
 TOOL_is_descriptor() {
   local typed=${line:word_start:at-word_start}
@@ -143,13 +161,26 @@ TOOL_is_descriptor() {
   [[ $typed != *[^0-9]* || ($typed == \{[a-zA-Z_]*\} && $typed != \{*[^a-zA-Z0-9_]*\}) ]]
 }
 
+# `bare` has the word's unquoted characters. These may be a pattern or braces, and bash expands a ~
+# in a word that looks like an assignment.
+TOOL_note_expansions() {
+  if [[ $is_unknown$is_inexact || $bare == *[*?]* || $bare == *\[*\]* || $bare == *\{*,*\}* ||
+    $bare == *\{*..*\}* || ($bare == [a-zA-Z_]*=* && $bare == *[=:]\~*) ]]; then
+    inexact[${#words[@]}]=1
+  fi
+}
+
 TOOL_keep_so_far() {
   kept=$partial kept_end=$((at + 1))
 }
 
 TOOL_end_word() {
-  if [[ $has_word && ! $is_target ]]; then words+=("$partial"); fi
+  if [[ $has_word && ! $is_target ]]; then
+    TOOL_note_expansions
+    words+=("$literal${partial:literal_end}")
+  fi
   if [[ $has_word ]]; then is_target=; fi
-  has_word= partial= is_unknown= word_start=$((at + 1)) after_break=$((at + 1))
+  has_word= partial= is_unknown= is_inexact= bare= literal= literal_end=0
+  word_start=$((at + 1)) after_break=$((at + 1))
   TOOL_keep_so_far
 }

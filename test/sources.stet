@@ -54,8 +54,9 @@ const lines: List<(Text, Text, Text)> = [
 
 fn complete(folder: Path, program: Command, settings: Str, cases: [(Text, Text, Text)]) -> Text {
   var typing: List<Typing> = [Typing { keys: "runs", expected: "[]" }]
-  for (keys, expected, runs) in cases {
-    typing.extend([Typing { keys, expected }, Typing { keys: "runs", expected: "[{runs}]" }])
+  for at, (keys, expected, runs) in cases {
+    typing.push(Typing { keys, expected })
+    typing.push(Typing { keys: "runs # for case {at}", expected: "[{runs}]" })
   }
 
   type_lines(folder, compile(program).bash_script(), "{setup}\n{settings}", typing)
@@ -71,6 +72,89 @@ fn complete_pods(folder: Path, settings: Str) {
   io.save("{folder}/pods", "x y;$(touch ran)\nxz\u{1b}\nx\0\n", durable: false)
   _ = complete(folder, kube(), settings, [("kube logs x\t", "[logs][x y;$(touch ran)]", "(pods);")])
 }
+
+// Words that the script can read, and what the command gets for each. HOME is /h.
+const exact_words: List<(Text, Text)> = [
+  (`'*'\?"[a]"`, "*?[a]"),
+  (`'{a,b}'`, "\{a,b}"),
+  (`stash@{0}`, "stash@\{0}"),
+  (`[a`, "[a"),
+  (`"$NS"~1`, "dev~1"),
+  (`host:~/a`, "host:~/a"),
+  (`1=~/a=~/b`, "1=~/a=~/b"),
+  (`~/a`, "/h/a"),
+  (`$NS/a`, "dev/a"),
+  (`a\!b'!c'"d!"`, "a!b!cd!"),
+  (`a!=b`, "a!=b"),
+  (`$'\303\251'`, "é"),
+]
+
+const inexact_words: List<Text> = [
+  "$(touch ran)",
+  "\"`touch ran`\"",
+  "<(touch ran)",
+  "$NS",
+  `"${NS}"`,
+  "$((1))",
+  "*",
+  "a?",
+  "[ab]",
+  `{a,b}`,
+  `{1..2}`,
+  "~",
+  "~root/a",
+  "a=~/b",
+  "a=b:~",
+  "!!",
+  `"a!b"`,
+]
+
+// Tries each word in each place that a source can be passed it from.
+fn complete_expansions(folder: Path) {
+  var cases = List<(Text, Text, Text)>()
+  for (word, value) in exact_words {
+    cases.extend([
+      discarded("kube -n {word} logs ", "(pods)(--ns)({value});"),
+      discarded("kube logs {word} -c ", "(containers)(--pod)({value})();"),
+    ])
+  }
+
+  for word in inexact_words {
+    for line in [
+      "-n {word} logs ",
+      "logs {word} -c ",
+      "logs {word} --container=",
+      "logs -c {word}",
+    ] {
+      cases.push(discarded("kube {line}", ""))
+    }
+
+    // It doesn't matter if the source isn't passed it.
+    for line in ["-n {word} -n a logs ", "-n a logs -c {word} ", "logs -n > {word} a "] {
+      cases.push(discarded("kube {line}", "(pods)(--ns)(a);"))
+    }
+  }
+
+  cases.extend([
+    discarded("kube --namespace=$NS logs ", ""),
+    discarded("kube -vn* logs ", ""),
+    discarded("kube logs --container=a*", ""),
+    discarded("kube --namespace=~/a logs ", "(pods)(--ns)(~/a);"),
+    ("set +H\nkube -n a!b logs w\t; set -H", "[-n][a!b][logs][web]", "(pods)(--ns)(a!b);"),
+    // The keys after Alt-* delete the line up to `logs`.
+    (
+      "kube -n $(touch ran) logs \u{1b}*\u{1}\u{1b}d\u{1b}d\u{1b}d\u{1b}d\u{4}tool",
+      "[logs][all][help]",
+      "",
+    ),
+  ])
+
+  io.save("{folder}/pods", pod_lines, durable: false)
+  _ = complete(folder, kube(), "HOME=/h", cases)
+}
+
+// Presses Tab, and then Ctrl-U to discard the line.
+fn discarded(line: Str, runs: Str) -> (Text, Text, Text) { ("{line}\t\u{15}tool", "[]", copy runs) }
 
 // The subcommands differ only in one fixed word, and their states mustn't be merged.
 fn complete_twins(folder: Path) {
@@ -95,6 +179,7 @@ fn main() {
     write_program(folder, "lister", lister)
     complete_pods(folder, "")
     complete_pods(folder, "set -u -f -o pipefail; shopt -s nocasematch lastpipe; IFS=01")
+    complete_expansions(folder)
     complete_twins(folder)
   })
 }
