@@ -7,7 +7,7 @@ TOOL_unsafe=(
 # Adds the words in TOOL_output that fit, and that haven't been suggested already. The arguments are
 # the last three of TOOL_ask_source's.
 TOOL_suggest_output() {
-  local lines entry word description pattern
+  local lines fitting=() entry word description pattern suspect='[^ -~]'
 
   # An associative array's key is never evaluated. The x keeps it from being @ or *.
   local -A seen=()
@@ -15,14 +15,19 @@ TOOL_suggest_output() {
 
   mapfile -t lines <<< "$TOOL_output"
   for entry in "${lines[@]}"; do
-    [[ $entry == "$2"* ]] || continue
+    if [[ $entry == "$2"* ]]; then fitting+=("$entry"); fi
+  done
 
+  # Checking all the lines at once is several times faster than checking each.
+  if TOOL_is_plain_text "${fitting[*]}"; then suspect='[[:cntrl:]]'; fi
+
+  for entry in "${fitting[@]}"; do
     # With %%, this would take quadratic time.
     word=${entry/$'\t'*}
     [[ $word && $word == "$2"* && ! ${seen[x$1$word]-} && ! ($3 && $word == -*) ]] || continue
     description=${entry:${#word}+1}
 
-    if [[ $word$description == *[^\ -~]* ]]; then
+    if [[ $word$description == *$suspect* ]]; then
       [[ $word != *[[:cntrl:]]* ]] && TOOL_is_utf8 "$word" || continue
       TOOL_is_utf8 "$description" || description=
       description=${description//[[:cntrl:]]/ }
@@ -34,6 +39,14 @@ TOOL_suggest_output() {
 
     seen[x$1$word]=1 suggestions+=("$1$word") descriptions+=("$description")
   done
+}
+
+# Whether nothing but ASCII's controls could be wrong with the text.
+TOOL_is_plain_text() {
+  local pattern
+  [[ $1 == *[$'\x80'-$'\xff']* ]] || return 0
+  for pattern in "${TOOL_unsafe[@]}"; do [[ $1 != *$pattern* ]] || return 1; done
+  TOOL_is_utf8 "$1"
 }
 
 TOOL_is_utf8() {

@@ -95,17 +95,20 @@ TOOL_reply_with_whole_words() {
 # it's the only one, so this fails unless two of them differ.
 TOOL_reply_with_listing() {
   local at width=0 entry has_two=
+
+  # Lining up every description behind one huge word could take gigabytes.
   for entry in "${labels[@]}"; do
-    if ((${#entry} > width)); then width=${#entry}; fi
+    if ((${#entry} > width && ${#entry} < 1000)); then width=${#entry}; fi
   done
 
   for at in "${!labels[@]}"; do
     entry=${labels[at]}
     if [[ ${descriptions[at]} ]]; then
-      printf -v entry '%s%*s  (%s)' "$entry" "$((width - ${#entry}))" '' "${descriptions[at]}"
+      printf -v entry '%s%*s  (%s)' "$entry" "$((width > ${#entry} ? width - ${#entry} : 0))" '' \
+        "${descriptions[at]}"
     fi
     COMPREPLY+=("$entry")
-    if [[ $entry != "${COMPREPLY[0]}" ]]; then has_two=1; fi
+    if [[ ! $has_two && $entry != "${COMPREPLY[0]}" ]]; then has_two=1; fi
   done
   [[ $has_two ]]
 }
@@ -118,10 +121,11 @@ TOOL_reply_with_insertions() {
   local word text start common=${suggestions[0]-} quoted tails must_close=
   COMPREPLY=()
   for word in "${suggestions[@]}"; do
-    while [[ $word != "$common"* ]]; do common=${common%?}; done
+    [[ $word == "$common"* ]] || TOOL_shorten_common
   done
 
-  TOOL_quote "${common#"$kept"}" "${suggestions[@]#"$common"}"
+  # A plain # would take minutes over a long word from a source.
+  TOOL_quote "${common#"$kept"}" "${suggestions[@]/#"$common"}"
   start=$echoed${quoted[0]} tails=("${quoted[@]:1}")
 
   if TOOL_would_lose_closing_quote; then
@@ -141,6 +145,15 @@ TOOL_reply_with_insertions() {
     if [[ $must_close || ($open != - && $text == *"$open") ]]; then text+=$open; fi
     COMPREPLY+=("$text")
   done
+}
+
+# Cuts `common` down to what `word` begins with, by a binary search.
+TOOL_shorten_common() {
+  local fits=0 too_long=${#common} middle
+  while (((middle = (fits + too_long) / 2) > fits)); do
+    if [[ $word == "${common:0:middle}"* ]]; then fits=$middle; else too_long=$middle; fi
+  done
+  common=${common:0:fits}
 }
 
 # If what Readline inserts ends in a quote, it writes that over a closing one after the cursor.
