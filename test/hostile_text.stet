@@ -1,47 +1,8 @@
 // Checks that text which looks like shell code arrives as it was written, and never runs.
 import io
-import random
 import tabwright { Choice, Command, Option, Value, compile, one_of }
+import ../tests/hostile { attacks, hostile_words }
 import ../tests/shell { Typing, check, run_bash, type_lines }
-
-const attacks: List<Text> = [
-  "$(>ran)",
-  "`>ran`",
-  ";>ran",
-  "';>ran;'",
-  "\";>ran;\"",
-  "\\';>ran #",
-  "\\\";>ran #",
-  "a[$(>ran)]",
-  "!!",
-  "*",
-  "~",
-  "#",
-  "&",
-  "'",
-  "\"",
-  "\\",
-  "!",
-  "$HOME",
-  "\{a,b}",
-  "%s%n",
-  "é'",
-  "l'été!",
-  "日本\\",
-  "TOOL_x",
-  "a=~",
-]
-
-// The attacks, and random runs of the characters that mean something to bash or Readline.
-fn hostile_words() -> List<Text> {
-  var rng = random.new(1), words = Set.of(attacks)
-  marks = "'\"\\$`!&;|<>()[]\{}*?~#=:@^, a".char_list()
-  while words.size < 200 {
-    words.add(List.filled_by(rng.between(1, 5), _ => "{marks[rng.below(marks.size)]}").join(""))
-  }
-
-  words.keys()
-}
 
 // Each word is the name of a subcommand and of an option, a choice, and the description of each.
 fn tool(words: [Text]) -> Command {
