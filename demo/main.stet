@@ -1,5 +1,7 @@
 // Describes a small deployment tool, and prints its completion script.
-import tabwright { Choice, Command, Option, Value, anything, file, folder, one_of }
+import tabwright {
+  Choice, Command, Option, Value, anything, file, fixed, folder, listed_by, one_of, option_value,
+}
 
 fn ship() -> Command {
   targets = Value {
@@ -9,10 +11,19 @@ fn ship() -> Command {
     ],
   }
 
+  // On Tab, git lists the branches of the repository that -C names, or else of the current one.
+  branches = listed_by("git", [
+    option_value("-C", flag: "-C"),
+    fixed("for-each-ref"),
+    fixed("--format=%(refname:short)%09%(subject)"),
+    fixed("refs/heads"),
+  ])
+
   deploy = Command {
     name: "deploy",
     description: "Send files to a target",
     options: [
+      Option { names: ["-b", "--branch"], description: "What to send", takes: :value(branches) },
       Option { names: ["-m", "--message"], description: "Say why", takes: :value(anything()) },
       Option { names: ["-n", "--dry-run"], description: "Only show what would change" },
       Option { names: ["-f", "--force"], description: "Skip the checks" },
@@ -45,6 +56,7 @@ fn ship() -> Command {
     name: "ship",
     options: [
       Option { names: ["-c", "--config"], takes: :value(file([".toml"])), is_inherited: true },
+      Option { names: ["-C"], description: "Work in this folder", takes: :value(folder()) },
       Option { names: ["--color"], takes: :optional_value(one_of(["always", "never"])) },
       Option { names: ["-v", "--verbose"], is_inherited: true, is_repeatable: true },
       Option { names: ["-q", "--quiet"], is_inherited: true },
@@ -62,4 +74,12 @@ test "a dry run can't be forced, and a message isn't taken for anything else" {
   expect completer.complete(["deploy"], "--f").words() == ["--force"]
   expect completer.complete(["deploy", "-n"], "--f").words() == []
   expect completer.complete(["deploy", "-m", "staging"], "").words() == ["production", "staging"]
+}
+
+// Nor do they run git. The test says what it would print.
+test "branches come from the repository that was named" {
+  answer = tabwright.compile(ship()).complete(["-C", "site", "deploy"], "--branch=m")
+  expect answer.source?.program == "git"
+  expect answer.source?.arguments.first_items(3) == ["-C", "site", "for-each-ref"]
+  expect answer.with_output("draft\tTry a logo\nmain\tFix a link\n").words() == ["--branch=main"]
 }
