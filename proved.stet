@@ -1,12 +1,15 @@
-// Laws about a description and the answers of `compile(…).complete(…)`. The conditions of the last
-// three are on the author's own records, so they also check engine/spec/meaning.stet.
+// Laws about a description and the answers of `compile(…).complete(…)`. Those whose conditions
+// are on the author's own records also check engine/spec/meaning.stet and calls.stet.
+import ./engine/answer { Kind }
+import ./engine/proofs/harm
 import ./engine/proofs/laws
-import ./engine/spec/meaning { read_line }
-import ./engine/spec/rules { ends_options, has_only_values, have_same_words }
-import ./tabwright { Command, Option, compile }
+import ./engine/source { read_output }
+import ./engine/spec/meaning { read_line, suggests }
+import ./engine/spec/rules { breaks_no_group, ends_options, has_only_values, have_same_words }
+import ./tabwright { Command, Option, Source, compile }
 
 // A word that an option consumes is never taken for a subcommand, or for anything else. Whatever it
-// is, the same words are suggested from then on.
+// is, the same words are suggested from then on, apart from what a source may print.
 pub proof fn a_value_changes_nothing(
   program: Command,
   words: List<Text>,
@@ -86,4 +89,94 @@ pub proof fn the_marker_ends_options(program: Command, words: List<Text>, at: In
   }
 
   prove ends_options(program, words, at)
+}
+
+// A source's output adds each word that was read from it and that could be a fixed choice here.
+// Nothing else is added, and nothing is lost.
+pub proof fn output_adds_just_its_words(
+  program: Command,
+  words: List<Text>,
+  partial: Text,
+  output: List<u8>,
+) {
+  spec line = read_line(program, words)
+
+  claim if compile(program) returns completer
+      and completer.complete(words, partial) returns found
+      and read_output(output) returns printed
+      and found.with_output(output) returns full {
+    every kind: Kind {
+      every word: Text {
+        suggests(full, kind, word)
+          == (line.may_suggest(partial.bytes, kind, word)
+            or (kind == :value and line.adds(partial.bytes, printed, word)))
+      }
+    }
+  }
+
+  if compile(program) returns completer
+      and completer.complete(words, partial) returns found
+      and read_output(output) returns printed {
+    harm.additions_are_right(line, partial.bytes, found, printed)
+  }
+}
+
+// Whatever a source prints, no suggestion gives an excluded option. After the marker, or in place
+// of an option's value, there are still only values.
+pub proof fn no_output_breaks_a_rule(
+  program: Command,
+  words: List<Text>,
+  partial: Text,
+  output: List<u8>,
+) {
+  spec line = read_line(program, words)
+  spec wants_value = line.awaited is not none
+    or any at in 0..words.size { ends_options(program, words, at) }
+
+  claim if compile(program) returns completer
+      and completer.complete(words, partial) returns found
+      and read_output(output) returns _
+      and found.with_output(output) returns full {
+    (every suggestion in full.suggestions { breaks_no_group(line, suggestion.word.bytes) })
+      and if wants_value { has_only_values(full) }
+  }
+
+  if compile(program) returns completer
+      and completer.complete(words, partial) returns found
+      and read_output(output) returns printed
+      and found.with_output(output) returns full {
+    harm.lines_stay_valid(program, words)
+    harm.additions_do_no_harm(line, partial.bytes, found, printed, full)
+  }
+}
+
+// A source that names an option is passed just the word that was typed after it, whatever that is.
+// But one that the source could take for an option of its own stops it from being run.
+pub proof fn a_source_gets_what_was_typed(
+  program: Command,
+  option: Option,
+  name: Text,
+  source: Source,
+  value: Text,
+) {
+  require program.options.has(option), option.takes is :value(_), option.names.has(name)
+  require program.arguments.size > 0, program.arguments[0].source == source
+  require source.arguments.size == 1,
+    source.arguments[0].origin == :option(name),
+    source.arguments[0].flag is none
+  claim if compile(program) returns completer
+      and completer.complete([name, value], "") returns found {
+    if value.starts_with("-") {
+      found.source is none
+    } else {
+      found.source is some(request)
+        and request.program == source.program
+        and request.arguments == [value]
+    }
+  }
+
+  if compile(program) returns completer and completer.complete([name, value], "") returns found {
+    laws.value_is_recalled(program, option, name, value)
+    laws.one_word_is_passed(program, read_line(program, [name, value]), source, value, found)
+  }
 }

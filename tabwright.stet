@@ -70,7 +70,8 @@ pub fn Completer.state_count(self) -> Size { @tables.states.size }
 // quotes. It runs nothing, and only says which source Tab would run. Hand what that prints to the
 // answer's `with_output`.
 pub fn Completer.complete(self, words: [Text], partial: Str) -> Answer {
-  // The answer has all the words and paths that the description allows here, and no others.
+  // The answer has all the words and paths that the description allows here, and no others. It
+  // names a source just where one may run, with the arguments that are described.
   claim is_right(result, read_line(@program, words), partial.bytes)
 
   // Accepting a suggestion of any kind, even --style=wide or -vfjson, never gives an option that an

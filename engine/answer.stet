@@ -2,10 +2,10 @@
 
 part proofs/answer
 
-import ./cursor { Cursor, Earlier, follow, position_of, read_options }
-import ./description { Paths }
+import ./cursor { Cursor, Earlier, follow, past_of, position_of, read_options }
+import ./description { Choice, Paths }
 import ./source { arguments_for, read_output }
-import ./spec/meaning { Slot, completes, suggests }
+import ./spec/meaning { Slot, asks_for_source, completes, suggests }
 import ./spec/offers {
   are_unhidden, asks_for_paths, attached_slot, begins_a_name, candidates_in, has_subcommand,
   has_unhidden, is_offer, is_taken,
@@ -48,9 +48,32 @@ pub fn Answer.words(self) -> List<Text> { @suggestions.map(suggestion => suggest
 // Returns what the script would suggest if the source printed this, and didn't fail. With no source
 // to run, the output is ignored.
 pub fn Answer.with_output(self, output: [u8]) -> Answer {
+  claim result.paths == @paths and result.source == @source
+
+  // Nothing is lost, and what's added is each printed word that fits and isn't there already.
+  claim every kind: Kind {
+    every word: Text {
+      suggests(result, kind, word)
+        == (suggests(self, kind, word)
+          or (kind == :value and adds(self, read_output(output), word)))
+    }
+  }
+
   request = @source else return self
   var suggestions = copy @suggestions, taken = Set.of(@words())
-  for choice in read_output(output) {
+  choices = read_output(output)
+  for at, choice in choices {
+    invariant every kind: Kind {
+      every word: Text {
+        suggestions.any(each => each.kind == kind and each.word == word)
+          == (suggests(self, kind, word) or (kind == :value and adds(self, choices[..at], word)))
+      }
+    }
+
+    invariant every word: Text {
+      taken.has(word) == (has_word(self, word) or adds(self, choices[..at], word))
+    }
+
     word = request.lead + choice.word
     if request.fits(choice.word) and not taken.has(word) {
       taken.add(word)
@@ -130,7 +153,7 @@ fn suggest_option(
   partial: Str,
 ) -> Answer {
   claim if begins_a_name(rows, ids, partial.bytes) {
-    result.paths is none and every kind: Kind {
+    result.paths is none and result.source is none and every kind: Kind {
       every word: Text {
         suggests(result, kind, word)
           == (kind == :option
@@ -139,7 +162,11 @@ fn suggest_option(
       }
     }
   } else {
-    fills(result, attached_slot(rows, values, ids, given, partial.bytes), partial.bytes)
+    fills(
+      result,
+      attached_slot(rows, values, ids, given, past_of(earlier), partial.bytes),
+      partial.bytes,
+    )
   }
 
   // Names come first. Otherwise -n with the value "ame" could be suggested, and be read as -name.
@@ -164,7 +191,11 @@ fn suggest_attached_value(
   earlier: Earlier,
   partial: Str,
 ) -> Answer {
-  claim fills(result, attached_slot(rows, values, ids, given, partial.bytes), partial.bytes)
+  claim fills(
+    result,
+    attached_slot(rows, values, ids, given, past_of(earlier), partial.bytes),
+    partial.bytes,
+  )
 
   reading = read_options(rows, ids, partial) else return Answer {}
   :attached(value, at) = reading.ending else return Answer {}
@@ -195,9 +226,9 @@ fn suggest_subcommand_or_argument(
   earlier: Earlier,
   partial: Str,
 ) -> Answer {
-  spec slot = Slot { value: candidates_in(argument), at: 0 }
+  spec slot = Slot { value: candidates_in(argument, past_of(earlier)), at: 0, is_guarded: true }
 
-  claim asks_for_paths(result, slot, partial.bytes)
+  claim asks_for_paths(result, slot, partial.bytes) and asks_for_source(result, slot, partial.bytes)
   claim every word: Text {
     not suggests(result, :option, word)
       and suggests(result, :subcommand, word)
@@ -236,7 +267,7 @@ fn with_argument(
 fn suggest_value(value: ValueRow, earlier: Earlier, lead: Str, prefix: Str) -> Answer {
   claim fills(
     result,
-    Slot { value: candidates_in(value), at: lead.size },
+    Slot { value: candidates_in(value, past_of(earlier)), at: lead.size },
     lead.bytes + prefix.bytes,
   )
 
@@ -264,17 +295,20 @@ fn ask_source(value: ValueRow, earlier: Earlier, lead: Str, prefix: Str) -> Sour
   }
 }
 
-// Whether the answer has the slot's choices and paths that fit the partial word, and nothing else.
+// Whether the answer has the slot's choices, paths and source that fit the partial word, and
+// nothing else.
 spec fn fills(found: Answer, slot: Slot?, partial: [u8]) -> Bool {
-  asks_for_paths(found, slot, partial) and every kind: Kind {
-    every word: Text {
-      suggests(found, kind, word)
-        == (kind == :value
-          and word.bytes.starts_with(partial)
-          and slot is some(each)
-          and completes(each, partial, word))
+  asks_for_paths(found, slot, partial)
+    and asks_for_source(found, slot, partial)
+    and every kind: Kind {
+      every word: Text {
+        suggests(found, kind, word)
+          == (kind == :value
+            and word.bytes.starts_with(partial)
+            and slot is some(each)
+            and completes(each, partial, word))
+      }
     }
-  }
 }
 
 spec fn has_only_choices(found: Answer, value: ValueRow) -> Bool {
@@ -294,5 +328,18 @@ spec fn has_no_hidden_option(found: Answer, tables: Tables, state: Int, marks: [
           and every mark in row.hidden_by { not marks.has(mark) }
       }
     }
+  }
+}
+
+pub spec fn has_word(found: Answer, word: Text) -> Bool {
+  any suggestion in found.suggestions { suggestion.word == word }
+}
+
+// Whether one of a source's choices adds this word to the answer.
+pub spec fn adds(found: Answer, choices: [Choice], word: Text) -> Bool {
+  found.source is some(request) and not has_word(found, word) and any choice in choices {
+    word.bytes == request.lead.bytes + choice.word.bytes
+      and choice.word.starts_with(request.prefix)
+      and not (request.is_guarded and choice.word.starts_with("-"))
   }
 }

@@ -1,4 +1,5 @@
 // Follows the finished words of a command line through the tables.
+import ./spec/calls { Past }
 import ./spec/meaning { Split }
 import ./spec/walk { Position, after_word, id_named, reached, split_cluster, split_word }
 import ./tables { Menu, OptionRow, Tables, dead_end }
@@ -53,7 +54,7 @@ pub fn step(tables: Tables, take cursor: Cursor, word: Str) -> Cursor {
     result.state == old cursor.state and result.awaited == tables.options[id].value
   }
 
-  // A value changes nothing else, whatever it looks like.
+  // A value is only remembered, whatever it looks like.
   claim if old cursor.awaited is not none {
     result.state == old cursor.state and result.given == old cursor.given and result.awaited is none
   }
@@ -75,12 +76,17 @@ pub fn step(tables: Tables, take cursor: Cursor, word: Str) -> Cursor {
 }
 
 fn with_argument(take cursor: Cursor, word: Str, next: Size) -> Cursor {
+  claim past_of(result.earlier) == past_of(old cursor.earlier).with_argument(word.bytes)
+
   cursor.earlier.arguments.push(word)
   Cursor { ..cursor, state: next }
 }
 
 // A value belongs to the last option that was given.
 fn with_value(take cursor: Cursor, value: Str) -> Cursor {
+  claim past_of(result.earlier)
+    == past_of(old cursor.earlier).with_value(old cursor.given, value.bytes)
+
   mark = cursor.given.last() else panic("a value follows an option")
   cursor.earlier.values.push((mark, value))
   Cursor { ..cursor, awaited: none }
@@ -148,7 +154,19 @@ fn find_option(rows: [OptionRow], ids: [Size], name: [u8]) -> Size? {
 }
 
 pub spec fn position_of(cursor: Cursor) -> Position {
-  Position { state: cursor.state, awaited: cursor.awaited, given: cursor.given }
+  Position {
+    state: cursor.state,
+    awaited: cursor.awaited,
+    given: cursor.given,
+    past: past_of(cursor.earlier),
+  }
+}
+
+pub spec fn past_of(earlier: Earlier) -> Past {
+  Past {
+    values: earlier.values.map(each => (Int(each.0), each.1.bytes)),
+    arguments: earlier.arguments.map(word => word.bytes),
+  }
 }
 
 pub spec fn is_reading_of(found: Reading?, expected: Split?, rows: [OptionRow]) -> Bool {

@@ -5,16 +5,17 @@ part resolve, proofs/derive
 import ./description { Choice, Command, Option, Origin, Paths, Source, Value }
 import ./proofs/offers { labeled_tables_implement }
 import ./proofs/rows {
-  are_counted, are_grouped, are_local, are_own_rows, are_rows_for, group_is_added,
+  are_counted, are_first_rows, are_grouped, are_local, are_own_rows, are_rows_for, group_is_added,
   inherited_rows_are_kept, is_named_in, option_is_added, order_is_ignored, passed_down,
-  rows_outlast_values, with_groups, with_option,
+  rows_outlast_values, scope_is_entered, with_groups,
 }
+import ./spec/calls { Declared }
 import ./spec/labels {
-  Label, are_labeled, holds_value, implement, leads_to_one_of, lists_options, lists_subcommands,
-  stands_for,
+  Label, are_different, are_labeled, holds_value, implement, is_origin_of, keeps_marks, no_argument,
+  leads_to_one_of, lists_options, lists_subcommands, stands_for,
 }
 import ./spec/meaning {
-  Place, Scope, are_same_paths, has_name, no_scope, nowhere, scope_of, start_of,
+  Scope, are_same_paths, has_name, no_scope, nowhere, place_in, scope_of, start_of,
 }
 import ./spec/valid { are_distinct, has_clear_names, is_valid }
 import ./tables {
@@ -44,18 +45,24 @@ type Builder {
 type Inheritance {
   rows: List<OptionRow>,
   declared: Map<Text, Int>,
-  // Every option of those commands, the program's first. A source may name any of them.
-  known: List<Known>,
-  // The scope of the command above, and the mark of each option in it.
+  known: Known,
+  // The scope of the command above.
   scope: ProofOnly<Scope>,
-  marks: ProofOnly<List<Size>>,
 }
 
-type Known { names: [Text], mark: Size }
+// Every option of a command and of those above it, the program's first, and the mark of each. A
+// source may name any of them.
+type Known { options: List<read Option>, marks: List<Size> }
 
 spec fn Builder.can_pass_down(self, inheritance: Inheritance) -> Bool {
-  are_rows_for(inheritance.rows, @values.keys(), passed_down(inheritance.scope), inheritance.marks)
-    and are_counted(inheritance.marks, @marks.keys(), inheritance.declared)
+  are_rows_for(
+    inheritance.rows,
+    @values.keys(),
+    passed_down(inheritance.scope),
+    inheritance.known.marks,
+  )
+    and are_counted(inheritance.known.marks, @marks.keys(), inheritance.declared)
+    and inheritance.known.options == inheritance.scope.options
 }
 
 // Whether rows have only been added since, so that every position still means the same.
@@ -82,9 +89,8 @@ pub fn derive(program: Command) -> Tables {
   nothing = Inheritance {
     rows: [],
     declared: Map(),
-    known: [],
+    known: Known { options: [], marks: [] },
     scope: proof_only(no_scope()),
-    marks: proof_only([]),
   }
 
   start = builder.add_command(program, nothing)
@@ -105,24 +111,24 @@ fn Builder.add_command(edit self, command: Command, outer: Inheritance) -> Size 
   proved require is_valid(command, outer.scope), @can_pass_down(outer)
   claim @labels.get(result) is some(label)
     and label.place == start_of(command, outer.scope)
-    and outer.marks.is_prefix_of(label.marks)
+    and outer.known.marks.is_prefix_of(label.marks)
   claim @extends(old self)
 
   (rows, inner) = @resolve_options(command, outer)
   options = @add_options(rows)
   spec resolved = self
-  proof rows_are_listed(options, rows, @options.keys(), @values.keys(), inner.scope, inner.marks)
+  proof rows_are_listed(
+    options,
+    rows,
+    @options.keys(),
+    @values.keys(),
+    inner.scope,
+    inner.known.marks,
+  )
 
   subcommands = @add_subcommands(command.subcommands, inner)
-  proof listing_lasts(options, resolved, self, inner.scope, inner.marks)
-  @add_places(
-    command,
-    options,
-    subcommands,
-    inner.known,
-    proof_only(inner.scope),
-    proof_only(inner.marks),
-  )
+  proof listing_lasts(options, resolved, self, inner.scope, inner.known.marks)
+  @add_places(command, options, subcommands, inner.known, proof_only(inner.scope))
 }
 
 fn Builder.add_options(edit self, rows: [OptionRow]) -> List<Size> {
@@ -144,13 +150,13 @@ fn Builder.add_options(edit self, rows: [OptionRow]) -> List<Size> {
 fn Builder.add_subcommands(edit self, commands: [Command], outer: Inheritance) -> List<Subcommand> {
   proved require are_distinct(commands), @can_pass_down(outer)
   proved require every command in commands { is_valid(command, outer.scope) }
-  claim lists_subcommands(result, @labels, commands, outer.scope, outer.marks)
+  claim lists_subcommands(result, @labels, commands, outer.scope, outer.known.marks)
     and @extends(old self)
 
   var entries = List<Subcommand>()
   for at, command in commands {
     invariant every entry in entries {
-      leads_to_one_of(entry, @labels, commands, outer.scope, outer.marks)
+      leads_to_one_of(entry, @labels, commands, outer.scope, outer.known.marks)
     }
 
     invariant have_entries(commands[..at], entries) and @extends(old self)
@@ -160,7 +166,8 @@ fn Builder.add_subcommands(edit self, commands: [Command], outer: Inheritance) -
       old @values.keys(),
       @values.keys(),
       passed_down(outer.scope),
-      outer.marks,
+      outer.known.marks,
+      outer.known.marks.size,
     )
     target = @add_command(command, outer)
     description = printable(command.description)
@@ -178,20 +185,13 @@ fn Builder.add_places(
   command: Command,
   options: List<Size>,
   take subcommands: List<Subcommand>,
-  known: [Known],
+  known: Known,
   scope: ProofOnly<Scope>,
-  marks: ProofOnly<List<Size>>,
 ) -> Size {
-  spec start = Label {
-    place: Place {
-      scope,
-      subcommands: command.subcommands,
-      arguments: command.arguments,
-      rest: command.rest,
-    },
-    marks,
-  }
+  spec marks = known.marks
+  spec start = Label { place: place_in(command, scope), marks }
 
+  proved require known.options == scope.options
   proved require lists_options(options, @options.keys(), @values.keys(), scope, marks)
   proved require lists_subcommands(subcommands, @labels, command.subcommands, scope, marks)
   claim @labels.get(result) == start and @extends(old self)
@@ -248,8 +248,13 @@ fn Builder.add_state(edit self, take state: State, label: ProofOnly<Label>) -> S
   @states.size - 1
 }
 
-fn Builder.add_value(edit self, value: Value, known: [Known]) -> Size {
-  claim holds_value(@values.keys(), result, value) and @extends(old self)
+fn Builder.add_value(edit self, value: Value, known: Known) -> Size {
+  claim holds_value(
+    @values.keys(),
+    result,
+    Declared { value, nameable: known.options },
+    known.marks,
+  ) and @extends(old self)
 
   row = ValueRow {
     choices: tidy_choices(value.choices),
@@ -260,7 +265,7 @@ fn Builder.add_value(edit self, value: Value, known: [Known]) -> Size {
   intern(edit @values, row)
 }
 
-fn source_row(source: Source, known: [Known]) -> SourceRow {
+fn source_row(source: Source, known: Known) -> SourceRow {
   arguments = source.arguments.map(argument => {
     ArgumentRow { origin: origin_row(argument.origin, known), flag: argument.flag }
   })
@@ -268,13 +273,15 @@ fn source_row(source: Source, known: [Known]) -> SourceRow {
   SourceRow { program: source.program, arguments, time_limit: source.time_limit }
 }
 
-fn origin_row(origin: Origin, known: [Known]) -> OriginRow {
+fn origin_row(origin: Origin, known: Known) -> OriginRow {
+  claim is_origin_of(result, origin, known.options, known.marks)
+
   match origin {
     :fixed(word) => :fixed(word)
     :option(name) => {
-      option = known.last_where(each => each.names.has(name))
+      at = known.options.find_last_where(option => option.names.has(name))
         else panic("a validated source names an option")
-      :option(option.mark)
+      :option(known.marks[at])
     }
     :argument(position) => :argument(position)
     :typed => :typed

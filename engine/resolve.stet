@@ -11,42 +11,42 @@ fn Builder.resolve_options(
   spec scope = scope_of(command, outer.scope)
 
   proved require has_clear_names(scope), @can_pass_down(outer)
-  claim result.1.scope == scope and outer.marks.is_prefix_of(result.1.marks)
-  claim are_rows_for(result.0, @values.keys(), scope, result.1.marks) and @can_pass_down(result.1)
+  claim result.1.scope == scope and outer.known.marks.is_prefix_of(result.1.known.marks)
+  claim are_rows_for(result.0, @values.keys(), scope, result.1.known.marks)
+    and @can_pass_down(result.1)
   claim @extends(old self)
 
   // A source may name a later option of its command, so they all get their marks first.
-  var declared = copy outer.declared, known = copy outer.known
-  for option in command.options {
-    mark = new_mark(edit @marks, edit declared, option, proof_only(known.map(each => each.mark)))
-    known.push(Known { names: option.names, mark })
+  var declared = copy outer.declared
+  var known = Known {
+    options: outer.known.options,
+    marks: with_new_marks(outer.known.marks, edit @marks, edit declared, command.options),
   }
 
-  var rows = copy outer.rows, local_marks = Set<Size>()
-  spec var marks: [Size] = outer.marks
-  spec var so_far = passed_down(outer.scope)
+  spec marks = known.marks
   for at, option in command.options {
-    invariant so_far == (Scope {
-      ..passed_down(outer.scope),
-      options: outer.scope.options + command.options[..at],
-    })
+    invariant known.options == outer.scope.options + command.options[..at] and known.marks == marks
 
-    invariant marks.size == so_far.options.size
-      and outer.marks.is_prefix_of(marks)
-      and @extends(old self)
-    invariant are_rows_for(rows, @values.keys(), so_far, marks)
-      and are_counted(marks, @marks.keys(), declared)
-    invariant are_local(local_marks, so_far, marks)
+    known.options.push(option)
+  }
+
+  spec so_far = Scope { ..scope, groups: outer.scope.groups }
+  proof scope_is_entered(outer.rows, @values.keys(), outer.scope, outer.known.marks, command, marks)
+
+  first_own = outer.known.marks.size
+  var rows = copy outer.rows, local_marks = Set<Size>()
+  for at, option in command.options {
+    invariant are_first_rows(rows, @values.keys(), so_far, marks, first_own + at)
+    invariant are_counted(marks, @marks.keys(), declared) and @extends(old self)
+    invariant are_local(local_marks, so_far, marks[..first_own + at])
 
     spec values = @values.keys()
-    mark = known[outer.known.size + at].mark
+    mark = known.marks[first_own + at]
     added = @option_rows(option, mark, known)
-    proof rows_outlast_values(rows, values, @values.keys(), so_far, marks)
-    proof option_is_added(rows, @values.keys(), so_far, marks, added, option, mark)
+    proof rows_outlast_values(rows, values, @values.keys(), so_far, marks, first_own + at)
+    proof option_is_added(rows, @values.keys(), so_far, marks, added, first_own + at)
     rows.append(added)
     if not option.is_inherited { local_marks.add(mark) }
-    spec marks = marks + [mark]
-    spec so_far = with_option(so_far, option)
   }
 
   rows = sorted_and_grouped(
@@ -59,16 +59,7 @@ fn Builder.resolve_options(
   prove with_groups(so_far, command.exclusive) == scope
   inherited = rows.filter(row => not local_marks.has(row.mark))
   proof inherited_rows_are_kept(rows, inherited, @values.keys(), scope, marks, local_marks)
-  (
-    rows,
-    Inheritance {
-      rows: inherited,
-      declared,
-      known,
-      scope: proof_only(scope),
-      marks: proof_only(marks),
-    },
-  )
+  (rows, Inheritance { rows: inherited, declared, known, scope: proof_only(scope) })
 }
 
 fn sorted_and_grouped(
@@ -94,6 +85,30 @@ fn sorted_and_grouped(
   rows
 }
 
+fn with_new_marks(
+  used: [Size],
+  edit keys: Set<(Text, Int)>,
+  edit declared: Map<Text, Int>,
+  options: [Option],
+) -> List<Size> {
+  proved require are_counted(used, keys.keys(), declared), are_different(used)
+  claim are_counted(result, keys.keys(), declared) and are_different(result)
+  claim used.is_prefix_of(result) and result.size == used.size + options.size
+  claim (old keys.keys()).is_prefix_of(keys.keys())
+
+  var marks = copy used
+  for at, option in options {
+    invariant are_counted(marks, keys.keys(), declared) and are_different(marks)
+    invariant used.is_prefix_of(marks) and marks.size == used.size + at
+    invariant (old keys.keys()).is_prefix_of(keys.keys())
+
+    mark = new_mark(edit keys, edit declared, option, proof_only(marks))
+    marks.push(mark)
+  }
+
+  marks
+}
+
 // Returns a mark for the option that none of those above it has.
 fn new_mark(
   edit keys: Set<(Text, Int)>,
@@ -110,8 +125,9 @@ fn new_mark(
   intern(edit keys, (name, declared[name]))
 }
 
-fn Builder.option_rows(edit self, option: Option, mark: Size, known: [Known]) -> List<OptionRow> {
-  claim are_own_rows(result, @values.keys(), option, mark) and @extends(old self)
+fn Builder.option_rows(edit self, option: Option, mark: Size, known: Known) -> List<OptionRow> {
+  claim are_own_rows(result, @values.keys(), option, mark, known.options, known.marks)
+    and @extends(old self)
 
   description = printable(option.description)
   value = option.takes.to_value().map(each => @add_value(each, known))

@@ -1,6 +1,8 @@
 // Works out what a value's source is run with, and reads its output. Only the script runs it.
-import ./cursor { Earlier }
+import ./cursor { Earlier, past_of }
 import ./description { Choice }
+import ./spec/calls { may_pass, passes }
+import ./spec/offers { parts_in, word_in }
 import ./tables { ArgumentRow, OriginRow }
 import ./validate { is_word, printable }
 
@@ -10,8 +12,15 @@ pub const output_limit = 1_000_000
 // `typed` is what's typed so far of the value. Returns none if the source mustn't be run, since it
 // could take something from the line for an option of its own.
 pub fn arguments_for(rows: [ArgumentRow], earlier: Earlier, typed: Str) -> List<Text>? {
+  spec parts = parts_in(rows, past_of(earlier))
+
+  claim (result is not none) == may_pass(parts, typed.bytes)
+  claim if result is some(arguments) { passes(arguments, parts, typed.bytes) }
+
   var arguments = List<Text>()
-  for row in rows {
+  for at, row in rows {
+    invariant may_pass(parts[..at], typed.bytes) and passes(arguments, parts[..at], typed.bytes)
+
     word = word_from(row.origin, earlier, typed) else continue
     if word.starts_with("-") and row.origin is not :fixed(_) { return none }
     if row.flag is some(flag) { arguments.push(flag) }
@@ -22,6 +31,8 @@ pub fn arguments_for(rows: [ArgumentRow], earlier: Earlier, typed: Str) -> List<
 }
 
 fn word_from(origin: OriginRow, earlier: Earlier, typed: Str) -> Str? {
+  claim result?.bytes == word_in(origin, past_of(earlier)).text(typed.bytes)
+
   match origin {
     :fixed(word) => word
     :option(mark) => earlier.values.last_where(each => each.0 == mark)?.1

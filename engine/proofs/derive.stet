@@ -3,8 +3,10 @@ part of derive
 
 // Whether these are the value and the links that a state needs to stand for the label.
 spec fn Builder.is_ready(self, label: Label, value: Size, next: Size?, after_marker: Size) -> Bool {
-  holds_value(@values.keys(), value, label.place.argument() else Value {})
-    and @labels.get(after_marker)?.place == label.place.after_marker()
+  holds_value(@values.keys(), value, label.place.argument() else no_argument(), label.marks)
+    and @labels.get(after_marker) is some(ended)
+    and ended.place == label.place.after_marker()
+    and keeps_marks(ended, label)
     and has_ended(@states, after_marker)
     and if next is some(id) {
       @labels.get(id) is some(following)

@@ -1,6 +1,6 @@
 // Shows that an answer which is right by the description does no harm.
-import ../answer { Answer, Kind }
-import ../description { Command }
+import ../answer { Answer, Kind, adds, has_word }
+import ../description { Choice, Command }
 import ../spec/meaning {
   Line, Place, Scope, Split, begins_some_name, is_called, is_right, no_scope, option_named,
   read_letters, read_line, read_word, suggests, value_of,
@@ -38,7 +38,8 @@ pub proof fn suggestions_break_no_group(
 }
 
 proof fn word_breaks_no_group(line: Line, partial: [u8], kind: Kind, word: Text) {
-  require is_valid_place(line.place), line.may_suggest(partial, kind, word)
+  require is_valid_place(line.place),
+    line.may_suggest(partial, kind, word) or (kind == :value and line.may_add(partial, word))
   claim breaks_no_group(line, word.bytes)
 
   if line.awaited is none and line.place.scope is some(scope) {
@@ -117,4 +118,63 @@ pub proof fn only_values_are_awaited(line: Line, partial: [u8], found: Answer) {
   claim has_only_values(found)
 
   prove every suggestion in found.suggestions { suggests(found, suggestion.kind, suggestion.word) }
+}
+
+pub proof fn additions_are_right(line: Line, partial: [u8], found: Answer, printed: [Choice]) {
+  require is_right(found, line, partial)
+  claim every word: Text {
+    (suggests(found, :value, word) or adds(found, printed, word))
+      == (line.may_suggest(partial, :value, word) or line.adds(partial, printed, word))
+  } by {
+    addition_is_right(line, partial, found, printed, word)
+  }
+}
+
+proof fn addition_is_right(
+  line: Line,
+  partial: [u8],
+  found: Answer,
+  printed: [Choice],
+  word: Text,
+) {
+  require is_right(found, line, partial)
+  claim adds(found, printed, word)
+    == (line.adds(partial, printed, word) and not suggests(found, :value, word))
+
+  prove has_word(found, word)
+    == (suggests(found, :subcommand, word)
+      or suggests(found, :option, word)
+      or suggests(found, :value, word))
+
+  if found.source is some(request) {
+    prove not suggests(found, :option, word)
+    prove partial[..request.lead.size] == request.lead.bytes
+  }
+}
+
+pub proof fn additions_do_no_harm(
+  line: Line,
+  partial: [u8],
+  found: Answer,
+  printed: [Choice],
+  full: Answer,
+) {
+  require is_valid_place(line.place), is_right(found, line, partial)
+  require full.paths == found.paths, full.source == found.source
+  require every kind: Kind {
+    every word: Text {
+      suggests(full, kind, word)
+        == (suggests(found, kind, word) or (kind == :value and adds(found, printed, word)))
+    }
+  }
+
+  claim every suggestion in full.suggestions { breaks_no_group(line, suggestion.word.bytes) } by {
+    prove suggests(full, suggestion.kind, suggestion.word)
+    addition_is_right(line, partial, found, printed, suggestion.word)
+    word_breaks_no_group(line, partial, suggestion.kind, suggestion.word)
+  }
+
+  claim if has_only_values(found) { has_only_values(full) }
+
+  prove every suggestion in full.suggestions { suggests(full, suggestion.kind, suggestion.word) }
 }

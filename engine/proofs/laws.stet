@@ -1,9 +1,10 @@
 // The steps of the laws in proved.stet.
 import ../answer { Answer }
-import ../description { Command, Option }
+import ../description { Command, Option, Source }
+import ../spec/calls { Part, nearest_named, word_for }
 import ../spec/meaning {
   Line, Scope, is_called, is_right, no_scope, option_named, read_letters, read_line, scope_of,
-  suggests,
+  start_of, suggests,
 }
 import ../spec/valid { is_valid }
 import ./harm { lines_stay_valid, name_is_read }
@@ -14,7 +15,8 @@ pub proof fn values_are_skipped(program: Command, words: [Text], others: [Text],
     others.size == words.size,
     others == words.with_item_at(at, others[at])
   require read_line(program, words[..at]).awaited is not none
-  claim read_line(program, words) == read_line(program, others)
+  claim read_line(program, words)
+    == (Line { ..read_line(program, others), past: read_line(program, words).past })
   decreases words.size
 
   if at < words.size - 1 {
@@ -96,5 +98,55 @@ pub proof fn rival_is_never_suggested(
         a_name_has_one_option(scope, second, word.bytes)
       }
     }
+  }
+}
+
+pub proof fn value_is_recalled(program: Command, option: Option, name: Text, value: Text) {
+  spec line = read_line(program, [name, value])
+
+  require is_valid(program, no_scope())
+  require program.options.has(option), option.takes is :value(_), option.names.has(name)
+
+  claim line.place == start_of(program, no_scope()) and line.awaited is none
+  claim word_for(:option(name), program.options, line.past) == :given(value.bytes)
+
+  spec top = scope_of(program, no_scope())
+  if program.options.find(option) is some(first)
+      and nearest_named(program.options, name) is some(nearest) {
+    name_is_read(top, first, name.bytes)
+    a_name_has_one_option(top, nearest, name.bytes)
+    prove read_line(program, [name]) == read_line(program, []).after(name.bytes)
+    prove line == read_line(program, [name]).after(value.bytes)
+  }
+}
+
+pub proof fn one_word_is_passed(
+  program: Command,
+  line: Line,
+  source: Source,
+  value: Text,
+  found: Answer,
+) {
+  require is_right(found, line, []),
+    line.place == start_of(program, no_scope()),
+    line.awaited is none
+  require program.arguments.size > 0, program.arguments[0].source == source
+  require source.arguments.size == 1, source.arguments[0].flag is none
+  require word_for(source.arguments[0].origin, program.options, line.past) == :given(value.bytes)
+  claim if value.starts_with("-") {
+    found.source is none
+  } else {
+    found.source is some(request)
+      and request.program == source.program
+      and request.arguments == [value]
+  }
+
+  spec part = Part { word: :given(value.bytes), flag: none }
+  prove line.place.argument()?.nameable == program.options
+  prove line.slot([]) is some(slot) and slot.at == 0 and slot.value.call?.parts == [part]
+  prove part.is_dashed([]) == value.starts_with("-")
+  if found.source is some(request) {
+    prove request.arguments.map(word => word.bytes) == [value.bytes]
+    prove request.arguments.size == 1 and request.arguments[0] == value
   }
 }

@@ -1,14 +1,15 @@
 // Shows that labeled tables read a line as the description does.
 import ../description { Command }
+import ../spec/calls { Past }
 import ../spec/labels {
   Label, are_labeled, holds_any_value, is_row_of, lists_options, lists_subcommands,
 }
 import ../spec/meaning {
-  Line, Scope, Split, has_name, is_called, no_scope, option_named, read_letters, read_line,
+  Line, Scope, Split, has_name, is_called, no_scope, nowhere, option_named, read_letters, read_line,
   read_word, start_of,
 }
 import ../spec/valid { has_clear_names }
-import ../spec/walk { Position, after_word, id_named, reached, split_cluster, split_word }
+import ../spec/walk { Position, after_word, id_named, marks_of, reached, split_cluster, split_word }
 import ../tables { OptionRow, Subcommand, Tables, ValueRow }
 
 // A state's options, and what they stand for.
@@ -41,8 +42,20 @@ pub spec fn Listing.pairs_splits(self, a: Split?, b: Split?) -> Bool {
 pub spec fn tracks(at: Position, line: Line, labels: [Label], values: [ValueRow]) -> Bool {
   labels.get(at.state) is some(label)
     and label.place == line.place
-    and holds_any_value(values, at.awaited, line.awaited)
-    and (line.place.scope is none or are_marks_of(at.given, line.given, label.marks))
+    and holds_any_value(values, at.awaited, line.awaited, label.marks)
+    and (line.awaited is none or line.place.scope is not none)
+    and (line.place == nowhere()
+      or (are_marks_of(at.given, line.given, label.marks)
+        and is_past_of(at.past, line.past, label.marks)))
+}
+
+// Whether the pasts are the same, but for a mark in place of each option.
+pub spec fn is_past_of(marked: Past, past: Past, marks: [Size]) -> Bool {
+  marked.arguments == past.arguments
+    and marked.values.size == past.values.size
+    and every at, each in past.values {
+      marks.get(each.0) == marked.values[at].0 and marked.values[at].1 == each.1
+    }
 }
 
 pub spec fn are_marks_of(given: [Int], options: [Int], marks: [Size]) -> Bool {
@@ -112,6 +125,51 @@ proof fn subcommands_are_found(
   }
 }
 
+proof fn values_are_tracked(
+  marked: Past,
+  past: Past,
+  marks: [Size],
+  given: [Int],
+  options: [Int],
+  value: [u8],
+) {
+  require is_past_of(marked, past, marks), are_marks_of(given, options, marks)
+  claim is_past_of(marked.with_value(given, value), past.with_value(options, value), marks)
+}
+
+proof fn splits_are_tracked(
+  listing: Listing,
+  at: Position,
+  line: Line,
+  first: Split,
+  second: Split,
+  word: [u8],
+) {
+  spec given = at.given + marks_of(listing.rows, first.options)
+
+  require listing.pairs_splits(first, second),
+    are_marks_of(at.given, line.given, listing.marks),
+    is_past_of(at.past, line.past, listing.marks)
+
+  claim are_marks_of(given, line.given + second.options, listing.marks)
+  claim is_past_of(
+    at.past.with_attached(given, word, first.value_at),
+    line.past.with_attached(line.given + second.options, word, second.value_at),
+    listing.marks,
+  )
+
+  if first.value_at is some(start) {
+    values_are_tracked(
+      at.past,
+      line.past,
+      listing.marks,
+      given,
+      line.given + second.options,
+      word[start.clamp(0, word.size)..],
+    )
+  }
+}
+
 proof fn words_are_tracked(tables: Tables, labels: [Label], at: Position, line: Line, word: [u8]) {
   require are_labeled(tables.states, labels, tables.options, tables.values),
     tracks(at, line, labels, tables.values)
@@ -120,10 +178,21 @@ proof fn words_are_tracked(tables: Tables, labels: [Label], at: Position, line: 
   spec state = tables.states[at.state]
   spec marks = labels[at.state].marks
   if state.menu is some(menu) and line.place.scope is some(scope) {
-    options_are_read(
-      Listing { ids: menu.options, rows: tables.options, values: tables.values, scope, marks },
-      word,
-    )
+    spec listing = Listing {
+      ids: menu.options,
+      rows: tables.options,
+      values: tables.values,
+      scope,
+      marks,
+    }
+
+    values_are_tracked(at.past, line.past, marks, at.given, line.given, word)
+    options_are_read(listing, word)
+    if split_word(tables.options, menu.options, word) is some(first)
+        and read_word(scope, word) is some(second) {
+      splits_are_tracked(listing, at, line, first, second, word)
+    }
+
     subcommands_are_found(menu.subcommands, labels, line.place.subcommands, scope, marks, word)
   }
 }

@@ -1,17 +1,22 @@
 // Shows that labeled tables offer what the description allows.
 import ../answer { Answer, Kind }
-import ../description { Command, Value }
-import ../spec/labels { Label, are_labeled, has_choice, implement, is_same_value, stands_for }
+import ../description { Command, Option, Origin }
+import ../spec/calls { Declared, Past, call_of, nearest_named, word_for }
+import ../spec/labels {
+  Label, are_different, are_labeled, has_choice, has_source_of, have_same_choices, implement,
+  is_origin_of, is_same_value, stands_for,
+}
 import ../spec/meaning {
-  Line, Slot, are_allowed, begins_some_name, candidates_of, completes, has_name, is_allowed,
-  is_right, no_scope, option_named, read_line, read_word, start_of,
+  Candidates, Line, Slot, candidates_of, value_of, are_allowed, begins_some_name, are_same_paths,
+  completes, has_name, is_allowed, is_right, no_scope, option_named, read_line, read_word, start_of,
 }
 import ../spec/offers {
-  are_unhidden, begins_a_name, has_unhidden, hides, is_offer, offers, slot_at, wants_option,
+  are_unhidden, begins_a_name, call_in, candidates_in, has_unhidden, hides, is_offer, offers,
+  slot_at, wants_option, word_in,
 }
 import ../spec/walk { Position, reached, split_word }
-import ../tables { Tables, are_sound }
-import ./lines { Listing, are_marks_of, lines_are_tracked, options_are_read, tracks }
+import ../tables { OriginRow, Tables, ValueRow, are_sound }
+import ./lines { Listing, are_marks_of, is_past_of, lines_are_tracked, options_are_read, tracks }
 
 pub proof fn labeled_tables_implement(tables: Tables, labels: [Label], program: Command) {
   require are_sound(tables.states),
@@ -115,10 +120,75 @@ proof fn options_are_wanted_alike(
 
 spec fn are_same_slots(a: Slot?, b: Slot?) -> Bool {
   first = a else return b is none
-  second = b else return first.at == 0 and is_same_value(first.value, candidates_of(Value {}))
+  second = b
+    else return first.at == 0
+      and have_same_choices(first.value.choices, [])
+      and first.value.paths is none
+      and first.value.call is none
   first.at == second.at
     and first.is_guarded == second.is_guarded
-    and is_same_value(first.value, second.value)
+    and are_alike(first.value, second.value)
+}
+
+spec fn are_alike(a: Candidates, b: Candidates) -> Bool {
+  are_same_paths(a.paths, b.paths) and have_same_choices(a.choices, b.choices) and a.call == b.call
+}
+
+proof fn last_values_agree(marked: Past, past: Past, marks: [Size], option: Int) {
+  require is_past_of(marked, past, marks), are_different(marks), 0 <= option < marks.size
+  claim marked.last_value(marks[option]) == past.last_value(option)
+
+  prove every at, each in past.values {
+    (each.0 == option) == (marked.values[at].0 == marks[option])
+  }
+}
+
+proof fn words_agree(
+  row: OriginRow,
+  origin: Origin,
+  nameable: [Option],
+  marked: Past,
+  past: Past,
+  marks: [Size],
+) {
+  require is_origin_of(row, origin, nameable, marks),
+    is_past_of(marked, past, marks),
+    are_different(marks)
+  claim word_in(row, marked) == word_for(origin, nameable, past)
+
+  if origin is :option(name) and nearest_named(nameable, name) is some(option) {
+    last_values_agree(marked, past, marks, option)
+  }
+}
+
+proof fn candidates_are_right(
+  row: ValueRow,
+  declared: Declared,
+  marked: Past,
+  past: Past,
+  marks: [Size],
+) {
+  require is_same_value(row, declared.value), has_source_of(row, declared, marks)
+  require is_past_of(marked, past, marks), are_different(marks)
+  claim are_alike(candidates_in(row, marked), candidates_of(declared, past))
+
+  if row.source is some(stored) and declared.value.source is some(source) {
+    prove every at, argument in source.arguments {
+      word_in(stored.arguments[at].origin, marked)
+        == word_for(argument.origin, declared.nameable, past)
+    } by {
+      words_agree(
+        stored.arguments[at].origin,
+        argument.origin,
+        declared.nameable,
+        marked,
+        past,
+        marks,
+      )
+    }
+  }
+
+  prove call_in(row, marked) == call_of(declared, past)
 }
 
 proof fn choices_are_right(a: Slot?, b: Slot?, partial: [u8], word: Text) {
@@ -127,13 +197,13 @@ proof fn choices_are_right(a: Slot?, b: Slot?, partial: [u8], word: Text) {
     == (b is some(second) and completes(second, partial, word))
 
   if a is some(first) {
-    spec value = b?.value else candidates_of(Value {})
+    spec choices = b?.value.choices else []
     prove every choice in first.value.choices {
-      has_choice(first.value, choice.word) and has_choice(value, choice.word)
+      has_choice(first.value.choices, choice.word) and has_choice(choices, choice.word)
     }
 
-    prove every choice in value.choices {
-      has_choice(value, choice.word) and has_choice(first.value, choice.word)
+    prove every choice in choices {
+      has_choice(choices, choice.word) and has_choice(first.value.choices, choice.word)
     }
   }
 }
@@ -144,6 +214,15 @@ proof fn slots_are_right(tables: Tables, labels: [Label], at: Position, line: Li
 
   spec state = tables.states[at.state]
   prove stands_for(state, at.state, labels, tables.options, tables.values)
+  spec marks = labels[at.state].marks
+  if at.awaited is some(id) and line.awaited is some(declared) {
+    candidates_are_right(tables.values[id], declared, at.past, line.past, marks)
+  }
+
+  if line.place.argument() is some(declared) {
+    candidates_are_right(tables.values[state.value], declared, at.past, line.past, marks)
+  }
+
   if state.menu is some(menu) and line.place.scope is some(scope) {
     spec listing = Listing {
       ids: menu.options,
@@ -159,6 +238,12 @@ proof fn slots_are_right(tables: Tables, labels: [Label], at: Position, line: Li
     if split_word(tables.options, menu.options, partial) is some(first)
         and read_word(scope, partial) is some(second) {
       clusters_are_hidden_alike(listing, at.given, line.given, first.options, second.options)
+      if first.options.last() is some(id)
+          and second.options.last() is some(option)
+          and tables.options[id].value is some(value)
+          and value_of(scope, option) is some(declared) {
+        candidates_are_right(tables.values[value], declared, at.past, line.past, marks)
+      }
     }
   }
 }

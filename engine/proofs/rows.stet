@@ -1,7 +1,8 @@
 // Shows that each step in working out a command's rows keeps them right.
-import ../description { Option }
-import ../spec/labels { are_different, holds_any_value, is_row_of }
-import ../spec/meaning { Scope, is_called, members }
+import ../description { Command, Option }
+import ../spec/calls { Declared }
+import ../spec/labels { are_different, has_source_of, holds_any_value, is_row_of }
+import ../spec/meaning { Scope, is_called, members, scope_of, value_of }
 import ../spec/valid { has_clear_names }
 import ../tables { OptionRow, ValueRow }
 
@@ -12,18 +13,30 @@ pub spec fn are_rows_for(
   scope: Scope,
   marks: [Size],
 ) -> Bool {
+  are_first_rows(rows, values, scope, marks, marks.size)
+}
+
+// The same, for just the first `count` options.
+pub spec fn are_first_rows(
+  rows: [OptionRow],
+  values: [ValueRow],
+  scope: Scope,
+  marks: [Size],
+  count: Int,
+) -> Bool {
   opaque
 
   marks.size == scope.options.size
+    and marks.size == scope.nameable.size
     and scope.first_own <= marks.size
     and are_different(marks)
     and (every group in scope.groups {
       every option in group { option < marks.size }
     })
     and (every row in rows {
-      any option in 0..marks.size { is_row_of(row, values, scope, marks, option) }
+      any option in 0..count { is_row_of(row, values, scope, marks, option) }
     })
-    and every option in 0..marks.size {
+    and every option in 0..count {
       every word: Text {
         if is_called(scope, option, word.bytes) {
           any row in rows { row.word == word }
@@ -49,9 +62,10 @@ pub proof fn rows_outlast_values(
   more: [ValueRow],
   scope: Scope,
   marks: [Size],
+  count: Int,
 ) {
-  require values.is_prefix_of(more), are_rows_for(rows, values, scope, marks)
-  claim are_rows_for(rows, more, scope, marks)
+  require values.is_prefix_of(more), are_first_rows(rows, values, scope, marks, count)
+  claim are_first_rows(rows, more, scope, marks, count)
 }
 
 // Whether these are the rows of an option that's in no group yet.
@@ -60,6 +74,8 @@ pub spec fn are_own_rows(
   values: [ValueRow],
   option: Option,
   mark: Size,
+  nameable: [Option],
+  marks: [Size],
 ) -> Bool {
   rows.size == option.names.size and every at, row in rows {
     row.word == option.names[at]
@@ -68,13 +84,47 @@ pub spec fn are_own_rows(
       and row.hidden_by == (if option.is_repeatable { [] } else { [mark] })
       and match option.takes {
         :nothing => row.value is none
-        :value(value) | :optional_value(value) => holds_any_value(values, row.value, value)
+        :value(value) | :optional_value(value) =>
+          holds_any_value(values, row.value, Declared { value, nameable }, marks)
       }
   }
 }
 
-pub spec fn with_option(scope: Scope, option: Option) -> Scope {
-  Scope { ..scope, options: scope.options + [option] }
+proof fn source_outlasts_marks(row: ValueRow, declared: Declared, marks: [Size], more: [Size]) {
+  require has_source_of(row, declared, marks), marks.is_prefix_of(more)
+  claim has_source_of(row, declared, more)
+}
+
+// The rows that a command inherits are those of the options before its own.
+pub proof fn scope_is_entered(
+  rows: [OptionRow],
+  values: [ValueRow],
+  outer: Scope,
+  marks: [Size],
+  command: Command,
+  more: [Size],
+) {
+  spec scope = Scope { ..scope_of(command, outer), groups: outer.groups }
+
+  require are_rows_for(rows, values, passed_down(outer), marks)
+  require marks.is_prefix_of(more), are_different(more), more.size == scope.options.size
+
+  claim are_first_rows(rows, values, scope, more, marks.size)
+
+  prove every row in rows {
+    every option in 0..marks.size {
+      if is_row_of(row, values, passed_down(outer), marks, option) {
+        is_row_of(row, values, scope, more, option)
+      }
+    }
+  } by {
+    if is_row_of(row, values, passed_down(outer), marks, option)
+        and row.value is some(id)
+        and value_of(outer, option) is some(declared) {
+      prove value_of(scope, option) == declared
+      source_outlasts_marks(values[id], declared, marks, more)
+    }
+  }
 }
 
 pub proof fn option_is_added(
@@ -83,13 +133,15 @@ pub proof fn option_is_added(
   scope: Scope,
   marks: [Size],
   added: [OptionRow],
-  option: Option,
-  mark: Size,
+  at: Int,
 ) {
-  require are_rows_for(rows, values, scope, marks),
-    are_own_rows(added, values, option, mark),
-    not marks.has(mark)
-  claim are_rows_for(rows + added, values, with_option(scope, option), marks + [mark])
+  require are_first_rows(rows, values, scope, marks, at), 0 <= scope.first_own <= at < marks.size
+  require scope.options.size == marks.size, scope.nameable.size == marks.size
+  require are_own_rows(added, values, scope.options[at], marks[at], scope.nameable[at], marks)
+  require every group in scope.groups { not group.has(at) }
+  claim are_first_rows(rows + added, values, scope, marks, at + 1)
+
+  prove every row in added { is_row_of(row, values, scope, marks, at) }
 }
 
 pub proof fn order_is_ignored(

@@ -1,12 +1,13 @@
 // Says what each derived state stands for in the description.
 import ../answer { Answer }
-import ../description { Command, Value }
-import ../tables { OptionRow, State, Subcommand, Tables, dead_end, ValueRow }
+import ../description { Choice, Command, Option, Origin, Value }
+import ../tables { OptionRow, OriginRow, State, Subcommand, Tables, dead_end, ValueRow }
+import ./calls { Declared, nearest_named }
 import ./meaning {
-  Candidates, Place, Scope, are_same_paths, candidates_of, excludes, has_name, is_called, is_right,
-  needs_value, nowhere, read_line, start_of, value_of,
+  Place, Scope, are_same_paths, excludes, has_name, is_called, is_right, needs_value, nowhere,
+  read_line, start_of, value_of,
 }
-import ./offers { candidates_in, is_offer }
+import ./offers { is_offer }
 import ./valid { are_distinct, has_clear_names }
 import ./walk { reached }
 
@@ -55,32 +56,77 @@ pub spec fn stands_for(
 ) -> Bool {
   label = labels.get(id) else return false
   next = labels.get(state.next else id) else return false
-  holds_value(values, state.value, label.place.argument() else Value {})
+  holds_value(values, state.value, label.place.argument() else no_argument(), label.marks)
+    and are_different(label.marks)
     and next.place == label.place.after_argument()
-    and (next.place.scope is none or next.marks == label.marks)
+    and keeps_marks(next, label)
     and match (state.menu, label.place.scope) {
       (none, none) => true
-      (some(menu), some(scope)) => labels.get(menu.after_marker)?.place
-          == label.place.after_marker()
+      (some(menu), some(scope)) => labels.get(menu.after_marker) is some(ended)
+        and ended.place == label.place.after_marker()
+        and keeps_marks(ended, label)
         and lists_options(menu.options, rows, values, scope, label.marks)
         and lists_subcommands(menu.subcommands, labels, label.place.subcommands, scope, label.marks)
       else => false
     }
 }
 
-pub spec fn holds_value(values: [ValueRow], id: Int, value: Value) -> Bool {
-  values.get(id) is some(stored) and is_same_value(candidates_in(stored), candidates_of(value))
+// Marks still matter once options have ended, since a source may be passed an option's value.
+pub spec fn keeps_marks(next: Label, label: Label) -> Bool {
+  next.place == nowhere() or next.marks == label.marks
 }
 
-pub spec fn is_same_value(a: Candidates, b: Candidates) -> Bool {
+pub spec fn no_argument() -> Declared { Declared { value: Value {}, nameable: [] } }
+
+pub spec fn holds_value(values: [ValueRow], id: Int, declared: Declared, marks: [Size]) -> Bool {
+  values.get(id) is some(stored)
+    and is_same_value(stored, declared.value)
+    and has_source_of(stored, declared, marks)
+}
+
+pub spec fn is_same_value(row: ValueRow, value: Value) -> Bool {
   opaque
 
-  are_same_paths(a.paths, b.paths)
-    and every word: Text { has_choice(a, word) == has_choice(b, word) }
+  are_same_paths(row.paths, value.paths) and have_same_choices(row.choices, value.choices)
 }
 
-pub spec fn has_choice(value: Candidates, word: Text) -> Bool {
-  any choice in value.choices { choice.word == word }
+pub spec fn have_same_choices(a: [Choice], b: [Choice]) -> Bool {
+  every word: Text { has_choice(a, word) == has_choice(b, word) }
+}
+
+pub spec fn has_choice(choices: [Choice], word: Text) -> Bool {
+  any choice in choices { choice.word == word }
+}
+
+// Whether the row has the value's source, with a mark in place of each option's name.
+pub spec fn has_source_of(row: ValueRow, declared: Declared, marks: [Size]) -> Bool {
+  opaque
+
+  source = declared.value.source else return row.source is none
+  row.source is some(stored)
+    and stored.program == source.program
+    and stored.time_limit == source.time_limit
+    and stored.arguments.size == source.arguments.size
+    and every at, argument in source.arguments {
+      stored.arguments[at].flag == argument.flag
+        and is_origin_of(stored.arguments[at].origin, argument.origin, declared.nameable, marks)
+    }
+}
+
+pub spec fn is_origin_of(
+  row: OriginRow,
+  origin: Origin,
+  nameable: [Option],
+  marks: [Size],
+) -> Bool {
+  match origin {
+    :fixed(word) => row is :fixed(stored) and stored == word
+    :option(name) => row is :option(mark)
+      and nearest_named(nameable, name) is some(option)
+      and marks.get(option) == mark
+    :argument(position) => row is :argument(stored) and stored == position
+    :typed => row is :typed
+  }
 }
 
 pub spec fn lists_subcommands(
@@ -156,12 +202,12 @@ pub spec fn is_row_of(
   marks.get(option) == row.mark
     and is_called(scope, option, row.word.bytes)
     and row.needs_value == needs_value(scope, option)
-    and holds_any_value(values, row.value, value_of(scope, option))
+    and holds_any_value(values, row.value, value_of(scope, option), marks)
     and (every mark in row.hidden_by { marks.has(mark) })
     and every other, mark in marks { row.hidden_by.has(mark) == excludes(scope, other, option) }
 }
 
-pub spec fn holds_any_value(values: [ValueRow], id: Int?, value: Value?) -> Bool {
+pub spec fn holds_any_value(values: [ValueRow], id: Int?, value: Declared?, marks: [Size]) -> Bool {
   position = id else return value is none
-  value is some(each) and holds_value(values, position, each)
+  value is some(each) and holds_value(values, position, each, marks)
 }

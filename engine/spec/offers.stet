@@ -1,16 +1,20 @@
 // Says what the tables offer at a position. answer.stet is proved to suggest just that.
 import ../answer { Answer, Kind }
-import ../tables { Menu, OptionRow, Tables, dead_end, ValueRow }
-import ./meaning { Candidates, Slot, completes, suggests }
+import ../tables { ArgumentRow, Menu, OptionRow, OriginRow, Tables, dead_end, ValueRow }
+import ./calls { Call, Part, Past, Word }
+import ./meaning { Candidates, Slot, asks_for_source, completes, suggests }
 import ./walk { Position, marks_of, split_word }
 
-// Whether the answer has the words that the tables offer and no others, and asks for their paths.
+// Whether the answer has the words that the tables offer and no others, and asks for their paths
+// and source.
 pub spec fn is_offer(found: Answer, tables: Tables, at: Position, partial: [u8]) -> Bool {
-  asks_for_paths(found, slot_at(tables, at, partial), partial) and every kind: Kind {
-    every word: Text {
-      suggests(found, kind, word) == offers(tables, at, partial, kind, word)
+  asks_for_paths(found, slot_at(tables, at, partial), partial)
+    and asks_for_source(found, slot_at(tables, at, partial), partial)
+    and every kind: Kind {
+      every word: Text {
+        suggests(found, kind, word) == offers(tables, at, partial, kind, word)
+      }
     }
-  }
 }
 
 pub spec fn offers(tables: Tables, at: Position, partial: [u8], kind: Kind, word: Text) -> Bool {
@@ -37,24 +41,46 @@ pub spec fn asks_for_paths(found: Answer, slot: Slot?, partial: [u8]) -> Bool {
 
 pub spec fn slot_at(tables: Tables, at: Position, partial: [u8]) -> Slot? {
   if at.awaited is some(id) {
-    return Slot { value: candidates_in(try tables.values.get(id)), at: 0 }
+    return Slot { value: candidates_in(try tables.values.get(id), at.past), at: 0 }
   }
 
   state = try tables.states.get(at.state)
   if state.menu is some(menu) and wants_option(tables, at, partial) {
     if begins_a_name(tables.options, menu.options, partial) { return none }
-    return attached_slot(tables.options, tables.values, menu.options, at.given, partial)
+    return attached_slot(tables.options, tables.values, menu.options, at.given, at.past, partial)
   }
 
   Slot {
-    value: candidates_in(try tables.values.get(state.value)),
+    value: candidates_in(try tables.values.get(state.value), at.past),
     at: 0,
     is_guarded: state.menu is not none,
   }
 }
 
-pub spec fn candidates_in(row: ValueRow) -> Candidates {
-  Candidates { choices: row.choices, paths: row.paths }
+pub spec fn candidates_in(row: ValueRow, past: Past) -> Candidates {
+  Candidates { choices: row.choices, paths: row.paths, call: call_in(row, past) }
+}
+
+pub spec fn call_in(row: ValueRow, past: Past) -> Call? {
+  source = try row.source
+  Call {
+    program: source.program,
+    time_limit: source.time_limit,
+    parts: parts_in(source.arguments, past),
+  }
+}
+
+pub spec fn parts_in(rows: [ArgumentRow], past: Past) -> [Part] {
+  rows.map(row => Part { word: word_in(row.origin, past), flag: row.flag })
+}
+
+pub spec fn word_in(origin: OriginRow, past: Past) -> Word {
+  match origin {
+    :fixed(word) => :fixed(word.bytes)
+    :option(mark) => past.last_value(mark)
+    :argument(position) => past.argument(position)
+    :typed => :typed
+  }
 }
 
 // The value in a word such as --format=j or -fj, unless one of the word's options is hidden.
@@ -63,12 +89,13 @@ pub spec fn attached_slot(
   values: [ValueRow],
   ids: [Size],
   given: [Int],
+  past: Past,
   partial: [u8],
 ) -> Slot? {
   split = try split_word(rows, ids, partial)
   if not are_unhidden(rows, split.options, given) { return none }
   last = try rows.get(try split.options.last())
-  Slot { value: candidates_in(try values.get(try last.value)), at: try split.value_at }
+  Slot { value: candidates_in(try values.get(try last.value), past), at: try split.value_at }
 }
 
 // Whether each of a word's options is hidden neither by the marks nor by those before it.

@@ -13,10 +13,12 @@ pub spec fn breaks_no_group(line: Line, word: [u8]) -> Bool {
   }
 }
 
-// Whether the answer has only choices and paths, each as a word of its own.
+// Whether the answer has only choices and paths, each as a word of its own. That goes for what
+// its source may add too.
 pub spec fn has_only_values(found: Answer) -> Bool {
   (every suggestion in found.suggestions { suggestion.kind == :value })
-    and if found.paths is some(request) { request.lead.size == 0 }
+    and (if found.paths is some(request) { request.lead.size == 0 })
+    and if found.source is some(request) { request.lead.size == 0 }
 }
 
 // Whether the word at this position is the marker, and not an option's value.
