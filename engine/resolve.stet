@@ -30,21 +30,21 @@ fn Builder.resolve_options(
     known.options.push(option)
   }
 
-  spec so_far = Scope { ..scope, groups: outer.scope.groups }
+  spec before_groups = Scope { ..scope, groups: outer.scope.groups }
   proof scope_is_entered(outer.rows, @values.keys(), outer.scope, outer.known.marks, command, marks)
 
   first_own = outer.known.marks.size
   var rows = copy outer.rows, local_marks = Set<Size>()
   for at, option in command.options {
-    invariant are_first_rows(rows, @values.keys(), so_far, marks, first_own + at)
+    invariant are_first_rows(rows, @values.keys(), before_groups, marks, first_own + at)
     invariant are_counted(marks, @marks.keys(), declared) and @extends(old self)
-    invariant are_local(local_marks, so_far, marks[..first_own + at])
+    invariant are_local(local_marks, before_groups, marks[..first_own + at])
 
     spec values = @values.keys()
     mark = known.marks[first_own + at]
     added = @option_rows(option, mark, known)
-    proof rows_outlast_values(rows, values, @values.keys(), so_far, marks, first_own + at)
-    proof option_is_added(rows, @values.keys(), so_far, marks, added, first_own + at)
+    proof rows_outlast_values(rows, values, @values.keys(), before_groups, marks, first_own + at)
+    proof option_is_added(rows, @values.keys(), before_groups, marks, added, first_own + at)
     rows.append(added)
     if not option.is_inherited { local_marks.add(mark) }
   }
@@ -53,10 +53,10 @@ fn Builder.resolve_options(
     rows,
     command.exclusive,
     proof_only(@values.keys()),
-    proof_only(so_far),
+    proof_only(before_groups),
     proof_only(marks),
   )
-  prove with_groups(so_far, command.exclusive) == scope
+  prove with_groups(before_groups, command.exclusive) == scope
   inherited = rows.filter(row => not local_marks.has(row.mark))
   proof inherited_rows_are_kept(rows, inherited, @values.keys(), scope, marks, local_marks)
   (rows, Inheritance { rows: inherited, declared, known, scope: proof_only(scope) })
@@ -97,11 +97,7 @@ fn with_new_marks(
   claim (old keys.keys()).is_prefix_of(keys.keys())
 
   var marks = copy used
-  for at, option in options {
-    invariant are_counted(marks, keys.keys(), declared) and are_different(marks)
-    invariant used.is_prefix_of(marks) and marks.size == used.size + at
-    invariant (old keys.keys()).is_prefix_of(keys.keys())
-
+  for option in options {
     mark = new_mark(edit keys, edit declared, option, proof_only(marks))
     marks.push(mark)
   }

@@ -18,9 +18,7 @@ pub fn arguments_for(rows: [ArgumentRow], earlier: Earlier, typed: Str) -> List<
   claim if result is some(arguments) { passes(arguments, parts, typed.bytes) }
 
   var arguments = List<Text>()
-  for at, row in rows {
-    invariant may_pass(parts[..at], typed.bytes) and passes(arguments, parts[..at], typed.bytes)
-
+  for row in rows {
     word = word_from(row.origin, earlier, typed) else continue
     if word.starts_with("-") and row.origin is not :fixed(_) { return none }
     if row.flag is some(flag) { arguments.push(flag) }

@@ -1,5 +1,5 @@
 // Shows that an answer which is right by the description does no harm.
-import ../answer { Answer, Kind, adds, has_word }
+import ../answer { Answer, Kind, adds }
 import ../description { Choice, Command }
 import ../spec/meaning {
   Line, Place, Scope, Split, begins_some_name, is_called, is_right, no_scope, option_named,
@@ -7,7 +7,6 @@ import ../spec/meaning {
 }
 import ../spec/rules { breaks_no_group, ends_options, has_only_values }
 import ../spec/valid { has_clear_names, has_dashed_name, is_valid, reads_as_option }
-import ./lines { a_name_has_one_option }
 
 pub spec fn is_valid_place(place: Place) -> Bool {
   scope = place.scope else return true
@@ -63,8 +62,6 @@ pub proof fn name_is_read(scope: Scope, option: Int, name: [u8]) {
   require has_clear_names(scope), is_called(scope, option, name)
   claim reads_as_option(name)
     and read_word(scope, name) == (Split { options: [option], value_at: none })
-
-  a_name_has_one_option(scope, option, name)
 }
 
 // Typing more of an attached value can't turn the word into another option.
@@ -141,15 +138,7 @@ proof fn addition_is_right(
   claim adds(found, printed, word)
     == (line.adds(partial, printed, word) and not suggests(found, :value, word))
 
-  prove has_word(found, word)
-    == (suggests(found, :subcommand, word)
-      or suggests(found, :option, word)
-      or suggests(found, :value, word))
-
-  if found.source is some(request) {
-    prove not suggests(found, :option, word)
-    prove partial[..request.lead.size] == request.lead.bytes
-  }
+  if found.source is some(request) { prove not suggests(found, :option, word) }
 }
 
 pub proof fn additions_do_no_harm(
@@ -169,8 +158,6 @@ pub proof fn additions_do_no_harm(
   }
 
   claim every suggestion in full.suggestions { breaks_no_group(line, suggestion.word.bytes) } by {
-    prove suggests(full, suggestion.kind, suggestion.word)
-    addition_is_right(line, partial, found, printed, suggestion.word)
     word_breaks_no_group(line, partial, suggestion.kind, suggestion.word)
   }
 

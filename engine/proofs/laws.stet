@@ -144,9 +144,4 @@ pub proof fn one_word_is_passed(
   spec part = Part { word: :given(value.bytes), flag: none }
   prove line.place.argument()?.nameable == program.options
   prove line.slot([]) is some(slot) and slot.at == 0 and slot.value.call?.parts == [part]
-  prove part.is_dashed([]) == value.starts_with("-")
-  if found.source is some(request) {
-    prove request.arguments.map(word => word.bytes) == [value.bytes]
-    prove request.arguments.size == 1 and request.arguments[0] == value
-  }
 }

@@ -157,17 +157,6 @@ proof fn splits_are_tracked(
     line.past.with_attached(line.given + second.options, word, second.value_at),
     listing.marks,
   )
-
-  if first.value_at is some(start) {
-    values_are_tracked(
-      at.past,
-      line.past,
-      listing.marks,
-      given,
-      line.given + second.options,
-      word[start.clamp(0, word.size)..],
-    )
-  }
 }
 
 proof fn words_are_tracked(tables: Tables, labels: [Label], at: Position, line: Line, word: [u8]) {

@@ -1,21 +1,21 @@
 // Shows that labeled tables offer what the description allows.
 import ../answer { Answer, Kind }
-import ../description { Command, Option, Origin }
-import ../spec/calls { Declared, Past, call_of, nearest_named, word_for }
+import ../description { Command }
+import ../spec/calls { Declared, Past }
 import ../spec/labels {
   Label, are_different, are_labeled, has_choice, has_source_of, have_same_choices, implement,
-  is_origin_of, is_same_value, stands_for,
+  is_same_value, stands_for,
 }
 import ../spec/meaning {
   Candidates, Line, Slot, candidates_of, value_of, are_allowed, begins_some_name, are_same_paths,
   completes, has_name, is_allowed, is_right, no_scope, option_named, read_line, read_word, start_of,
 }
 import ../spec/offers {
-  are_unhidden, begins_a_name, call_in, candidates_in, has_unhidden, hides, is_offer, offers,
-  slot_at, wants_option, word_in,
+  are_unhidden, begins_a_name, candidates_in, has_unhidden, hides, is_offer, offers, slot_at,
+  wants_option,
 }
 import ../spec/walk { Position, reached, split_word }
-import ../tables { OriginRow, Tables, ValueRow, are_sound }
+import ../tables { Tables, ValueRow, are_sound }
 import ./lines { Listing, are_marks_of, is_past_of, lines_are_tracked, options_are_read, tracks }
 
 pub proof fn labeled_tables_implement(tables: Tables, labels: [Label], program: Command) {
@@ -134,33 +134,6 @@ spec fn are_alike(a: Candidates, b: Candidates) -> Bool {
   are_same_paths(a.paths, b.paths) and have_same_choices(a.choices, b.choices) and a.call == b.call
 }
 
-proof fn last_values_agree(marked: Past, past: Past, marks: [Size], option: Int) {
-  require is_past_of(marked, past, marks), are_different(marks), 0 <= option < marks.size
-  claim marked.last_value(marks[option]) == past.last_value(option)
-
-  prove every at, each in past.values {
-    (each.0 == option) == (marked.values[at].0 == marks[option])
-  }
-}
-
-proof fn words_agree(
-  row: OriginRow,
-  origin: Origin,
-  nameable: [Option],
-  marked: Past,
-  past: Past,
-  marks: [Size],
-) {
-  require is_origin_of(row, origin, nameable, marks),
-    is_past_of(marked, past, marks),
-    are_different(marks)
-  claim word_in(row, marked) == word_for(origin, nameable, past)
-
-  if origin is :option(name) and nearest_named(nameable, name) is some(option) {
-    last_values_agree(marked, past, marks, option)
-  }
-}
-
 proof fn candidates_are_right(
   row: ValueRow,
   declared: Declared,
@@ -171,24 +144,6 @@ proof fn candidates_are_right(
   require is_same_value(row, declared.value), has_source_of(row, declared, marks)
   require is_past_of(marked, past, marks), are_different(marks)
   claim are_alike(candidates_in(row, marked), candidates_of(declared, past))
-
-  if row.source is some(stored) and declared.value.source is some(source) {
-    prove every at, argument in source.arguments {
-      word_in(stored.arguments[at].origin, marked)
-        == word_for(argument.origin, declared.nameable, past)
-    } by {
-      words_agree(
-        stored.arguments[at].origin,
-        argument.origin,
-        declared.nameable,
-        marked,
-        past,
-        marks,
-      )
-    }
-  }
-
-  prove call_in(row, marked) == call_of(declared, past)
 }
 
 proof fn choices_are_right(a: Slot?, b: Slot?, partial: [u8], word: Text) {

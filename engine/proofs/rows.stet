@@ -1,8 +1,8 @@
 // Shows that each step in working out a command's rows keeps them right.
 import ../description { Command, Option }
 import ../spec/calls { Declared }
-import ../spec/labels { are_different, has_source_of, holds_any_value, is_row_of }
-import ../spec/meaning { Scope, is_called, members, scope_of, value_of }
+import ../spec/labels { are_different, holds_any_value, is_row_of }
+import ../spec/meaning { Scope, is_called, members, scope_of }
 import ../spec/valid { has_clear_names }
 import ../tables { OptionRow, ValueRow }
 
@@ -90,11 +90,6 @@ pub spec fn are_own_rows(
   }
 }
 
-proof fn source_outlasts_marks(row: ValueRow, declared: Declared, marks: [Size], more: [Size]) {
-  require has_source_of(row, declared, marks), marks.is_prefix_of(more)
-  claim has_source_of(row, declared, more)
-}
-
 // The rows that a command inherits are those of the options before its own.
 pub proof fn scope_is_entered(
   rows: [OptionRow],
@@ -117,13 +112,6 @@ pub proof fn scope_is_entered(
         is_row_of(row, values, scope, more, option)
       }
     }
-  } by {
-    if is_row_of(row, values, passed_down(outer), marks, option)
-        and row.value is some(id)
-        and value_of(outer, option) is some(declared) {
-      prove value_of(scope, option) == declared
-      source_outlasts_marks(values[id], declared, marks, more)
-    }
   }
 }
 
@@ -140,8 +128,6 @@ pub proof fn option_is_added(
   require are_own_rows(added, values, scope.options[at], marks[at], scope.nameable[at], marks)
   require every group in scope.groups { not group.has(at) }
   claim are_first_rows(rows + added, values, scope, marks, at + 1)
-
-  prove every row in added { is_row_of(row, values, scope, marks, at) }
 }
 
 pub proof fn order_is_ignored(
