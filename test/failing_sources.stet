@@ -74,6 +74,7 @@ fn try_kube(folder: Path) {
     Typing { keys: "ACT='nap & sleep 0.2'; start\nkube logs \u{1b}*", expected: with_web },
     Typing { keys: "tool $(left | wc -l); kill $(tail -1 ../pids)", expected: "[1]" },
     // This sends what Ctrl-C does, to the terminal's foreground group. Ctrl-U discards the line.
+    // After Ctrl-C in any completion, bash 5.2 drops the next line's first character.
     Typing {
       keys: "ACT='nap & sleep 0.2; kill -INT -$(cut -d\\  -f8 /proc/$$/stat); wait'; start\n"
         + "kube logs \t\u{15}  tool \"$(left)\"",

@@ -92,7 +92,11 @@ fn compare(folder: Path, seed: Int) -> List<Text> {
   }
 
   rng.shuffle(edit requests)
-  printed = run_bash(folder, "{ask_code}\n{requests.map(each => each.code).join("\n")}\n")
+  locale = if seed % 2 == 0 { "C" } else { "C.UTF-8" }
+  printed = run_bash(
+    folder,
+    "export LC_ALL={locale}\n{ask_code}\n{requests.map(each => each.code).join("\n")}\n",
+  )
   found = printed.lines()
   for at, request in requests {
     line = if request.code.starts_with("ask ") { copy found[at] } else { sort_fields(found[at]) }
