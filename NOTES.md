@@ -37,5 +37,5 @@
 - An option that's given without its optional value keeps the value that it had. An empty value counts as given.
 - A source's argument by position counts from 0, in the deepest command on the line. It includes `rest`, and what follows `--`.
 - A source isn't run if a word to be passed from the line begins with `-`, even `-` itself, or has an expansion that the script can't work out.
-- A line of a source's output is skipped if its word couldn't be a fixed choice, so a line that ends in CR LF needs a description. Of repeated words, a fixed choice wins, and then the earliest line.
+- A line of a source's output is skipped if its word couldn't be a fixed choice, as when the CR of a CR LF ends it. Of repeated words, a fixed choice wins, and then the earliest line.
 - A source that's missing, exits with an error, outlasts its time or prints over 1,000,000 bytes is killed with its children, and the rest is suggested as if it had printed nothing.

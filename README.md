@@ -29,24 +29,25 @@ test "completions" {
 }
 ```
 
-Save what it prints, and `source` that file in bash 5 (it's tested with 5.2). The script stands alone, and runs no other program. A second Tab lists the descriptions. To try the larger example in demo/:
+Save what it prints, and `source` that file in bash 5 (it's tested with 5.2). The script stands alone, and runs no program but your sources. A second Tab lists the descriptions. To try the larger example in demo/:
 
     stet build demo/main.stet -o tmp/demo
-    source <(tmp/demo)    # Now type "ship " and press Tab.
+    source <(tmp/demo)    # Now type "ship " and press Tab. "ship deploy -b " lists git's branches.
 
 ## Describing a command
 | Type | Fields |
 |-|-|
 | `Command` | `name`, `aliases`, `description`, `options`, `subcommands`, `arguments` (a Value for each position), `rest` (a Value for any number more) and `exclusive` (groups of option names, of which at most one may be given) |
 | `Option` | `names` (with their dashes), `description`, `is_inherited`, `is_repeatable` and `takes`, which is `:nothing`, `:value(v)` or `:optional_value(v)`. An optional value has to be attached, as in `--color=never` |
-| `Value` | `anything()`, `one_of(words)`, `file()`, `file(endings)` or `folder()`. To describe the choices, or to mix them with paths, write `Value { choices: [Choice { word, description }], paths }` |
+| `Value` | `anything()`, `one_of(words)`, `file()`, `file(endings)`, `folder()` or `listed_by(program, arguments)`. To describe the choices, or to mix the kinds, write `Value { choices: [Choice { word, description }], paths, source }` |
+| `Source` | `program`, `arguments` and `time_limit`, which is 2 s by default |
 
-`compile` fails with a `Problem` if a name is malformed or declared twice, a group names an unknown option, or a word is empty or has a control character.
+`compile` fails with a `Problem` if a name is malformed or declared twice, a group names an unknown option, or a word is empty or has a control character. It also fails if a source has no program, no time or a NUL in a word, or names an option that's unknown or takes no value.
 
 | A Completer's | Gives |
 |-|-|
 | `bash_script()` | The script |
-| `complete(words, partial)` | An `Answer` for the finished words after the program's name, and the one being typed. It has `suggestions`, and `paths` if file names may come next. Only the script looks at the disk |
+| `complete(words, partial)` | An `Answer` for the finished words after the program's name, and the one being typed. It has `suggestions`, `paths` if file names may come next, and `source` if Tab would run one. Only the script looks at the disk or runs anything |
 | `derived_state_count`, `state_count()` | How many states there were before and after merging |
 
 Options may be written `--name value`, `--name=value`, `-name`, `-o value`, `-ovalue` or `-abc`, and may come between arguments. They're suggested once a `-` is typed, or where nothing else can come. After `--`, every word is an argument. After a word that the description doesn't allow, nothing is suggested. NOTES.md has the finer rules.
@@ -55,31 +56,64 @@ The script has two limits:
 - An expansion such as `$FLAGS` counts as one unknown word. So Tab can't take account of an option or a `--` that it holds.
 - Tab inside `$(…)` is the shell's own, which can leave a name unquoted.
 
+## Values that are only known on Tab
+A source is a program that lists a value's choices. Each line that it prints is a word, and then perhaps a tab and a description. The words join the fixed choices, and follow their rules.
+
+```stet
+pods = listed_by("lister", [fixed("pods"), option_value("--namespace", flag: "--ns")])
+```
+
+| An argument | Passes |
+|-|-|
+| `fixed(word)` | That word |
+| `option_value(name, flag)` | The last value given to the option, in any form and under any of its names. It belongs to the command that declares the source, or else to the nearest one above that has the name |
+| `argument_at(position, flag)` | An argument of the command being typed. The first is at 0 |
+| `typed_so_far(flag)` | What's typed of the value itself, even if that's empty |
+
+A flag is optional, and goes before the argument as a word of its own. If the line hasn't given the argument, both are left out. The source isn't run if a word to be passed from the line begins with a dash, or has an expansion that the script can't work out.
+
+It runs once for each Tab, in the user's folder and environment, with empty input and its errors hidden. If it's missing, exits with an error, outlasts its time or prints over 1,000,000 bytes, it's killed with its children, and just the other suggestions are made. Bash reads about 3 MB a second, which counts towards the time. A child that has left the source's process group is only found on Linux, and only while its parent runs.
+
+To test one, look at what would run, and hand over its output:
+
+```stet
+answer = completer.complete(["--namespace=dev", "logs"], "w")
+expect answer.source?.arguments == ["pods", "--ns", "dev"]
+expect answer.with_output("api\nweb\tRunning\n").words() == ["web"]
+```
+
 ## How it works
-A state is a place in the command line: a command, the number of its arguments so far, and whether options have ended. States that offer the same words, and lead to equivalent states, are merged. The options that were given, and the value that one is waiting for, are kept beside the state, so adding options adds no states. The script is those tables and a fixed driver. A program with 15,000 subcommands compiles in about 0.3 s, and its 15,302 states merge into 2,302.
+A state is a place in the command line: a command, the number of its arguments so far, and whether options have ended. States that offer the same words, and lead to equivalent states, are merged. The options that were given, the value that one is waiting for and the words that a source may need are kept beside the state, so adding options adds no states. The script is those tables and a fixed driver. A program with 15,000 subcommands compiles in about 0.3 s, and its 15,302 states merge into 2,302.
 
 ## What's proved
 These hold for `compile(program).complete(words, partial)`, for every description that compiles and every request, on every call that returns:
 - **It suggests exactly what the description allows.** Every subcommand, option and choice that may come next is there, nothing else is, and paths are asked for just where the description has them, with its endings. "Allows" is defined in engine/spec/meaning.stet, which reads a line straight from the description. The proof covers inheritance, groups, clusters, attached values and merging.
+- **It names a source just where that value may come next,** with its program, its time limit and exactly the arguments described, unless one from the line begins with a dash. engine/spec/calls.stet defines those arguments.
 - **No suggestion gives an option that an earlier one excludes,** whether it's a name or a word such as `--style=wide` or `-vfjson`.
 - **After a `--` that isn't an option's value,** only choices and paths are suggested.
-- **An option's value is never a subcommand,** even after a cluster such as `-vf`. Only choices and paths are suggested for it, and the same words are suggested afterwards whatever it was.
+- **An option's value is never a subcommand,** even after a cluster such as `-vf`. Only choices and paths are suggested for it, and the same words are suggested afterwards whatever it was, apart from what a source prints.
 - **Merging states changes no answer,** down to the order and the descriptions.
+
+`with_output` is proved to keep every suggestion, and to add just those words read from the output that could be fixed choices there. Whatever the output is, no suggestion gives an excluded option, and only values are suggested after `--` or for an option's value. Reading the words from the output is only tested.
 
 A description that compiles is proved to have no name that could mean two subcommands or two options at one place. The function that quotes each cell of the script's tables is proved to give one literal word with exactly the original text, by a model of the shell's single quotes.
 
-The claims are on `compile` and `complete` in tabwright.stet, on `merge`, `validate` and `quote`, and in proved.stet. None of them is about the script's bash code.
+The claims are on `compile` and `complete` in tabwright.stet, on `with_output`, `merge`, `validate` and `quote`, and in proved.stet. None of them is about the script's bash code.
 
 ## What's only tested
 - The order of the suggestions, their descriptions, and that none is repeated. The answers are compared with a separate model, in tests/model.tests.
-- That a good description is accepted, that the other kinds of bad one are refused, and that neither `compile` nor `complete` panics.
+- How a source's output is read: which lines are skipped, which repeated word wins, and the limit on its size.
+- That a good description is accepted, that the other kinds of bad one are refused, bad sources included, and that none of `compile`, `complete` and `with_output` panics.
 - That no two equivalent states are left.
-- The helpers `one_of`, `file`, `folder` and `anything`, and `Answer.words`.
+- The helpers `one_of`, `file`, `folder`, `anything` and `listed_by`, those for a source's arguments, and `Answer.words`.
 - That the tables reach the script intact, with every cell quoted, and all of the script's bash code:
-  - Its answers, file endings included, are compared with the direct ones on 12,000 random requests, with six programs' scripts loaded into each shell.
+  - Its answers, file endings and sources' arguments included, are compared with the direct ones on 12,000 random requests, with six programs' scripts loaded into each shell. Where there's a source, both are also given random output.
   - Its splitting of 3,000 random lines is compared with bash's own.
-  - Hostile names, descriptions, choices, endings and file names are completed in an interactive bash, which checks that they arrive unchanged and that nothing runs. That includes menu-complete, Alt-*, the C locale and comments.
+  - Hostile names, descriptions, choices, endings, file names and sources' words are completed in an interactive bash, which checks that they arrive unchanged and that nothing runs. That includes menu-complete, Alt-*, the C locale and comments.
   - Candidates that first differ at each pair of special characters are completed in each kind of quotes, and before a closing quote.
   - After quotes that mislead Readline, Tab leaves the line alone.
   - Tab changes none of the shell's variables or settings, and a typed `$name/` is the user's own, whatever its name.
+  - A source is run once, with the right arguments and the user's environment, and not with a word that the shell would expand.
+  - In a terminal, a source that fails in any of its ways, or is interrupted, leaves no message and no process.
+  - 20,000 lines from a source take about 1.5 times as long as 20,000 fixed choices, and a word of 1,000,000 letters takes a second or two.
   - A line of 50 KB is completed in a few seconds.
