@@ -27,7 +27,7 @@
 - Folders are suggested along with files. Hidden files need their dot to be typed, and a name that begins with `-` gets `./` unless the dash was typed.
 - Where several candidates fit, Tab inserts just their common prefix, and never half of an escape. For that, one reply may have empty quotes after the prefix, as in `Report\ ''\(1\).pdf`, which shows if you cycle through them.
 - Alt-* inserts every candidate as a whole word, as in `--style=plain --style=wide`. Inside quotes, it only works at the end of the command.
-- `--config=~/` is completed in the home folder, as bash does for other commands, though the shell passes that `~` on as it is. Once that word is finished, a source gets the `~` too.
+- `--config=~/` is completed in the home folder, as bash does for other commands, though the shell passes that `~` on as it is. So a source is passed the `~` too, and only its words that have the `~` fit.
 - The script looks up `~/`, and a `$NAME` that's followed by `/` or `"`. Any other expansion counts as one unknown word, and isn't completed. Nor is a `$'…'` that's still open. A `$NAME` is taken for one word even if its value has spaces.
 - A redirection isn't an argument, and its target is completed as any file.
 - Bash itself doesn't call the script after `2>&1`, `&>`, an unquoted backtick or a second unquoted `{`, or for a command inside `$(…)` or `<(…)`. There it uses its own completion of files, which rule 4 doesn't cover: inside `"$(…` it leaves a file's name unquoted.

@@ -5,7 +5,7 @@
 # `suggestions` and `descriptions`. If paths may come next, it sets `path_kind` to files or folders,
 # along with `path_endings`, `path_lead` and `path_prefix`. If a source should run, it
 # sets TOOL_call to the program and its arguments, and TOOL_seconds to its time limit. It takes
-# TOOL_output for what that printed, and reads `inexact` as TOOL_split_line sets it.
+# TOOL_output for what that printed, and reads `inexact` and `literal` from TOOL_split_line.
 TOOL_answer() {
   local LC_ALL=C IFS=' ' partial=$1 word
   local state=$TOOL_start awaited= given=() option read_options attached_at
@@ -156,8 +156,9 @@ TOOL_ask_for_paths() {
 
 # This has a fourth argument, which isn't empty where a word that begins with - would be an option.
 TOOL_ask_source() {
-  local id key word call=("${TOOL_value_program[$1]}")
+  local id key word typed=$3 call=("${TOOL_value_program[$1]}")
   [[ ${call[0]} ]] || return 0
+  if [[ ${literal-} ]]; then typed=${literal:${#2}}; fi
 
   for id in ${TOOL_value_arguments[$1]}; do
     key=${TOOL_argument_key[id]}
@@ -165,7 +166,7 @@ TOOL_ask_source() {
       fixed) word=$key ;;
       option) if [[ ${option_values[key]+1} ]]; then word=${option_values[key]}; else continue; fi ;;
       argument) if [[ ${arguments[key]+1} ]]; then word=${arguments[key]}; else continue; fi ;;
-      typed) word=${inexact[position]:+-}$3 ;;
+      typed) word=${inexact[position]:+-}$typed ;;
     esac
 
     if [[ $word == -* && ${TOOL_argument_origin[id]} != fixed ]]; then return 0; fi
@@ -174,7 +175,7 @@ TOOL_ask_source() {
   done
 
   TOOL_call=("${call[@]}") TOOL_seconds=${TOOL_value_seconds[$1]}
-  if [[ ${TOOL_output-} ]]; then TOOL_suggest_output "${@:2}"; fi
+  if [[ ${TOOL_output-} ]]; then TOOL_suggest_output "$2$3" "$typed" "$4"; fi
 }
 
 TOOL_suggest() {

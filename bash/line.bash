@@ -16,6 +16,7 @@ TOOL_copy_variables() {
 #   words       the finished words, without quotes or redirections
 #   inexact     a 1 at the position of each word, `partial` included, that the shell may expand
 #   partial     the word at the end of the line, without quotes
+#   literal     `partial` as the command would get it, if that keeps a ~/ which was looked up here
 #   kept        the start of `partial` that stays as it was typed
 #   replaced    the end of the word as it was typed, which Readline should replace
 #   echoed      as much of `replaced` as is kept, which a reply has to repeat
@@ -24,9 +25,9 @@ TOOL_copy_variables() {
 #   is_unknown  if `partial` has an expansion that this can't work out
 #   is_target   if `partial` is the target of a redirection
 TOOL_split_line() {
-  local at char next closers=- escaped= has_word= is_inexact= bare= literal= literal_end=0
+  local at char next closers=- escaped= has_word= is_inexact= bare= literal_end=0
   local word_start=0 kept_end=0 after_break=0 after_quote=0
-  words=() inexact=() partial= kept= is_unknown= is_target=
+  words=() inexact=() partial= literal= kept= is_unknown= is_target=
 
   TOOL_list_chars
   for ((at = 0; at < ${#chars[@]}; at++)); do
@@ -103,6 +104,12 @@ TOOL_split_line() {
   if [[ $open == \$ ]]; then is_unknown=1; fi
   if [[ $is_unknown ]]; then return 0; fi
   TOOL_note_expansions
+  if [[ $literal && ! ${inexact[${#words[@]}]-} ]]; then
+    literal+=${partial:literal_end}
+  else
+    literal=
+  fi
+
   if [[ $open != - ]]; then after_break=$after_quote; fi
   replaced=${line:after_break} echoed=${line:after_break:kept_end-after_break}
   untouched=${line:word_start:after_break-word_start}

@@ -5,9 +5,9 @@ TOOL_unsafe=(
 )
 
 # Adds the words in TOOL_output that fit, and that haven't been suggested already. The arguments are
-# the last three of TOOL_ask_source's.
+# the partial word, what a source's word has to begin with, and whether it can't begin with a dash.
 TOOL_suggest_output() {
-  local lines fitting=() entry word description pattern suspect='[^ -~]'
+  local lines fitting=() entry word completed description pattern suspect='[^ -~]'
 
   # An associative array's key is never evaluated. The x keeps it from being @ or *.
   local -A seen=()
@@ -24,7 +24,8 @@ TOOL_suggest_output() {
   for entry in "${fitting[@]}"; do
     # With %%, this would take quadratic time.
     word=${entry/$'\t'*}
-    [[ $word && $word == "$2"* && ! ${seen[x$1$word]-} && ! ($3 && $word == -*) ]] || continue
+    completed=$1${word:${#2}}
+    [[ $word && $word == "$2"* && ! ${seen[x$completed]-} && ! ($3 && $word == -*) ]] || continue
     description=${entry:${#word}+1}
 
     if [[ $word$description == *$suspect* ]]; then
@@ -37,7 +38,7 @@ TOOL_suggest_output() {
       done
     fi
 
-    seen[x$1$word]=1 suggestions+=("$1$word") descriptions+=("$description")
+    seen[x$completed]=1 suggestions+=("$completed") descriptions+=("$description")
   done
 }
 

@@ -30,7 +30,7 @@ TOOL_reply_matching_case() {
 
 TOOL_reply() {
   local line=${COMP_LINE:0:COMP_POINT} chars words partial kept replaced echoed untouched
-  local inexact open is_unknown is_target
+  local inexact literal open is_unknown is_target
   local suggestions=() descriptions=() labels path_kind path_endings= path_lead= path_prefix
   COMPREPLY=()
 

@@ -140,6 +140,9 @@ fn complete_expansions(folder: Path) {
     discarded("kube -vn* logs ", ""),
     discarded("kube logs --container=a*", ""),
     discarded("kube --namespace=~/a logs ", "(pods)(--ns)(~/a);"),
+    // The shell expands the ~ of the first, and passes that of the second on.
+    ("kube logs -c ~/\t", "[logs][-c][/h/full]", "(containers)(/h/);"),
+    ("kube logs --container=~/\t", "[logs][--container=~/short]", "(containers)(~/);"),
     ("set +H\nkube -n a!b logs w\t; set -H", "[-n][a!b][logs][web]", "(pods)(--ns)(a!b);"),
     // The keys after Alt-* delete the line up to `logs`.
     (
@@ -150,6 +153,7 @@ fn complete_expansions(folder: Path) {
   ])
 
   io.save("{folder}/pods", pod_lines, durable: false)
+  io.save("{folder}/containers", "/h/full\n~/short\n", durable: false)
   _ = complete(folder, kube(), "HOME=/h", cases)
 }
 
