@@ -1,9 +1,8 @@
 # Notes
 
 ## Open questions
-- **Is a pattern an expansion that the script can't work out?** For a source it is. So are braces such as `{a,b}`, a `!` that history would expand, and a `~` other than a leading `~/`. A source isn't run with such a word, since the command would get something else. The alternative is to pass it as it was typed.
-- **What if a source exits, and leaves a child running?** Its output ends when it exits. If it succeeded, Tab neither waits for the child nor stops it. The alternative is to wait until the child closes the output, and fail if that takes too long.
-- **What if a source prints something that isn't UTF-8?** Such a word is skipped, since the direct answer couldn't give it, and such a description is left out.
+- **Is a required option suggested after one that excludes it, or after `--`?** No, although it hasn't been given, since rules 1 and 2 come first. So of two required options in one group, either will do. The alternative is to refuse a description that has a required option in a group.
+- **Is a word empty if just its quotes have been typed?** Yes, so required options are suggested after `"` or `''`. The direct answer gets words without their quotes, and the script has to agree with it. The alternative is an exception to rule 6.
 
 ## Rules that must always hold
 1. An option is never suggested after one that excludes it.
@@ -13,17 +12,21 @@
 5. Merging states never changes an answer.
 6. The script suggests what the package's direct answer says, given the same output from a source, so an author's tests tell the truth.
 7. Tab runs a source only where its value may come next, once, and with exactly the arguments described.
+8. Marking an option as required takes no suggestion away, and adds nothing but that option's names.
+9. A description with no required option gives the answers that it gave before options could be required.
 
 ## Other rules
 - A subcommand is only recognized before its parent's first argument and before `--`. There it wins over a choice with the same name.
 - A subcommand can't declare an option name that it inherits. It can reuse one that it doesn't inherit, and the two are different options.
 - A group applies to its command and all below it. An option that isn't inherited still excludes inherited ones after a subcommand.
 - An option that isn't repeatable isn't suggested again under any of its names. One that's hidden is still read if the user types it.
+- Until a required option has been given, in any form and under any name, an empty word suggests each of its names once, along with whatever else may come. From then on it's like any other option, even if it's repeatable.
+- That goes for the command that declares it and, if it's inherited, those below. It doesn't for an option's value, or after a word that the description doesn't allow.
 - Choices are suggestions, and any other word is accepted in their place. An argument's choice that begins with `-` is only suggested after `--`.
 - Before `--`, any word that begins with `-` is an option, apart from `-` itself. So a negative number there ends the suggestions, unless it's an option's value.
 - A word is read as a whole name first, then as `name=value`, and then as a cluster of one-letter ASCII options. Abbreviations aren't recognized.
 - A partial word that begins some option's name is completed as a name, and never as an attached value.
-- Suggestions are sorted by their bytes, with subcommands first. A control character in a description becomes a space.
+- Suggestions are sorted by their bytes, with subcommands first, then options and then values. A control character in a description becomes a space.
 - Folders are suggested along with files. Hidden files need their dot to be typed, and a name that begins with `-` gets `./` unless the dash was typed.
 - Where several candidates fit, Tab inserts just their common prefix, and never half of an escape. For that, one reply may have empty quotes after the prefix, as in `Report\ ''\(1\).pdf`, which shows if you cycle through them.
 - Alt-* inserts every candidate as a whole word, as in `--style=plain --style=wide`. Inside quotes, it only works at the end of the command.
@@ -36,6 +39,8 @@
 - A source's option is the nearest one of that name, from the command that declares the source upwards, inherited or not. If that one takes no value, compiling is refused, whatever is above it.
 - An option that's given without its optional value keeps the value that it had. An empty value counts as given.
 - A source's argument by position counts from 0, in the deepest command on the line. It includes `rest`, and what follows `--`.
-- A source isn't run if a word to be passed from the line begins with `-`, even `-` itself, or has an expansion that the script can't work out.
+- A source isn't run if a word to be passed from the line begins with `-`, even `-` itself, or has an expansion that the script can't work out. For a source that includes a pattern, braces such as `{a,b}`, a `!` that history would expand, and a `~` other than a leading `~/`.
 - A line of a source's output is skipped if its word couldn't be a fixed choice, as when the CR of a CR LF ends it. Of repeated words, a fixed choice wins, and then the earliest line.
+- A source's word that isn't UTF-8 is skipped, and such a description is left out.
+- A source's output ends when it exits. If it succeeded, Tab neither waits for a child that it left running nor stops it.
 - A source that's missing, exits with an error, outlasts its time or prints over 1,000,000 bytes is killed with its children, and the rest is suggested as if it had printed nothing.
