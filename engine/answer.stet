@@ -141,7 +141,25 @@ fn suggest(tables: Tables, cursor: Cursor, partial: Str) -> Answer {
     )
   }
 
-  suggest_subcommand_or_argument(menu, argument, cursor.earlier, partial)
+  required = suggest_required(tables.options, menu.options, cursor.given, partial)
+  suggest_subcommand_or_argument(menu, required, argument, cursor.earlier, partial)
+}
+
+// A required option needs no dash on an empty word, until it has been given or excluded.
+fn suggest_required(
+  rows: [OptionRow],
+  ids: [Size],
+  given: [Size],
+  partial: Str,
+) -> List<Suggestion> {
+  if not partial.is_empty() { return [] }
+  ids
+    .filter(id => is_missing(rows[id], given))
+    .map(id => Suggestion { word: rows[id].word, description: rows[id].description, kind: :option })
+}
+
+fn is_missing(row: OptionRow, given: [Size]) -> Bool {
+  row.is_required and not given.has(row.mark) and not is_hidden(row, given)
 }
 
 fn suggest_option(
@@ -220,17 +238,21 @@ fn has_hidden(rows: [OptionRow], ids: [Size], given: List<Size>) -> Bool {
 
 fn is_hidden(row: OptionRow, given: [Size]) -> Bool { row.hidden_by.any(mark => given.has(mark)) }
 
+// The required options go between the two.
 fn suggest_subcommand_or_argument(
   menu: Menu,
+  required: [Suggestion],
   argument: ValueRow,
   earlier: Earlier,
   partial: Str,
 ) -> Answer {
   spec slot = Slot { value: candidates_in(argument, past_of(earlier)), at: 0, is_guarded: true }
 
+  proved require every each in required { each.kind == :option }
+
   claim asks_for_paths(result, slot, partial.bytes) and asks_for_source(result, slot, partial.bytes)
   claim every word: Text {
-    not suggests(result, :option, word)
+    suggests(result, :option, word) == required.any(each => each.word == word)
       and suggests(result, :subcommand, word)
         == (word.starts_with(partial) and has_subcommand(menu, word))
       and suggests(result, :value, word)
@@ -239,7 +261,8 @@ fn suggest_subcommand_or_argument(
           and not is_taken(menu, word))
   }
 
-  with_argument(suggest_subcommands(menu.subcommands, partial), argument, earlier, partial)
+  names = suggest_subcommands(menu.subcommands, partial) + required
+  with_argument(names, argument, earlier, partial)
 }
 
 fn suggest_subcommands(subcommands: [Subcommand], partial: Str) -> List<Suggestion> {
@@ -250,18 +273,18 @@ fn suggest_subcommands(subcommands: [Subcommand], partial: Str) -> List<Suggesti
 
 // A choice is left out if it would be read as an option or as a subcommand.
 fn with_argument(
-  take subcommands: List<Suggestion>,
+  take names: List<Suggestion>,
   argument: ValueRow,
   earlier: Earlier,
   partial: Str,
 ) -> Answer {
   values = suggest_value(argument, earlier, "", partial)
   choices = values.suggestions.filter(choice => {
-    not choice.word.starts_with("-") and not subcommands.any(each => each.word == choice.word)
+    not choice.word.starts_with("-") and not names.any(each => each.word == choice.word)
   })
 
   source = values.source.map(request => SourceRequest { ..request, is_guarded: true })
-  Answer { suggestions: subcommands + choices, paths: values.paths, source }
+  Answer { suggestions: names + choices, paths: values.paths, source }
 }
 
 fn suggest_value(value: ValueRow, earlier: Earlier, lead: Str, prefix: Str) -> Answer {

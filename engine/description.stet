@@ -26,6 +26,8 @@ pub data Option {
   is_inherited: Bool = false,
   // Whether it's still suggested once it has been given.
   is_repeatable: Bool = false,
+  // Whether it's suggested on an empty word, with no dash typed, until it has been given.
+  is_required: Bool = false,
 }
 
 // An optional value has to be attached, as in --color=never, so it never consumes the next word.

@@ -129,7 +129,10 @@ fn Builder.option_rows(edit self, option: Option, mark: Size, known: Known) -> L
   value = option.takes.to_value().map(each => @add_value(each, known))
   needs_value = option.takes is :value(_)
   hidden_by: List<Size> = if option.is_repeatable { [] } else { [mark] }
-  option.names.map(word => OptionRow { word, description, value, needs_value, mark, hidden_by })
+  is_required = option.is_required
+  option.names.map(word => {
+    OptionRow { word, description, value, needs_value, is_required, mark, hidden_by }
+  })
 }
 
 // Has each option that the group names hide the others, under all of their names.

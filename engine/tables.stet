@@ -32,6 +32,7 @@ pub data OptionRow {
   value: Size?,
   // Whether it consumes the next word when no value is attached.
   needs_value: Bool,
+  is_required: Bool,
   // What's remembered once the option has been given. All of an option's names share a mark.
   mark: Size,
   // The marks of the options after which this one isn't suggested.
