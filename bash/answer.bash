@@ -126,6 +126,8 @@ TOOL_suggest_subcommand_or_argument() {
     taken+=$word$'\n'
   done
 
+  if [[ ! $partial ]]; then TOOL_suggest_required; fi
+
   # A choice is left out if it would be read as an option or as a subcommand.
   for id in ${TOOL_value_choices[value]}; do
     word=${TOOL_choice_word[id]}
@@ -135,6 +137,14 @@ TOOL_suggest_subcommand_or_argument() {
   done
   TOOL_ask_for_paths "$value" '' "$partial"
   TOOL_ask_source "$value" '' "$partial" guarded
+}
+
+TOOL_suggest_required() {
+  local id
+  for id in ${TOOL_state_options[state]}; do
+    [[ ${TOOL_option_is_required[id]} && ! ${given[${TOOL_option_mark[id]}]-} ]] || continue
+    TOOL_is_hidden "$id" || TOOL_suggest "${TOOL_option_word[id]}" "${TOOL_option_description[id]}"
+  done
 }
 
 # The arguments are the value's row, what comes before it in the word, and what's typed of it.

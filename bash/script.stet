@@ -53,6 +53,7 @@ fn Script.add_options(edit self, rows: [OptionRow]) {
   @add_column("option_description", rows.map(row => row.description))
   @add_column("option_value", rows.map(row => optional_id(row.value)))
   @add_column("option_needs_value", rows.map(row => if row.needs_value { "1" } else { "" }))
+  @add_column("option_is_required", rows.map(row => if row.is_required { "1" } else { "" }))
   @add_column("option_mark", rows.map(row => "{row.mark}"))
   @add_column("option_hidden_by", rows.map(row => id_list(row.hidden_by)))
 }
