@@ -27,7 +27,7 @@
 - A word is read as a whole name first, then as `name=value`, and then as a cluster of one-letter ASCII options. Abbreviations aren't recognized.
 - A partial word that begins some option's name is completed as a name, and never as an attached value.
 - Suggestions are sorted by their bytes, with subcommands first, then options and then values. A control character in a description becomes a space.
-- Folders are suggested along with files. Hidden files need their dot to be typed, and a name that begins with `-` gets `./` unless the dash was typed.
+- Folders are suggested along with files. Hidden files need their dot to be typed, and a name that begins with `-` gets `./` unless the dash was typed. A list shows that `./` only where a required option of the same name is beside it.
 - Where several candidates fit, Tab inserts just their common prefix, and never half of an escape. For that, one reply may have empty quotes after the prefix, as in `Report\ ''\(1\).pdf`, which shows if you cycle through them.
 - Alt-* inserts every candidate as a whole word, as in `--style=plain --style=wide`. Inside quotes, it only works at the end of the command.
 - `--config=~/` is completed in the home folder, as bash does for other commands, though the shell passes that `~` on as it is. So a source is passed the `~` too, and only its words that have the `~` fit.

@@ -2,15 +2,17 @@
 # time or do arithmetic on it. They share their callers' local variables.
 
 # Answers a request, which is the partly typed word and then the finished ones. It sets
-# `suggestions` and `descriptions`. If paths may come next, it sets `path_kind` to files or folders,
-# along with `path_endings`, `path_lead` and `path_prefix`. If a source should run, it
-# sets TOOL_call to the program and its arguments, and TOOL_seconds to its time limit. It takes
-# TOOL_output for what that printed, and reads `inexact` and `literal` from TOOL_split_line.
+# `suggestions` and `descriptions`, and `required` to the names that are only there because their
+# options are required. If paths may come next, it sets `path_kind` to files or folders, along with
+# `path_endings`, `path_lead` and `path_prefix`. If a source should run, it sets TOOL_call to the
+# program and its arguments, and TOOL_seconds to its time limit. It takes TOOL_output for what that
+# printed, and reads `inexact` and `literal` from TOOL_split_line.
 TOOL_answer() {
   local LC_ALL=C IFS=' ' partial=$1 word
   local state=$TOOL_start awaited= given=() option read_options attached_at
   local option_values=() arguments=() position=1
-  suggestions=() descriptions=() path_kind= path_endings= path_lead= path_prefix= TOOL_call=()
+  suggestions=() descriptions=() required=()
+  path_kind= path_endings= path_lead= path_prefix= TOOL_call=()
 
   for word in "${@:2}"; do
     TOOL_step "$word"
@@ -143,7 +145,9 @@ TOOL_suggest_required() {
   local id
   for id in ${TOOL_state_options[state]}; do
     [[ ${TOOL_option_is_required[id]} && ! ${given[${TOOL_option_mark[id]}]-} ]] || continue
-    TOOL_is_hidden "$id" || TOOL_suggest "${TOOL_option_word[id]}" "${TOOL_option_description[id]}"
+    if TOOL_is_hidden "$id"; then continue; fi
+    TOOL_suggest "${TOOL_option_word[id]}" "${TOOL_option_description[id]}"
+    required+=("${TOOL_option_word[id]}")
   done
 }
 

@@ -1,7 +1,7 @@
 # Adds the paths that TOOL_answer asked for to `suggestions`, and their last parts to `labels`.
 # Bash's own completion of paths won't do, since it can leave a $ in a file's name unquoted.
 TOOL_suggest_paths() {
-  local IFS=' ' folder=${path_prefix%"${path_prefix##*/}"} names name path
+  local IFS=' ' folder=${path_prefix%"${path_prefix##*/}"} names name path word
 
   # A process substitution would change $!. The last item is only the here-string's line break.
   mapfile -d / -t names <<< "$(TOOL_print_names)"
@@ -17,7 +17,14 @@ TOOL_suggest_paths() {
 
     # Unless the user typed the dash, a name that begins with one mustn't be read as an option.
     path=$folder$name
-    if [[ $path == -* && ! $partial ]]; then path=./$path; fi
+    if [[ $path == -* && ! $partial ]]; then
+      path=./$path
+
+      # Readline would list it and a required option of the same name as one.
+      for word in "${required[@]}"; do
+        if [[ $word == "$name" ]]; then name=$path; fi
+      done
+    fi
     TOOL_suggest "$path_lead$path" ''
     labels+=("$name")
   done

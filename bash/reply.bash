@@ -31,7 +31,8 @@ TOOL_reply_matching_case() {
 TOOL_reply() {
   local line=${COMP_LINE:0:COMP_POINT} chars words partial kept replaced echoed untouched
   local inexact literal open is_unknown is_target
-  local suggestions=() descriptions=() labels path_kind path_endings= path_lead= path_prefix
+  local suggestions=() descriptions=() required=() labels
+  local path_kind path_endings= path_lead= path_prefix
   COMPREPLY=()
 
   TOOL_split_line

@@ -32,6 +32,10 @@ const lines: List<(Text, Text)> = [
   // The second Tab lists them.
   ("ship upload \t\t", "[upload]"),
   ("ship deploy \t\t", "[deploy]"),
+  // A file may have an option's name.
+  (": > ./--token; ship upload", "[upload]"),
+  ("ship upload \t\t", "[upload]"),
+  ("ship upload \u{1b}*", "[upload][--token][./--token][a.txt]"),
   ("ids a \u{1b}*", "[a][--id][x]"),
   ("ids b \t", "[b][x]"),
   ("ids odd \t", "[odd][--$(>ran)]"),
@@ -58,6 +62,8 @@ fn main() {
       write_program(folder, "lister", "echo api")
       screen = type_lines(folder, script, "{use_programs}; {functions}; {settings}", typing)
       check("a second Tab lists files too", "{screen.contains("\n--token  a.txt")}", "true")
+      has_both = screen.contains("\n--token    ./--token  a.txt")
+      check("a file is listed apart from the option of its name", "{has_both}", "true")
       has_descriptions =
         screen.contains("--env    (Where to)") and screen.contains("-e       (Where to)")
       check("a second Tab lists descriptions", "{has_descriptions}", "true")
