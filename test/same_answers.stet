@@ -62,14 +62,23 @@ fn show(answer: Answer) -> Text {
 fn sort_fields(line: Str) -> Text { line.split('\t').list().sorted().join("\t") }
 
 // A call of `ask`, and what it should print.
-data Request { code: Text, expected: Text }
+data Request { code: Text, expected: Text, has_required: Bool = false }
+
+// Only a required option is suggested along with something else.
+fn has_required(answer: Answer) -> Bool {
+  options = answer.suggestions.count(each => each.kind == :option)
+  options > 0
+    and (options < answer.suggestions.size or answer.paths is not none or answer.source is not none)
+}
 
 // Where there's a source to run, a second request hands over some output.
 fn sample_requests(edit rng: Rng, name: Text, completer: Completer) -> List<Request> {
   (words, partial) = sample_line(edit rng, completer)
   line = ([name, partial] + words).map(word => shlex.quote(word)).join(" ")
   answer = completer.complete(words, partial)
-  var requests: List<Request> = [Request { code: "ask {line}", expected: show(answer) }]
+  var requests: List<Request> = [
+    Request { code: "ask {line}", expected: show(answer), has_required: has_required(answer) },
+  ]
   if answer.source is not none {
     output = sample_output(edit rng)
     given = answer.with_output(output).suggestions
@@ -82,8 +91,8 @@ fn sample_requests(edit rng: Rng, name: Text, completer: Completer) -> List<Requ
   requests
 }
 
-// Returns the answers to `ask`, once they've been found to agree.
-fn compare(folder: Path, seed: Int) -> List<Text> {
+// Returns the calls of `ask`, once their answers have been found to agree.
+fn compare(folder: Path, seed: Int) -> List<Request> {
   var rng = random.new(u64(seed)), requests = List<Request>()
   for at, name in program_names {
     completer = compile(Command { ..sample_program(edit rng), name })
@@ -103,21 +112,24 @@ fn compare(folder: Path, seed: Int) -> List<Text> {
     check("seed {seed}: {request.code}", line, request.expected)
   }
 
-  requests.filter(each => each.code.starts_with("ask ")).map(each => each.expected)
+  requests.filter(each => each.code.starts_with("ask "))
 }
 
 fn main() {
   io.with_temp_folder(folder => {
-    var answers = List<Text>()
-    for seed in 0..shell_count { answers.append(compare(folder, seed)) }
+    var requests = List<Request>()
+    for seed in 0..shell_count { requests.append(compare(folder, seed)) }
+    answers = requests.map(each => each.expected)
 
     // Two drivers that never suggested anything would agree too.
     useful = answers.count(line => not line.is_empty() and not line.starts_with("("))
     with_endings = answers.count(line => line.ends_with(">"))
     with_sources = answers.count(line => line.contains("(git)"))
+    with_required = requests.count(each => each.has_required)
     Console.print("{answers.size} answers agree, and {useful} of them suggest something")
     check("a third of the answers suggest something", "{useful * 3 >= answers.size}", "true")
     check("some ask for file endings", "{with_endings >= 100}", "true")
     check("many run a source", "{with_sources >= 500}", "true")
+    check("some have a required option", "{with_required >= 100}", "true")
   })
 }

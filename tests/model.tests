@@ -217,6 +217,14 @@ fn Line.options(self, partial: Str) -> Answer {
   @option_values(options[options.size - 1], partial[..partial.size - prefix.size], prefix)
 }
 
+fn Line.reminders(self) -> List<Suggestion> {
+  @options_at(@path.size - 1)
+    .filter(each => each.option.is_required and not @given.has(each) and @allows(each))
+    .flat_map(each => each.option.names.map(word => {
+      Suggestion { word, description: each.option.description, kind: :option }
+    }))
+}
+
 fn expected(program: Command, words: [Text], partial: Str, output: [u8] = []) -> Answer {
   var line = Line { path: [program], output }
   for word in words { line.read(word) }
@@ -238,6 +246,8 @@ fn expected(program: Command, words: [Text], partial: Str, output: [u8] = []) ->
       answer.suggestions.push(Suggestion { word, description, kind: :subcommand })
     }
   }
+
+  if partial == "" { answer.suggestions.append(line.reminders()) }
 
   answer
 }

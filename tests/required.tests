@@ -1,5 +1,7 @@
-import tabwright { Command, Option, PathRequest, Suggestion, anything, one_of }
+import random
+import tabwright { Command, Option, PathRequest, Suggestion, anything, compile, one_of }
 import ./helpers { ask, offered }
+import ./samples { require_options, sample_line, sample_output, sample_program }
 import ./ship { ship }
 
 // What's suggested once the source has printed "api".
@@ -80,4 +82,28 @@ test "subcommands that differ only in what they require are kept apart" {
 test "giving an option doesn't give a subcommand's own one of the same name" {
   program = Command { ..with_id("tool", true), subcommands: [with_id("a", true)] }
   expect offered(program, "--id ") == "a x" and offered(program, "--id a ") == "--id x"
+}
+
+test "marking options takes nothing away, and adds just their names to an empty word" (seed: u64) {
+  var rng = random.new(seed)
+  var program = sample_program(edit rng)
+  before = compile(program)
+  names = require_options(edit rng, edit program)
+  after = compile(program)
+  for _ in 0..40 {
+    (words, typed) = sample_line(edit rng, before)
+    output = sample_output(edit rng)
+    for partial in [typed, ""] {
+      earlier = before.complete(words, partial).with_output(output)
+      var found = after.complete(words, partial).with_output(output)
+      expect Set.of(found.words()).size == found.suggestions.size
+
+      found.suggestions.retain(each => {
+        earlier.suggestions.has(each)
+          or not (partial == "" and each.kind == :option and names.has(each.word))
+      })
+
+      expect (words, partial, found) == (words, partial, earlier)
+    }
+  }
 }

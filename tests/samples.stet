@@ -25,7 +25,26 @@ const later_bytes: List<u8> = [0x80, 0x8f, 0x90, 0x9f, 0xa0, 0xbf]
 pub fn sample_program(edit rng: Rng) -> Command {
   var program = sample_command(edit rng, "tool", [], 3)
   if rng.chance(0.7) { add_sources(edit rng, edit program, []) }
+  if rng.chance(0.5) { _ = require_options(edit rng, edit program) }
   program
+}
+
+// Marks some more options as required, and returns their names.
+// allow(may-not-terminate): each call goes down to a subcommand.
+pub fn require_options(edit rng: Rng, edit command: Command) -> List<Text> {
+  var names = List<Text>()
+  for edit option in command.options {
+    if not option.is_required and rng.chance(0.4) {
+      option.is_required = true
+      names.extend(option.names)
+    }
+  }
+
+  for edit subcommand in command.subcommands {
+    names.append(require_options(edit rng, edit subcommand))
+  }
+
+  names
 }
 
 // allow(may-not-terminate): a command at depth 0 gets no subcommands.
