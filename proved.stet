@@ -117,6 +117,7 @@ pub proof fn output_adds_just_its_words(
   if compile(program) returns completer
       and completer.complete(words, partial) returns found
       and read_output(output) returns printed {
+    harm.lines_stay_valid(program, words)
     harm.additions_are_right(line, partial.bytes, found, printed)
   }
 }

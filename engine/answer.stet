@@ -7,8 +7,8 @@ import ./description { Choice, Paths }
 import ./source { arguments_for, read_output }
 import ./spec/meaning { Slot, asks_for_source, completes, suggests }
 import ./spec/offers {
-  are_unhidden, asks_for_paths, attached_slot, begins_a_name, candidates_in, has_subcommand,
-  has_unhidden, is_offer, is_taken,
+  are_unhidden, asks_for_paths, attached_slot, begins_a_name, candidates_in, has_owed,
+  has_subcommand, has_unhidden, is_offer, is_taken,
 }
 import ./spec/walk {
   is_marker_at, marks_are_never_forgotten, marks_of, options_stay_ended, reached,
@@ -152,13 +152,19 @@ fn suggest_required(
   given: [Size],
   partial: Str,
 ) -> List<Suggestion> {
+  claim every each in result { each.kind == :option }
+  claim every word: Text {
+    result.any(each => each.word == word)
+      == (partial.size == 0 and has_owed(rows, ids, given, word))
+  }
+
   if not partial.is_empty() { return [] }
   ids
-    .filter(id => is_missing(rows[id], given))
+    .filter(id => is_still_required(rows[id], given))
     .map(id => Suggestion { word: rows[id].word, description: rows[id].description, kind: :option })
 }
 
-fn is_missing(row: OptionRow, given: [Size]) -> Bool {
+fn is_still_required(row: OptionRow, given: [Size]) -> Bool {
   row.is_required and not given.has(row.mark) and not is_hidden(row, given)
 }
 
@@ -261,8 +267,8 @@ fn suggest_subcommand_or_argument(
           and not is_taken(menu, word))
   }
 
-  names = suggest_subcommands(menu.subcommands, partial) + required
-  with_argument(names, argument, earlier, partial)
+  subcommands = suggest_subcommands(menu.subcommands, partial)
+  with_argument(subcommands, required, argument, earlier, partial)
 }
 
 fn suggest_subcommands(subcommands: [Subcommand], partial: Str) -> List<Suggestion> {
@@ -273,18 +279,19 @@ fn suggest_subcommands(subcommands: [Subcommand], partial: Str) -> List<Suggesti
 
 // A choice is left out if it would be read as an option or as a subcommand.
 fn with_argument(
-  take names: List<Suggestion>,
+  take subcommands: List<Suggestion>,
+  required: [Suggestion],
   argument: ValueRow,
   earlier: Earlier,
   partial: Str,
 ) -> Answer {
   values = suggest_value(argument, earlier, "", partial)
   choices = values.suggestions.filter(choice => {
-    not choice.word.starts_with("-") and not names.any(each => each.word == choice.word)
+    not choice.word.starts_with("-") and not subcommands.any(each => each.word == choice.word)
   })
 
   source = values.source.map(request => SourceRequest { ..request, is_guarded: true })
-  Answer { suggestions: names + choices, paths: values.paths, source }
+  Answer { suggestions: subcommands + required + choices, paths: values.paths, source }
 }
 
 fn suggest_value(value: ValueRow, earlier: Earlier, lead: Str, prefix: Str) -> Answer {

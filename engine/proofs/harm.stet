@@ -118,7 +118,7 @@ pub proof fn only_values_are_awaited(line: Line, partial: [u8], found: Answer) {
 }
 
 pub proof fn additions_are_right(line: Line, partial: [u8], found: Answer, printed: [Choice]) {
-  require is_right(found, line, partial)
+  require is_valid_place(line.place), is_right(found, line, partial)
   claim every word: Text {
     (suggests(found, :value, word) or adds(found, printed, word))
       == (line.may_suggest(partial, :value, word) or line.adds(partial, printed, word))
@@ -134,11 +134,14 @@ proof fn addition_is_right(
   printed: [Choice],
   word: Text,
 ) {
-  require is_right(found, line, partial)
+  require is_valid_place(line.place), is_right(found, line, partial)
   claim adds(found, printed, word)
     == (line.adds(partial, printed, word) and not suggests(found, :value, word))
 
-  if found.source is some(request) { prove not suggests(found, :option, word) }
+  // A required option may be there too, but a source's word can't have its dash.
+  if found.source is some(request) and suggests(found, :option, word) {
+    prove request.is_guarded and word.bytes.first() == '-'
+  }
 }
 
 pub proof fn additions_do_no_harm(

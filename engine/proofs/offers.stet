@@ -8,11 +8,12 @@ import ../spec/labels {
 }
 import ../spec/meaning {
   Candidates, Line, Slot, candidates_of, value_of, are_allowed, begins_some_name, are_same_paths,
-  completes, has_name, is_allowed, is_right, no_scope, option_named, read_line, read_word, start_of,
+  completes, has_name, is_allowed, is_owed, is_right, no_scope, option_named, read_line, read_word,
+  start_of,
 }
 import ../spec/offers {
-  are_unhidden, begins_a_name, candidates_in, has_unhidden, hides, is_offer, offers, slot_at,
-  wants_option,
+  are_unhidden, begins_a_name, candidates_in, has_owed, has_unhidden, hides, is_offer, offers,
+  slot_at, wants_option,
 }
 import ../spec/walk { Position, reached, split_word }
 import ../tables { Tables, ValueRow, are_sound }
@@ -214,11 +215,16 @@ proof fn names_are_right(listing: Listing, marks: [Int], given: [Int], word: Tex
   claim has_unhidden(listing.rows, listing.ids, marks, word)
     == (option_named(listing.scope, word.bytes) is some(option)
       and is_allowed(listing.scope, given, option))
+  claim has_owed(listing.rows, listing.ids, marks, word)
+    == (option_named(listing.scope, word.bytes) is some(option)
+      and is_owed(listing.scope, given, option)
+      and is_allowed(listing.scope, given, option))
 
   prove every id in listing.ids {
     every option in 0..listing.marks.size {
       if listing.pairs(id, option) {
         option_named(listing.scope, listing.rows[id].word.bytes) == option
+          and marks.has(listing.rows[id].mark) == given.has(option)
           and hides(marks, listing.rows[id]) == not is_allowed(listing.scope, given, option)
       }
     }

@@ -81,6 +81,7 @@ pub spec fn are_own_rows(
     row.word == option.names[at]
       and row.mark == mark
       and row.needs_value == (option.takes is :value(_))
+      and row.is_required == option.is_required
       and row.hidden_by == (if option.is_repeatable { [] } else { [mark] })
       and match option.takes {
         :nothing => row.value is none

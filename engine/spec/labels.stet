@@ -4,8 +4,8 @@ import ../description { Choice, Command, Option, Origin, Value }
 import ../tables { OptionRow, OriginRow, State, Subcommand, Tables, dead_end, ValueRow }
 import ./calls { Declared, nearest_named }
 import ./meaning {
-  Place, Scope, are_same_paths, excludes, has_name, is_called, is_right, needs_value, nowhere,
-  read_line, start_of, value_of,
+  Place, Scope, are_same_paths, excludes, has_name, is_called, is_required, is_right, needs_value,
+  nowhere, read_line, start_of, value_of,
 }
 import ./offers { is_offer }
 import ./valid { are_distinct, has_clear_names }
@@ -190,8 +190,8 @@ pub spec fn are_different(marks: [Size]) -> Bool {
   }
 }
 
-// Whether the row has one of the option's names, takes what it takes, and is hidden by the marks of
-// just those options that exclude it.
+// Whether the row has one of the option's names, takes what it takes, is required if it is, and is
+// hidden by the marks of just those options that exclude it.
 pub spec fn is_row_of(
   row: OptionRow,
   values: [ValueRow],
@@ -202,6 +202,7 @@ pub spec fn is_row_of(
   marks.get(option) == row.mark
     and is_called(scope, option, row.word.bytes)
     and row.needs_value == needs_value(scope, option)
+    and row.is_required == is_required(scope, option)
     and holds_any_value(values, row.value, value_of(scope, option), marks)
     and (every mark in row.hidden_by { marks.has(mark) })
     and every other, mark in marks { row.hidden_by.has(mark) == excludes(scope, other, option) }

@@ -77,6 +77,15 @@ pub spec fn needs_value(scope: Scope, option: Int) -> Bool {
   scope.options.get(option)?.takes is some(:value(_))
 }
 
+pub spec fn is_required(scope: Scope, option: Int) -> Bool {
+  scope.options.get(option)?.is_required == true
+}
+
+// Whether the option is required, and hasn't been given.
+pub spec fn is_owed(scope: Scope, given: [Int], option: Int) -> Bool {
+  is_required(scope, option) and not given.has(option)
+}
+
 // Two options of one group exclude each other, and one that isn't repeatable excludes itself.
 pub spec fn excludes(scope: Scope, earlier: Int, later: Int) -> Bool {
   if earlier == later { return scope.options.get(later)?.is_repeatable == false }
@@ -223,8 +232,8 @@ pub spec fn Line.may_suggest(self, partial: [u8], kind: Kind, word: Text) -> Boo
       and @place.has_subcommand(word.bytes)
     :option => @awaited is none
       and @place.scope is some(scope)
-      and @place.wants_option(partial)
       and option_named(scope, word.bytes) is some(option)
+      and (@place.wants_option(partial) or (partial.size == 0 and is_owed(scope, @given, option)))
       and is_allowed(scope, @given, option)
     :value => @slot(partial) is some(slot)
       and completes(slot, partial, word)
@@ -252,7 +261,7 @@ pub spec fn Line.may_add(self, partial: [u8], word: Text) -> Bool {
     and not (slot.is_guarded and @place.would_misread(word.bytes))
 }
 
-// Options wait for a dash, unless they're all that can come here.
+// Options that aren't owed wait for a dash, unless they're all that can come here.
 pub spec fn Place.wants_option(self, partial: [u8]) -> Bool {
   partial.first() == '-' or (@argument() is none and @subcommands.size == 0)
 }

@@ -23,8 +23,11 @@ pub spec fn offers(tables: Tables, at: Position, partial: [u8], kind: Kind, word
       and not wants_option(tables, at, partial)
       and has_subcommand(menu, word)
     :option => menu_at(tables, at) is some(menu)
-      and wants_option(tables, at, partial)
-      and has_unhidden(tables.options, menu.options, at.given, word)
+      and if wants_option(tables, at, partial) {
+        has_unhidden(tables.options, menu.options, at.given, word)
+      } else {
+        partial.size == 0 and has_owed(tables.options, menu.options, at.given, word)
+      }
     :value => slot_at(tables, at, partial) is some(slot)
       and completes(slot, partial, word)
       and not (slot.is_guarded and is_taken(menu_at(tables, at), word))
@@ -130,6 +133,17 @@ pub spec fn begins_a_name(rows: [OptionRow], ids: [Size], partial: [u8]) -> Bool
 pub spec fn has_unhidden(rows: [OptionRow], ids: [Size], given: [Int], word: Text) -> Bool {
   any id in ids {
     rows.get(id) is some(row) and row.word == word and not hides(given, row)
+  }
+}
+
+// Whether the word names a required option that's neither given nor hidden.
+pub spec fn has_owed(rows: [OptionRow], ids: [Size], given: [Int], word: Text) -> Bool {
+  any id in ids {
+    rows.get(id) is some(row)
+      and row.word == word
+      and row.is_required
+      and not given.has(row.mark)
+      and not hides(given, row)
   }
 }
 
