@@ -3,9 +3,12 @@
 import ./engine/answer { Kind }
 import ./engine/proofs/harm
 import ./engine/proofs/laws
+import ./engine/proofs/marking
 import ./engine/source { read_output }
-import ./engine/spec/meaning { read_line, suggests }
-import ./engine/spec/rules { breaks_no_group, ends_options, has_only_values, have_same_words }
+import ./engine/spec/meaning { are_same_paths, read_line, suggests }
+import ./engine/spec/rules {
+  breaks_no_group, ends_options, has_only_values, have_same_words, is_marked,
+}
 import ./tabwright { Command, Option, Source, compile }
 
 // A word that an option consumes is never taken for a subcommand, or for anything else. Whatever it
@@ -180,4 +183,50 @@ pub proof fn a_source_gets_what_was_typed(
     laws.value_is_recalled(program, option, name, value)
     laws.one_word_is_passed(program, read_line(program, [name, value]), source, value, found)
   }
+}
+
+// Marking an option as required, at any depth, takes no suggestion away. It adds nothing but that
+// option's names, and those only to an empty word. That holds whatever a source prints.
+pub proof fn marking_adds_just_the_names(
+  before: Command,
+  after: Command,
+  option: Option,
+  words: List<Text>,
+  partial: Text,
+  output: List<u8>,
+) {
+  require is_marked(before, after, option)
+  claim if compile(before) returns first
+      and compile(after) returns second
+      and first.complete(words, partial) returns plain
+      and second.complete(words, partial) returns marked
+      and read_output(output) returns _
+      and plain.with_output(output) returns earlier
+      and marked.with_output(output) returns later {
+    are_same_paths(earlier.paths?.paths, later.paths?.paths)
+      and (earlier.source is none) == (later.source is none)
+      and every kind: Kind {
+        every word: Text {
+          suggests(earlier, kind, word) == suggests(later, kind, word)
+            or (suggests(later, kind, word)
+              and partial == ""
+              and kind == :option
+              and option.names.has(word))
+        }
+      }
+  }
+
+  marking.marking_adds_just_names(before, after, option, words, partial.bytes)
+  output_adds_just_its_words(before, words, partial, output)
+  output_adds_just_its_words(after, words, partial, output)
+}
+
+// A required option of the program is suggested under each of its names before anything is typed.
+pub proof fn a_required_option_is_suggested(program: Command, option: Option, name: Text) {
+  require program.options.has(option), option.is_required, option.names.has(name)
+  claim if compile(program) returns completer and completer.complete([], "") returns found {
+    suggests(found, :option, name)
+  }
+
+  if compile(program) returns _ { laws.required_is_owed(program, option, name) }
 }

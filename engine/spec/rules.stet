@@ -1,6 +1,6 @@
 // The terms in which the rules of NOTES.md are claimed.
 import ../answer { Answer, Kind }
-import ../description { Command }
+import ../description { Command, Option }
 import ./meaning { Line, are_allowed, read_line, suggests }
 
 // Whether typing the word next would give no option that an earlier one excludes.
@@ -29,5 +29,20 @@ pub spec fn ends_options(program: Command, words: [Text], at: Int) -> Bool {
 pub spec fn have_same_words(a: Answer, b: Answer) -> Bool {
   (a.paths is none) == (b.paths is none) and every kind: Kind {
     every word: Text { suggests(a, kind, word) == suggests(b, kind, word) }
+  }
+}
+
+// Whether `after` is `before` with `chosen` marked, in any of the commands that declare it.
+pub spec fn is_marked(before: Command, after: Command, chosen: Option) -> Bool {
+  after == (Command { ..before, options: after.options, subcommands: after.subcommands })
+    and are_marked(before.options, after.options, chosen)
+    and after.subcommands.size == before.subcommands.size
+    and every at, each in before.subcommands { is_marked(each, after.subcommands[at], chosen) }
+}
+
+pub spec fn are_marked(before: [Option], after: [Option], chosen: Option) -> Bool {
+  after.size == before.size and every at, option in before {
+    after[at] == option
+      or (option == chosen and after[at] == (Option { ..option, is_required: true }))
   }
 }
