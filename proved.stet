@@ -227,6 +227,4 @@ pub proof fn a_required_option_is_suggested(program: Command, option: Option, na
   claim if compile(program) returns completer and completer.complete([], "") returns found {
     suggests(found, :option, name)
   }
-
-  if compile(program) returns _ { laws.required_is_owed(program, option, name) }
 }

@@ -140,6 +140,7 @@ fn repeated_name(commands: [Command]) -> Text? {
 
   var seen = Set<Text>()
   for at, command in commands {
+    // The commands so far share no name, and all of their names have been seen.
     invariant are_distinct(commands[..at])
     invariant every word: Text {
       if any each in commands[..at] { has_name(each, word.bytes) } { seen.has(word) }

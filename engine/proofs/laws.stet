@@ -142,16 +142,5 @@ pub proof fn one_word_is_passed(
   }
 
   spec part = Part { word: :given(value.bytes), flag: none }
-  prove line.place.argument()?.nameable == program.options
   prove line.slot([]) is some(slot) and slot.at == 0 and slot.value.call?.parts == [part]
-}
-
-pub proof fn required_is_owed(program: Command, option: Option, name: Text) {
-  require is_valid(program, no_scope())
-  require program.options.has(option), option.is_required, option.names.has(name)
-  claim read_line(program, []).may_suggest([], :option, name)
-
-  if program.options.find(option) is some(at) {
-    a_name_has_one_option(scope_of(program, no_scope()), at, name.bytes)
-  }
 }

@@ -68,12 +68,9 @@ proof fn starts_match(before: Command, after: Command, a: Scope, b: Scope, chose
 
   spec first = Scope { ..scope_of(before, a), groups: [] }
   spec second = Scope { ..scope_of(after, b), groups: [] }
-  prove are_marked(first.options, second.options, chosen)
   prove every names in before.exclusive { members(first, names) == members(second, names) } by {
     members_match(first, second, chosen, names)
   }
-
-  prove scopes_match(scope_of(before, a), scope_of(after, b), chosen)
 }
 
 proof fn options_match(a: Scope, b: Scope, chosen: Option, option: Int) {
@@ -90,7 +87,6 @@ proof fn letters_match(a: Scope, b: Scope, chosen: Option, word: [u8], before: [
   if word.get(before.size + 1) is some(letter) {
     names_match(a, b, chosen, ['-', letter])
     if option_named(a, ['-', letter]) is some(option) {
-      options_match(a, b, chosen, option)
       letters_match(a, b, chosen, word, before + [option])
     }
   }
@@ -100,7 +96,6 @@ proof fn words_match(a: Scope, b: Scope, chosen: Option, word: [u8]) {
   require scopes_match(a, b, chosen)
   claim read_word(a, word) == read_word(b, word)
 
-  names_match(a, b, chosen, word.cut('=').0)
   letters_match(a, b, chosen, word, [])
 }
 
@@ -109,17 +104,11 @@ proof fn subcommands_match(a: Place, b: Place, chosen: Option, word: [u8]) {
   claim a.subcommands.find_where(each => has_name(each, word))
     == b.subcommands.find_where(each => has_name(each, word))
   claim a.has_subcommand(word) == b.has_subcommand(word)
-
-  prove every at, each in a.subcommands {
-    has_name(each, word) == has_name(b.subcommands[at], word)
-  }
 }
 
 proof fn steps_match(a: Line, b: Line, chosen: Option, word: [u8]) {
   require lines_match(a, b, chosen)
   claim lines_match(a.after(word), b.after(word), chosen)
-
-  prove places_match(a.place.after_argument(), b.place.after_argument(), chosen)
 
   if a.place.scope is some(first) and b.place.scope is some(second) {
     words_match(first, second, chosen, word)
@@ -147,10 +136,6 @@ proof fn readings_match(before: Command, after: Command, chosen: Option, words: 
 proof fn candidates_match(a: Declared, b: Declared, chosen: Option, past: Past) {
   require values_match(a, b, chosen)
   claim candidates_of(a, past) == candidates_of(b, past)
-
-  prove every name: Text {
-    nearest_named(a.nameable, name) == nearest_named(b.nameable, name)
-  }
 }
 
 proof fn slots_match(a: Line, b: Line, chosen: Option, partial: [u8]) {
@@ -167,11 +152,9 @@ proof fn slots_match(a: Line, b: Line, chosen: Option, partial: [u8]) {
 
   if a.place.scope is some(first) and b.place.scope is some(second) {
     words_match(first, second, chosen, partial)
-    prove begins_some_name(first, partial) == begins_some_name(second, partial)
     if read_word(first, partial) is some(split) and split.options.last() is some(last) {
       prove are_allowed(first, a.given, split.options)
         == are_allowed(second, a.given, split.options)
-      options_match(first, second, chosen, last)
       if value_of(first, last) is some(one) and value_of(second, last) is some(other) {
         candidates_match(one, other, chosen, a.past)
       }
@@ -196,9 +179,6 @@ proof fn suggestion_matches(
       and chosen.names.has(word))
 
   subcommands_match(a.place, b.place, chosen, word.bytes)
-  if a.place.scope is some(first) and b.place.scope is some(second) {
-    names_match(first, second, chosen, word.bytes)
-  }
 }
 
 pub proof fn marking_adds_just_names(
