@@ -143,9 +143,8 @@ TOOL_suggest_subcommand_or_argument() {
 
 TOOL_suggest_required() {
   local id
-  for id in ${TOOL_state_options[state]}; do
-    [[ ${TOOL_option_is_required[id]} && ! ${given[${TOOL_option_mark[id]}]-} ]] || continue
-    if TOOL_is_hidden "$id"; then continue; fi
+  for id in ${TOOL_state_required[state]}; do
+    if [[ ${given[${TOOL_option_mark[id]}]-} ]] || TOOL_is_hidden "$id"; then continue; fi
     TOOL_suggest "${TOOL_option_word[id]}" "${TOOL_option_description[id]}"
     required+=("${TOOL_option_word[id]}")
   done

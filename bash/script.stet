@@ -22,7 +22,7 @@ pub fn write_script(tables: Tables, name: Str, aliases: [Text]) -> Text {
   var script = Script { prefix: "_tabwright_{identifier(name)}__", text: header }
   script.text.add("\n{script.prefix}start={tables.start}\n")
   script.text.add("{script.prefix}output_limit={output_limit}\n")
-  script.add_states(tables.states)
+  script.add_states(tables.states, tables.options)
   script.add_options(tables.options)
   script.add_values(tables.values)
   script.add_sources(tables.values.map(value => value.source))
@@ -34,11 +34,12 @@ pub fn write_script(tables: Tables, name: Str, aliases: [Text]) -> Text {
   script.text
 }
 
-fn Script.add_states(edit self, states: [State]) {
+fn Script.add_states(edit self, states: [State], rows: [OptionRow]) {
   @add_column("state_value", states.map(state => "{state.value}"))
   @add_column("state_next", List.filled_by(states.size, id => "{states[id].next else id}"))
   @add_column("state_after_marker", states.map(state => optional_id(state.menu?.after_marker)))
   @add_column("state_options", states.map(state => id_list(state.menu?.options else [])))
+  @add_column("state_required", states.map(state => id_list(required_at(state, rows))))
 
   groups = states.map(state => state.menu?.subcommands else [])
   subcommands = groups.flat_map(group => group)
@@ -53,7 +54,6 @@ fn Script.add_options(edit self, rows: [OptionRow]) {
   @add_column("option_description", rows.map(row => row.description))
   @add_column("option_value", rows.map(row => optional_id(row.value)))
   @add_column("option_needs_value", rows.map(row => if row.needs_value { "1" } else { "" }))
-  @add_column("option_is_required", rows.map(row => if row.is_required { "1" } else { "" }))
   @add_column("option_mark", rows.map(row => "{row.mark}"))
   @add_column("option_hidden_by", rows.map(row => id_list(row.hidden_by)))
 }
@@ -93,6 +93,10 @@ fn Script.add_column(edit self, name: Str, cells: [Text]) {
 }
 
 fn Script.add_code(edit self, code: Str) { @text.add("\n{code.replace(placeholder, @prefix)}") }
+
+fn required_at(state: State, rows: [OptionRow]) -> List<Size> {
+  (state.menu?.options else []).filter(id => rows[id].is_required)
+}
 
 fn paths_name(paths: Paths?) -> Text {
   match paths {
