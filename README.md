@@ -38,7 +38,7 @@ Save what it prints, and `source` that file in bash 5 (it's tested with 5.2). Th
 | Type | Fields |
 |-|-|
 | `Command` | `name`, `aliases`, `description`, `options`, `subcommands`, `arguments` (a Value for each position), `rest` (a Value for any number more) and `exclusive` (groups of option names, of which at most one may be given) |
-| `Option` | `names` (with their dashes), `description`, `is_inherited`, `is_repeatable` and `takes`, which is `:nothing`, `:value(v)` or `:optional_value(v)`. An optional value has to be attached, as in `--color=never` |
+| `Option` | `names` (with their dashes), `description`, `is_inherited`, `is_repeatable`, `is_required` and `takes`, which is `:nothing`, `:value(v)` or `:optional_value(v)`. An optional value has to be attached, as in `--color=never` |
 | `Value` | `anything()`, `one_of(words)`, `file()`, `file(endings)`, `folder()` or `listed_by(program, arguments)`. To describe the choices, or to mix the kinds, write `Value { choices: [Choice { word, description }], paths, source }` |
 | `Source` | `program`, `arguments` and `time_limit`, which is 2 s by default |
 
@@ -51,6 +51,8 @@ Save what it prints, and `source` that file in bash 5 (it's tested with 5.2). Th
 | `derived_state_count`, `state_count()` | How many states there were before and after merging |
 
 Options may be written `--name value`, `--name=value`, `-name`, `-o value`, `-ovalue` or `-abc`, and may come between arguments. They're suggested once a `-` is typed, or where nothing else can come. After `--`, every word is an argument. After a word that the description doesn't allow, nothing is suggested. NOTES.md has the finer rules.
+
+An option with `is_required: true` needs no dash. Until it has been given, an empty word suggests each of its names, after the subcommands and before the values. From then on it's like any other option. It's still not suggested after `--`, after an option that excludes it, or in place of an option's value.
 
 The script has two limits:
 - An expansion such as `$FLAGS` counts as one unknown word. So Tab can't take account of an option or a `--` that it holds.
@@ -87,11 +89,12 @@ A state is a place in the command line: a command, the number of its arguments s
 
 ## What's proved
 These hold for `compile(program).complete(words, partial)`, for every description that compiles and every request, on every call that returns:
-- **It suggests exactly what the description allows.** Every subcommand, option and choice that may come next is there, nothing else is, and paths are asked for just where the description has them, with its endings. "Allows" is defined in engine/spec/meaning.stet, which reads a line straight from the description. The proof covers inheritance, groups, clusters, attached values and merging.
+- **It suggests exactly what the description allows.** Every subcommand, option and choice that may come next is there, nothing else is, and paths are asked for just where the description has them, with its endings. "Allows" is defined in engine/spec/meaning.stet, which reads a line straight from the description. The proof covers inheritance, groups, required options, clusters, attached values and merging.
 - **It names a source just where that value may come next,** with its program, its time limit and exactly the arguments described, unless one from the line begins with a dash. engine/spec/calls.stet defines those arguments.
 - **No suggestion gives an option that an earlier one excludes,** whether it's a name or a word such as `--style=wide` or `-vfjson`.
 - **After a `--` that isn't an option's value,** only choices and paths are suggested.
 - **An option's value is never a subcommand,** even after a cluster such as `-vf`. Only choices and paths are suggested for it, and the same words are suggested afterwards whatever it was, apart from what a source prints.
+- **Marking an option as required takes no suggestion away,** and adds nothing but that option's names, and those only to an empty word. That holds with any output from a source.
 - **Merging states changes no answer,** down to the order and the descriptions.
 
 `with_output` is proved to keep every suggestion, and to add just those words read from the output that could be fixed choices there. Whatever the output is, no suggestion gives an excluded option, and only values are suggested after `--` or for an option's value. Reading the words from the output is only tested.
@@ -111,6 +114,7 @@ The claims are on `compile` and `complete` in tabwright.stet, on `with_output`, 
   - Its splitting of 3,000 random lines is compared with bash's own.
   - Hostile names, descriptions, choices, endings, file names and sources' words are completed in an interactive bash, which checks that they arrive unchanged and that nothing runs. That includes menu-complete, Alt-*, the C locale and comments.
   - Candidates that first differ at each pair of special characters are completed in each kind of quotes, and before a closing quote.
+  - Required options are completed and listed beside subcommands, choices, a source's words and files, even a file that has an option's name.
   - After quotes that mislead Readline, Tab leaves the line alone.
   - Tab changes none of the shell's variables or settings, and a typed `$name/` is the user's own, whatever its name.
   - A source is run once, with the right arguments and the user's environment, and not with a word that the shell would expand.
