@@ -88,20 +88,23 @@ expect answer.with_output("api\nweb\tRunning\n").words() == ["web"]
 A state is a place in the command line: a command, the number of its arguments so far, and whether options have ended. States that offer the same words, and lead to equivalent states, are merged. The options that were given, the value that one is waiting for and the words that a source may need are kept beside the state, so adding options adds no states. The script is those tables and a fixed driver. A program with 15,000 subcommands compiles in about 0.3 s, and its 15,302 states merge into 2,302.
 
 ## What's proved
-These hold for `compile(program).complete(words, partial)`, for every description that compiles and every request, on every call that returns:
-- **It suggests exactly what the description allows.** Every subcommand, option and choice that may come next is there, nothing else is, and paths are asked for just where the description has them, with its endings. "Allows" is defined in engine/spec/meaning.stet, which reads a line straight from the description. The proof covers inheritance, groups, required options, clusters, attached values and merging.
-- **It names a source just where that value may come next,** with its program, its time limit and exactly the arguments described, unless one from the line begins with a dash. engine/spec/calls.stet defines those arguments.
+The proofs are about the direct answer, `compile(program).complete(words, partial)`. **What Tab does in a shell is only tested.** That includes that the script gives the same answers, and that descriptions and values never run as shell code. REVIEWS.md has cases where those fail.
+
+For every description that compiles and every request, unless a call panics:
+- **It suggests exactly what the rules above allow.** No subcommand, option or choice that fits is missing, and nothing else is there. That covers inheritance, groups, required options, clusters and attached values. Paths are asked for just where the description has them, with its endings.
+- **It names a source just where that value may come next,** with the program, time limit and arguments that you described. It names none if an argument from the line begins with a dash.
 - **No suggestion gives an option that an earlier one excludes,** whether it's a name or a word such as `--style=wide` or `-vfjson`.
-- **After a `--` that isn't an option's value,** only choices and paths are suggested.
-- **An option's value is never a subcommand,** even after a cluster such as `-vf`. Only choices and paths are suggested for it, and the same words are suggested afterwards whatever it was, apart from what a source prints.
-- **Marking an option as required takes no suggestion away,** and adds nothing but that option's names, and those only to an empty word. That holds with any output from a source.
+- **After a `--` that isn't an option's value,** no option or subcommand is suggested.
+- **An option's value is never taken for a subcommand,** even after a cluster such as `-vf`. No option or subcommand is suggested in its place. Whatever the value was, the same words are suggested after it, apart from what a source prints.
+- **Marking an option as required takes no suggestion away.** It adds nothing but that option's names, and only on an empty word.
 - **Merging states changes no answer,** down to the order and the descriptions.
+- **A source's output takes no suggestion away.** Of the words that were read from it, `with_output` adds just those that would be suggested if they were fixed choices. The promises above about exclusion, `--`, an option's value and marking hold whatever it prints. Reading the words from the output is only tested.
 
-`with_output` is proved to keep every suggestion, and to add just those words read from the output that could be fixed choices there. Whatever the output is, no suggestion gives an excluded option, and only values are suggested after `--` or for an option's value. Reading the words from the output is only tested.
+Two more things are proved:
+- In a description that compiles, no name could mean two subcommands or two options at one place.
+- The function that quotes text for the script's tables gives one literal word with exactly that text, by a model of the shell's single quotes.
 
-A description that compiles is proved to have no name that could mean two subcommands or two options at one place. The function that quotes each cell of the script's tables is proved to give one literal word with exactly the original text, by a model of the shell's single quotes.
-
-The claims are on `compile` and `complete` in tabwright.stet, on `with_output`, `merge`, `validate` and `quote`, and in proved.stet. None of them is about the script's bash code.
+The claims are on `compile`, `complete`, `with_output`, `merge`, `validate` and `quote`, and in proved.stet. The exact rules that they use are in engine/spec/meaning.stet, and for a source's arguments in engine/spec/calls.stet.
 
 ## What's only tested
 - The order of the suggestions, their descriptions, and that none is repeated. The answers are compared with a separate model, in tests/model.tests.
