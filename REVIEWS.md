@@ -41,3 +41,45 @@ Each of these could hurt a user. README.md or NOTES.md names all but the last.
 - **`--config=~/a` is completed to `--config=~/app.toml`,** which a program can't open unless it expands the `~` itself.
 - **A failed source can leave a process.** One that starts `(setsid sleep 60 &)` and then exits with 1 leaves the `sleep` running.
 - **Bash skips the script in more places than NOTES.md lists.** It does so after `time`, `if` or `!`. It also does so for a partly typed word after one that ends in `;`, `|`, `&`, `(`, `{` or a backtick, even if that's quoted or escaped. So `tool -m 'select 1;' --js` isn't completed, though `tool -m 'select 1' --js` is. I saw nothing run in those places.
+
+## 2027-01-08, second review, at 6f56ba3
+I found four more bugs, all in the script, and none in the direct answers. The code hasn't changed since the review above, so its bugs are still open. Everything was run in bash 5.2.15, on scripts from a separate program that imports the package.
+
+What I tried:
+- Eight more locales, set by LANG alone: English, German and Turkish UTF-8, Latin-1, EUC-JP, GBK, GB18030 and Big5.
+- About 24,000 random paths in a terminal, completed a folder at a time, with control characters and bytes that aren't UTF-8.
+- Every Unicode character in a source's word and in its description. The script and the direct answer agreed on all of them.
+- Each `shopt` setting on and off, nearly all of `set -o`, five BASH_COMPAT levels, vi mode, aliases, and assignments before the command.
+- Ctrl-C, Ctrl-Z, Ctrl-\\, a resize, typing ahead and a background job's end while a source runs. Also 1,500 Tabs in a row, a source with no `#!`, and control characters in its fixed words.
+- 15,000 subcommands with 150,000 different options, which compile in under a second and load in 1.5 s. One command with 15,000 subcommands and 15,000 choices takes 14 s on Tab.
+
+### Bugs, worst first
+**1. In a GBK, GB18030 or Big5 locale, a choice, a source's word or a file's name can run as code.**
+- Input: `Command { name: "tool", rest: file() }`, with `LANG=zh_CN.GBK`, in a folder with the file `z中$(>ran)`, whose name is in UTF-8. Type `tool "z`, Tab and Enter. A source that prints that word does the same, and so does the fixed choice `中$(>ran)`.
+- Right answer: `tool` gets the word unchanged, and nothing runs (SPEC.md and rule 4, which make no exception for a locale). That's what happens with no quote or a single quote, and in the other locales.
+- What it did: the line became `tool "z中\$(>ran)"`. Entering it created `ran`, and `tool` got `z中\`. Bash's own completion of files has the same fault.
+
+**2. If the user has an alias or a function named `exit`, Tab runs it, and a source's failure and time limit are ignored.**
+- Input: `alias exit='tmux detach'` before the script is loaded, as in a .bashrc that keeps a tmux session from being closed. The command is `Command { name: "tool", rest: listed_by("lister") }`. Type `tool ` and Tab.
+- Right answer: Tab runs no program but `lister`. If that fails or outlasts its 2 s, it's killed and its words aren't suggested (README.md).
+- What it did: each Tab ran `tmux detach 0`, even where the source succeeded. A source that printed `web` and exited with 1 had `web` inserted. One that slept for 9 s held Tab for all 9 s. A function `exit` that returns does the same. Even with `alias exit='history -a; exit'`, which does exit, the failed source's word was inserted.
+
+**3. A source doesn't get the user's variables whose names begin with `COMP_`.**
+- Input: `COMP_HOME=x` is exported, and the source is `echo "at-${COMP_HOME-unset}"`. Type `tool ` and Tab.
+- Right answer: `at-x`, which is what it prints at the prompt. README.md says that a source runs in the user's environment, and this variable isn't one of bash's.
+- What it did: it inserted `at-unset`, with no warning. So a program that's configured by such variables lists words from its defaults.
+
+**4. A file whose name isn't UTF-8 can be completed to garbage.**
+- Input: in a UTF-8 locale, the folder `d` has the one file made by `touch $'d/a\\\xe9\\b'`, with a Latin-1 `é` between two backslashes. Type `tool d/`, Tab and Enter. Such names are rare: 21 ordinary names in Shift JIS and Big5 were all completed correctly.
+- Right answer: `tool` gets that name unchanged (rule 4), as it does with bash's own completion.
+- What it did: it inserted `$'d/a\134\234[\005'`, which names no file. The last bytes differ from one shell to the next. Each kind of quotes does it.
+
+The earlier review's bug 4 has a milder form that needs no quote. One line of 56,000 e-mail addresses with commas between them (952 KB) holds Tab for 24 s.
+
+### Gaps for the owner to decide
+Each of these could hurt a user. NOTES.md names the first in part, and none of the others.
+- **Tab inside backticks can insert code, as it can inside `"$(…`.** With the file `b$(>ran)`, Tab after ``echo `tool "b`` inserts a name that runs once the backtick is closed and the line is entered. That's bash's own completion, but README.md only warns of `$(…)`.
+- **After Ctrl-C stops a slow source, the line that's entered loses its first letter.** Type `tool `, Tab, Ctrl-C, Ctrl-U, `echo hi` and Enter, and bash runs `cho hi`. A second Ctrl-C avoids it. Bash does this for any completion that's interrupted in a `$(…)`.
+- **An assignment before the command doesn't reach the source.** After `PROFILE=prod tool `, Tab lists the words for the shell's own PROFILE, and so for the wrong place.
+- **An alias can hide an option.** With `alias tool='tool --json'`, `tool --pl` is completed to `--plain`, which `--json` excludes.
+- **Inside double quotes, only `!` is kept from history expansion.** With `histchars='+^'`, a name that had `+%e.txt` in it reached the command without the `+%`.
