@@ -2,23 +2,11 @@
 // that mustn't end in the middle of an escape.
 import io
 import tabwright { Command, compile, file, one_of }
-import ../tests/shell { Typing, run_bash, type_lines }
+import ../tests/shell { Typing, bind_menu, run_bash, type_lines, typed }
 
 // The characters that mean something to bash or Readline, and two that don't.
 const marks = "'\"\\$`!&;|<>()[]\{}*?~#=:@^, aé"
 const prefixes: List<Text> = ["x", "", "x y", "x'", "x!", "x\""]
-const bind_menu = `bind '"\C-n": menu-complete'`
-
-// What a person would type for the character, after this opening quote.
-fn typed(char: Char, quote: Str) -> Text {
-  match (quote, char) {
-    ("", 'a' | 'é') => "{char}"
-    ("", _) | ("\"", '"' | '\\' | '$' | '`') => "\\{char}"
-    ("\"", '!') => `"\!"`
-    ("'", '\'') => `'\''`
-    else => "{char}"
-  }
-}
 
 // Tries two choices that first differ at `first` and at each other mark.
 fn complete_choices(folder: Path, first: Char, others: [Char]) {

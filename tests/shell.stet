@@ -26,8 +26,22 @@ pub fn run_bash(folder: Path, code: Str) -> Text {
 }
 
 // What to press at a prompt, and the arguments that `tool` should then get, each in brackets
-// and with \n for a line break.
-pub data Typing { keys: Text, expected: Text }
+// and with \n for a line break. Where the rules allow other answers too, those are the
+// alternatives.
+pub data Typing { keys: Text, expected: Text, alternatives: List<Text> = [] }
+
+pub const bind_menu = `bind '"\C-n": menu-complete'`
+
+// What a person would type for the character, after this opening quote.
+pub fn typed(char: Char, quote: Str) -> Text {
+  match (quote, char) {
+    ("", 'a'..='z' | 'è' | 'é') => "{char}"
+    ("", _) | ("\"", '"' | '\\' | '$' | '`') => "\\{char}"
+    ("\"", '!') => `"\!"`
+    ("'", '\'') => `'\''`
+    else => "{char}"
+  }
+}
 
 // Loads the script in an interactive bash, in the folder's subfolder `work`. It types `setup`, and
 // then each line of keys and Enter. Returns all that the screen showed.
@@ -61,7 +75,10 @@ pub fn type_lines(
 
   found = got.lines()
   for at, line in lines {
-    check("typing {line.keys}", found.get(at) else "nothing", line.expected)
+    words = found.get(at) else "nothing"
+    if not line.alternatives.any(each => each == words) {
+      check("typing {line.keys}", words, line.expected)
+    }
   }
 
   check("whether hostile text ran", "{io.exists("{folder}/work/ran")}", "false")
