@@ -1,14 +1,13 @@
 # Notes
 
 ## Open questions
-- **Is a required option suggested after one that excludes it, or after `--`?** No, although it hasn't been given, since rules 1 and 2 come first. So of two required options in one group, either will do. The alternative is to refuse a description that has a required option in a group.
-- **Is a word empty if just its quotes have been typed?** Yes, so required options are suggested after `"` or `''`. The direct answer gets words without their quotes, and the script has to agree with it. The alternative is an exception to rule 6.
+- **Should Tab complete a word that ends in a lone backslash, or whose candidate ends in the open quote?** It does, at what looks like the end of the line. But bash hides the rest of the line from the script when the cursor is right before `;`, `|`, `&`, `(` or `{`, and there either can unquote what follows, against rule 4. The alternative is never to complete `my\`, nor `'user` to `users'`, even at the real end.
 
 ## Rules that must always hold
 1. An option is never suggested after one that excludes it.
 2. An option is never suggested after `--`, the marker that ends options.
 3. A word that is an option's value is never treated as a subcommand.
-4. A description, a candidate value or a source's output never runs as shell code: not when the script is loaded, not on Tab, and not when the completed line is entered. Tab never runs what's typed either, and a completed word reaches the command unchanged.
+4. A description, a candidate value or a source's output never runs as shell code: not when the script is loaded, not on Tab, and not when the completed line is entered. Tab never runs what's typed either, a completed word reaches the command unchanged, and the line's other words stay as they were, whatever the line editor's settings.
 5. Merging states never changes an answer.
 6. The script suggests what the package's direct answer says, given the same output from a source, so an author's tests tell the truth.
 7. Tab runs a source only where its value may come next, once, and with exactly the arguments described.
@@ -22,6 +21,8 @@
 - An option that isn't repeatable isn't suggested again under any of its names. One that's hidden is still read if the user types it.
 - Until a required option has been given, in any form and under any name, an empty word suggests each of its names once, along with whatever else may come. From then on it's like any other option, even if it's repeatable.
 - That goes for the command that declares it and, if it's inherited, those below. It doesn't for an option's value, or after a word that the description doesn't allow.
+- A required option isn't suggested after one that excludes it, so of two in one group, either will do.
+- A word is empty if just its quotes have been typed, so required options are suggested after `"` or `''`.
 - Choices are suggestions, and any other word is accepted in their place. An argument's choice that begins with `-` is only suggested after `--`.
 - Before `--`, any word that begins with `-` is an option, apart from `-` itself. So a negative number there ends the suggestions, unless it's an option's value.
 - A word is read as a whole name first, then as `name=value`, and then as a cluster of one-letter ASCII options. Abbreviations aren't recognized.
@@ -29,6 +30,7 @@
 - Suggestions are sorted by their bytes, with subcommands first, then options and then values. A control character in a description becomes a space.
 - Folders are suggested along with files. Hidden files need their dot to be typed, and a name that begins with `-` gets `./` unless the dash was typed. A list shows that `./` only where a required option of the same name is beside it.
 - Where several candidates fit, Tab inserts just their common prefix, and never half of an escape. For that, one reply may have empty quotes after the prefix, as in `Report\ ''\(1\).pdf`, which shows if you cycle through them.
+- With `skip-completed-text` on, Tab skips only whole characters and escapes, and puts back a closing quote that it skips. It may add empty quotes for that, and then what follows them isn't skipped.
 - Alt-* inserts every candidate as a whole word, as in `--style=plain --style=wide`. Inside quotes, it only works at the end of the command.
 - `--config=~/` is completed in the home folder, as bash does for other commands, though the shell passes that `~` on as it is. So a source is passed the `~` too, and only its words that have the `~` fit.
 - The script looks up `~/`, and a `$NAME` that's followed by `/` or `"`. Any other expansion counts as one unknown word, and isn't completed. Nor is a `$'…'` that's still open. A `$NAME` is taken for one word even if its value has spaces.

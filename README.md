@@ -54,9 +54,11 @@ Options may be written `--name value`, `--name=value`, `-name`, `-o value`, `-ov
 
 An option with `is_required: true` needs no dash. Until it has been given, an empty word suggests each of its names, after the subcommands and before the values. From then on it's like any other option. It's still not suggested after `--`, after an option that excludes it, or in place of an option's value.
 
-The script has two limits:
+The script has these limits:
 - An expansion such as `$FLAGS` counts as one unknown word. So Tab can't take account of an option or a `--` that it holds.
 - Tab inside `$(…)` is the shell's own, which can leave a name unquoted.
+- With the cursor inside a word, Tab leaves the line alone between a backslash and what it escapes. So does menu-complete where going through the candidates could break a quote, an escape or a character in the rest of that word.
+- With the cursor right before `;`, `|`, `&`, `(` or `{`, bash hides the rest of the line from the script. If that character is quoted, Tab can unquote it and what follows in three cases: after the backslash that escapes it, where the completed word ends in the kind of quote that it's in, and with Alt-*.
 
 ## Values that are only known on Tab
 A source is a program that lists a value's choices. Each line that it prints is a word, and then perhaps a tab and a description. The words join the fixed choices, and follow their rules.
@@ -117,6 +119,7 @@ The claims are on `compile`, `complete`, `with_output`, `merge`, `validate` and 
   - Its splitting of 3,000 random lines is compared with bash's own.
   - Hostile names, descriptions, choices, endings, file names and sources' words are completed in an interactive bash, which checks that they arrive unchanged and that nothing runs. That includes menu-complete, Alt-*, the C locale and comments.
   - Candidates that first differ at each pair of special characters are completed in each kind of quotes, and before a closing quote.
+  - Random words are completed with the cursor inside them, by Tab and menu-complete, with `skip-completed-text` on and off. The later words have to stay as they were.
   - Required options are completed and listed beside subcommands, choices, a source's words and files, even a file that has an option's name.
   - After quotes that mislead Readline, Tab leaves the line alone.
   - Tab changes none of the shell's variables or settings, and a typed `$name/` is the user's own, whatever its name.

@@ -11,7 +11,7 @@ TOOL_copy_variables() {
 }
 
 # Splits `line` as bash would, but without running anything. COMP_WORDS won't do, since it keeps
-# quotes and breaks words at = and :. This sets:
+# quotes and breaks words at = and :. `after` has what follows the cursor. This sets:
 #   chars       each character of the line
 #   words       the finished words, without quotes or redirections
 #   inexact     a 1 at the position of each word, `partial` included, that the shell may expand
@@ -50,6 +50,9 @@ TOOL_split_line() {
       ?\\)
         ((++at))
         if [[ $next == $'\n' ]]; then continue; fi
+
+        # The cursor is inside an escape, whose other half mustn't be left bare.
+        if [[ ! $next && ${after-} ]]; then is_unknown=1; fi
         if [[ $open == \" && $next == [^\$\`\"\\] ]]; then partial+=$char; fi
         partial+=$next
         ;;

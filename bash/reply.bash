@@ -1,3 +1,9 @@
+# Bash ends COMP_LINE at one of these after the cursor, even if it's inside the open quote.
+TOOL_separators=';|&({'
+
+# The bytes that may change how those after them are read.
+TOOL_modifiers=$'\\\\$\'"\x80-\xff'
+
 # Bash calls this on Tab.
 TOOL_complete() {
   local TOOL_last_argument=$_ TOOL_call=() TOOL_seconds TOOL_output= TOOL_has_run=
@@ -29,8 +35,8 @@ TOOL_reply_matching_case() {
 }
 
 TOOL_reply() {
-  local line=${COMP_LINE:0:COMP_POINT} chars words partial kept replaced echoed untouched
-  local inexact literal open is_unknown is_target
+  local line=${COMP_LINE:0:COMP_POINT} after=${COMP_LINE:COMP_POINT}
+  local chars words partial kept replaced echoed untouched inexact literal open is_unknown is_target
   local suggestions=() descriptions=() required=() labels
   local path_kind path_endings= path_lead= path_prefix
   COMPREPLY=()
@@ -79,7 +85,7 @@ TOOL_reply_with_whole_words() {
   local text quoted quote=${open#-}
 
   # A closing quote after the cursor would be left over.
-  if [[ $quote && ${COMP_LINE:COMP_POINT} ]]; then return 0; fi
+  if [[ $quote && $after ]]; then return 0; fi
 
   TOOL_quote "${suggestions[@]#"$kept"}"
   for text in "${quoted[@]}"; do COMPREPLY+=("$untouched$quote$echoed$text$quote"); done
@@ -120,7 +126,12 @@ TOOL_reply_with_listing() {
 # prefix is quoted apart from their tails, and the replies are made to differ right after it.
 TOOL_reply_with_insertions() {
   local word text start common=${suggestions[0]-} quoted tails must_close=
+  local is_menu= skips= skipped=0
   COMPREPLY=()
+
+  # Type 37 inserts each reply in turn.
+  if [[ ${COMP_TYPE-} == 37 ]]; then is_menu=1; fi
+
   for word in "${suggestions[@]}"; do
     [[ $word == "$common"* ]] || TOOL_shorten_common
   done
@@ -129,13 +140,16 @@ TOOL_reply_with_insertions() {
   TOOL_quote "${common#"$kept"}" "${suggestions[@]/#"$common"}"
   start=$echoed${quoted[0]} tails=("${quoted[@]:1}")
 
-  if TOOL_would_lose_closing_quote; then
-    # The prefix and every reply close the quote themselves, so that it's there whichever is left.
-    start+=$open tails=("${tails[@]/#/$open}") must_close=1
-    tails[0]="\$''${tails[0]}"
-  elif TOOL_tails_begin_alike; then
-    # The backslash of \( and \[ would be inserted alone, unless empty quotes come before one.
-    if [[ $open == - ]]; then tails[0]="''${tails[0]}"; else tails[0]=$open$open${tails[0]}; fi
+  if [[ $after${open#-} && $(bind -v 2> /dev/null) == *'skip-completed-text on'* ]]; then
+    skips=1
+    TOOL_allow_for_skipping
+  fi
+  if ((!skipped)) && TOOL_would_lose_closing_quote; then must_close=1 after=${after:1}; fi
+
+  if ((${#tails[@]} > 1)); then
+    if [[ $is_menu && $skips ]]; then TOOL_stop_at_separators; fi
+    TOOL_part_tails
+    if [[ $is_menu ]] && TOOL_menu_could_harm; then return 0; fi
   fi
 
   for text in "${tails[@]}"; do
@@ -143,7 +157,9 @@ TOOL_reply_with_insertions() {
 
     # Readline takes a quote at either end of a reply for the one that opens or closes the word.
     if [[ $open != - && $text == "$open"* ]]; then text=$open$text; fi
-    if [[ $must_close || ($open != - && $text == *"$open") ]]; then text+=$open; fi
+    if [[ $must_close || ($open != - && ! $after && $skipped == 0 && $text == *"$open") ]]; then
+      text+=$open
+    fi
     COMPREPLY+=("$text")
   done
 }
@@ -157,14 +173,95 @@ TOOL_shorten_common() {
   common=${common:0:fits}
 }
 
-# If what Readline inserts ends in a quote, it writes that over a closing one after the cursor.
+# With skip-completed-text on, Readline writes over as many bytes after the cursor as it finds in
+# the same place in `start`. Empty quotes can stop it, so that it only takes whole characters and
+# escapes. This moves `after` on by the number `skipped`, and sets `must_close` if the open quote
+# ends among them.
+TOOL_allow_for_skipping() {
+  local word=$replaced$after common=$start line chars at quote=$open
+  [[ $start == "$replaced"* ]] || return 0
+  [[ $word == "$common"* ]] || TOOL_shorten_common
+  line=${common:${#replaced}}
+  TOOL_list_chars
+
+  for ((at = 0; at < ${#chars[@]}; at++)); do
+    case $quote${chars[at]} in
+      "''" | '""' | "\$'") quote=- ;;
+      -[\'\"]) quote=${chars[at]} ;;
+      -\$) quote=\$ at=$((at + 1)) ;;
+      [-\"]\\) ((++at)) ;;
+    esac
+    if [[ $quote != \$ ]] && ((at < ${#chars[@]})); then
+      skipped=$((at + 1)) must_close=${quote#"$open"}
+    fi
+  done
+
+  after=${after:skipped} at=$((${#replaced} + skipped))
+  if TOOL_could_skip_more "${start:at}"; then
+    if [[ $open == \" ]]; then quote='""'; else quote="''"; fi
+    start=${start:0:at}$quote${start:at}
+  fi
+}
+
+# Whether the text begins with a part of the next character or escape, or might skip a modifier
+# that's hidden from the script.
+TOOL_could_skip_more() {
+  local LC_ALL=C
+  if [[ $after ]]; then
+    [[ ${1:0:1} == "${after:0:1}" ]]
+  else
+    [[ $open != - && $1 == ["$TOOL_separators"]* && $1${tails[*]} == *[$TOOL_modifiers]* ]]
+  fi
+}
+
+# If what Readline inserts ends in a quote, it writes that over a closing one after the cursor. In a
+# menu it may skip one too, for any quote that a tail has or is about to get.
 TOOL_would_lose_closing_quote() {
   local text
-  [[ $open != - && ${COMP_LINE:COMP_POINT:1} == "$open" && ${#tails[@]} -gt 1 ]] || return 1
+  [[ $open != - && $after == "$open"* ]] || return 1
   for text in "$start" "${tails[@]}"; do
     [[ $text != *"$open" ]] || return 0
   done
-  return 1
+  [[ $is_menu && $skips ]] && { [[ ${tails[*]} == *"$open"* ]] || TOOL_tails_begin_alike; }
+}
+
+# Makes the replies differ right after `start`, which is then all that they have in common.
+TOOL_part_tails() {
+  if [[ $must_close ]]; then
+    # The prefix and every reply close the quote themselves, so that it's there whichever is left.
+    start+=$open tails=("${tails[@]/#/$open}")
+    tails[0]="\$''${tails[0]}"
+  elif TOOL_tails_begin_alike; then
+    # The backslash of \( and \[ would be inserted alone, unless empty quotes come before one. Where
+    # they all begin by leaving the quotes, only the prefix itself can differ from them.
+    case $open${tails[0]} in
+      -*) tails[0]="''${tails[0]}" ;;
+      "$open$open"*) tails+=('') ;;
+      *) tails[0]=$open$open${tails[0]} ;;
+    esac
+  fi
+}
+
+# If the closing quote may be hidden behind a separator, this keeps the tails from skipping one.
+TOOL_stop_at_separators() {
+  local at char
+  [[ $open != - && ! $must_close && $after != *"$open"* ]] || return 0
+  for ((at = 0; at < ${#TOOL_separators}; at++)); do
+    char=${TOOL_separators:at:1}
+    tails=("${tails[@]//"$char"/"$open$open$char"}")
+  done
+}
+
+# A menu writes each reply over the one before, and each may take more of what follows. That's
+# harmless as long as none can take the word's next modifier.
+TOOL_menu_could_harm() {
+  local LC_ALL=C plain
+  if [[ $must_close && $after == "$open"* ]]; then return 0; fi
+  [[ $skips ]] || return 1
+
+  plain=${after/[$TOOL_modifiers]*}
+  if [[ $plain == "$after" || ($plain == *' '* && ($open == - || $must_close)) ]]; then return 1; fi
+  [[ ${start: -1}${tails[*]} == *"${after:${#plain}:1}"* ]]
 }
 
 # Readline can be set to take A for a, and - for _, so those count as alike too.

@@ -14,13 +14,25 @@ fn at_cursor(line: Str, keys: Str) -> Text {
 
 const make_files = """
   mkdir -p work; cd work
-  touch "it's.txt" 'x$(>ran) #' 'Hi!.txt' Makefile
+  touch "it's.txt" 'x$(>ran) #' 'Hi!.txt' Makefile 'my file' 'Report (1)' "q(')" "r'" $'new\\nline'
   """
 
 const skipping_lines: List<(Text, Text)> = [
   ("tool 'it|' 'x$(>ran) #'", "[it's.txt][x$(>ran) #]"),
   (`tool "Hi|" b`, "[Hi!.txt][b]"),
   ("tool Make|file", "[Makefile]"),
+  ("tool 'i|t' b", "[it's.txt][b]"),
+  (`tool my|\ file b`, "[my file][b]"),
+  (`tool my|\;x b`, "[my file;x][b]"),
+  ("tool 'Report |(1)' b", "[Report (1)][b]"),
+  ("tool 'q|(' b", "[q(')(][b]"),
+  ("tool 'r|s' b", "[r's][b]"),
+  (`tool "x|\$(>ran) #" b`, "[x$(>ran) #][b]"),
+  (`tool "x\|$(>ran) #" b`, "[x$(>ran) #][b]"),
+  (`tool my\|`, "[my file]"),
+  // A line break is written as $'\n'.
+  (`tool 'new|'$'\n'l b`, `[new\nlinel][b]`),
+  (`tool 'new|'$'\t' b`, "[new\\nline\t][b]"),
 ]
 
 fn complete_files(folder: Path) {
@@ -52,7 +64,12 @@ fn sample_word(edit rng: Rng) -> Sample {
   shared = sample_text(edit rng, 0)
   endings = Set.of(List.filled_by(rng.between(1, 3), _ => shared + sample_text(edit rng, 1))).keys()
   rest = "{endings[0].first_chars(rng.below(4))}{sample_text(edit rng, 0)}"
-  Sample { start, rest, choices: endings.map(ending => start + ending) }
+
+  // To the script, a cursor right before a ; is at the end of the line. That's a limit in
+  // README.md, for a word that ends in a quote and for the middle of an escape, so neither is tried
+  // there.
+  last = if rest.starts_with(";") { "z" } else { "" }
+  Sample { start, rest, choices: endings.map(ending => start + ending + last) }
 }
 
 fn common_prefix(words: [Text]) -> Text {
@@ -100,9 +117,10 @@ fn sample_typing(edit rng: Rng, name: Str, sample: Sample, skips: Bool) -> Typin
   }
 
   is_menu = rng.chance(0.4)
-  is_in_escape = quote != "'" and after.starts_with("\\") and rng.chance(0.2)
+  is_in_escape = quote != "'" and after.starts_with("\\") and after[1] != ';' and rng.chance(0.2)
   word = if is_in_escape { "{before}\\|{after[1..]}" } else { "{before}|{after}" }
-  keys = if is_menu { "\u{e}".repeat(rng.between(1, 5)) } else { "\t" }
+  most_presses = if sample.choices.size > 1 { 5 } else { 1 }
+  keys = if is_menu { "\u{e}".repeat(rng.between(1, most_presses)) } else { "\t" }
 
   var words = if is_in_escape { List<Text>() } else { right_words(sample, is_menu, skips) }
 
