@@ -55,12 +55,13 @@ pub fn type_lines(
   setup: Str,
   lines: [Typing],
   has_terminal: Bool = false,
+  locale_variables: Str = "LC_ALL=C.UTF-8",
 ) -> Text {
   io.make_folders("{folder}/work", durable: false)
   io.save("{folder}/tool.bash", script, durable: false)
   prelude = `tool() { { printf '[%s]' "${@//$'\n'/\\n}"; echo; } >> "$GOT"; }; source ../tool.bash`
   keys = lines.map(line => "{line.keys}\n").join("")
-  snapshot = `{ compgen -v | grep '^[a-z]'; shopt; set +o; declare -p IFS LC_ALL; } > "$GOT"`
+  snapshot = `{ compgen -v | grep '^[a-z]'; shopt; set +o; declare -p IFS LC_ALL 2>&1; } > "$GOT"`
   session = "{prelude}\n{setup}\n{snapshot}.before\n{keys}{snapshot}.after\nexit\n"
   io.save("{folder}/keys", session, durable: false)
 
@@ -68,7 +69,7 @@ pub fn type_lines(
   got = run_bash(folder, """
     : > got
     cd work
-    env -i PATH="$PATH" HOME="$PWD" TERM=dumb COLUMNS=100 LC_ALL=C.UTF-8 INPUTRC=/dev/null \\
+    env -i PATH="$PATH" HOME="$PWD" TERM=dumb COLUMNS=100 {locale_variables} INPUTRC=/dev/null \\
       GOT="$PWD/../got" HISTFILE= {bash} < ../keys &> ../screen
     cat ../got
     """)
