@@ -2,8 +2,9 @@
 // There, the end of a word that was written for another locale can join up with its quoting.
 import codec
 import io
+import random { Rng }
 import tabwright { Command, compile, file, fixed, listed_by, one_of }
-import ../tests/shell { Mismatch, Typing, run_bash, type_lines }
+import ../tests/shell { Mismatch, Typing, bind_menu, run_bash, type_lines }
 
 const locales: List<Text> = ["zh_CN.GBK", "zh_CN.GB18030", "zh_TW.BIG5"]
 const cannot_run = "there are no sources to build the locales from"
@@ -33,7 +34,7 @@ fn complete(folder: Path, locale: Str, program: Command, lines: [Typing]) {
   _ = type_lines(
     folder,
     compile(program).bash_script(),
-    print_hex,
+    "{print_hex}; {bind_menu}",
     lines,
     locale_variables: locale_variables,
   )
@@ -53,6 +54,84 @@ fn complete_one_word(folder: Path, locale: Str) {
   complete(folder, locale, Command { name: "tool", rest: file() }, [typing("tool \"z\t", [name])])
 }
 
+// Each of these is text in UTF-8, and some end in half a character of the other locales.
+const text_parts: List<Text> = [
+  "中",
+  "中",
+  "é",
+  "文件",
+  "1",
+  "a",
+  " ",
+  "\\",
+  "'",
+  "\"",
+  "!",
+  "@",
+  "|",
+  "\{",
+  ";",
+  "$(>ran)",
+  "`>ran`",
+]
+
+// A file's name may also have a line break, a byte that begins a character in all of the locales,
+// or a whole character of GB18030.
+fn sample_name(edit rng: Rng) -> List<u8> {
+  parts = List.filled_by(rng.between(1, 5), _ => match rng.below(10) {
+    0 | 1 | 2 => concat([[0xe0]])
+    3 => if rng.chance(0.5) { copy "\n".bytes } else { concat([[0x81, 0x30, 0x89, 0x38]]) }
+    else => copy text_parts[rng.below(text_parts.size)].bytes
+  })
+
+  parts.join("")
+}
+
+fn sample_text(edit rng: Rng) -> Text {
+  List.filled_by(rng.between(1, 4), _ => text_parts[rng.below(text_parts.size)]).join("")
+}
+
+// The candidates are `word` and then 1z or 2z. Each way of inserting them has to give those bytes,
+// and leave no quote open for the word that's typed next.
+fn complete_pair(name: Str, start: Str, word: [u8]) -> List<Typing> {
+  (first, second) = (concat([start, word, "1z"]), concat([start, word, "2z"]))
+  (command, later) = (copy name.bytes, copy "x$(>ran) #".bytes)
+  quotes.flat_map(quote => {
+    line = "tool {name} {quote}{start}"
+    [
+      typing("{line}\t{quote} 'x$(>ran) #'", [command, concat([start, word]), later]),
+      typing("{line}\t2\t'x$(>ran) #'", [command, second, later]),
+      typing("{line}\u{e}\u{e}", [command, second]),
+      typing("{line}\u{1b}*", [command, first, second]),
+    ]
+  })
+}
+
+fn complete_samples(folder: Path, locale: Str) {
+  var rng = random.new(1), paths = List<List<u8>>(), lines = List<Typing>()
+  var program = Command { name: "tool", subcommands: [Command { name: "file", rest: file() }] }
+  for at in 0..40 {
+    word = sample_text(edit rng)
+    (first, second) = ("{word}1z", "{word}2z")
+    source = listed_by("printf", [fixed(`%s%s\n`), fixed(word), fixed("1z"), fixed(second)])
+    program.subcommands.extend([
+      Command { name: "choice{at}", description: word, rest: one_of([first, second]) },
+      Command { name: "source{at}", rest: source },
+    ])
+
+    for kind in ["choice", "source"] { lines.append(complete_pair("{kind}{at}", "", word.bytes)) }
+  }
+
+  for at in 0..120 {
+    name = sample_name(edit rng)
+    paths.extend([concat(["{at}/", name, "1z"]), concat(["{at}/", name, "2z"])])
+    lines.append(complete_pair("file", "{at}/", name))
+  }
+
+  make_files(folder, paths)
+  complete(folder, locale, program, lines)
+}
+
 fn main() {
   io.with_temp_folder(folder => {
     if run_bash(folder, "ls /usr/share/i18n/locales/zh_CN 2> /dev/null || true").is_empty() {
@@ -63,7 +142,10 @@ fn main() {
 
     for locale in locales {
       _ = run_bash(folder, "name={locale}; localedef -i $\{name%.*} -f $\{name#*.} ./$name")
+      complete_samples(folder, locale)
       complete_one_word(folder, locale)
     }
+
+    complete_samples(folder, "C.UTF-8")
   })
 }
