@@ -7,7 +7,7 @@
 1. An option is never suggested after one that excludes it.
 2. An option is never suggested after `--`, the marker that ends options.
 3. A word that is an option's value is never treated as a subcommand.
-4. A description, a candidate value or a source's output never runs as shell code: not when the script is loaded, not on Tab, and not when the completed line is entered. Tab never runs what's typed either, a completed word reaches the command unchanged, and the line's other words stay as they were, whatever the line editor's settings.
+4. A description, a candidate value or a source's output never runs as shell code: not when the script is loaded, not on Tab, and not when the completed line is entered. Tab never runs what's typed either, a completed word reaches the command unchanged, and the line's other words stay as they were, whatever the locale or the line editor's settings.
 5. Merging states never changes an answer.
 6. The script suggests what the package's direct answer says, given the same output from a source, so an author's tests tell the truth.
 7. Tab runs a source only where its value may come next, once, and with exactly the arguments described.
@@ -31,6 +31,7 @@
 - Folders are suggested along with files. Hidden files need their dot to be typed, and a name that begins with `-` gets `./` unless the dash was typed. A list shows that `./` only where a required option of the same name is beside it.
 - Where several candidates fit, Tab inserts just their common prefix, and never half of an escape. For that, one reply may have empty quotes after the prefix, as in `Report\ ''\(1\).pdf`, which shows if you cycle through them.
 - With `skip-completed-text` on, Tab skips only whole characters and escapes, and puts back a closing quote that it skips. It may add empty quotes for that, and then what follows them isn't skipped.
+- In a locale such as GBK or Big5, a word that isn't printable text there is written as `$'…'` with its bytes in octal, outside any quotes. In Shift JIS, so is one that has both a character of two bytes and one that the shell would act on.
 - Alt-* inserts every candidate as a whole word, as in `--style=plain --style=wide`. Inside quotes, it only works at the end of the command.
 - `--config=~/` is completed in the home folder, as bash does for other commands, though the shell passes that `~` on as it is. So a source is passed the `~` too, and only its words that have the `~` fit.
 - The script looks up `~/`, and a `$NAME` that's followed by `/` or `"`. Any other expansion counts as one unknown word, and isn't completed. Nor is a `$'…'` that's still open. A `$NAME` is taken for one word even if its value has spaces.

@@ -1,11 +1,15 @@
 # Adds the paths that TOOL_answer asked for to `suggestions`, and their last parts to `labels`.
 # Bash's own completion of paths won't do, since it can leave a $ in a file's name unquoted.
 TOOL_suggest_paths() {
-  local IFS=' ' folder=${path_prefix%"${path_prefix##*/}"} names name path word
+  local IFS=' ' folder names name path word
 
   # A process substitution would change $!. The last item is only the here-string's line break.
   mapfile -d / -t names <<< "$(TOOL_print_names)"
   unset 'names[-1]'
+
+  # Bash's patterns garble some names that don't suit the locale.
+  local LC_ALL=C
+  folder=${path_prefix%"${path_prefix##*/}"}
 
   for name in "${names[@]}"; do
     if [[ -d $folder$name ]]; then
@@ -32,14 +36,18 @@ TOOL_suggest_paths() {
 
 # Prints each name that fits, and a / after it. It's a subshell, as it changes how globs work.
 TOOL_print_names() (
-  local path
+  local paths path
   unset GLOBIGNORE
   set +f
   shopt -s nullglob
   shopt -u dotglob failglob nocaseglob
 
+  # The user's locale sorts the names, unless a pattern could take a byte of one for a backslash.
+  if TOOL_has_byte_pairs; then LC_ALL=C; fi
+  paths=("$path_prefix"*)
+  LC_ALL=C
   if [[ /$path_prefix == */.. && -d $path_prefix ]]; then printf ../; fi
-  for path in "$path_prefix"*; do
+  for path in "${paths[@]}"; do
     if [[ /$path != */. && /$path != */.. ]]; then printf %s/ "${path##*/}"; fi
   done
 )

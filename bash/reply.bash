@@ -77,17 +77,18 @@ TOOL_readline_agrees() {
 
   # Bash passes what's replaced as $2. A wrapper, such as sudo's completion, passes something else,
   # so then this can only look for the $'...\\' that's known to put it off.
-  if [[ ${FUNCNAME[4]-} ]]; then [[ $line != *\$\'*\\\\\'* ]]; else [[ $2 == "$replaced" ]]; fi
+  if [[ ${FUNCNAME[4]-} ]]; then [[ $line != *\$\'*\\\\\'* ]]; else test "$2" = "$replaced"; fi
 }
 
 # Readline removes the open quote before it inserts every reply, so each needs quotes of its own.
 TOOL_reply_with_whole_words() {
-  local text quoted quote=${open#-}
+  local text ends quoted quote=${open#-}
 
   # A closing quote after the cursor would be left over.
   if [[ $quote && $after ]]; then return 0; fi
 
-  TOOL_quote "${suggestions[@]#"$kept"}"
+  TOOL_cut_off "$kept" "${suggestions[@]}"
+  TOOL_quote "${ends[@]}"
   for text in "${quoted[@]}"; do COMPREPLY+=("$untouched$quote$echoed$text$quote"); done
 
   # The first word's start, such as --to=, is on the line already. Readline would sort that word
@@ -115,7 +116,7 @@ TOOL_reply_with_listing() {
         "${descriptions[at]}"
     fi
     COMPREPLY+=("$entry")
-    if [[ ! $has_two && $entry != "${COMPREPLY[0]}" ]]; then has_two=1; fi
+    if [[ ! $has_two ]] && test "$entry" != "${COMPREPLY[0]}"; then has_two=1; fi
   done
   [[ $has_two ]]
 }
@@ -125,19 +126,19 @@ TOOL_reply_with_listing() {
 # Given several replies, Readline inserts what they have in common. So the suggestions' common
 # prefix is quoted apart from their tails, and the replies are made to differ right after it.
 TOOL_reply_with_insertions() {
-  local word text start common=${suggestions[0]-} quoted tails must_close=
+  local text start common ends quoted tails must_close=
   local is_menu= skips= skipped=0
   COMPREPLY=()
 
   # Type 37 inserts each reply in turn.
   if [[ ${COMP_TYPE-} == 37 ]]; then is_menu=1; fi
 
-  for word in "${suggestions[@]}"; do
-    [[ $word == "$common"* ]] || TOOL_shorten_common
-  done
-
-  # A plain # would take minutes over a long word from a source.
-  TOOL_quote "${common#"$kept"}" "${suggestions[@]/#"$common"}"
+  TOOL_find_common "${suggestions[@]}"
+  TOOL_begins_with "$common" "$partial" || common=$partial
+  TOOL_cut_off "$kept" "$common"
+  start=${ends[0]}
+  TOOL_cut_off "$common" "${suggestions[@]}"
+  TOOL_quote "$start" "${ends[@]}"
   start=$echoed${quoted[0]} tails=("${quoted[@]:1}")
 
   if [[ $after${open#-} && $(bind -v 2> /dev/null) == *'skip-completed-text on'* ]]; then
@@ -164,13 +165,42 @@ TOOL_reply_with_insertions() {
   done
 }
 
-# Cuts `common` down to what `word` begins with, by a binary search.
-TOOL_shorten_common() {
-  local fits=0 too_long=${#common} middle
-  while (((middle = (fits + too_long) / 2) > fits)); do
-    if [[ $word == "${common:0:middle}"* ]]; then fits=$middle; else too_long=$middle; fi
+# Sets `common` to the whole characters that all the arguments begin with.
+TOOL_find_common() {
+  local size first=${1-}
+  TOOL_find_common_bytes "$@"
+  size=${#common}
+  until TOOL_begins_with "$common" "${first:0:size}"; do size=$((size - 1)); done
+  common=${first:0:size}
+}
+
+# This and the next two go by bytes, since bash's patterns garble some texts that don't suit the
+# locale. The search is binary.
+TOOL_find_common_bytes() {
+  local LC_ALL=C word fits too_long middle
+  common=${1-}
+  for word; do
+    [[ $word != "$common"* ]] || continue
+    fits=0 too_long=${#common}
+    while (((middle = (fits + too_long) / 2) > fits)); do
+      if [[ $word == "${common:0:middle}"* ]]; then fits=$middle; else too_long=$middle; fi
+    done
+    common=${common:0:fits}
   done
-  common=${common:0:fits}
+}
+
+TOOL_begins_with() {
+  local LC_ALL=C
+  [[ $1 == "$2"* ]]
+}
+
+# Sets `ends` to what follows the first argument in each of the others.
+TOOL_cut_off() {
+  local LC_ALL=C
+  ends=("${@:2}")
+
+  # A plain # would take minutes over a long word from a source.
+  ends=("${ends[@]/#"$1"}")
 }
 
 # With skip-completed-text on, Readline writes over as many bytes after the cursor as it finds in
@@ -178,9 +208,9 @@ TOOL_shorten_common() {
 # escapes. This moves `after` on by the number `skipped`, and sets `must_close` if the open quote
 # ends among them.
 TOOL_allow_for_skipping() {
-  local word=$replaced$after common=$start line chars at quote=$open
-  [[ $start == "$replaced"* ]] || return 0
-  [[ $word == "$common"* ]] || TOOL_shorten_common
+  local common line chars at quote=$open
+  TOOL_begins_with "$start" "$replaced" || return 0
+  TOOL_find_common "$start" "$replaced$after"
   line=${common:${#replaced}}
   TOOL_list_chars
 
@@ -277,9 +307,17 @@ TOOL_tails_begin_alike() {
 
 # Sets `quoted` to the arguments, as they have to be typed inside what's `open`.
 TOOL_quote() {
-  local text char
+  local text char has_pairs=
   quoted=()
+  if TOOL_has_byte_pairs; then has_pairs=1; fi
+
   for text; do
+    if [[ $has_pairs ]] && TOOL_needs_bytes; then
+      TOOL_write_as_bytes
+      quoted+=("${open#-}$text${open#-}")
+      continue
+    fi
+
     case $open in
       \') text=${text//\'/\'\\\'\'} ;;
       \")
@@ -290,10 +328,7 @@ TOOL_quote() {
       *)
         if [[ $text ]]; then printf -v text %q "$text"; fi
         if [[ $text == \$* ]]; then
-          # A \' or \\' in $'...' makes Readline lose track of what's quoted, so these use octal.
-          text=${text:2:-1}
-          text=${text//\\\\/'\134'}
-          text="\$'${text//\'/047}'"
+          TOOL_use_octal
         else
           # At the next Tab, bash would take a bare @ after \; or \{ for the start of a command.
           text=${text//@/\\@}
@@ -307,4 +342,31 @@ TOOL_quote() {
   done
 }
 
-complete -F TOOL_complete -- "${TOOL_names[@]}"
+# Half a character would take in the quoting that follows it. %q writes one as $'...', if it can see
+# that no more of it is coming.
+TOOL_needs_bytes() {
+  local escaped
+  printf -v escaped %q "$text..."
+  [[ ${escaped:0:1} != \$ ]] || return 0
+
+  # Shift JIS has a yen sign for the backslash, so bash's patterns can't find what needs quoting.
+  [[ $text.\\ != *\\ ]] && test "$escaped" != "$text..."
+}
+
+# Writes `text` as a $'...' in ASCII. It has no separator, so empty quotes are never put inside it.
+TOOL_write_as_bytes() {
+  local LC_ALL=C at code
+  printf -v text %q "$text"
+  TOOL_use_octal
+  for ((at = 0; at < ${#TOOL_separators}; at++)); do
+    printf -v code '\\%03o' "'${TOOL_separators:at:1}"
+    text=${text//"${TOOL_separators:at:1}"/"$code"}
+  done
+}
+
+# A \' or \\' in $'...' makes Readline lose track of what's quoted, so these use octal.
+TOOL_use_octal() {
+  text=${text:2:-1}
+  text=${text//\\\\/'\134'}
+  text="\$'${text//\'/047}'"
+}

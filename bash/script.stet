@@ -1,4 +1,4 @@
-// Writes the tables as bash arrays, followed by a fixed driver that reads them.
+// Writes a fixed driver, followed by the tables that it reads, as bash arrays.
 import ../engine/description { Paths }
 import ../engine/source { output_limit }
 import ../engine/tables { OptionRow, OriginRow, SourceRow, State, Tables, ValueRow }
@@ -11,6 +11,7 @@ const line_code: Str = embed "line.bash"
 const paths_code: Str = embed "paths.bash"
 const run_code: Str = embed "run.bash"
 const reply_code: Str = embed "reply.bash"
+const tables_code: Str = embed "tables.bash"
 
 // Each global name in the driver begins with this, which is replaced by the program's own prefix.
 const placeholder = "TOOL_"
@@ -20,17 +21,19 @@ type Script { prefix: Text, text: Text }
 // The script completes the program under its name and each of its aliases.
 pub fn write_script(tables: Tables, name: Str, aliases: [Text]) -> Text {
   var script = Script { prefix: "_tabwright_{identifier(name)}__", text: header }
-  script.text.add("\n{script.prefix}start={tables.start}\n")
+  for code in [answer_code, output_code, run_code, line_code, paths_code, reply_code, tables_code] {
+    script.add_code(code)
+  }
+
+  script.add_code("TOOL_begin_tables\n")
+  script.text.add("{script.prefix}start={tables.start}\n")
   script.text.add("{script.prefix}output_limit={output_limit}\n")
   script.add_states(tables.states, tables.options)
   script.add_options(tables.options)
   script.add_values(tables.values)
   script.add_sources(tables.values.map(value => value.source))
   script.add_column("names", [copy name] + aliases)
-  for code in [answer_code, output_code, run_code, line_code, paths_code, reply_code] {
-    script.add_code(code)
-  }
-
+  script.add_code("TOOL_end_tables\n")
   script.text
 }
 

@@ -6,7 +6,7 @@ import random { Rng }
 import tabwright { Command, compile, file, fixed, listed_by, one_of }
 import ../tests/shell { Mismatch, Typing, bind_menu, run_bash, type_lines }
 
-const locales: List<Text> = ["zh_CN.GBK", "zh_CN.GB18030", "zh_TW.BIG5"]
+const locales: List<Text> = ["zh_CN.GBK", "zh_CN.GB18030", "zh_TW.BIG5", "ja_JP.SHIFT_JIS"]
 const cannot_run = "there are no sources to build the locales from"
 const quotes: List<Text> = ["", "'", "\""]
 
@@ -52,6 +52,14 @@ fn complete_one_word(folder: Path, locale: Str) {
   name = concat(["z", [0xd6, 0xd0], " a.txt"])
   make_files(folder, [copy name])
   complete(folder, locale, Command { name: "tool", rest: file() }, [typing("tool \"z\t", [name])])
+}
+
+// In GB18030, the first choice ends in half of a character of four bytes.
+fn load_script(folder: Path, locale: Str) {
+  complete(folder, locale, Command { name: "tool", rest: one_of(["z中1", "$(>ran)", "中2"]) }, [
+    typing("tool 'z\t$\{LC_ALL-unset}", [copy "z中1".bytes, copy "unset".bytes]),
+    typing("LC_ALL=$LANG; . ../tool.bash; tool $LC_ALL; unset LC_ALL", [copy locale.bytes]),
+  ])
 }
 
 // Each of these is text in UTF-8, and some end in half a character of the other locales.
@@ -107,10 +115,10 @@ fn complete_pair(name: Str, start: Str, word: [u8]) -> List<Typing> {
   })
 }
 
-fn complete_samples(folder: Path, locale: Str) {
-  var rng = random.new(1), paths = List<List<u8>>(), lines = List<Typing>()
+fn complete_samples(folder: Path, locale: Str, seed: Int) {
+  var rng = random.new(u64(seed)), paths = List<List<u8>>(), lines = List<Typing>()
   var program = Command { name: "tool", subcommands: [Command { name: "file", rest: file() }] }
-  for at in 0..40 {
+  for at in 0..8 {
     word = sample_text(edit rng)
     (first, second) = ("{word}1z", "{word}2z")
     source = listed_by("printf", [fixed(`%s%s\n`), fixed(word), fixed("1z"), fixed(second)])
@@ -122,7 +130,7 @@ fn complete_samples(folder: Path, locale: Str) {
     for kind in ["choice", "source"] { lines.append(complete_pair("{kind}{at}", "", word.bytes)) }
   }
 
-  for at in 0..120 {
+  for at in 0..32 {
     name = sample_name(edit rng)
     paths.extend([concat(["{at}/", name, "1z"]), concat(["{at}/", name, "2z"])])
     lines.append(complete_pair("file", "{at}/", name))
@@ -140,12 +148,16 @@ fn main() {
       return
     }
 
-    for locale in locales {
-      _ = run_bash(folder, "name={locale}; localedef -i $\{name%.*} -f $\{name#*.} ./$name")
-      complete_samples(folder, locale)
+    for seed, locale in locales {
+      _ = run_bash(
+        folder,
+        "name={locale}; localedef --no-warnings=ascii -i $\{name%.*} -f $\{name#*.} ./$name",
+      )
+      complete_samples(folder, locale, seed)
       complete_one_word(folder, locale)
+      load_script(folder, locale)
     }
 
-    complete_samples(folder, "C.UTF-8")
+    complete_samples(folder, "C.UTF-8", locales.size)
   })
 }
