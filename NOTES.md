@@ -13,6 +13,7 @@
 7. Tab runs a source only where its value may come next, once, and with exactly the arguments described.
 8. Marking an option as required takes no suggestion away, and adds nothing but that option's names.
 9. A description with no required option gives the answers that it gave before options could be required.
+10. The script runs nothing but the source that was described. The user's aliases and functions don't change its answers, and it leaves them as they were. README.md has the two exceptions.
 
 ## Other rules
 - A subcommand is only recognized before its parent's first argument and before `--`. There it wins over a choice with the same name.

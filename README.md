@@ -57,6 +57,7 @@ An option with `is_required: true` needs no dash. Until it has been given, an em
 The script has these limits:
 - An expansion such as `$FLAGS` counts as one unknown word. So Tab can't take account of an option or a `--` that it holds.
 - Tab inside `$(…)` is the shell's own, which can leave a name unquoted.
+- Your aliases and functions are never run, whatever their names and whenever they're defined, with two exceptions. Names that begin with `_tabwright_` are the script's own. And it reaches the shell's commands through `builtin`, so while a function has that name, the script neither loads nor suggests anything.
 - With the cursor inside a word, Tab leaves the line alone between a backslash and what it escapes. So does menu-complete where going through the candidates could break a quote, an escape or a character in the rest of that word.
 - With the cursor right before `;`, `|`, `&`, `(` or `{`, bash hides the rest of the line from the script. If that character is quoted, Tab can unquote it and what follows in three cases: after the backslash that escapes it, where the completed word ends in the kind of quote that it's in, and with Alt-*.
 
@@ -124,6 +125,7 @@ The claims are on `compile`, `complete`, `with_output`, `merge`, `validate` and 
   - Required options are completed and listed beside subcommands, choices, a source's words and files, even a file that has an option's name.
   - After quotes that mislead Readline, Tab leaves the line alone.
   - Tab changes none of the shell's variables or settings, and a typed `$name/` is the user's own, whatever its name.
+  - With an alias or a function for every builtin, keyword and word of the script, none is run and the answers are the same.
   - A source is run once, with the right arguments and the user's environment, and not with a word that the shell would expand.
   - In a terminal, a source that fails in any of its ways, or is interrupted, leaves no message and no process.
   - 20,000 lines from a source take about 1.5 times as long as 20,000 fixed choices, and a word of 1,000,000 letters takes a second or two.

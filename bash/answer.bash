@@ -8,10 +8,10 @@
 # program and its arguments, and TOOL_seconds to its time limit. It takes TOOL_output for what that
 # printed, and reads `inexact` and `literal` from TOOL_split_line.
 TOOL_answer() {
-  local LC_ALL=C IFS=' ' partial=$1 word
-  local state=$TOOL_start awaited= given=() option read_options attached_at
-  local option_values=() arguments=() position=1
-  suggestions=() descriptions=() required=()
+  builtin local LC_ALL=C IFS=' ' partial="$1" word
+  builtin local state="$TOOL_start" awaited= given option read_options attached_at
+  builtin local option_values arguments position=1
+  given=() option_values=() arguments=() suggestions=() descriptions=() required=()
   path_kind= path_endings= path_lead= path_prefix= TOOL_call=()
 
   for word in "${@:2}"; do
@@ -34,7 +34,7 @@ TOOL_answer() {
 #
 # What's kept for a source gets a dash in front if it's inexact, since that too stops it being run.
 TOOL_step() {
-  local id dash=${inexact[position]:+-}
+  builtin local id dash="${inexact[position]:+-}"
   if [[ $awaited ]]; then
     option_values[${TOOL_option_mark[option]}]=$dash$1 awaited=
   elif [[ ! ${TOOL_state_after_marker[state]} ]]; then
@@ -45,7 +45,7 @@ TOOL_step() {
     for id in ${TOOL_state_subcommands[state]}; do
       if [[ ${TOOL_subcommand_word[id]} == "$1" ]]; then
         state=${TOOL_subcommand_target[id]}
-        return 0
+        builtin return 0
       fi
     done
     arguments+=("$dash$1") state=${TOOL_state_next[state]}
@@ -64,55 +64,55 @@ TOOL_step() {
 # Reads a word as a name, a name with =value, or a cluster, and fails if it's none of those. It sets
 # `read_options`, `option` to the last of them, and `attached_at` to where its value starts, if any.
 TOOL_read_options() {
-  local name=${1%%=*} at
+  builtin local name="${1%%=*}" at
   read_options=() attached_at=
 
   if TOOL_find_option "$name"; then
     read_options=("$option")
-    [[ $name != "$1" ]] || return 0
+    [[ $name != "$1" ]] || builtin return 0
     attached_at=$((${#name} + 1))
     [[ ${TOOL_option_value[option]} ]]
-    return
+    builtin return
   fi
 
-  [[ $1 == -?* ]] || return 1
+  [[ $1 == -?* ]] || builtin return 1
   for ((at = 1; at < ${#1}; at++)); do
-    TOOL_find_option "-${1:at:1}" || return 1
+    TOOL_find_option "-${1:at:1}" || builtin return 1
     read_options+=("$option")
     if [[ ${TOOL_option_value[option]} ]] && ((at + 1 < ${#1})); then
       attached_at=$((at + 1))
-      break
+      builtin break
     fi
   done
-  return 0
+  builtin return 0
 }
 
 TOOL_find_option() {
   for option in ${TOOL_state_options[state]}; do
-    [[ ${TOOL_option_word[option]} != "$1" ]] || return 0
+    [[ ${TOOL_option_word[option]} != "$1" ]] || builtin return 0
   done
-  return 1
+  builtin return 1
 }
 
 TOOL_is_hidden() {
-  local mark
+  builtin local mark
   for mark in ${TOOL_option_hidden_by[$1]}; do
-    [[ ! ${given[mark]-} ]] || return 0
+    [[ ! ${given[mark]-} ]] || builtin return 0
   done
-  return 1
+  builtin return 1
 }
 
 TOOL_suggest_option() {
-  local id begins_a_name=
+  builtin local id begins_a_name=
   for id in ${TOOL_state_options[state]}; do
-    [[ ${TOOL_option_word[id]} == "$partial"* ]] || continue
+    [[ ${TOOL_option_word[id]} == "$partial"* ]] || builtin continue
     begins_a_name=1
     TOOL_is_hidden "$id" || TOOL_suggest "${TOOL_option_word[id]}" "${TOOL_option_description[id]}"
   done
 
   if [[ ! $begins_a_name ]] && TOOL_read_options "$partial" && [[ $attached_at ]]; then
     for id in "${read_options[@]}"; do
-      if TOOL_is_hidden "$id"; then return 0; fi
+      if TOOL_is_hidden "$id"; then builtin return 0; fi
       given[${TOOL_option_mark[id]}]=1
     done
     TOOL_suggest_value "${TOOL_option_value[option]}" "${partial:0:attached_at}" "${partial:attached_at}"
@@ -120,10 +120,10 @@ TOOL_suggest_option() {
 }
 
 TOOL_suggest_subcommand_or_argument() {
-  local id word value=${TOOL_state_value[state]} taken=$'\n'
+  builtin local id word value="${TOOL_state_value[state]}" taken=$'\n'
   for id in ${TOOL_state_subcommands[state]}; do
     word=${TOOL_subcommand_word[id]}
-    [[ $word == "$partial"* ]] || continue
+    [[ $word == "$partial"* ]] || builtin continue
     TOOL_suggest "$word" "${TOOL_subcommand_description[id]}"
     taken+=$word$'\n'
   done
@@ -142,9 +142,9 @@ TOOL_suggest_subcommand_or_argument() {
 }
 
 TOOL_suggest_required() {
-  local id
+  builtin local id
   for id in ${TOOL_state_required[state]}; do
-    if [[ ${given[${TOOL_option_mark[id]}]-} ]] || TOOL_is_hidden "$id"; then continue; fi
+    if [[ ${given[${TOOL_option_mark[id]}]-} ]] || TOOL_is_hidden "$id"; then builtin continue; fi
     TOOL_suggest "${TOOL_option_word[id]}" "${TOOL_option_description[id]}"
     required+=("${TOOL_option_word[id]}")
   done
@@ -152,7 +152,7 @@ TOOL_suggest_required() {
 
 # The arguments are the value's row, what comes before it in the word, and what's typed of it.
 TOOL_suggest_value() {
-  local id
+  builtin local id
   for id in ${TOOL_value_choices[$1]}; do
     if [[ ${TOOL_choice_word[id]} == "$3"* ]]; then
       TOOL_suggest "$2${TOOL_choice_word[id]}" "${TOOL_choice_description[id]}"
@@ -169,20 +169,21 @@ TOOL_ask_for_paths() {
 
 # This has a fourth argument, which isn't empty where a word that begins with - would be an option.
 TOOL_ask_source() {
-  local id key word typed=$3 call=("${TOOL_value_program[$1]}")
-  [[ ${call[0]} ]] || return 0
+  builtin local id key word typed="$3" call
+  call=("${TOOL_value_program[$1]}")
+  [[ ${call[0]} ]] || builtin return 0
   if [[ ${literal-} ]]; then typed=${literal:${#2}}; fi
 
   for id in ${TOOL_value_arguments[$1]}; do
     key=${TOOL_argument_key[id]}
     case ${TOOL_argument_origin[id]} in
       fixed) word=$key ;;
-      option) if [[ ${option_values[key]+1} ]]; then word=${option_values[key]}; else continue; fi ;;
-      argument) if [[ ${arguments[key]+1} ]]; then word=${arguments[key]}; else continue; fi ;;
+      option) [[ ${option_values[key]+1} ]] && word=${option_values[key]} || builtin continue ;;
+      argument) [[ ${arguments[key]+1} ]] && word=${arguments[key]} || builtin continue ;;
       typed) word=${inexact[position]:+-}$typed ;;
     esac
 
-    if [[ $word == -* && ${TOOL_argument_origin[id]} != fixed ]]; then return 0; fi
+    if [[ $word == -* && ${TOOL_argument_origin[id]} != fixed ]]; then builtin return 0; fi
     if [[ ${TOOL_argument_has_flag[id]} ]]; then call+=("${TOOL_argument_flag[id]}"); fi
     call+=("$word")
   done

@@ -1,9 +1,9 @@
 # Copies the variables that the text names into TOOL_variables. A local would hide the user's
 # variable of the same name, so until this has run, every local needs the script's prefix.
 TOOL_copy_variables() {
-  local TOOL_pieces TOOL_name
-  [[ $1 == *\$* ]] || return 0
-  mapfile -d \$ -s 1 -t TOOL_pieces <<< "$1"
+  builtin local TOOL_pieces TOOL_name
+  [[ $1 == *\$* ]] || builtin return 0
+  builtin mapfile -d \$ -s 1 -t TOOL_pieces <<< "$1"
   for TOOL_name in "${TOOL_pieces[@]}"; do
     TOOL_name=${TOOL_name%%[^a-zA-Z0-9_]*}
     if [[ $TOOL_name == [a-zA-Z_]* ]]; then TOOL_variables[$TOOL_name]=${!TOOL_name-}; fi
@@ -25,8 +25,8 @@ TOOL_copy_variables() {
 #   is_unknown  if `partial` has an expansion that this can't work out
 #   is_target   if `partial` is the target of a redirection
 TOOL_split_line() {
-  local at char next closers=- escaped= has_word= is_inexact= bare= literal_end=0
-  local word_start=0 kept_end=0 after_break=0 after_quote=0
+  builtin local at char next closers=- escaped= has_word= is_inexact= bare= literal_end=0
+  builtin local word_start=0 kept_end=0 after_break=0 after_quote=0
   words=() inexact=() partial= literal= kept= is_unknown= is_target=
 
   TOOL_list_chars
@@ -49,7 +49,7 @@ TOOL_split_line() {
       \$?) escaped+=$char ;;
       ?\\)
         ((++at))
-        if [[ $next == $'\n' ]]; then continue; fi
+        if [[ $next == $'\n' ]]; then builtin continue; fi
 
         # The cursor is inside an escape, whose other half mustn't be left bare.
         if [[ ! $next && ${after-} ]]; then is_unknown=1; fi
@@ -66,7 +66,7 @@ TOOL_split_line() {
       ?\() partial+=$char is_unknown=1 closers+=')' ;;
       -[$' \t\n'])
         TOOL_end_word
-        continue
+        builtin continue
         ;;
       -[\<\>])
         # Before a parenthesis this starts a process substitution, which is an ordinary word.
@@ -75,7 +75,7 @@ TOOL_split_line() {
           if [[ $next == [\&\|] ]]; then ((++at)); fi
           TOOL_end_word
           is_target=1
-          continue
+          builtin continue
         fi
         ;;
       -\~)
@@ -105,7 +105,7 @@ TOOL_split_line() {
 
   open=${closers: -1}
   if [[ $open == \$ ]]; then is_unknown=1; fi
-  if [[ $is_unknown ]]; then return 0; fi
+  if [[ $is_unknown ]]; then builtin return 0; fi
   TOOL_note_expansions
   if [[ $literal && ! ${inexact[${#words[@]}]-} ]]; then
     literal+=${partial:literal_end}
@@ -122,7 +122,7 @@ TOOL_split_line() {
 # In a UTF-8 locale, bash goes through all of a text to fetch one character. So this cuts the line
 # into short pieces first.
 TOOL_list_chars() {
-  local start at piece
+  builtin local start at piece
   chars=()
   for ((start = 0; start < ${#line}; start += 256)); do
     piece=${line:start:256}
@@ -135,15 +135,15 @@ TOOL_list_chars() {
 TOOL_read_dollar() {
   if [[ $open$next == [^\"]\' ]]; then
     closers+='$' at=$((at + 1))
-    return 0
+    builtin return 0
   fi
 
-  local name= end=$((at + 1))
+  builtin local name= end="$((at + 1))"
   while [[ ${chars[end]-} == [a-zA-Z0-9_] ]]; do name+=${chars[end]} end=$((end + 1)); done
   if [[ $name == [a-zA-Z_]* && ${chars[end]-} == [/\"] ]]; then
     partial+=${TOOL_variables[$name]-} at=$((end - 1))
     TOOL_keep_so_far
-    return 0
+    builtin return 0
   fi
 
   partial+=$char is_unknown=1
@@ -156,7 +156,7 @@ TOOL_read_dollar() {
 # Looks up ~/. The command gets the one in --to=~/ as it was typed, so `literal` keeps that reading
 # of the word, as far as `literal_end` in `partial`.
 TOOL_read_home() {
-  local home=${HOME-}
+  builtin local home="${HOME-}"
   if [[ $has_word ]]; then
     literal+=${partial:literal_end}'~' literal_end=$((${#partial} + ${#home}))
   fi
@@ -166,7 +166,7 @@ TOOL_read_home() {
 
 # Whether the word so far is the 2 of 2> or the {name} of {name}>, neither of which has any quotes.
 TOOL_is_descriptor() {
-  local typed=${line:word_start:at-word_start}
+  builtin local typed="${line:word_start:at-word_start}"
   typed=${typed//\\$'\n'/}
   [[ $typed != *[^0-9]* || ($typed == \{[a-zA-Z_]*\} && $typed != \{*[^a-zA-Z0-9_]*\}) ]]
 }

@@ -7,13 +7,15 @@ TOOL_unsafe=(
 # Adds the words in TOOL_output that fit, and that haven't been suggested already. The arguments are
 # the partial word, what a source's word has to begin with, and whether it can't begin with a dash.
 TOOL_suggest_output() {
-  local lines fitting=() entry word completed description pattern suspect='[^ -~]'
+  builtin local lines fitting entry word completed description pattern suspect='[^ -~]'
+  fitting=()
 
   # An associative array's key is never evaluated. The x keeps it from being @ or *.
-  local -A seen=()
+  builtin local -A seen
+  seen=()
   for word in "${suggestions[@]}"; do seen[x$word]=1; done
 
-  mapfile -t lines <<< "$TOOL_output"
+  builtin mapfile -t lines <<< "$TOOL_output"
   for entry in "${lines[@]}"; do
     if [[ $entry == "$2"* ]]; then fitting+=("$entry"); fi
   done
@@ -25,15 +27,16 @@ TOOL_suggest_output() {
     # With %%, this would take quadratic time.
     word=${entry/$'\t'*}
     completed=$1${word:${#2}}
-    [[ $word && $word == "$2"* && ! ${seen[x$completed]-} && ! ($3 && $word == -*) ]] || continue
+    [[ $word && $word == "$2"* && ! ${seen[x$completed]-} && ! ($3 && $word == -*) ]] ||
+      builtin continue
     description=${entry:${#word}+1}
 
     if [[ $word$description == *$suspect* ]]; then
-      [[ $word != *[[:cntrl:]]* ]] && TOOL_is_utf8 "$word" || continue
+      [[ $word != *[[:cntrl:]]* ]] && TOOL_is_utf8 "$word" || builtin continue
       TOOL_is_utf8 "$description" || description=
       description=${description//[[:cntrl:]]/ }
       for pattern in "${TOOL_unsafe[@]}"; do
-        [[ $word != *$pattern* ]] || continue 2
+        [[ $word != *$pattern* ]] || builtin continue 2
         description=${description//$pattern/ }
       done
     fi
@@ -44,9 +47,9 @@ TOOL_suggest_output() {
 
 # Whether nothing but ASCII's controls could be wrong with the text.
 TOOL_is_plain_text() {
-  local pattern
-  [[ $1 == *[$'\x80'-$'\xff']* ]] || return 0
-  for pattern in "${TOOL_unsafe[@]}"; do [[ $1 != *$pattern* ]] || return 1; done
+  builtin local pattern
+  [[ $1 == *[$'\x80'-$'\xff']* ]] || builtin return 0
+  for pattern in "${TOOL_unsafe[@]}"; do [[ $1 != *$pattern* ]] || builtin return 1; done
   TOOL_is_utf8 "$1"
 }
 
@@ -60,7 +63,7 @@ TOOL_is_utf8() {
     # It has a shorter form, is a surrogate or is past the end of Unicode.
     *[$'\xc0\xc1\xf5'-$'\xff']* | *$'\xe0'[$'\x80'-$'\x9f']* | *$'\xf0'[$'\x80'-$'\x8f']*) ;;
     *$'\xed'[$'\xa0'-$'\xbf']* | *$'\xf4'[$'\x90'-$'\xbf']*) ;;
-    *) return 0 ;;
+    *) builtin return 0 ;;
   esac
-  return 1
+  builtin return 1
 }

@@ -1,22 +1,22 @@
 # Adds the paths that TOOL_answer asked for to `suggestions`, and their last parts to `labels`.
 # Bash's own completion of paths won't do, since it can leave a $ in a file's name unquoted.
 TOOL_suggest_paths() {
-  local IFS=' ' folder names name path word
+  builtin local IFS=' ' folder names name path word
 
   # A process substitution would change $!. The last item is only the here-string's line break.
-  mapfile -d / -t names <<< "$(TOOL_print_names)"
-  unset 'names[-1]'
+  builtin mapfile -d / -t names <<< "$(\TOOL_print_names)"
+  builtin unset 'names[-1]'
 
   # Bash's patterns garble some names that don't suit the locale.
-  local LC_ALL=C
+  builtin local LC_ALL=C
   folder=${path_prefix%"${path_prefix##*/}"}
 
   for name in "${names[@]}"; do
     if [[ -d $folder$name ]]; then
       name+=/
-      compopt -o nospace
+      builtin compopt -o nospace
     elif [[ $path_kind != files ]] || ! TOOL_has_ending "$folder$name"; then
-      continue
+      builtin continue
     fi
 
     # Unless the user typed the dash, a name that begins with one mustn't be read as an option.
@@ -36,26 +36,26 @@ TOOL_suggest_paths() {
 
 # Prints each name that fits, and a / after it. It's a subshell, as it changes how globs work.
 TOOL_print_names() (
-  local paths path
-  unset GLOBIGNORE
-  set +f
-  shopt -s nullglob
-  shopt -u dotglob failglob nocaseglob
+  builtin local paths path
+  builtin unset GLOBIGNORE
+  builtin set +f
+  builtin shopt -s nullglob
+  builtin shopt -u dotglob failglob nocaseglob
 
   # The user's locale sorts the names, unless a pattern could take a byte of one for a backslash.
   if TOOL_has_byte_pairs; then LC_ALL=C; fi
   paths=("$path_prefix"*)
   LC_ALL=C
-  if [[ /$path_prefix == */.. && -d $path_prefix ]]; then printf ../; fi
+  if [[ /$path_prefix == */.. && -d $path_prefix ]]; then builtin printf ../; fi
   for path in "${paths[@]}"; do
-    if [[ /$path != */. && /$path != */.. ]]; then printf %s/ "${path##*/}"; fi
+    if [[ /$path != */. && /$path != */.. ]]; then builtin printf %s/ "${path##*/}"; fi
   done
 )
 
 TOOL_has_ending() {
-  local id
+  builtin local id
   for id in $path_endings; do
-    [[ $1 != *"${TOOL_ending[id]}" ]] || return 0
+    [[ $1 != *"${TOOL_ending[id]}" ]] || builtin return 0
   done
   [[ ! $path_endings ]]
 }

@@ -4,50 +4,53 @@ TOOL_separators=';|&({'
 # The bytes that may change how those after them are read.
 TOOL_modifiers=$'\\\\$\'"\x80-\xff'
 
-# Bash calls this on Tab.
+# Bash calls this on Tab. The first call's argument only keeps $_ as it was.
 TOOL_complete() {
-  local TOOL_last_argument=$_ TOOL_call=() TOOL_seconds TOOL_output= TOOL_has_run=
-  local -A TOOL_variables=()
-  TOOL_copy_variables "$COMP_LINE"
-  TOOL_variables[_]=$TOOL_last_argument
+  if ! TOOL_is_builtin_hidden "$_"; then
+    builtin local TOOL_last_argument="$_" TOOL_call TOOL_seconds TOOL_output= TOOL_has_run=
+    builtin local -A TOOL_variables
+    TOOL_call=() TOOL_variables=()
+    TOOL_copy_variables "$COMP_LINE"
+    TOOL_variables[_]=$TOOL_last_argument
 
-  # A source is run from here, where no local hides the user's environment, and then the line is
-  # answered again.
-  TOOL_reply_matching_case "$@"
-  if ((${#TOOL_call[@]})); then
-    TOOL_output=$(TOOL_run_source) || TOOL_output=
-    TOOL_has_run=1
+    # A source is run from here, where no local hides the user's environment, and then the line is
+    # answered again.
     TOOL_reply_matching_case "$@"
-  fi
+    if ((${#TOOL_call[@]})); then
+      TOOL_output=$(\TOOL_run_source) || TOOL_output=
+      TOOL_has_run=1
+      TOOL_reply_matching_case "$@"
+    fi
 
-  # This puts $_ back.
-  : "$TOOL_last_argument"
+    # This puts $_ back.
+    builtin : "$TOOL_last_argument"
+  fi
 }
 
 TOOL_reply_matching_case() {
-  if shopt -q nocasematch; then
-    shopt -u nocasematch
+  if builtin shopt -q nocasematch; then
+    builtin shopt -u nocasematch
     TOOL_reply "$@"
-    shopt -s nocasematch
+    builtin shopt -s nocasematch
   else
     TOOL_reply "$@"
   fi
 }
 
 TOOL_reply() {
-  local line=${COMP_LINE:0:COMP_POINT} after=${COMP_LINE:COMP_POINT}
-  local chars words partial kept replaced echoed untouched inexact literal open is_unknown is_target
-  local suggestions=() descriptions=() required=() labels
-  local path_kind path_endings= path_lead= path_prefix
-  COMPREPLY=()
+  builtin local line="${COMP_LINE:0:COMP_POINT}" after="${COMP_LINE:COMP_POINT}"
+  builtin local chars words partial kept replaced echoed untouched inexact literal open
+  builtin local is_unknown is_target suggestions descriptions required labels
+  builtin local path_kind path_endings= path_lead= path_prefix
+  COMPREPLY=() suggestions=() descriptions=() required=()
 
   TOOL_split_line
-  if [[ $is_unknown ]] || ! TOOL_readline_agrees "$@"; then return 0; fi
+  if [[ $is_unknown ]] || ! TOOL_readline_agrees "$@"; then builtin return 0; fi
   if [[ $is_target ]]; then
     path_kind=files path_prefix=$partial
   else
     TOOL_answer "$partial" "${words[@]:1}"
-    if [[ ${#TOOL_call[@]} != 0 && ! $TOOL_has_run ]]; then return 0; fi
+    if [[ ${#TOOL_call[@]} != 0 && ! $TOOL_has_run ]]; then builtin return 0; fi
   fi
 
   labels=("${suggestions[@]}")
@@ -63,7 +66,7 @@ TOOL_reply() {
 
 # A reply only fits the line if Readline agrees on which quote is open, and on what it replaces.
 TOOL_readline_agrees() {
-  local at quote=-
+  builtin local at quote=-
 
   # It knows neither $'...' nor that quotes can nest, as in "$(echo "it's")".
   for ((at = 0; at < ${#chars[@]}; at++)); do
@@ -73,19 +76,23 @@ TOOL_readline_agrees() {
       [^\']\\) ((++at)) ;;
     esac
   done
-  [[ $quote == "$open" ]] || return 1
+  [[ $quote == "$open" ]] || builtin return 1
 
   # Bash passes what's replaced as $2. A wrapper, such as sudo's completion, passes something else,
   # so then this can only look for the $'...\\' that's known to put it off.
-  if [[ ${FUNCNAME[4]-} ]]; then [[ $line != *\$\'*\\\\\'* ]]; else test "$2" = "$replaced"; fi
+  if [[ ${FUNCNAME[4]-} ]]; then
+    [[ $line != *\$\'*\\\\\'* ]]
+  else
+    builtin test "$2" = "$replaced"
+  fi
 }
 
 # Readline removes the open quote before it inserts every reply, so each needs quotes of its own.
 TOOL_reply_with_whole_words() {
-  local text ends quoted quote=${open#-}
+  builtin local text ends quoted quote="${open#-}"
 
   # A closing quote after the cursor would be left over.
-  if [[ $quote && $after ]]; then return 0; fi
+  if [[ $quote && $after ]]; then builtin return 0; fi
 
   TOOL_cut_off "$kept" "${suggestions[@]}"
   TOOL_quote "${ends[@]}"
@@ -94,7 +101,7 @@ TOOL_reply_with_whole_words() {
   # The first word's start, such as --to=, is on the line already. Readline would sort that word
   # among the others, so they go as one reply.
   if [[ $untouched && ${#quoted[@]} != 0 ]]; then
-    printf -v text '%s ' "${COMPREPLY[@]}"
+    builtin printf -v text '%s ' "${COMPREPLY[@]}"
     COMPREPLY=("${text:${#untouched}:-1}")
   fi
 }
@@ -102,7 +109,7 @@ TOOL_reply_with_whole_words() {
 # Replies with lines for a person to read. They aren't quoted, and Readline may insert a reply if
 # it's the only one, so this fails unless two of them differ.
 TOOL_reply_with_listing() {
-  local at width=0 entry has_two=
+  builtin local at width=0 entry has_two=
 
   # Lining up every description behind one huge word could take gigabytes.
   for entry in "${labels[@]}"; do
@@ -112,11 +119,11 @@ TOOL_reply_with_listing() {
   for at in "${!labels[@]}"; do
     entry=${labels[at]}
     if [[ ${descriptions[at]} ]]; then
-      printf -v entry '%s%*s  (%s)' "$entry" "$((width > ${#entry} ? width - ${#entry} : 0))" '' \
-        "${descriptions[at]}"
+      builtin printf -v entry '%s%*s  (%s)' "$entry" \
+        "$((width > ${#entry} ? width - ${#entry} : 0))" '' "${descriptions[at]}"
     fi
     COMPREPLY+=("$entry")
-    if [[ ! $has_two ]] && test "$entry" != "${COMPREPLY[0]}"; then has_two=1; fi
+    if [[ ! $has_two ]] && builtin test "$entry" != "${COMPREPLY[0]}"; then has_two=1; fi
   done
   [[ $has_two ]]
 }
@@ -126,8 +133,8 @@ TOOL_reply_with_listing() {
 # Given several replies, Readline inserts what they have in common. So the suggestions' common
 # prefix is quoted apart from their tails, and the replies are made to differ right after it.
 TOOL_reply_with_insertions() {
-  local text start common ends quoted tails must_close=
-  local is_menu= skips= skipped=0
+  builtin local text start common ends quoted tails must_close=
+  builtin local is_menu= skips= skipped=0
   COMPREPLY=()
 
   # Type 37 inserts each reply in turn.
@@ -141,7 +148,7 @@ TOOL_reply_with_insertions() {
   TOOL_quote "$start" "${ends[@]}"
   start=$echoed${quoted[0]} tails=("${quoted[@]:1}")
 
-  if [[ $after${open#-} && $(bind -v 2> /dev/null) == *'skip-completed-text on'* ]]; then
+  if [[ $after${open#-} && $(\builtin bind -v 2> /dev/null) == *'skip-completed-text on'* ]]; then
     skips=1
     TOOL_allow_for_skipping
   fi
@@ -150,7 +157,7 @@ TOOL_reply_with_insertions() {
   if ((${#tails[@]} > 1)); then
     if [[ $is_menu && $skips ]]; then TOOL_stop_at_separators; fi
     TOOL_part_tails
-    if [[ $is_menu ]] && TOOL_menu_could_harm; then return 0; fi
+    if [[ $is_menu ]] && TOOL_menu_could_harm; then builtin return 0; fi
   fi
 
   for text in "${tails[@]}"; do
@@ -167,7 +174,7 @@ TOOL_reply_with_insertions() {
 
 # Sets `common` to the whole characters that all the arguments begin with.
 TOOL_find_common() {
-  local size first=${1-}
+  builtin local size first="${1-}"
   TOOL_find_common_bytes "$@"
   size=${#common}
   until TOOL_begins_with "$common" "${first:0:size}"; do size=$((size - 1)); done
@@ -177,10 +184,10 @@ TOOL_find_common() {
 # This and the next two go by bytes, since bash's patterns garble some texts that don't suit the
 # locale. The search is binary.
 TOOL_find_common_bytes() {
-  local LC_ALL=C word fits too_long middle
+  builtin local LC_ALL=C word fits too_long middle
   common=${1-}
   for word; do
-    [[ $word != "$common"* ]] || continue
+    [[ $word != "$common"* ]] || builtin continue
     fits=0 too_long=${#common}
     while (((middle = (fits + too_long) / 2) > fits)); do
       if [[ $word == "${common:0:middle}"* ]]; then fits=$middle; else too_long=$middle; fi
@@ -190,13 +197,13 @@ TOOL_find_common_bytes() {
 }
 
 TOOL_begins_with() {
-  local LC_ALL=C
+  builtin local LC_ALL=C
   [[ $1 == "$2"* ]]
 }
 
 # Sets `ends` to what follows the first argument in each of the others.
 TOOL_cut_off() {
-  local LC_ALL=C
+  builtin local LC_ALL=C
   ends=("${@:2}")
 
   # A plain # would take minutes over a long word from a source.
@@ -208,8 +215,8 @@ TOOL_cut_off() {
 # escapes. This moves `after` on by the number `skipped`, and sets `must_close` if the open quote
 # ends among them.
 TOOL_allow_for_skipping() {
-  local common line chars at quote=$open
-  TOOL_begins_with "$start" "$replaced" || return 0
+  builtin local common line chars at quote="$open"
+  TOOL_begins_with "$start" "$replaced" || builtin return 0
   TOOL_find_common "$start" "$replaced$after"
   line=${common:${#replaced}}
   TOOL_list_chars
@@ -236,7 +243,7 @@ TOOL_allow_for_skipping() {
 # Whether the text begins with a part of the next character or escape, or might skip a modifier
 # that's hidden from the script.
 TOOL_could_skip_more() {
-  local LC_ALL=C
+  builtin local LC_ALL=C
   if [[ $after ]]; then
     [[ ${1:0:1} == "${after:0:1}" ]]
   else
@@ -247,10 +254,10 @@ TOOL_could_skip_more() {
 # If what Readline inserts ends in a quote, it writes that over a closing one after the cursor. In a
 # menu it may skip one too, for any quote that a tail has or is about to get.
 TOOL_would_lose_closing_quote() {
-  local text
-  [[ $open != - && $after == "$open"* ]] || return 1
+  builtin local text
+  [[ $open != - && $after == "$open"* ]] || builtin return 1
   for text in "$start" "${tails[@]}"; do
-    [[ $text != *"$open" ]] || return 0
+    [[ $text != *"$open" ]] || builtin return 0
   done
   [[ $is_menu && $skips ]] && { [[ ${tails[*]} == *"$open"* ]] || TOOL_tails_begin_alike; }
 }
@@ -274,8 +281,8 @@ TOOL_part_tails() {
 
 # If the closing quote may be hidden behind a separator, this keeps the tails from skipping one.
 TOOL_stop_at_separators() {
-  local at char
-  [[ $open != - && ! $must_close && $after != *"$open"* ]] || return 0
+  builtin local at char
+  [[ $open != - && ! $must_close && $after != *"$open"* ]] || builtin return 0
   for ((at = 0; at < ${#TOOL_separators}; at++)); do
     char=${TOOL_separators:at:1}
     tails=("${tails[@]//"$char"/"$open$open$char"}")
@@ -285,29 +292,30 @@ TOOL_stop_at_separators() {
 # A menu writes each reply over the one before, and each may take more of what follows. That's
 # harmless as long as none can take the word's next modifier.
 TOOL_menu_could_harm() {
-  local LC_ALL=C plain
-  if [[ $must_close && $after == "$open"* ]]; then return 0; fi
-  [[ $skips ]] || return 1
+  builtin local LC_ALL=C plain
+  if [[ $must_close && $after == "$open"* ]]; then builtin return 0; fi
+  [[ $skips ]] || builtin return 1
 
   plain=${after/[$TOOL_modifiers]*}
-  if [[ $plain == "$after" || ($plain == *' '* && ($open == - || $must_close)) ]]; then return 1; fi
+  [[ $plain != "$after" ]] || builtin return 1
+  if [[ $plain == *' '* && ($open == - || $must_close) ]]; then builtin return 1; fi
   [[ ${start: -1}${tails[*]} == *"${after:${#plain}:1}"* ]]
 }
 
 # Readline can be set to take A for a, and - for _, so those count as alike too.
 TOOL_tails_begin_alike() {
-  local tail first=${tails[0]-}
+  builtin local tail first="${tails[0]-}"
   first=${first:0:1}
-  [[ $first ]] || return 1
+  [[ $first ]] || builtin return 1
   for tail in "${tails[@]}"; do
     tail=${tail:0:1}
-    [[ ${tail,} == "${first,}" || $tail$first == [-_][-_] ]] || return 1
+    [[ ${tail,} == "${first,}" || $tail$first == [-_][-_] ]] || builtin return 1
   done
 }
 
 # Sets `quoted` to the arguments, as they have to be typed inside what's `open`.
 TOOL_quote() {
-  local text char has_pairs=
+  builtin local text char has_pairs=
   quoted=()
   if TOOL_has_byte_pairs; then has_pairs=1; fi
 
@@ -315,7 +323,7 @@ TOOL_quote() {
     if [[ $has_pairs ]] && TOOL_needs_bytes; then
       TOOL_write_as_bytes
       quoted+=("${open#-}$text${open#-}")
-      continue
+      builtin continue
     fi
 
     case $open in
@@ -326,7 +334,7 @@ TOOL_quote() {
         text=${text//\!/\"\\\!\"}
         ;;
       *)
-        if [[ $text ]]; then printf -v text %q "$text"; fi
+        if [[ $text ]]; then builtin printf -v text %q "$text"; fi
         if [[ $text == \$* ]]; then
           TOOL_use_octal
         else
@@ -345,21 +353,21 @@ TOOL_quote() {
 # Half a character would take in the quoting that follows it. %q writes one as $'...', if it can see
 # that no more of it is coming.
 TOOL_needs_bytes() {
-  local escaped
-  printf -v escaped %q "$text..."
-  [[ ${escaped:0:1} != \$ ]] || return 0
+  builtin local escaped
+  builtin printf -v escaped %q "$text..."
+  [[ ${escaped:0:1} != \$ ]] || builtin return 0
 
   # Shift JIS has a yen sign for the backslash, so bash's patterns can't find what needs quoting.
-  [[ $text.\\ != *\\ ]] && test "$escaped" != "$text..."
+  [[ $text.\\ != *\\ ]] && builtin test "$escaped" != "$text..."
 }
 
 # Writes `text` as a $'...' in ASCII. It has no separator, so empty quotes are never put inside it.
 TOOL_write_as_bytes() {
-  local LC_ALL=C at code
-  printf -v text %q "$text"
+  builtin local LC_ALL=C at code
+  builtin printf -v text %q "$text"
   TOOL_use_octal
   for ((at = 0; at < ${#TOOL_separators}; at++)); do
-    printf -v code '\\%03o' "'${TOOL_separators:at:1}"
+    builtin printf -v code '\\%03o' "'${TOOL_separators:at:1}"
     text=${text//"${TOOL_separators:at:1}"/"$code"}
   done
 }

@@ -5,6 +5,7 @@ import ../engine/tables { OptionRow, OriginRow, SourceRow, State, Tables, ValueR
 import ./quoting { identifier, quote }
 
 const header = "# Completions for bash, written by tabwright. Load this file with `source`.\n"
+const start_code: Str = embed "start.bash"
 const answer_code: Str = embed "answer.bash"
 const output_code: Str = embed "output.bash"
 const line_code: Str = embed "line.bash"
@@ -21,11 +22,20 @@ type Script { prefix: Text, text: Text }
 // The script completes the program under its name and each of its aliases.
 pub fn write_script(tables: Tables, name: Str, aliases: [Text]) -> Text {
   var script = Script { prefix: "_tabwright_{identifier(name)}__", text: header }
-  for code in [answer_code, output_code, run_code, line_code, paths_code, reply_code, tables_code] {
+  for code in [
+    start_code,
+    answer_code,
+    output_code,
+    run_code,
+    line_code,
+    paths_code,
+    reply_code,
+    tables_code,
+  ] {
     script.add_code(code)
   }
 
-  script.add_code("TOOL_begin_tables\n")
+  script.add_code("\\TOOL_begin_tables\n")
   script.text.add("{script.prefix}start={tables.start}\n")
   script.text.add("{script.prefix}output_limit={output_limit}\n")
   script.add_states(tables.states, tables.options)
@@ -33,7 +43,7 @@ pub fn write_script(tables: Tables, name: Str, aliases: [Text]) -> Text {
   script.add_values(tables.values)
   script.add_sources(tables.values.map(value => value.source))
   script.add_column("names", [copy name] + aliases)
-  script.add_code("TOOL_end_tables\n")
+  script.add_code("\\TOOL_end_tables\n")
   script.text
 }
 

@@ -1,21 +1,24 @@
 # Whether a character's later bytes may look like ASCII, or be taken from it. That's so in locales
 # such as GBK and Big5, but neither in UTF-8 nor where every character is one byte.
 TOOL_has_byte_pairs() {
-  local pair=$'\xe0\xa1'
-  ((${#pair} == 1))
+  [[ $'\xe0\xa1' == ? ]]
 }
 
 # The tables are in UTF-8. In GB18030, bash can take a cell's closing quote for part of a character.
+# Aliases can't affect them, so those are back on in case a long load is interrupted.
 TOOL_begin_tables() {
-  TOOL_has_byte_pairs || return 0
-  TOOL_locale=${LC_ALL+=$LC_ALL} LC_ALL=C
+  if [[ :$TOOL_shell_options: == *:expand_aliases:* ]]; then
+    TOOL_is_builtin_hidden || builtin shopt -s expand_aliases
+  fi
+
+  TOOL_locale=unchanged
+  if TOOL_has_byte_pairs; then TOOL_locale=${LC_ALL+=$LC_ALL} LC_ALL=C; fi
 }
 
 TOOL_end_tables() {
-  case ${TOOL_locale-unchanged} in
-    '') unset -v LC_ALL ;;
-    =*) LC_ALL=${TOOL_locale#=} ;;
-  esac
-  unset -v TOOL_locale
-  complete -F TOOL_complete -- "${TOOL_names[@]}"
+  if [[ $TOOL_locale != unchanged ]]; then LC_ALL=${TOOL_locale#=}; fi
+  if ! TOOL_is_builtin_hidden; then
+    if [[ ! $TOOL_locale ]]; then builtin unset -v LC_ALL; fi
+    builtin complete -F TOOL_complete -- "${TOOL_names[@]}"
+  fi
 }

@@ -87,6 +87,8 @@ const requests: List<(Text, Text)> = [
   ("_undo; tool \"$(diff ../defined ../left)\"", "[]"),
 ]
 
+const reload = `\builtin source ../tool.bash`
+
 fn try_every_name(folder: Path, kind: Str, load: Str, settings: Str) {
   setup = "{use_programs}\n{define_code}\n{settings}"
   var lines = requests.map(((keys, expected)) => Typing { keys, expected })
@@ -101,15 +103,28 @@ fn find_bare_builtins(folder: Path) {
   found = run_bash(folder, """
     source ./tool.bash
     names=$(compgen -b | grep -vx builtin | sed 's/[.[]/[&]/' | paste -sd '|')
-    declare -f | sed -E "s/builtin ($names)//g" | grep -E "(^|[ (])($names)([ ;)]|$)" || true
+    declare -f | sed -E "s/builtin ($names)|[?] .* : //g" | grep -E "(^|[ (])($names)([ ;)]|$)" || true
     """)
 
   check("builtins that a function could replace", found, "")
 }
 
+// Nothing can reach a builtin past this function, so the script has to do nothing at all.
+fn hide_builtin(folder: Path) {
+  _ = type_lines(folder, compile(tool()).bash_script(), "", [
+    Typing { keys: "builtin() \{ > ran; }\ntool p\t", expected: "[p]" },
+    Typing { keys: "source ../tool.bash\ntool p\t", expected: "[p]" },
+    Typing { keys: "unset -f builtin\ntool p\t", expected: "[pick]" },
+  ])
+}
+
 fn main() {
   for kind in ["alias", "function"] {
-    for (load, settings) in [("", ""), (`\builtin source ../tool.bash`, "shopt -s nocasematch")] {
+    for (load, settings) in [
+      ("", ""),
+      (reload, "shopt -s nocasematch"),
+      (reload, "shopt -u expand_aliases"),
+    ] {
       io.with_temp_folder(folder => {
         write_program(folder, "lister", lister)
         try_every_name(folder, kind, load, settings)
@@ -119,6 +134,7 @@ fn main() {
 
   io.with_temp_folder(folder => {
     find_bare_builtins(folder)
+    hide_builtin(folder)
     write_program(folder, "lister", lister)
     for (name, definition) in definitions {
       for is_loaded_again in [true, false] { try_source(folder, name, definition, is_loaded_again) }
