@@ -34,7 +34,7 @@
 - With `skip-completed-text` on, Tab skips only whole characters and escapes, and puts back a closing quote that it skips. It may add empty quotes for that, and then what follows them isn't skipped.
 - In a locale such as GBK or Big5, a word that isn't printable text there is written as `$'…'` with its bytes in octal, outside any quotes. In Shift JIS, so is one that has both a character of two bytes and one that the shell would act on.
 - Alt-* inserts every candidate as a whole word, as in `--style=plain --style=wide`. Inside quotes, it only works at the end of the command.
-- `--config=~/` is completed in the home folder, as bash does for other commands, though the shell passes that `~` on as it is. So a source is passed the `~` too, and only its words that have the `~` fit.
+- `--config=~/` is completed in the home folder, as bash does for other commands, though the shell passes that `~` on as it is. So a source is passed the `~` too, and only the choices and the source's words that have the `~` fit. After a word's first `name=`, bash does expand it, unless it's in POSIX mode.
 - The script looks up `~/`, and a `$NAME` that's followed by `/` or `"`. Any other expansion counts as one unknown word, and isn't completed. Nor is a `$'…'` that's still open. A `$NAME` is taken for one word even if its value has spaces.
 - A redirection isn't an argument, and its target is completed as any file.
 - Bash itself doesn't call the script after `2>&1`, `&>`, an unquoted backtick or a second unquoted `{`, or for a command inside `$(…)` or `<(…)`. There it uses its own completion of files, which rule 4 doesn't cover: inside `"$(…` it leaves a file's name unquoted.

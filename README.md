@@ -122,6 +122,7 @@ The claims are on `compile`, `complete`, `with_output`, `merge`, `validate` and 
   - Candidates that first differ at each pair of special characters are completed in each kind of quotes, and before a closing quote.
   - Random words are completed with the cursor inside them, by Tab and menu-complete, with `skip-completed-text` on and off. The later words have to stay as they were.
   - Random names, choices and sources' words are completed in the GBK, GB18030, Big5 and Shift JIS locales, including ones that aren't valid there.
+  - After a `~/` in each kind of word, the suggestions are compared with the direct answer for what bash would pass on.
   - Required options are completed and listed beside subcommands, choices, a source's words and files, even a file that has an option's name.
   - After quotes that mislead Readline, Tab leaves the line alone.
   - Tab changes none of the shell's variables or settings, and a typed `$name/` is the user's own, whatever its name.

@@ -6,7 +6,7 @@
 # options are required. If paths may come next, it sets `path_kind` to files or folders, along with
 # `path_endings`, `path_lead` and `path_prefix`. If a source should run, it sets TOOL_call to the
 # program and its arguments, and TOOL_seconds to its time limit. It takes TOOL_output for what that
-# printed, and reads `inexact` and `literal` from TOOL_split_line.
+# printed, and reads `inexact` from TOOL_split_line.
 TOOL_answer() {
   builtin local LC_ALL=C IFS=' ' partial="$1" word
   builtin local state="$TOOL_start" awaited= given option read_options attached_at
@@ -169,10 +169,9 @@ TOOL_ask_for_paths() {
 
 # This has a fourth argument, which isn't empty where a word that begins with - would be an option.
 TOOL_ask_source() {
-  builtin local id key word typed="$3" call
+  builtin local id key word call
   call=("${TOOL_value_program[$1]}")
   [[ ${call[0]} ]] || builtin return 0
-  if [[ ${literal-} ]]; then typed=${literal:${#2}}; fi
 
   for id in ${TOOL_value_arguments[$1]}; do
     key=${TOOL_argument_key[id]}
@@ -180,7 +179,7 @@ TOOL_ask_source() {
       fixed) word=$key ;;
       option) [[ ${option_values[key]+1} ]] && word=${option_values[key]} || builtin continue ;;
       argument) [[ ${arguments[key]+1} ]] && word=${arguments[key]} || builtin continue ;;
-      typed) word=${inexact[position]:+-}$typed ;;
+      typed) word=${inexact[position]:+-}$3 ;;
     esac
 
     if [[ $word == -* && ${TOOL_argument_origin[id]} != fixed ]]; then builtin return 0; fi
@@ -189,7 +188,7 @@ TOOL_ask_source() {
   done
 
   TOOL_call=("${call[@]}") TOOL_seconds=${TOOL_value_seconds[$1]}
-  if [[ ${TOOL_output-} ]]; then TOOL_suggest_output "$2$3" "$typed" "$4"; fi
+  if [[ ${TOOL_output-} ]]; then TOOL_suggest_output "$2" "$3" "$4"; fi
 }
 
 TOOL_suggest() {

@@ -15,8 +15,8 @@ TOOL_copy_variables() {
 #   chars       each character of the line
 #   words       the finished words, without quotes or redirections
 #   inexact     a 1 at the position of each word, `partial` included, that the shell may expand
-#   partial     the word at the end of the line, without quotes
-#   literal     `partial` as the command would get it, if that keeps a ~/ which was looked up here
+#   partial     the word at the end of the line, as the command would get it
+#   as_path     `partial` with the home folder for the ~ of --to=~/, which the shell passes on
 #   kept        the start of `partial` that stays as it was typed
 #   replaced    the end of the word as it was typed, which Readline should replace
 #   echoed      as much of `replaced` as is kept, which a reply has to repeat
@@ -25,9 +25,9 @@ TOOL_copy_variables() {
 #   is_unknown  if `partial` has an expansion that this can't work out
 #   is_target   if `partial` is the target of a redirection
 TOOL_split_line() {
-  builtin local at char next closers=- escaped= has_word= is_inexact= bare= literal_end=0
+  builtin local at char next closers=- escaped= has_word= is_inexact= bare= as_path_end=0
   builtin local word_start=0 kept_end=0 after_break=0 after_quote=0
-  words=() inexact=() partial= literal= kept= is_unknown= is_target=
+  words=() inexact=() partial= as_path= kept= is_unknown= is_target=
 
   TOOL_list_chars
   for ((at = 0; at < ${#chars[@]}; at++)); do
@@ -107,11 +107,7 @@ TOOL_split_line() {
   if [[ $open == \$ ]]; then is_unknown=1; fi
   if [[ $is_unknown ]]; then builtin return 0; fi
   TOOL_note_expansions
-  if [[ $literal && ! ${inexact[${#words[@]}]-} ]]; then
-    literal+=${partial:literal_end}
-  else
-    literal=
-  fi
+  as_path+=${partial:as_path_end}
 
   if [[ $open != - ]]; then after_break=$after_quote; fi
   replaced=${line:after_break} echoed=${line:after_break:kept_end-after_break}
@@ -153,15 +149,23 @@ TOOL_read_dollar() {
   esac
 }
 
-# Looks up ~/. The command gets the one in --to=~/ as it was typed, so `literal` keeps that reading
-# of the word, as far as `literal_end` in `partial`.
+# Looks up ~/. Where the shell wouldn't, that's only for `as_path`, which then stands for `partial`
+# as far as `as_path_end`.
 TOOL_read_home() {
-  builtin local home="${HOME-}"
-  if [[ $has_word ]]; then
-    literal+=${partial:literal_end}'~' literal_end=$((${#partial} + ${#home}))
+  if [[ ! $has_word ]] || TOOL_is_assignment; then
+    partial+=${HOME-}/
+  else
+    as_path+=${partial:as_path_end}${HOME-}/ partial+='~/' as_path_end=${#partial}
   fi
-  partial+=$home/ at=$((at + 1))
+  at=$((at + 1))
   TOOL_keep_so_far
+}
+
+# Whether the word so far is a name=, name+= or name[key]=, after which bash expands a ~.
+TOOL_is_assignment() {
+  builtin local name="${line:word_start:at-word_start}"
+  name=${name%=} name=${name%+} name=${name%\[*\]}
+  [[ ! -o posix && $name == [a-zA-Z_]* && $name != *[^a-zA-Z0-9_]* ]]
 }
 
 # Whether the word so far is the 2 of 2> or the {name} of {name}>, neither of which has any quotes.
@@ -187,10 +191,10 @@ TOOL_keep_so_far() {
 TOOL_end_word() {
   if [[ $has_word && ! $is_target ]]; then
     TOOL_note_expansions
-    words+=("$literal${partial:literal_end}")
+    words+=("$partial")
   fi
   if [[ $has_word ]]; then is_target=; fi
-  has_word= partial= is_unknown= is_inexact= bare= literal= literal_end=0
+  has_word= partial= is_unknown= is_inexact= bare= as_path= as_path_end=0
   word_start=$((at + 1)) after_break=$((at + 1))
   TOOL_keep_so_far
 }

@@ -5,7 +5,7 @@ TOOL_unsafe=(
 )
 
 # Adds the words in TOOL_output that fit, and that haven't been suggested already. The arguments are
-# the partial word, what a source's word has to begin with, and whether it can't begin with a dash.
+# what comes before the value in the word, what's typed of it, and whether a dash can't begin it.
 TOOL_suggest_output() {
   builtin local lines fitting entry word completed description pattern suspect='[^ -~]'
   fitting=()
@@ -26,7 +26,7 @@ TOOL_suggest_output() {
   for entry in "${fitting[@]}"; do
     # With %%, this would take quadratic time.
     word=${entry/$'\t'*}
-    completed=$1${word:${#2}}
+    completed=$1$word
     [[ $word && $word == "$2"* && ! ${seen[x$completed]-} && ! ($3 && $word == -*) ]] ||
       builtin continue
     description=${entry:${#word}+1}

@@ -1,7 +1,7 @@
 # Adds the paths that TOOL_answer asked for to `suggestions`, and their last parts to `labels`.
 # Bash's own completion of paths won't do, since it can leave a $ in a file's name unquoted.
 TOOL_suggest_paths() {
-  builtin local IFS=' ' folder names name path word
+  builtin local IFS=' ' sought="${as_path:${#path_lead}}" folder typed_folder names name path word
 
   # A process substitution would change $!. The last item is only the here-string's line break.
   builtin mapfile -d / -t names <<< "$(\TOOL_print_names)"
@@ -9,7 +9,7 @@ TOOL_suggest_paths() {
 
   # Bash's patterns garble some names that don't suit the locale.
   builtin local LC_ALL=C
-  folder=${path_prefix%"${path_prefix##*/}"}
+  folder=${sought%"${sought##*/}"} typed_folder=${path_prefix%"${path_prefix##*/}"}
 
   for name in "${names[@]}"; do
     if [[ -d $folder$name ]]; then
@@ -20,7 +20,7 @@ TOOL_suggest_paths() {
     fi
 
     # Unless the user typed the dash, a name that begins with one mustn't be read as an option.
-    path=$folder$name
+    path=$typed_folder$name
     if [[ $path == -* && ! $partial ]]; then
       path=./$path
 
@@ -34,7 +34,8 @@ TOOL_suggest_paths() {
   done
 }
 
-# Prints each name that fits, and a / after it. It's a subshell, as it changes how globs work.
+# Prints each name that fits `sought`, and a / after it. It's a subshell, as it changes how globs
+# work.
 TOOL_print_names() (
   builtin local paths path
   builtin unset GLOBIGNORE
@@ -44,9 +45,9 @@ TOOL_print_names() (
 
   # The user's locale sorts the names, unless a pattern could take a byte of one for a backslash.
   if TOOL_has_byte_pairs; then LC_ALL=C; fi
-  paths=("$path_prefix"*)
+  paths=("$sought"*)
   LC_ALL=C
-  if [[ /$path_prefix == */.. && -d $path_prefix ]]; then builtin printf ../; fi
+  if [[ /$sought == */.. && -d $sought ]]; then builtin printf ../; fi
   for path in "${paths[@]}"; do
     if [[ /$path != */. && /$path != */.. ]]; then builtin printf %s/ "${path##*/}"; fi
   done
