@@ -129,5 +129,5 @@ The claims are on `compile`, `complete`, `with_output`, `merge`, `validate` and 
   - With an alias or a function for every builtin, keyword and word of the script, none is run and the answers are the same.
   - A source is run once, with the right arguments and the user's environment, and not with a word that the shell would expand.
   - In a terminal, a source that fails in any of its ways, or is interrupted, leaves no message and no process.
-  - 20,000 lines from a source take about 1.5 times as long as 20,000 fixed choices, and a word of 1,000,000 letters takes a second or two.
+  - 20,000 lines from a source take about 1.5 times as long as 20,000 fixed choices, and a word or description of 1,000,000 bytes takes a few seconds at most, whatever its characters and whichever quote is open.
   - A line of 50 KB is completed in a few seconds.

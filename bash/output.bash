@@ -7,7 +7,7 @@ TOOL_unsafe=(
 # Adds the words in TOOL_output that fit, and that haven't been suggested already. The arguments are
 # what comes before the value in the word, what's typed of it, and whether a dash can't begin it.
 TOOL_suggest_output() {
-  builtin local lines fitting entry word completed description pattern suspect='[^ -~]'
+  builtin local lines fitting entry word completed description pieces pattern suspect='[^ -~]'
   fitting=()
 
   # An associative array's key is never evaluated. The x keeps it from being @ or *.
@@ -34,11 +34,14 @@ TOOL_suggest_output() {
     if [[ $word$description == *$suspect* ]]; then
       [[ $word != *[[:cntrl:]]* ]] && TOOL_is_utf8 "$word" || builtin continue
       TOOL_is_utf8 "$description" || description=
-      description=${description//[[:cntrl:]]/ }
+      pieces=()
+      TOOL_cut_up "$description"
+      pieces=("${pieces[@]//[[:cntrl:]]/ }")
       for pattern in "${TOOL_unsafe[@]}"; do
         [[ $word != *$pattern* ]] || builtin continue 2
-        description=${description//$pattern/ }
+        pieces=("${pieces[@]//$pattern/ }")
       done
+      builtin printf -v description %s "${pieces[@]}"
     fi
 
     seen[x$completed]=1 suggestions+=("$completed") descriptions+=("$description")

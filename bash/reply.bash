@@ -40,7 +40,7 @@ TOOL_reply_matching_case() {
 TOOL_reply() {
   builtin local line="${COMP_LINE:0:COMP_POINT}" after="${COMP_LINE:COMP_POINT}"
   builtin local chars words partial kept replaced echoed untouched inexact as_path open
-  builtin local is_unknown is_target suggestions descriptions required labels
+  builtin local is_unknown is_target suggestions descriptions required labels stops=
   builtin local path_kind path_endings= path_lead= path_prefix
   COMPREPLY=() suggestions=() descriptions=() required=()
 
@@ -281,12 +281,10 @@ TOOL_part_tails() {
 
 # If the closing quote may be hidden behind a separator, this keeps the tails from skipping one.
 TOOL_stop_at_separators() {
-  builtin local at char
   [[ $open != - && ! $must_close && $after != *"$open"* ]] || builtin return 0
-  for ((at = 0; at < ${#TOOL_separators}; at++)); do
-    char=${TOOL_separators:at:1}
-    tails=("${tails[@]//"$char"/"$open$open$char"}")
-  done
+  builtin local stops="$TOOL_separators"
+  TOOL_quote "${ends[@]}"
+  tails=("${quoted[@]}")
 }
 
 # A menu writes each reply over the one before, and each may take more of what follows. That's
@@ -313,14 +311,21 @@ TOOL_tails_begin_alike() {
   done
 }
 
-# Sets `quoted` to the arguments, as they have to be typed inside what's `open`.
+# Sets `quoted` to the arguments, as they have to be typed inside what's `open`. Each character in
+# `stops` gets empty quotes before it.
 TOOL_quote() {
-  builtin local text char has_pairs=
+  builtin local text char at has_pairs=
   quoted=()
-  if TOOL_has_byte_pairs; then has_pairs=1; fi
+
+  # Going by bytes is much faster, but %q has to know what's printable.
+  if TOOL_has_byte_pairs; then has_pairs=1; elif [[ $open != - ]]; then builtin local LC_ALL=C; fi
 
   for text; do
-    if [[ $has_pairs ]] && TOOL_needs_bytes; then
+    if [[ ${text:TOOL_longest_piece:1} ]]; then
+      TOOL_quote_in_pieces
+      quoted+=("$text")
+      builtin continue
+    elif [[ $has_pairs ]] && TOOL_needs_bytes; then
       TOOL_write_as_bytes
       quoted+=("${open#-}$text${open#-}")
       builtin continue
@@ -346,8 +351,19 @@ TOOL_quote() {
 
     # The word may be in a comment, which a real line break would end.
     if [[ $open != - ]]; then text=${text//$'\n'/"$open\$'\\n'$open"}; fi
+    for ((at = 0; at < ${#stops}; at++)); do
+      text=${text//["${stops:at:1}"]/"$open$open${stops:at:1}"}
+    done
     quoted+=("$text")
   done
+}
+
+TOOL_quote_in_pieces() {
+  builtin local pieces quoted
+  pieces=()
+  TOOL_cut_up "$text"
+  TOOL_quote "${pieces[@]}"
+  builtin printf -v text %s "${quoted[@]}"
 }
 
 # Half a character would take in the quoting that follows it. %q writes one as $'...', if it can see
@@ -361,15 +377,11 @@ TOOL_needs_bytes() {
   [[ $text.\\ != *\\ ]] && builtin test "$escaped" != "$text..."
 }
 
-# Writes `text` as a $'...' in ASCII. It has no separator, so empty quotes are never put inside it.
+# Writes `text` as a $'...' in ASCII.
 TOOL_write_as_bytes() {
-  builtin local LC_ALL=C at code
+  builtin local LC_ALL=C
   builtin printf -v text %q "$text"
   TOOL_use_octal
-  for ((at = 0; at < ${#TOOL_separators}; at++)); do
-    builtin printf -v code '\\%03o' "'${TOOL_separators:at:1}"
-    text=${text//"${TOOL_separators:at:1}"/"$code"}
-  done
 }
 
 # A \' or \\' in $'...' makes Readline lose track of what's quoted, so these use octal.

@@ -6,6 +6,7 @@ import ./quoting { identifier, quote }
 
 const header = "# Completions for bash, written by tabwright. Load this file with `source`.\n"
 const start_code: Str = embed "start.bash"
+const text_code: Str = embed "text.bash"
 const answer_code: Str = embed "answer.bash"
 const output_code: Str = embed "output.bash"
 const line_code: Str = embed "line.bash"
@@ -24,6 +25,7 @@ pub fn write_script(tables: Tables, name: Str, aliases: [Text]) -> Text {
   var script = Script { prefix: "_tabwright_{identifier(name)}__", text: header }
   for code in [
     start_code,
+    text_code,
     answer_code,
     output_code,
     run_code,
