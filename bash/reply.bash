@@ -1,9 +1,3 @@
-# Bash ends COMP_LINE at one of these after the cursor, even if it's inside the open quote.
-TOOL_separators=';|&({'
-
-# The bytes that may change how those after them are read.
-TOOL_modifiers=$'\\\\$\'"\x80-\xff'
-
 # Bash calls this on Tab. The first call's argument only keeps $_ as it was.
 TOOL_complete() {
   if ! TOOL_is_builtin_hidden "$_"; then
@@ -172,96 +166,6 @@ TOOL_reply_with_insertions() {
   done
 }
 
-# Sets `common` to the whole characters that all the arguments begin with.
-TOOL_find_common() {
-  builtin local size first="${1-}"
-  TOOL_find_common_bytes "$@"
-  size=${#common}
-  until TOOL_begins_with "$common" "${first:0:size}"; do size=$((size - 1)); done
-  common=${first:0:size}
-}
-
-# This and the next two go by bytes, since bash's patterns garble some texts that don't suit the
-# locale. The search is binary.
-TOOL_find_common_bytes() {
-  builtin local LC_ALL=C word fits too_long middle
-  common=${1-}
-  for word; do
-    [[ $word != "$common"* ]] || builtin continue
-    fits=0 too_long=${#common}
-    while (((middle = (fits + too_long) / 2) > fits)); do
-      if [[ $word == "${common:0:middle}"* ]]; then fits=$middle; else too_long=$middle; fi
-    done
-    common=${common:0:fits}
-  done
-}
-
-TOOL_begins_with() {
-  builtin local LC_ALL=C
-  [[ $1 == "$2"* ]]
-}
-
-# Sets `ends` to what follows the first argument in each of the others.
-TOOL_cut_off() {
-  builtin local LC_ALL=C
-  ends=("${@:2}")
-
-  # A plain # would take minutes over a long word from a source.
-  ends=("${ends[@]/#"$1"}")
-}
-
-# With skip-completed-text on, Readline writes over as many bytes after the cursor as it finds in
-# the same place in `start`. Empty quotes can stop it, so that it only takes whole characters and
-# escapes. This moves `after` on by the number `skipped`, and sets `must_close` if the open quote
-# ends among them.
-TOOL_allow_for_skipping() {
-  builtin local common line chars at quote="$open"
-  TOOL_begins_with "$start" "$replaced" || builtin return 0
-  TOOL_find_common "$start" "$replaced$after"
-  line=${common:${#replaced}}
-  TOOL_list_chars
-
-  for ((at = 0; at < ${#chars[@]}; at++)); do
-    case $quote${chars[at]} in
-      "''" | '""' | "\$'") quote=- ;;
-      -[\'\"]) quote=${chars[at]} ;;
-      -\$) quote=\$ at=$((at + 1)) ;;
-      [-\"]\\) ((++at)) ;;
-    esac
-    if [[ $quote != \$ ]] && ((at < ${#chars[@]})); then
-      skipped=$((at + 1)) must_close=${quote#"$open"}
-    fi
-  done
-
-  after=${after:skipped} at=$((${#replaced} + skipped))
-  if TOOL_could_skip_more "${start:at}"; then
-    if [[ $open == \" ]]; then quote='""'; else quote="''"; fi
-    start=${start:0:at}$quote${start:at}
-  fi
-}
-
-# Whether the text begins with a part of the next character or escape, or might skip a modifier
-# that's hidden from the script.
-TOOL_could_skip_more() {
-  builtin local LC_ALL=C
-  if [[ $after ]]; then
-    [[ ${1:0:1} == "${after:0:1}" ]]
-  else
-    [[ $open != - && $1 == ["$TOOL_separators"]* && $1${tails[*]} == *[$TOOL_modifiers]* ]]
-  fi
-}
-
-# If what Readline inserts ends in a quote, it writes that over a closing one after the cursor. In a
-# menu it may skip one too, for any quote that a tail has or is about to get.
-TOOL_would_lose_closing_quote() {
-  builtin local text
-  [[ $open != - && $after == "$open"* ]] || builtin return 1
-  for text in "$start" "${tails[@]}"; do
-    [[ $text != *"$open" ]] || builtin return 0
-  done
-  [[ $is_menu && $skips ]] && { [[ ${tails[*]} == *"$open"* ]] || TOOL_tails_begin_alike; }
-}
-
 # Makes the replies differ right after `start`, which is then all that they have in common.
 TOOL_part_tails() {
   if [[ $must_close ]]; then
@@ -279,27 +183,6 @@ TOOL_part_tails() {
   fi
 }
 
-# If the closing quote may be hidden behind a separator, this keeps the tails from skipping one.
-TOOL_stop_at_separators() {
-  [[ $open != - && ! $must_close && $after != *"$open"* ]] || builtin return 0
-  builtin local stops="$TOOL_separators"
-  TOOL_quote "${ends[@]}"
-  tails=("${quoted[@]}")
-}
-
-# A menu writes each reply over the one before, and each may take more of what follows. That's
-# harmless as long as none can take the word's next modifier.
-TOOL_menu_could_harm() {
-  builtin local LC_ALL=C plain
-  if [[ $must_close && $after == "$open"* ]]; then builtin return 0; fi
-  [[ $skips ]] || builtin return 1
-
-  plain=${after/[$TOOL_modifiers]*}
-  [[ $plain != "$after" ]] || builtin return 1
-  if [[ $plain == *' '* && ($open == - || $must_close) ]]; then builtin return 1; fi
-  [[ ${start: -1}${tails[*]} == *"${after:${#plain}:1}"* ]]
-}
-
 # Readline can be set to take A for a, and - for _, so those count as alike too.
 TOOL_tails_begin_alike() {
   builtin local tail first="${tails[0]-}"
@@ -309,84 +192,4 @@ TOOL_tails_begin_alike() {
     tail=${tail:0:1}
     [[ ${tail,} == "${first,}" || $tail$first == [-_][-_] ]] || builtin return 1
   done
-}
-
-# Sets `quoted` to the arguments, as they have to be typed inside what's `open`. Each character in
-# `stops` gets empty quotes before it.
-TOOL_quote() {
-  builtin local text char at has_pairs=
-  quoted=()
-
-  # Going by bytes is much faster, but %q has to know what's printable.
-  if TOOL_has_byte_pairs; then has_pairs=1; elif [[ $open != - ]]; then builtin local LC_ALL=C; fi
-
-  for text; do
-    if [[ ${text:TOOL_longest_piece:1} ]]; then
-      TOOL_quote_in_pieces
-      quoted+=("$text")
-      builtin continue
-    elif [[ $has_pairs ]] && TOOL_needs_bytes; then
-      TOOL_write_as_bytes
-      quoted+=("${open#-}$text${open#-}")
-      builtin continue
-    fi
-
-    case $open in
-      \') text=${text//\'/\'\\\'\'} ;;
-      \")
-        for char in \\ \$ \` \"; do text=${text//"$char"/"\\$char"}; done
-        # Only leaving the quotes hides a ! from history expansion.
-        text=${text//\!/\"\\\!\"}
-        ;;
-      *)
-        if [[ $text ]]; then builtin printf -v text %q "$text"; fi
-        if [[ $text == \$* ]]; then
-          TOOL_use_octal
-        else
-          # At the next Tab, bash would take a bare @ after \; or \{ for the start of a command.
-          text=${text//@/\\@}
-        fi
-        ;;
-    esac
-
-    # The word may be in a comment, which a real line break would end.
-    if [[ $open != - ]]; then text=${text//$'\n'/"$open\$'\\n'$open"}; fi
-    for ((at = 0; at < ${#stops}; at++)); do
-      text=${text//["${stops:at:1}"]/"$open$open${stops:at:1}"}
-    done
-    quoted+=("$text")
-  done
-}
-
-TOOL_quote_in_pieces() {
-  builtin local pieces quoted
-  pieces=()
-  TOOL_cut_up "$text"
-  TOOL_quote "${pieces[@]}"
-  builtin printf -v text %s "${quoted[@]}"
-}
-
-# Half a character would take in the quoting that follows it. %q writes one as $'...', if it can see
-# that no more of it is coming.
-TOOL_needs_bytes() {
-  builtin local escaped
-  builtin printf -v escaped %q "$text..."
-  [[ ${escaped:0:1} != \$ ]] || builtin return 0
-
-  # Shift JIS has a yen sign for the backslash, so bash's patterns can't find what needs quoting.
-  [[ $text.\\ != *\\ ]] && builtin test "$escaped" != "$text..."
-}
-
-# Writes `text` as a $'...' in ASCII.
-TOOL_write_as_bytes() {
-  builtin local LC_ALL=C
-  builtin printf -v text %q "$text"
-  TOOL_use_octal
-}
-
-# A \' or \\' in $'...' makes Readline lose track of what's quoted, so these use octal.
-TOOL_use_octal() {
-  text=${text:2:-1}
-  text=${text//\\\\/'\134'}
-  text="\$'${text//\'/047}'"
 }

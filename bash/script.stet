@@ -12,6 +12,8 @@ const output_code: Str = embed "output.bash"
 const line_code: Str = embed "line.bash"
 const paths_code: Str = embed "paths.bash"
 const run_code: Str = embed "run.bash"
+const quote_code: Str = embed "quote.bash"
+const after_code: Str = embed "after.bash"
 const reply_code: Str = embed "reply.bash"
 const tables_code: Str = embed "tables.bash"
 
@@ -23,6 +25,8 @@ type Script { prefix: Text, text: Text }
 // The script completes the program under its name and each of its aliases.
 pub fn write_script(tables: Tables, name: Str, aliases: [Text]) -> Text {
   var script = Script { prefix: "_tabwright_{identifier(name)}__", text: header }
+
+  // The start has to come first, as it turns aliases off.
   for code in [
     start_code,
     text_code,
@@ -31,6 +35,8 @@ pub fn write_script(tables: Tables, name: Str, aliases: [Text]) -> Text {
     run_code,
     line_code,
     paths_code,
+    quote_code,
+    after_code,
     reply_code,
     tables_code,
   ] {

@@ -1,9 +1,3 @@
-# Whether a character's later bytes may look like ASCII, or be taken from it. That's so in locales
-# such as GBK and Big5, but neither in UTF-8 nor where every character is one byte.
-TOOL_has_byte_pairs() {
-  [[ $'\xe0\xa1' == ? ]]
-}
-
 # The tables are in UTF-8. In GB18030, bash can take a cell's closing quote for part of a character.
 # Aliases can't affect them, so those are back on in case a long load is interrupted.
 TOOL_begin_tables() {

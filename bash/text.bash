@@ -1,3 +1,47 @@
+# Whether a character's later bytes may look like ASCII, or be taken from it. That's so in locales
+# such as GBK and Big5, but neither in UTF-8 nor where every character is one byte.
+TOOL_has_byte_pairs() {
+  [[ $'\xe0\xa1' == ? ]]
+}
+
+# Sets `common` to the whole characters that all the arguments begin with.
+TOOL_find_common() {
+  builtin local size first="${1-}"
+  TOOL_find_common_bytes "$@"
+  size=${#common}
+  until TOOL_begins_with "$common" "${first:0:size}"; do size=$((size - 1)); done
+  common=${first:0:size}
+}
+
+# This and the next two go by bytes, since bash's patterns garble some texts that don't suit the
+# locale. The search is binary.
+TOOL_find_common_bytes() {
+  builtin local LC_ALL=C word fits too_long middle
+  common=${1-}
+  for word; do
+    [[ $word != "$common"* ]] || builtin continue
+    fits=0 too_long=${#common}
+    while (((middle = (fits + too_long) / 2) > fits)); do
+      if [[ $word == "${common:0:middle}"* ]]; then fits=$middle; else too_long=$middle; fi
+    done
+    common=${common:0:fits}
+  done
+}
+
+TOOL_begins_with() {
+  builtin local LC_ALL=C
+  [[ $1 == "$2"* ]]
+}
+
+# Sets `ends` to what follows the first argument in each of the others.
+TOOL_cut_off() {
+  builtin local LC_ALL=C
+  ends=("${@:2}")
+
+  # A plain # would take minutes over a long word from a source.
+  ends=("${ends[@]/#"$1"}")
+}
+
 # For each match that it replaces, bash goes through all the rest of a text. So a text that's longer
 # than this is done in pieces.
 TOOL_longest_piece=256

@@ -76,10 +76,8 @@ fn compare_with_direct_answers(folder: Path, settings: Str) {
     var program = Command { name: "tool" }, lines = List<Typing>()
     for at, lead in leads {
       command = offering(kind, starts[at])
-      var answer = compile(command).complete([], starts[at])
-      if answer.source is some(source) {
-        answer = answer.with_output(source.arguments[1..].join("\n"))
-      }
+      asked = compile(command).complete([], starts[at])
+      answer = asked.with_output(asked.source.map(each => each.arguments[1..].join("\n")) else "")
 
       program.subcommands.push(Command { ..command, name: "{at}" })
       lines.push(Typing {

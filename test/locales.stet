@@ -14,7 +14,7 @@ const quotes: List<Text> = ["", "'", "\""]
 const print_hex =
   `tool() { printf '[%s]' "$@" | od -An -v -tx1 | tr -d ' \n' >> "$GOT"; echo >> "$GOT"; }`
 
-fn typing(keys: Str, words: [List<u8>]) -> Typing {
+fn typing(keys: Str, words: [[u8]]) -> Typing {
   Typing { keys, expected: codec.hex(words.flat_map(word => concat(["[", word, "]"]))) }
 }
 
@@ -43,7 +43,7 @@ fn complete(folder: Path, locale: Str, program: Command, lines: [Typing]) {
 fn complete_one_word(folder: Path, locale: Str) {
   word = "z中$(>ran)"
   make_files(folder, [copy word.bytes])
-  lines = quotes.map(quote => typing("tool {quote}z\t", [copy word.bytes]))
+  lines = quotes.map(quote => typing("tool {quote}z\t", [word]))
   for rest in [file(), one_of([word]), listed_by("echo", [fixed(word)])] {
     complete(folder, locale, Command { name: "tool", rest }, lines)
   }
@@ -57,8 +57,8 @@ fn complete_one_word(folder: Path, locale: Str) {
 // In GB18030, the first choice ends in half of a character of four bytes.
 fn load_script(folder: Path, locale: Str) {
   complete(folder, locale, Command { name: "tool", rest: one_of(["z中1", "$(>ran)", "中2"]) }, [
-    typing("tool 'z\t$\{LC_ALL-unset}", [copy "z中1".bytes, copy "unset".bytes]),
-    typing("LC_ALL=$LANG; . ../tool.bash; tool $LC_ALL; unset LC_ALL", [copy locale.bytes]),
+    typing("tool 'z\t$\{LC_ALL-unset}", ["z中1", "unset"]),
+    typing("LC_ALL=$LANG; . ../tool.bash; tool $LC_ALL; unset LC_ALL", [locale]),
   ])
 }
 
@@ -102,15 +102,16 @@ fn sample_text(edit rng: Rng) -> Text {
 // The candidates are `word` and then 1z or 2z. Each way of inserting them has to give those bytes,
 // and leave no quote open for the word that's typed next.
 fn complete_pair(name: Str, start: Str, word: [u8]) -> List<Typing> {
-  (first, second) = (concat([start, word, "1z"]), concat([start, word, "2z"]))
-  (command, later) = (copy name.bytes, copy "x$(>ran) #".bytes)
+  prefix = concat([start, word])
+  (first, second) = (concat([prefix, "1z"]), concat([prefix, "2z"]))
+  later = "x$(>ran) #"
   quotes.flat_map(quote => {
     line = "tool {name} {quote}{start}"
     [
-      typing("{line}\t{quote} 'x$(>ran) #'", [command, concat([start, word]), later]),
-      typing("{line}\t2\t'x$(>ran) #'", [command, second, later]),
-      typing("{line}\u{e}\u{e}", [command, second]),
-      typing("{line}\u{1b}*", [command, first, second]),
+      typing("{line}\t{quote} '{later}'", [name, prefix, later]),
+      typing("{line}\t2\t'{later}'", [name, second, later]),
+      typing("{line}\u{e}\u{e}", [name, second]),
+      typing("{line}\u{1b}*", [name, first, second]),
     ]
   })
 }
