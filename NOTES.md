@@ -1,7 +1,7 @@
 # Notes
 
 ## Open questions
-- **Should Tab complete a word that ends in a lone backslash, or whose candidate ends in the open quote?** It does, at what looks like the end of the line. But bash hides the rest of the line from the script when the cursor is right before `;`, `|`, `&`, `(` or `{`, and there either can unquote what follows, against rule 4. The alternative is never to complete `my\`, nor `'user` to `users'`, even at the real end.
+- **Should Tab complete a word that ends in a lone backslash, or whose candidate ends in the open quote?** It does, at what looks like the end of the line. But bash hides the rest of the line from the script when the cursor is right before `;`, `|`, `&`, `(` or `{`, and there either of those, or Alt-* inside quotes, can unquote what follows, against rule 4. The alternative is never to complete `my\`, nor `'user` to `users'`, nor by Alt-* inside quotes, even at the real end.
 
 ## Rules that must always hold
 1. An option is never suggested after one that excludes it.
@@ -30,9 +30,9 @@
 - A partial word that begins some option's name is completed as a name, and never as an attached value.
 - Suggestions are sorted by their bytes, with subcommands first, then options and then values. A control character in a description becomes a space.
 - Folders are suggested along with files. Hidden files need their dot to be typed, and a name that begins with `-` gets `./` unless the dash was typed. A list shows that `./` only where a required option of the same name is beside it.
-- Where several candidates fit, Tab inserts just their common prefix, and never half of an escape. For that, one reply may have empty quotes after the prefix, as in `Report\ ''\(1\).pdf`, which shows if you cycle through them.
+- Where several candidates fit, Tab inserts just their common prefix, and never half of an escape. For that, one reply may have empty quotes after the prefix, as in `Report\ ''\(1\).pdf`, which shows if you cycle through them. Where that won't do inside quotes, the prefix itself is one of the replies.
 - With `skip-completed-text` on, Tab skips only whole characters and escapes, and puts back a closing quote that it skips. It may add empty quotes for that, and then what follows them isn't skipped.
-- In a locale such as GBK or Big5, a word that isn't printable text there is written as `$'…'` with its bytes in octal, outside any quotes. In Shift JIS, so is one that has both a character of two bytes and one that the shell would act on.
+- In a locale such as GBK or Big5, a word that isn't printable text there is written as `$'…'` with its bytes in octal, outside any quotes. In Shift JIS, so is one that has both a character of two bytes and one that the shell would act on. A word of over 256 bytes is quoted in pieces, so just a part of it may be in octal.
 - Alt-* inserts every candidate as a whole word, as in `--style=plain --style=wide`. Inside quotes, it only works at the end of the command.
 - `--config=~/` is completed in the home folder, as bash does for other commands, though the shell passes that `~` on as it is. So a source is passed the `~` too, and only the choices and the source's words that have the `~` fit. After a word's first `name=`, bash does expand it, unless it's in POSIX mode.
 - The script looks up `~/`, and a `$NAME` that's followed by `/` or `"`. Any other expansion counts as one unknown word, and isn't completed. Nor is a `$'…'` that's still open. A `$NAME` is taken for one word even if its value has spaces.

@@ -57,9 +57,9 @@ An option with `is_required: true` needs no dash. Until it has been given, an em
 The script has these limits:
 - An expansion such as `$FLAGS` counts as one unknown word. So Tab can't take account of an option or a `--` that it holds.
 - Tab inside `$(…)` is the shell's own, which can leave a name unquoted.
-- Your aliases and functions are never run, whatever their names and whenever they're defined, with two exceptions. Names that begin with `_tabwright_` are the script's own. And it reaches the shell's commands through `builtin`, so while a function has that name, the script neither loads nor suggests anything.
+- The user's aliases and functions are never run and change no answer, whatever their names and whenever they're defined, with two exceptions. Names that begin with `_tabwright_` are the script's own. And it reaches the shell's commands through `builtin`, so while a function has that name, the script neither loads nor suggests anything.
 - With the cursor inside a word, Tab leaves the line alone between a backslash and what it escapes. So does menu-complete where going through the candidates could break a quote, an escape or a character in the rest of that word.
-- With the cursor right before `;`, `|`, `&`, `(` or `{`, bash hides the rest of the line from the script. If that character is quoted, Tab can unquote it and what follows in three cases: after the backslash that escapes it, where the completed word ends in the kind of quote that it's in, and with Alt-*.
+- With the cursor right before `;`, `|`, `&`, `(` or `{`, bash hides the rest of the line from the script. If that character is quoted, Tab can unquote it and what follows in three cases: after the backslash that escapes it, where the text that's inserted ends in the kind of quote that's open, and with Alt-*.
 
 ## Values that are only known on Tab
 A source is a program that lists a value's choices. Each line that it prints is a word, and then perhaps a tab and a description. The words join the fixed choices, and follow their rules.
@@ -91,7 +91,7 @@ expect answer.with_output("api\nweb\tRunning\n").words() == ["web"]
 A state is a place in the command line: a command, the number of its arguments so far, and whether options have ended. States that offer the same words, and lead to equivalent states, are merged. The options that were given, the value that one is waiting for and the words that a source may need are kept beside the state, so adding options adds no states. The script is those tables and a fixed driver. A program with 15,000 subcommands compiles in about 0.3 s, and its 15,302 states merge into 2,302.
 
 ## What's proved
-The proofs are about the direct answer, `compile(program).complete(words, partial)`. **What Tab does in a shell is only tested.** That includes that the script gives the same answers, and that descriptions and values never run as shell code. REVIEWS.md has cases where those fail.
+The proofs are about the direct answer, `compile(program).complete(words, partial)`. **What Tab does in a shell is only tested.** That includes that the script gives the same answers, and that descriptions and values never run as shell code. The limits above, and the gaps in REVIEWS.md, have cases where those fail.
 
 For every description that compiles and every request, unless a call panics:
 - **It suggests exactly what the rules above allow.** No subcommand, option or choice that fits is missing, and nothing else is there. That covers inheritance, groups, required options, clusters and attached values. Paths are asked for just where the description has them, with its endings.
