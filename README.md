@@ -54,7 +54,7 @@ Options may be written `--name value`, `--name=value`, `-name`, `-o value`, `-ov
 
 An option with `is_required: true` needs no dash. Until it has been given, an empty word suggests each of its names, after the subcommands and before the values. From then on it's like any other option. It's still not suggested after `--`, after an option that excludes it, or in place of an option's value.
 
-The script has these limits:
+## Limits
 - An expansion such as `$FLAGS` counts as one unknown word. So Tab can't take account of an option or a `--` that it holds.
 - Tab inside `$(…)` is the shell's own, which can leave a name unquoted.
 - The user's aliases and functions are never run and change no answer, whatever their names and whenever they're defined, with two exceptions. Names that begin with `_tabwright_` are the script's own. And it reaches the shell's commands through `builtin`, so while a function has that name, the script neither loads nor suggests anything.
