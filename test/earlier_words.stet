@@ -2,7 +2,8 @@
 // Whatever comes before, Tab has to complete that word or else leave the line alone.
 import io
 import tabwright { Command, Option, anything, compile, one_of }
-import ../tests/shell { Typing, type_lines }
+import ../tests/kube { pod_tool }
+import ../tests/shell { Typing, type_lines, use_programs, write_program }
 
 const choice = "x $(>ran)"
 
@@ -40,6 +41,18 @@ fn in_each_quote(start: Str, expected: Str) -> List<Typing> {
   ["x", "'x'\u{2}", "\"x\"\u{2}"].map(word => Typing { keys: "{start} {word}\t", expected })
 }
 
+// A source's output and nocasematch each take another way through the script, which still has to
+// see that there's a wrapper.
+fn run_source_through_wrapper(folder: Path, settings: Str) {
+  write_program(folder, "lister", "echo run >> ../runs; echo my pod")
+  start = "{setup}\n{use_programs}; : > ../runs; {settings}"
+  _ = type_lines(folder, compile(pod_tool()).bash_script(), start, [
+    Typing { keys: "via tool --pod m\t", expected: "[--pod][my pod]" },
+    Typing { keys: "tool $(< ../runs)", expected: "[run]" },
+    Typing { keys: "via tool --pod M\t", expected: "[--pod][M]" },
+  ])
+}
+
 fn main() {
   var lines = List<Typing>()
   for command in ["tool", "via tool"] {
@@ -74,5 +87,6 @@ fn main() {
 
   io.with_temp_folder(folder => {
     _ = type_lines(folder, compile(program).bash_script(), setup, lines)
+    for settings in ["", "shopt -s nocasematch"] { run_source_through_wrapper(folder, settings) }
   })
 }

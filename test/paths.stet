@@ -114,9 +114,32 @@ fn complete_in_variables(place: Path, script: Str) {
   _ = type_lines(place, script, names.map(name => "{name}=docs").join(" "), all)
 }
 
+fn complete_links(place: Path) {
+  options = [Option { names: ["-C"], takes: :value(folder()) }]
+  script = compile(Command { name: "tool", options, rest: file() }).bash_script()
+  _ = type_lines(place, script, "mkdir real; touch real/a.txt; ln -s real link; ln -s none gone", [
+    Typing { keys: "tool -C l\t", expected: "[-C][link/]" },
+    Typing { keys: "tool l\t\t", expected: "[link/a.txt]" },
+    Typing { keys: "tool g\t", expected: "[gone]" },
+    Typing { keys: "tool -C g\t", expected: "[-C][g]" },
+  ])
+}
+
+fn complete_in_vi_mode(place: Path) {
+  script = compile(Command { name: "tool", rest: file() }).bash_script()
+  all = ["", "'", "\""].map(quote => Typing {
+    keys: "tool {quote}i\t",
+    expected: "[it's here.txt]",
+  })
+
+  _ = type_lines(place, script, `touch "it's here.txt"; set -o vi`, all, has_terminal: true)
+}
+
 fn main() {
   script = compile(tool()).bash_script()
   io.with_temp_folder(place => complete_in_variables(place, script))
+  io.with_temp_folder(place => complete_links(place))
+  io.with_temp_folder(place => complete_in_vi_mode(place))
   for settings in [
     "",
     "set -u -f; shopt -s dotglob nocaseglob failglob; GLOBIGNORE='*.toml'; IFS=1",

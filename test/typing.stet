@@ -79,7 +79,24 @@ const lines: List<(Text, Text)> = [
   ("tool -V\t-v\th\t8\t", "[-V][-v][host:8080]"),
 ]
 
+// An optional value has to be attached, so the next word isn't taken for it.
+fn complete_optional_value(folder: Path) {
+  program = Command {
+    name: "tool",
+    options: [Option { names: ["--color"], takes: :optional_value(one_of(["always", "never"])) }],
+    subcommands: [Command { name: "new" }],
+  }
+
+  _ = type_lines(folder, compile(program).bash_script(), "", [
+    Typing { keys: "tool --color=n\t", expected: "[--color=never]" },
+    Typing { keys: "tool --color n\t", expected: "[--color][new]" },
+    Typing { keys: "tool --c\tn\t", expected: "[--color][new]" },
+  ])
+}
+
 fn main() {
+  io.with_temp_folder(folder => complete_optional_value(folder))
+
   script = compile(tool()).bash_script() + compile(other()).bash_script()
   functions = `t() { tool "$@"; }; tool-x() { tool "$@"; }; `
   typing = lines.map(((keys, expected)) => Typing { keys, expected })

@@ -36,3 +36,12 @@ pub fn kube() -> Command {
 }
 
 pub const pod_lines = "web\tRunning\napi\n\nweb\tAgain\nall\tOther\nhelp\n-x\ndb"
+
+// A smaller one, whose source takes no arguments.
+pub fn pod_tool() -> Command {
+  Command {
+    name: "tool",
+    options: [Option { names: ["--pod"], takes: :value(listed_by("lister")) }],
+    subcommands: [Command { name: "build" }],
+  }
+}
