@@ -10,11 +10,14 @@ const text_code: Str = embed "text.bash"
 const answer_code: Str = embed "answer.bash"
 const output_code: Str = embed "output.bash"
 const line_code: Str = embed "line.bash"
+const readline_code: Str = embed "readline.bash"
 const paths_code: Str = embed "paths.bash"
 const run_code: Str = embed "run.bash"
 const quote_code: Str = embed "quote.bash"
 const after_code: Str = embed "after.bash"
-const reply_code: Str = embed "reply.bash"
+const insert_code: Str = embed "insert.bash"
+const lists_code: Str = embed "lists.bash"
+const complete_code: Str = embed "complete.bash"
 const tables_code: Str = embed "tables.bash"
 
 // Each global name in the driver begins with this, which is replaced by the program's own prefix.
@@ -34,10 +37,13 @@ pub fn write_script(tables: Tables, name: Str, aliases: [Text]) -> Text {
     output_code,
     run_code,
     line_code,
+    readline_code,
     paths_code,
     quote_code,
     after_code,
-    reply_code,
+    insert_code,
+    lists_code,
+    complete_code,
     tables_code,
   ] {
     script.add_code(code)

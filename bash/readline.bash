@@ -1,0 +1,22 @@
+# A reply only fits the line if Readline agrees on which quote is open, and on what it replaces.
+TOOL_readline_agrees() {
+  builtin local at quote=-
+
+  # It knows neither $'...' nor that quotes can nest, as in "$(echo "it's")".
+  for ((at = 0; at < ${#chars[@]}; at++)); do
+    case $quote${chars[at]} in
+      "''" | '""') quote=- ;;
+      -[\'\"]) quote=${chars[at]} ;;
+      [^\']\\) ((++at)) ;;
+    esac
+  done
+  [[ $quote == "$open" ]] || builtin return 1
+
+  # Bash passes what's replaced as $2. A wrapper, such as sudo's completion, passes something else,
+  # so then this can only look for the $'...\\' that's known to put it off.
+  if [[ ${FUNCNAME[4]-} ]]; then
+    [[ $line != *\$\'*\\\\\'* ]]
+  else
+    builtin test "$2" = "$replaced"
+  fi
+}
