@@ -11,11 +11,10 @@ TOOL_modifiers=$'\\\\$\'"\x80-\xff'
 # escapes. This moves `after` on by the number `skipped`, and sets `must_close` if the open quote
 # ends among them.
 TOOL_allow_for_skipping() {
-  builtin local common line chars at quote="$open"
+  builtin local common chars at quote="$open"
   TOOL_begins_with "$start" "$replaced" || builtin return 0
   TOOL_find_common "$start" "$replaced$after"
-  line=${common:${#replaced}}
-  TOOL_list_chars
+  TOOL_list_chars "${common:${#replaced}}"
 
   for ((at = 0; at < ${#chars[@]}; at++)); do
     case $quote${chars[at]} in
@@ -61,8 +60,7 @@ TOOL_would_lose_closing_quote() {
 # If the closing quote may be hidden behind a separator, this keeps the tails from skipping one.
 TOOL_stop_at_separators() {
   [[ $open != - && ! $must_close && $after != *"$open"* ]] || builtin return 0
-  builtin local stops="$TOOL_separators"
-  TOOL_quote "${ends[@]}"
+  TOOL_quote "$open" "$TOOL_separators" "${ends[@]}"
   tails=("${quoted[@]}")
 }
 

@@ -34,7 +34,7 @@ TOOL_reply_matching_case() {
 TOOL_reply() {
   builtin local line="${COMP_LINE:0:COMP_POINT}" after="${COMP_LINE:COMP_POINT}"
   builtin local chars words partial kept replaced echoed untouched inexact as_path open
-  builtin local is_unknown is_target suggestions descriptions required labels stops=
+  builtin local is_unknown is_target suggestions descriptions required labels
   builtin local path_kind path_endings= path_lead= path_prefix
   COMPREPLY=() suggestions=() descriptions=() required=()
 

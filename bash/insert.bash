@@ -15,7 +15,7 @@ TOOL_reply_with_insertions() {
   TOOL_cut_off "$kept" "$common"
   start=${ends[0]}
   TOOL_cut_off "$common" "${suggestions[@]}"
-  TOOL_quote "$start" "${ends[@]}"
+  TOOL_quote "$open" '' "$start" "${ends[@]}"
   start=$echoed${quoted[0]} tails=("${quoted[@]:1}")
 
   if [[ $after${open#-} && $(\builtin bind -v 2> /dev/null) == *'skip-completed-text on'* ]]; then

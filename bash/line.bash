@@ -29,7 +29,7 @@ TOOL_split_line() {
   builtin local word_start=0 kept_end=0 after_break=0 after_quote=0
   words=() inexact=() partial= as_path= kept= is_unknown= is_target=
 
-  TOOL_list_chars
+  TOOL_list_chars "$line"
   for ((at = 0; at < ${#chars[@]}; at++)); do
     char=${chars[at]} next=${chars[at + 1]-} open=${closers: -1}
 
@@ -113,17 +113,6 @@ TOOL_split_line() {
   replaced=${line:after_break} echoed=${line:after_break:kept_end-after_break}
   untouched=${line:word_start:after_break-word_start}
   if [[ $open != - ]]; then untouched=${untouched%?}; fi
-}
-
-# In a UTF-8 locale, bash goes through all of a text to fetch one character. So this cuts the line
-# into short pieces first.
-TOOL_list_chars() {
-  builtin local start at piece
-  chars=()
-  for ((start = 0; start < ${#line}; start += 256)); do
-    piece=${line:start:256}
-    for ((at = 0; at < ${#piece}; at++)); do chars+=("${piece:at:1}"); done
-  done
 }
 
 # Opens a $'...' string, or looks up a plain $NAME that's followed by a / or a ", or else skips the

@@ -8,7 +8,7 @@ TOOL_reply_with_whole_words() {
   if [[ $quote && $after ]]; then builtin return 0; fi
 
   TOOL_cut_off "$kept" "${suggestions[@]}"
-  TOOL_quote "${ends[@]}"
+  TOOL_quote "$open" '' "${ends[@]}"
   for text in "${quoted[@]}"; do COMPREPLY+=("$untouched$quote$echoed$text$quote"); done
 
   # The first word's start, such as --to=, is on the line already. Readline would sort that word

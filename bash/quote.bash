@@ -1,7 +1,8 @@
-# Sets `quoted` to the arguments, as they have to be typed inside what's `open`. Each character in
-# `stops` gets empty quotes before it.
+# Sets `quoted` to some texts as they have to be typed. The arguments are the quote that's open, or
+# - for none, the characters that should get empty quotes before them, and then the texts.
 TOOL_quote() {
-  builtin local text char at has_pairs=
+  builtin local open="$1" stops="$2" text char at has_pairs=
+  builtin shift 2
   quoted=()
 
   # Going by bytes is much faster, but %q has to know what's printable.
@@ -45,11 +46,12 @@ TOOL_quote() {
   done
 }
 
+# Quotes `text` a piece at a time.
 TOOL_quote_in_pieces() {
   builtin local pieces quoted
   pieces=()
   TOOL_cut_up "$text"
-  TOOL_quote "${pieces[@]}"
+  TOOL_quote "$open" "$stops" "${pieces[@]}"
   builtin printf -v text %s "${quoted[@]}"
 }
 

@@ -42,9 +42,19 @@ TOOL_cut_off() {
   ends=("${ends[@]/#"$1"}")
 }
 
-# For each match that it replaces, bash goes through all the rest of a text. So a text that's longer
-# than this is done in pieces.
+# Bash goes through all the rest of a text for each match that it replaces, and in UTF-8 through all
+# of it to fetch one character. So a text that's longer than this is done in pieces.
 TOOL_longest_piece=256
+
+# Sets `chars` to the characters of the text.
+TOOL_list_chars() {
+  builtin local from at piece
+  chars=()
+  for ((from = 0; from < ${#1}; from += TOOL_longest_piece)); do
+    piece=${1:from:TOOL_longest_piece}
+    for ((at = 0; at < ${#piece}; at++)); do chars+=("${piece:at:1}"); done
+  done
+}
 
 # Adds the text to `pieces`, cut between characters if it's in UTF-8.
 TOOL_cut_up() {
