@@ -112,7 +112,7 @@ TOOL_split_line() {
   if [[ $open != - ]]; then after_break=$after_quote; fi
   replaced=${line:after_break} echoed=${line:after_break:kept_end-after_break}
   untouched=${line:word_start:after_break-word_start}
-  if [[ $open != - ]]; then untouched=${untouched%?}; fi
+  if [[ $open != - ]]; then untouched=${untouched:0:-1}; fi
 }
 
 # Opens a $'...' string, or looks up a plain $NAME that's followed by a / or a ", or else skips the

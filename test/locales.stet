@@ -54,6 +54,16 @@ fn complete_one_word(folder: Path, locale: Str) {
   complete(folder, locale, Command { name: "tool", rest: file() }, [typing("tool \"z\t", [name])])
 }
 
+// Alt-* has to repeat what comes before an open quote. Here that's one character, which ends in a
+// backslash's byte. The % key is bound to type it.
+fn repeat_start_of_word(folder: Path, locale: Str) {
+  (first, second) = (concat([[0xe0], `\1z`]), concat([[0xe0], `\2z`]))
+  make_files(folder, [copy first, copy second])
+  bind = `bind '"%": "\340\\"'`
+  lines = ["'", "\""].map(quote => typing("{bind}\ntool %{quote}\u{1b}*", [first, second]))
+  complete(folder, locale, Command { name: "tool", rest: file() }, lines)
+}
+
 // In GB18030, the first choice ends in half of a character of four bytes.
 fn load_script(folder: Path, locale: Str) {
   complete(folder, locale, Command { name: "tool", rest: one_of(["z中1", "$(>ran)", "中2"]) }, [
@@ -157,6 +167,7 @@ fn main() {
       complete_samples(folder, locale, seed)
       complete_one_word(folder, locale)
       load_script(folder, locale)
+      repeat_start_of_word(folder, locale)
     }
 
     complete_samples(folder, "C.UTF-8", locales.size)
