@@ -7,6 +7,9 @@ TOOL_complete() {
     TOOL_copy_variables "$COMP_LINE"
     TOOL_variables[_]=$TOOL_last_argument
 
+    # If a function called this one, it's a wrapper, such as sudo's completion.
+    builtin local TOOL_wrapper="${FUNCNAME[1]-}"
+
     # A source is run from here, where no local hides the user's environment, and then the line is
     # answered again.
     TOOL_reply_matching_case "$@"

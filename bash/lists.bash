@@ -36,6 +36,8 @@ TOOL_reply_with_listing() {
         "$((width > ${#entry} ? width - ${#entry} : 0))" '' "${descriptions[at]}"
     fi
     COMPREPLY+=("$entry")
+
+    # In some locales, [[ could take the same entry for two.
     if [[ ! $has_two ]] && builtin test "$entry" != "${COMPREPLY[0]}"; then has_two=1; fi
   done
   [[ $has_two ]]

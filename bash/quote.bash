@@ -63,6 +63,7 @@ TOOL_needs_bytes() {
   [[ ${escaped:0:1} != \$ ]] || builtin return 0
 
   # Shift JIS has a yen sign for the backslash, so bash's patterns can't find what needs quoting.
+  # There, any text that %q changes needs bytes, and only `test` can tell whether it did.
   [[ $text.\\ != *\\ ]] && builtin test "$escaped" != "$text..."
 }
 

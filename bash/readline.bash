@@ -12,11 +12,12 @@ TOOL_readline_agrees() {
   done
   [[ $quote == "$open" ]] || builtin return 1
 
-  # Bash passes what's replaced as $2. A wrapper, such as sudo's completion, passes something else,
-  # so then this can only look for the $'...\\' that's known to put it off.
-  if [[ ${FUNCNAME[4]-} ]]; then
+  # Bash passes what's replaced as $2. A wrapper passes something else, so then this can only look
+  # for the $'...\\' that's known to put Readline off.
+  if [[ $TOOL_wrapper ]]; then
     [[ $line != *\$\'*\\\\\'* ]]
   else
+    # In some locales, [[ could find a difference where there's none.
     builtin test "$2" = "$replaced"
   fi
 }

@@ -5,14 +5,16 @@ TOOL_begin_tables() {
     TOOL_is_builtin_hidden || builtin shopt -s expand_aliases
   fi
 
-  TOOL_locale=unchanged
-  if TOOL_has_byte_pairs; then TOOL_locale=${LC_ALL+=$LC_ALL} LC_ALL=C; fi
+  TOOL_is_locale_changed= TOOL_had_lc_all=${LC_ALL+1} TOOL_old_lc_all=${LC_ALL-}
+  if TOOL_has_byte_pairs; then TOOL_is_locale_changed=1 LC_ALL=C; fi
 }
 
+# Puts LC_ALL back, and tells bash about the script. Unsetting takes a builtin, so without those an
+# LC_ALL that wasn't set is left empty, which means the same.
 TOOL_end_tables() {
-  if [[ $TOOL_locale != unchanged ]]; then LC_ALL=${TOOL_locale#=}; fi
+  if [[ $TOOL_is_locale_changed ]]; then LC_ALL=$TOOL_old_lc_all; fi
   if ! TOOL_is_builtin_hidden; then
-    if [[ ! $TOOL_locale ]]; then builtin unset -v LC_ALL; fi
+    if [[ $TOOL_is_locale_changed && ! $TOOL_had_lc_all ]]; then builtin unset -v LC_ALL; fi
     builtin complete -F TOOL_complete -- "${TOOL_names[@]}"
   fi
 }
