@@ -34,15 +34,23 @@ TOOL_reply_matching_case() {
   fi
 }
 
+# `line` is the command before the cursor, and `after` is the rest of it. The other locals hold each
+# stage's results for the later ones, and are described at the function that's named beside them.
 TOOL_reply() {
   builtin local line="${COMP_LINE:0:COMP_POINT}" after="${COMP_LINE:COMP_POINT}"
-  builtin local chars words partial kept replaced echoed untouched inexact as_path open
-  builtin local is_unknown is_target suggestions descriptions required labels
-  builtin local path_kind path_endings= path_lead= path_prefix
+  builtin local parts bare word_start quote_at plain_from open is_unknown  # TOOL_read_word
+  builtin local chars words partial inexact is_target                      # TOOL_split_line
+  builtin local untouched replaced echoed kept                             # TOOL_find_replaced
+  builtin local suggestions descriptions required                          # TOOL_answer
+  builtin local path_kind path_endings= path_lead= path_prefix             # TOOL_answer
+  builtin local labels                                                     # TOOL_suggest_paths
   COMPREPLY=() suggestions=() descriptions=() required=()
 
   TOOL_split_line
-  if [[ $is_unknown ]] || ! TOOL_readline_agrees "$@"; then builtin return 0; fi
+  [[ ! $is_unknown ]] || builtin return 0
+  TOOL_find_replaced
+  TOOL_readline_agrees "$@" || builtin return 0
+
   if [[ $is_target ]]; then
     path_kind=files path_prefix=$partial
   else

@@ -44,12 +44,17 @@ TOOL_reply_with_insertions() {
 TOOL_quote_suggestions() {
   builtin local common quoted
   TOOL_find_common "${suggestions[@]}"
-  TOOL_begins_with "$common" "$partial" || common=$partial
-  TOOL_cut_off "$kept" "$common"
-  start=${ends[0]}
-  TOOL_cut_off "$common" "${suggestions[@]}"
+  TOOL_cut_at_common
   TOOL_quote "$open" '' "$start" "${ends[@]}"
   start=$echoed${quoted[0]} tails=("${quoted[@]:1}")
+}
+
+# Sets `ends`, and `start` before it's quoted. It cuts by bytes, as TOOL_cut_off does, but with just
+# one change of locale, since those are slow.
+TOOL_cut_at_common() {
+  builtin local LC_ALL=C
+  [[ $common == "$partial"* ]] || common=$partial
+  start=${common/#"$kept"} ends=("${suggestions[@]/#"$common"}")
 }
 
 # Readline skips as many bytes after the cursor as it finds in the same place in `start`. This puts

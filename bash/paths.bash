@@ -1,7 +1,9 @@
-# Adds the paths that TOOL_answer asked for to `suggestions`, and their last parts to `labels`.
-# Bash's own completion of paths won't do, since it can leave a $ in a file's name unquoted.
+# Adds the paths that TOOL_answer asked for to `suggestions`, and their last parts to `labels`, which
+# is what a list shows. Bash's own completion of paths won't do, since it can leave a $ in a file's
+# name unquoted.
 TOOL_suggest_paths() {
-  builtin local IFS=' ' sought="${as_path:${#path_lead}}" folder typed_folder names name path word
+  builtin local IFS=' ' sought folder typed_folder names name path word
+  TOOL_find_sought
 
   # A process substitution would change $!. The last item is only the here-string's line break.
   builtin mapfile -d / -t names <<< "$(\TOOL_print_names)"
@@ -32,6 +34,22 @@ TOOL_suggest_paths() {
     TOOL_suggest "$path_lead$path" ''
     labels+=("$name")
   done
+}
+
+# Sets `sought` to the path that's typed so far. That has the home folder even for the ~/ of
+# --to=~/, which the shell passes on.
+TOOL_find_sought() {
+  builtin local at part
+  sought=$partial
+  if [[ ${bare[*]} == *\~* ]]; then
+    sought=
+    for at in "${!parts[@]}"; do
+      part=${parts[at]}
+      if [[ $part == '~/' && ${bare[at]-} ]]; then part=${HOME-}/; fi
+      sought+=$part
+    done
+  fi
+  sought=${sought:${#path_lead}}
 }
 
 # Prints each name that fits `sought`, and a / after it. It's a subshell, as it changes how globs

@@ -9,6 +9,7 @@ const start_code: Str = embed "start.bash"
 const text_code: Str = embed "text.bash"
 const answer_code: Str = embed "answer.bash"
 const output_code: Str = embed "output.bash"
+const word_code: Str = embed "word.bash"
 const line_code: Str = embed "line.bash"
 const readline_code: Str = embed "readline.bash"
 const paths_code: Str = embed "paths.bash"
@@ -36,6 +37,7 @@ pub fn write_script(tables: Tables, name: Str, aliases: [Text]) -> Text {
     answer_code,
     output_code,
     run_code,
+    word_code,
     line_code,
     readline_code,
     paths_code,

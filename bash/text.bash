@@ -48,11 +48,11 @@ TOOL_longest_piece=256
 
 # Sets `chars` to the characters of the text.
 TOOL_list_chars() {
-  builtin local from at piece
+  builtin local from at piece size
   chars=()
   for ((from = 0; from < ${#1}; from += TOOL_longest_piece)); do
-    piece=${1:from:TOOL_longest_piece}
-    for ((at = 0; at < ${#piece}; at++)); do chars+=("${piece:at:1}"); done
+    piece=${1:from:TOOL_longest_piece} size=${#piece}
+    for ((at = 0; at < size; at++)); do chars+=("${piece:at:1}"); done
   done
 }
 
