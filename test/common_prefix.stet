@@ -2,7 +2,8 @@
 // that mustn't end in the middle of an escape.
 import io
 import tabwright { Command, compile, file, one_of }
-import ../tests/shell { Typing, bind_menu, run_bash, type_lines, typed }
+import ../tests/keys { at_cursor, bind_menu, insert_all, menu_next, quote_marks, quotes, typed }
+import ../tests/shell { Typing, run_bash, type_lines }
 
 // The characters that mean something to bash or Readline, and two that don't.
 const marks = "'\"\\$`!&;|<>()[]\{}*?~#=:@^, aé"
@@ -15,7 +16,7 @@ fn complete_choices(folder: Path, first: Char, others: [Char]) {
     prefix = prefixes[at % prefixes.size]
     wanted = "{prefix}{second}2"
     program.subcommands.push(Command { name: "{at}", rest: one_of(["{prefix}{first}1", wanted]) })
-    for quote in ["", "'", "\""] {
+    for quote in quotes {
       lines.extend([
         // A backslash that was left over would quote what's typed next.
         Typing { keys: "tool {at} {quote}\t{quote}''", expected: "[{at}][{prefix}]" },
@@ -27,18 +28,18 @@ fn complete_choices(folder: Path, first: Char, others: [Char]) {
     }
 
     // With the cursor before a closing quote, the rest of the line has to keep its meaning, after
-    // Tab or after Ctrl-N has gone through both choices and back to their prefix.
-    for quote in ["'", "\""] {
-      for keys in ["\t", "\u{e}\u{e}\u{e}"] {
+    // Tab or after a menu has gone through both choices and back to their prefix.
+    for quote in quote_marks {
+      for keys in ["\t", menu_next.repeat(3)] {
         lines.push(Typing {
-          keys: "tool {at} {quote}{quote} z\u{2}\u{2}\u{2}{keys}",
+          keys: at_cursor("tool {at} {quote}|{quote} z", keys),
           expected: "[{at}][{prefix}][z]",
         })
       }
     }
   }
 
-  _ = type_lines(folder, compile(program).bash_script(), bind_menu, lines)
+  _ = type_lines(folder, compile(program).bash_script(), bind_menu(), lines)
 }
 
 const make_files = """
@@ -59,21 +60,22 @@ const file_lines: List<(Text, Text)> = [
   // Readline can be set to take A for a, and - for _, as it looks for what's in common.
   ("tool x\ta\t", "[xa[]"),
   ("tool y\t_\t", "[y_[]"),
-  // Ctrl-N inserts each candidate in turn, and Alt-* inserts them all.
-  ("tool R\u{e}", "[Report (1).pdf]"),
-  ("tool R\u{e}\u{e}", "[Report [old].pdf]"),
-  ("tool R\u{e}\u{e}\u{e}", "[Report ]"),
-  ("tool R\u{1b}*", "[Report (1).pdf][Report [old].pdf]"),
+  // Readline has other ways to insert them.
+  ("tool R{menu_next}", "[Report (1).pdf]"),
+  ("tool R{menu_next}{menu_next}", "[Report [old].pdf]"),
+  ("tool R{menu_next}{menu_next}{menu_next}", "[Report ]"),
+  ("tool R{insert_all}", "[Report (1).pdf][Report [old].pdf]"),
 ]
 
 fn complete_files(folder: Path, settings: [Str]) {
   _ = run_bash(folder, make_files)
   script = compile(Command { name: "tool", rest: file() }).bash_script()
-  setup = bind_menu + settings.map(name => " 'set {name} on'").join("")
-  _ = type_lines(folder, script, setup, file_lines.map(((keys, expected)) => Typing {
-    keys,
-    expected,
-  }))
+  _ = type_lines(
+    folder,
+    script,
+    bind_menu(settings),
+    file_lines.map(((keys, expected)) => Typing { keys, expected }),
+  )
 }
 
 fn main() {

@@ -2,6 +2,7 @@
 // Whatever comes before, Tab has to complete that word or else leave the line alone.
 import io
 import tabwright { Command, Option, anything, compile, one_of }
+import ../tests/keys { at_cursor, quotes }
 import ../tests/kube { pod_tool }
 import ../tests/shell { Typing, type_lines, use_programs, write_program }
 
@@ -35,10 +36,9 @@ const setup = """
   read -r _ _ function _ <<< "$(complete -p tool)"; complete -F complete_via via
   """
 
-// Types the start, and then presses Tab after an x in each kind of quotes. Ctrl-B moves the cursor
-// back inside them.
+// Types the start, and then presses Tab after an x inside each kind of quotes.
 fn in_each_quote(start: Str, expected: Str) -> List<Typing> {
-  ["x", "'x'\u{2}", "\"x\"\u{2}"].map(word => Typing { keys: "{start} {word}\t", expected })
+  quotes.map(quote => Typing { keys: at_cursor("{start} {quote}x|{quote}", "\t"), expected })
 }
 
 // A source's output and nocasematch each take another way through the script, which still has to

@@ -2,6 +2,7 @@
 import io
 import shlex
 import tabwright { Command, Source, Value, compile }
+import ../tests/keys { discard_line, insert_all }
 import ../tests/kube { kube }
 import ../tests/shell { Typing, check, run_bash, type_lines, use_programs, write_program }
 
@@ -39,11 +40,10 @@ const acts: List<(Text, Text, Int)> = [
   ("head -c 999997 /dev/zero | tr -c x '\\t'", without, 0),
 ]
 
-// Alt-* inserts every candidate.
 fn try_act(act: Str, expected: Str, seconds: Int) -> List<Typing> {
   [
     Typing {
-      keys: "ACT={shlex.quote(act)}; start; : last\nkube logs \u{1b}*$_ $(($! - job))",
+      keys: "ACT={shlex.quote(act)}; start; : last\nkube logs {insert_all}$_ $(($! - job))",
       expected: "{expected}[last][0]",
     },
     // A busy machine gets a few seconds more.
@@ -71,17 +71,17 @@ fn try_kube(folder: Path) {
   var lines = acts.flat_map(((act, expected, seconds)) => try_act(act, expected, seconds))
   lines.extend([
     // A source that succeeds may leave a child, even one that holds on to its output.
-    Typing { keys: "ACT='nap & sleep 0.2'; start\nkube logs \u{1b}*", expected: with_web },
+    Typing { keys: "ACT='nap & sleep 0.2'; start\nkube logs {insert_all}", expected: with_web },
     Typing { keys: "tool $(left | wc -l); kill $(tail -1 ../pids)", expected: "[1]" },
-    // This sends what Ctrl-C does, to the terminal's foreground group. Ctrl-U discards the line.
+    // This sends what Ctrl-C does, to the terminal's foreground group.
     // After Ctrl-C in any completion, bash 5.2 drops the next line's first character.
     Typing {
       keys: "ACT='nap & sleep 0.2; kill -INT -$(cut -d\\  -f8 /proc/$$/stat); wait'; start\n"
-        + "kube logs \t\u{15}  tool \"$(left)\"",
+        + "kube logs \t{discard_line}  tool \"$(left)\"",
       expected: "[]",
     },
     Typing {
-      keys: "rm ../bin/lister; lister() \{ echo web; }; alias lister='echo web'\nkube logs \u{1b}*",
+      keys: "rm ../bin/lister; lister() \{ echo web; }; alias lister='echo web'\nkube logs {insert_all}",
       expected: without,
     },
   ])
@@ -102,9 +102,12 @@ fn try_others(folder: Path) {
   ]
 
   try_all(folder, Command { name: "tool", subcommands }, [
-    Typing { keys: "ACT='sleep 1'\ntool hasty \u{1b}*", expected: "[hasty][docs/]" },
-    Typing { keys: "ACT='sleep 2.5'\ntool patient \u{1b}*", expected: "[patient][docs/][web]" },
-    Typing { keys: "tool builtin \u{1b}*", expected: "[builtin][docs/]" },
+    Typing { keys: "ACT='sleep 1'\ntool hasty {insert_all}", expected: "[hasty][docs/]" },
+    Typing {
+      keys: "ACT='sleep 2.5'\ntool patient {insert_all}",
+      expected: "[patient][docs/][web]",
+    },
+    Typing { keys: "tool builtin {insert_all}", expected: "[builtin][docs/]" },
   ])
 }
 

@@ -1,6 +1,7 @@
 // Presses Tab after a ~/, which the shell expands in some places and passes on in others.
 import io
 import tabwright { Command, Option, Value, compile, file, fixed, listed_by, one_of }
+import ../tests/keys { insert_all }
 import ../tests/shell { Typing, run_bash, type_lines }
 
 fn complete_keys(folder: Path) {
@@ -81,7 +82,7 @@ fn compare_with_direct_answers(folder: Path, settings: Str) {
 
       program.subcommands.push(Command { ..command, name: "{at}" })
       lines.push(Typing {
-        keys: "tool {at} {lead}~/a\u{1b}*",
+        keys: "tool {at} {lead}~/a{insert_all}",
         expected: "[{at}]{answer.words().map(word => "[{word}]").join("")}",
       })
     }

@@ -2,6 +2,7 @@
 import io
 import tabwright { Command, argument_at, compile, fixed, listed_by }
 import ../tests/hostile { attacks, hostile_words }
+import ../tests/keys { quotes }
 import ../tests/shell { Typing, type_lines }
 
 // The first source is passed the word from the description, and prints it as a word and as its
@@ -16,7 +17,7 @@ fn complete(folder: Path, words: [Text], setup: Str) {
   var program = Command { name: "tool" }, lines = List<Typing>()
   for at, word in words {
     program.subcommands.push(echoing("{at}", word))
-    for quote in ["", "'", "\""] {
+    for quote in quotes {
       lines.push(Typing {
         keys: "tool {at} {quote}\t{quote}\t",
         expected: "[{at}][{word}][{word}]",

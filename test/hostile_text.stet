@@ -2,6 +2,7 @@
 import io
 import tabwright { Choice, Command, Option, Value, compile, one_of }
 import ../tests/hostile { attacks, hostile_words }
+import ../tests/keys { backspace, bind_menu, insert_all, list_all, menu_next, quotes }
 import ../tests/shell { Typing, check, run_bash, type_lines }
 
 // Each word is the name of a subcommand and of an option, a choice, and the description of each.
@@ -31,7 +32,7 @@ fn tool(words: [Text]) -> Command {
 fn typing(words: [Text]) -> List<Typing> {
   var lines = List<Typing>()
   for at, word in words {
-    for quote in ["", "'", "\""] {
+    for quote in quotes {
       lines.extend([
         Typing { keys: "tool choice{at} {quote}\t", expected: "[choice{at}][{word}]" },
         Typing {
@@ -48,13 +49,13 @@ fn typing(words: [Text]) -> List<Typing> {
         },
       ])
 
-      // Readline's other ways to insert: Ctrl-N takes each candidate in turn, and Alt-* takes all.
+      // Readline can also insert each candidate in turn, or all of them.
       for lead in ["", "--to="] {
         start = "tool pair{at} {lead}{quote}"
         (first, second) = ("[{lead}{word}1z]", "[{lead}{word}2z]")
         lines.extend([
-          Typing { keys: "{start}\u{e}\u{e}", expected: "[pair{at}]{second}" },
-          Typing { keys: "{start}\u{1b}*", expected: "[pair{at}]{first}{second}" },
+          Typing { keys: "{start}{menu_next}{menu_next}", expected: "[pair{at}]{second}" },
+          Typing { keys: "{start}{insert_all}", expected: "[pair{at}]{first}{second}" },
         ])
       }
     }
@@ -62,7 +63,7 @@ fn typing(words: [Text]) -> List<Typing> {
     // Readline inserts the only reply to Alt-?, which asks for a list, if the last Tab found
     // nothing.
     lines.push(Typing {
-      keys: "tool choice{at} zz\t\u{8}\u{8}\u{1b}?\t",
+      keys: "tool choice{at} zz\t{backspace}{backspace}{list_all}\t",
       expected: "[choice{at}][{word}]",
     })
   }
@@ -73,9 +74,8 @@ fn typing(words: [Text]) -> List<Typing> {
 fn main() {
   words = hostile_words()
   io.with_temp_folder(folder => {
-    setup = `bind '"\C-n": menu-complete'`
     for batch in words.chunks(20) {
-      _ = type_lines(folder, compile(tool(batch)).bash_script(), setup, typing(batch))
+      _ = type_lines(folder, compile(tool(batch)).bash_script(), bind_menu(), typing(batch))
     }
 
     // In the C locale, bash quotes whatever isn't ASCII in another way.
@@ -83,7 +83,7 @@ fn main() {
     _ = type_lines(
       folder,
       compile(tool(foreign)).bash_script(),
-      "LC_ALL=C; {setup}",
+      "LC_ALL=C; {bind_menu()}",
       typing(foreign),
     )
 

@@ -3,14 +3,8 @@
 import io
 import random { Rng }
 import tabwright { Command, compile, file, one_of }
-import ../tests/shell { Typing, bind_menu, run_bash, type_lines, typed }
-
-// Types the line, goes back to its | by Ctrl-B, and presses the keys there.
-fn at_cursor(line: Str, keys: Str) -> Text {
-  (before, rest) = line.cut('|')
-  after = rest else panic("the line has a cursor")
-  "{before}{after}{"\u{2}".repeat(after.char_count())}{keys}"
-}
+import ../tests/keys { at_cursor, bind_menu, menu_next, quotes, typed }
+import ../tests/shell { Typing, run_bash, type_lines }
 
 const make_files = """
   mkdir -p work; cd work
@@ -44,7 +38,6 @@ fn complete_files(folder: Path) {
 
 // The two accents begin with the same byte.
 const marks = "ab'\"\\$! ;éè"
-const quotes: List<Text> = ["", "'", "\""]
 
 // These run if the quotes before them don't pair up.
 const later_words = `'x$(>ran) #' "y' \$(>ran) #"`
@@ -105,7 +98,7 @@ fn right_words(sample: Sample, is_menu: Bool, skips: Bool) -> List<Text> {
   words
 }
 
-// Types the word in random quotes, and presses Tab in it, or Ctrl-N a few times.
+// Types the word in random quotes, and presses Tab in it, or goes through a menu.
 fn sample_typing(edit rng: Rng, name: Str, sample: Sample, skips: Bool) -> Typing {
   quote = quotes[rng.between(if sample.start.is_empty() { 1 } else { 0 }, 2)]
   next_quote = quotes[rng.below(3)]
@@ -120,7 +113,7 @@ fn sample_typing(edit rng: Rng, name: Str, sample: Sample, skips: Bool) -> Typin
   is_in_escape = quote != "'" and after.starts_with("\\") and after[1] != ';' and rng.chance(0.2)
   word = if is_in_escape { "{before}\\|{after[1..]}" } else { "{before}|{after}" }
   most_presses = if sample.choices.size > 1 { 5 } else { 1 }
-  keys = if is_menu { "\u{e}".repeat(rng.between(1, most_presses)) } else { "\t" }
+  keys = if is_menu { menu_next.repeat(rng.between(1, most_presses)) } else { "\t" }
 
   var words = if is_in_escape { List<Text>() } else { right_words(sample, is_menu, skips) }
 
@@ -146,8 +139,7 @@ fn complete_samples(folder: Path, seed: u64, settings: [Str]) {
     lines.push(sample_typing(edit rng, "{at}", sample, settings.has("skip-completed-text")))
   }
 
-  setup = bind_menu + settings.map(name => " 'set {name} on'").join("")
-  _ = type_lines(folder, compile(program).bash_script(), setup, lines)
+  _ = type_lines(folder, compile(program).bash_script(), bind_menu(settings), lines)
 }
 
 fn main() {

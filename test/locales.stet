@@ -4,11 +4,11 @@ import codec
 import io
 import random { Rng }
 import tabwright { Command, compile, file, fixed, listed_by, one_of }
-import ../tests/shell { Mismatch, Typing, bind_menu, run_bash, type_lines }
+import ../tests/keys { bind_menu, insert_all, menu_next, quote_marks, quotes }
+import ../tests/shell { Mismatch, Typing, run_bash, type_lines }
 
 const locales: List<Text> = ["zh_CN.GBK", "zh_CN.GB18030", "zh_TW.BIG5", "ja_JP.SHIFT_JIS"]
 const cannot_run = "there are no sources to build the locales from"
-const quotes: List<Text> = ["", "'", "\""]
 
 // The words aren't all UTF-8, so `tool` prints them in hex.
 const print_hex =
@@ -34,7 +34,7 @@ fn complete(folder: Path, locale: Str, program: Command, lines: [Typing]) {
   _ = type_lines(
     folder,
     compile(program).bash_script(),
-    "{print_hex}; {bind_menu}",
+    "{print_hex}; {bind_menu()}",
     lines,
     locale_variables: locale_variables,
   )
@@ -60,7 +60,7 @@ fn repeat_start_of_word(folder: Path, locale: Str) {
   (first, second) = (concat([[0xe0], `\1z`]), concat([[0xe0], `\2z`]))
   make_files(folder, [copy first, copy second])
   bind = `bind '"%": "\340\\"'`
-  lines = ["'", "\""].map(quote => typing("{bind}\ntool %{quote}\u{1b}*", [first, second]))
+  lines = quote_marks.map(quote => typing("{bind}\ntool %{quote}{insert_all}", [first, second]))
   complete(folder, locale, Command { name: "tool", rest: file() }, lines)
 }
 
@@ -120,8 +120,8 @@ fn complete_pair(name: Str, start: Str, word: [u8]) -> List<Typing> {
     [
       typing("{line}\t{quote} '{later}'", [name, prefix, later]),
       typing("{line}\t2\t'{later}'", [name, second, later]),
-      typing("{line}\u{e}\u{e}", [name, second]),
-      typing("{line}\u{1b}*", [name, first, second]),
+      typing("{line}{menu_next}{menu_next}", [name, second]),
+      typing("{line}{insert_all}", [name, first, second]),
     ]
   })
 }

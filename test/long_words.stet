@@ -2,9 +2,8 @@
 import io
 import random
 import tabwright { Command, compile, fixed, listed_by }
+import ../tests/keys { quotes }
 import ../tests/shell { Typing, type_lines }
-
-const quotes: List<Text> = ["", "'", "\""]
 
 // Tab takes a second or two in linear time, and from 20 s to an hour otherwise.
 const time_limit = 15s

@@ -1,6 +1,7 @@
 // Presses Tab in an interactive bash, where an argument or an option's value names a file.
 import io
 import tabwright { Choice, Command, Option, Value, anything, compile, file, folder }
+import ../tests/keys { at_cursor, backspace, insert_all, list_all, quotes, to_line_start }
 import ../tests/shell { Typing, check, run_bash, type_lines }
 
 fn tool() -> Command {
@@ -43,22 +44,22 @@ const lines: List<(Text, Text)> = [
   ("tool shy/\t", "[shy/seen]"),
   ("tool docs/..\tapp.to\t", "[docs/../app.toml]"),
   ("tool docs/\t\to\t", "[docs/one.md]"),
-  // Ctrl-A goes to the start of the line, to set HOME for that line alone.
-  ("tool ~/docs/o\t)\u{1}(HOME=h; ", "[h/docs/one.md]"),
-  ("tool -C ~/do\t)\u{1}(HOME=h; ", "[-C][h/docs/]"),
-  ("tool $HOME/docs/t\t)\u{1}(HOME=h; ", "[h/docs/two.md]"),
+  // These go back to the start of the line, to set HOME for that line alone.
+  ("tool ~/docs/o\t){to_line_start}(HOME=h; ", "[h/docs/one.md]"),
+  ("tool -C ~/do\t){to_line_start}(HOME=h; ", "[-C][h/docs/]"),
+  ("tool $HOME/docs/t\t){to_line_start}(HOME=h; ", "[h/docs/two.md]"),
   ("tool --config=~/a\t", "[--config=~/app.toml]"),
-  ("tool $HOME\t)\u{1}(HOME=h; ", "[h]"),
+  ("tool $HOME\t){to_line_start}(HOME=h; ", "[h]"),
   ("tool $(echo docs)/o\t", "[docs/o]"),
   ("tool < odd/h\tH\t", "[HEAD]"),
   // A choice that's also a file's name counts as one reply, which Readline may insert from a list.
-  ("tool twz\t\u{8}\u{1b}?\t", "[twin;x]"),
+  ("tool twz\t{backspace}{list_all}\t", "[twin;x]"),
   // Alt-* inserts every candidate, and removes the quote that was open.
-  ("tool 'odd/a\u{1b}*", "[odd/a$(>ran)]"),
-  ("tool --config=d\u{1b}*", "[--config=deploy.yaml][--config=docs/]"),
-  ("tool \"$HOME/docs/\u{1b}*)\u{1}(HOME=h; ", "[h/docs/one.md][h/docs/two.md]"),
-  ("tool --config=z\u{1b}*", "[--config=z]"),
-  ("tool 'odd/a'\u{2}\u{1b}*", "[odd/a]"),
+  ("tool 'odd/a{insert_all}", "[odd/a$(>ran)]"),
+  ("tool --config=d{insert_all}", "[--config=deploy.yaml][--config=docs/]"),
+  ("tool \"$HOME/docs/{insert_all}){to_line_start}(HOME=h; ", "[h/docs/one.md][h/docs/two.md]"),
+  ("tool --config=z{insert_all}", "[--config=z]"),
+  (at_cursor("tool 'odd/a|'", insert_all), "[odd/a]"),
   // A line break would end a comment, whatever quotes it's in.
   ("tool # 'odd/j\t", "[]"),
   // Tab goes on from a name that it had to write with $'...'.
@@ -80,19 +81,19 @@ fn typing() -> List<Typing> {
     "a$(>ran)", "b`>ran`", "c';>ran;'", "d\";>ran;\"", "e\\n>ran", "f*", "g!!", "h$x", "i\\n@x",
     "j\\n>ran #",
   ] {
-    for quote in ["", "'", "\""] {
+    for quote in quotes {
       all.push(Typing { keys: "tool {quote}odd/{name[..1]}\t", expected: "[odd/{name}]" })
 
       // Whatever is inserted into a comment stays in it. Bash doesn't show the script the second #.
       for start in ["tool # ", "tool #; tool "] {
-        for key in ["\t", "\u{1b}*"] {
+        for key in ["\t", insert_all] {
           all.push(Typing { keys: "{start}{quote}odd/{name[..1]}{key}", expected: "[]" })
         }
       }
     }
 
     for home in ["~/", "~/'", "$HOME/", "\"$HOME/", "\"$HOME\"/"] {
-      keys = "tool {home}odd/{name[..1]}\t)\u{1}(HOME=h; "
+      keys = "tool {home}odd/{name[..1]}\t){to_line_start}(HOME=h; "
       all.push(Typing { keys, expected: "[h/odd/{name}]" })
     }
   }
@@ -127,10 +128,7 @@ fn complete_links(place: Path) {
 
 fn complete_in_vi_mode(place: Path) {
   script = compile(Command { name: "tool", rest: file() }).bash_script()
-  all = ["", "'", "\""].map(quote => Typing {
-    keys: "tool {quote}i\t",
-    expected: "[it's here.txt]",
-  })
+  all = quotes.map(quote => Typing { keys: "tool {quote}i\t", expected: "[it's here.txt]" })
 
   _ = type_lines(place, script, `touch "it's here.txt"; set -o vi`, all, has_terminal: true)
 }

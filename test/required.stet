@@ -1,27 +1,27 @@
 // Presses Tab on an empty word in an interactive bash, where some options are required.
 import io
 import tabwright { Command, Option, anything, compile, one_of }
+import ../tests/keys { insert_all }
 import ../tests/shell { Typing, check, type_lines, use_programs, write_program }
 import ../tests/ship { ship }
 
-// Alt-* inserts every candidate.
 const lines: List<(Text, Text)> = [
-  ("ship \u{1b}*", "[--site][--token][deploy][status][upload]"),
-  ("ship --site status \u{1b}*", "[--site][status][--token][deploy][status][upload]"),
-  ("ship deploy \u{1b}*", "[deploy][--env][--tag][--token][-e][api][web]"),
+  ("ship {insert_all}", "[--site][--token][deploy][status][upload]"),
+  ("ship --site status {insert_all}", "[--site][status][--token][deploy][status][upload]"),
+  ("ship deploy {insert_all}", "[deploy][--env][--tag][--token][-e][api][web]"),
   (
-    "ship --token=t deploy -vedev --tag x \u{1b}*",
+    "ship --token=t deploy -vedev --tag x {insert_all}",
     "[--token=t][deploy][-vedev][--tag][x][api][web]",
   ),
   (
-    "ship deploy -edev --tag x --token=t --\u{1b}*",
+    "ship deploy -edev --tag x --token=t --{insert_all}",
     "[deploy][-edev][--tag][x][--token=t][--force][--tag]",
   ),
   ("ship deploy w\t", "[deploy][web]"),
-  ("ship deploy -e \u{1b}*", "[deploy][-e][dev][prod]"),
+  ("ship deploy -e {insert_all}", "[deploy][-e][dev][prod]"),
   ("ship deploy --nope \t", "[deploy][--nope]"),
-  ("ship deploy -- \u{1b}*", "[deploy][--][api][web]"),
-  ("ship status \u{1b}*", "[status][--json][--token][-v]"),
+  ("ship deploy -- {insert_all}", "[deploy][--][api][web]"),
+  ("ship status {insert_all}", "[status][--json][--token][-v]"),
   // The folder is empty.
   ("ship upload \t", "[upload][--token]"),
   ("ship upload \"\t", "[upload][--token]"),
@@ -35,8 +35,8 @@ const lines: List<(Text, Text)> = [
   // A file may have an option's name.
   (": > ./--token; ship upload", "[upload]"),
   ("ship upload \t\t", "[upload]"),
-  ("ship upload \u{1b}*", "[upload][--token][./--token][a.txt]"),
-  ("ids a \u{1b}*", "[a][--id][x]"),
+  ("ship upload {insert_all}", "[upload][--token][./--token][a.txt]"),
+  ("ids a {insert_all}", "[a][--id][x]"),
   ("ids b \t", "[b][x]"),
   ("ids odd \t", "[odd][--$(>ran)]"),
 ]

@@ -1,6 +1,7 @@
 // Checks that all of the shell's state is the same after Tab as before it.
 import io
 import tabwright { Command, Option, compile, file, fixed, listed_by }
+import ../tests/keys { discard_line, insert_all }
 import ../tests/shell { Typing, type_lines, use_programs, write_program }
 
 // `state` prints everything but the variables that change by themselves. Bash only shows the
@@ -19,7 +20,7 @@ const requests: List<Text> = [
   "b\t",
   "--\t\t\t",
   "--to=do\t\t\t",
-  "'docs/\u{1b}*",
+  "'docs/{insert_all}",
   "> $HOME/\t",
   "$(unknown)\t",
   "--nothing \t",
@@ -58,9 +59,8 @@ fn main() {
     rest: file(),
   }).bash_script()
 
-  // Ctrl-U discards the line that was completed.
   lines = requests.map(keys => Typing {
-    keys: "{prepare}\ntool {keys}\u{15}{report}",
+    keys: "{prepare}\ntool {keys}{discard_line}{report}",
     expected: "[1][last][1][0][]",
   })
 

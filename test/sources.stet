@@ -1,6 +1,9 @@
 // Presses Tab in an interactive bash, and checks what's run and what becomes of its output.
 import io
 import tabwright { Command, Option, anything, compile, fixed, listed_by, option_value }
+import ../tests/keys {
+  at_cursor, delete_char, delete_word, discard_line, insert_all, to_line_start,
+}
 import ../tests/kube { kube, pod_lines }
 import ../tests/shell { Typing, check, run_bash, type_lines, use_programs, write_program }
 
@@ -16,13 +19,13 @@ const setup = """
   NS=dev
   """
 
-// The keys, what the command gets, and what was run. Alt-* inserts every candidate.
+// The keys, what the command gets, and what was run.
 const lines: List<(Text, Text, Text)> = [
   ("kube logs w\t", "[logs][web]", "(pods);"),
-  ("kube logs \u{1b}*", "[logs][all][api][db][help][web]", "(pods);"),
-  ("kube logs -- \u{1b}*", "[logs][--][-x][all][api][db][help][web]", "(pods);"),
+  ("kube logs {insert_all}", "[logs][all][api][db][help][web]", "(pods);"),
+  ("kube logs -- {insert_all}", "[logs][--][-x][all][api][db][help][web]", "(pods);"),
   (
-    "kube -C 'my dir' --namespace=dev logs -vnhelp a\u{1b}*",
+    "kube -C 'my dir' --namespace=dev logs -vnhelp a{insert_all}",
     "[-C][my dir][--namespace=dev][logs][-vnhelp][all][api]",
     "(pods)(-C)(my dir)(--ns)(help);",
   ),
@@ -31,7 +34,7 @@ const lines: List<(Text, Text, Text)> = [
     "[logs][web][--container=sidecar]",
     "(containers)(--pod)(web)(s);",
   ),
-  ("kube logs -c \u{1b}*", "[logs][-c][app][sidecar]", "(containers)();"),
+  ("kube logs -c {insert_all}", "[logs][-c][app][sidecar]", "(containers)();"),
   ("kube \t", "[logs]", ""),
   ("kube logs -\t", "[logs][-]", ""),
   ("kube logs -n \t", "[logs][-n]", ""),
@@ -45,9 +48,9 @@ const lines: List<(Text, Text, Text)> = [
     "(pods)(--ns)($(touch ran));",
   ),
   ("kube -n \"$NS\" logs w\t", "[-n][dev][logs][web]", "(pods)(--ns)(dev);"),
-  ("kube -n --help logs \u{1b}*", "[-n][--help][logs][all][help]", ""),
-  // Ctrl-B moves the cursor back, and only what's before it counts.
-  ("kube logs w -na\u{2}\u{2}\u{2}\u{2}\t", "[logs][web][-na]", "(pods);"),
+  ("kube -n --help logs {insert_all}", "[-n][--help][logs][all][help]", ""),
+  // Only what's before the cursor counts.
+  (at_cursor("kube logs w| -na", "\t"), "[logs][web][-na]", "(pods);"),
   // The second Tab lists the descriptions.
   ("kube logs \t\t", "[logs]", "(pods);(pods);"),
 ]
@@ -146,7 +149,7 @@ fn complete_expansions(folder: Path) {
     ("set +H\nkube -n a!b logs w\t; set -H", "[-n][a!b][logs][web]", "(pods)(--ns)(a!b);"),
     // The keys after Alt-* delete the line up to `logs`.
     (
-      "kube -n $(touch ran) logs \u{1b}*\u{1}\u{1b}d\u{1b}d\u{1b}d\u{1b}d\u{4}tool",
+      "kube -n $(touch ran) logs {insert_all}{to_line_start}{delete_word.repeat(4)}{delete_char}tool",
       "[logs][all][help]",
       "",
     ),
@@ -157,8 +160,10 @@ fn complete_expansions(folder: Path) {
   _ = complete(folder, kube(), "HOME=/h", cases)
 }
 
-// Presses Tab, and then Ctrl-U to discard the line.
-fn discarded(line: Str, runs: Str) -> (Text, Text, Text) { ("{line}\t\u{15}tool", "[]", copy runs) }
+// Presses Tab, and then discards the line.
+fn discarded(line: Str, runs: Str) -> (Text, Text, Text) {
+  ("{line}\t{discard_line}tool", "[]", copy runs)
+}
 
 // The subcommands differ only in one fixed word, and their states mustn't be merged.
 fn complete_twins(folder: Path) {

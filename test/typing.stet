@@ -1,6 +1,7 @@
 // Presses Tab in an interactive bash, and checks what the program gets when the line is entered.
 import io
 import tabwright { Command, Option, anything, compile, one_of }
+import ../tests/keys { at_cursor, discard_line }
 import ../tests/shell { Typing, check, type_lines }
 
 fn tool() -> Command {
@@ -51,9 +52,9 @@ const lines: List<(Text, Text)> = [
   ("tool --at 'n\td\t", "[--at][new delhi]"),
   ("tool --at=\"n\ty\t", "[--at=new york]"),
   ("tool --at 'new 'y\t", "[--at][new york]"),
-  // Ctrl-B moves the cursor back, and only what's before it counts.
-  ("tool --j --json\u{2}\u{2}\u{2}\u{2}\u{2}\u{2}\u{2}u\t", "[--jumbo][--json]"),
-  ("tool --at \"H\" build\u{2}\u{2}\u{2}\u{2}\u{2}\u{2}\u{2}\t2", "[--at][Hi!2][build]"),
+  // Only what's before the cursor counts.
+  (at_cursor("tool --j| --json", "u\t"), "[--jumbo][--json]"),
+  (at_cursor(`tool --at "H|" build`, "\t2"), "[--at][Hi!2][build]"),
   // A variable is the user's, even if the script has one of that name.
   ("name=--purée\ntool-x \"$name\" --j\t; unset name", "[--purée][--j]"),
   // An expansion is one word, and a redirection is none. Bash itself calls no completion function
@@ -70,8 +71,8 @@ const lines: List<(Text, Text)> = [
   // Here it would replace a part of the message too.
   ("tool -m $'c\\\\' b\t", "[-m][c\\][b]"),
   ("tool -m \"$(echo \"it's\")\" b\t", "[-m][it's][b]"),
-  // What the user typed isn't run by Tab either. Ctrl-U discards the line.
-  ("tool $(>ran) \"`>ran`\" \t\t$(>ran)\t\t\u{15}tool b\t", "[build]"),
+  // What the user typed isn't run by Tab either.
+  ("tool $(>ran) \"`>ran`\" \t\t$(>ran)\t\t{discard_line}tool b\t", "[build]"),
   // $'...' is read like any other quotes. It's how Tab writes an é in the C locale.
   ("tool-x $'--pur\\303\\251e' --j\t", "[--purée][--j]"),
   ("tool-x $'\\055\\x2d' --j\t", "[--][--j]"),

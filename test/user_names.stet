@@ -1,9 +1,8 @@
 // Presses Tab in a shell where the user has aliases and functions with the names of bash's own.
 import io
 import tabwright { Command, Option, compile, file, listed_by, one_of }
-import ../tests/shell {
-  Typing, bind_menu, check, run_bash, type_lines, use_programs, write_program,
-}
+import ../tests/keys { at_cursor, bind_menu, insert_all, menu_next }
+import ../tests/shell { Typing, check, run_bash, type_lines, use_programs, write_program }
 
 // `lister` prints a word, and then does whatever $ACT says.
 const lister = `echo $$ > ../pid; echo web; eval "$ACT"`
@@ -65,22 +64,22 @@ const define_code = """
   define_alias() \{ builtin alias -- "$1=>> ~/ran; "; }
   _define() \{ for NAME in "$\{NAMES[@]}"; do "define_$1" "$NAME"; done; _show > ../defined; }
   _undo() \{ _show > ../left; builtin unalias -a; builtin unset -f -- "$\{NAMES[@]}"; }
-  mkdir docs; touch docs/\{a,b}.md; export ACT= NAME=; {bind_menu} 'set skip-completed-text on'
+  mkdir docs; touch docs/\{a,b}.md; export ACT= NAME=; {bind_menu(["skip-completed-text"])}
   """
 
 // Between them, these take every way through the script.
 const requests: List<(Text, Text)> = [
   ("tool p\ti\t", "[pick][it's]"),
-  ("tool pick 'i' z\u{2}\u{2}\u{2}\t", "[pick][it's][z]"),
+  (at_cursor("tool pick 'i|' z", "\t"), "[pick][it's][z]"),
   ("tool pick x\t\t\t\\[\t", "[pick][x[2]"),
-  ("tool pick \"x\u{e}\u{e}", "[pick][x[2]"),
-  ("tool \u{1b}*", "[--to][-t][list][pick]"),
+  ("tool pick \"x{menu_next}{menu_next}", "[pick][x[2]"),
+  ("tool {insert_all}", "[--to][-t][list][pick]"),
   ("tool -vtdo\ta\t", "[-vtdocs/a.md]"),
-  ("tool -t $'\\x64'ocs/\u{1b}*", "[-t][docs/a.md][docs/b.md]"),
+  ("tool -t $'\\x64'ocs/{insert_all}", "[-t][docs/a.md][docs/b.md]"),
   ("NAME=docs\ntool 2> /dev/null --to=$NAME/b\t--v\t", "[--to=docs/b.md][--verbose]"),
   ("tool --to=~/do\t", "[--to=~/docs/]"),
   ("tool --nope p\t", "[--nope][p]"),
-  ("ACT='printf \"wé\\\\0\\nwé\\tx\\1\"'\ntool list w\u{1b}*", "[list][web][wé]"),
+  ("ACT='printf \"wé\\\\0\\nwé\\tx\\1\"'\ntool list w{insert_all}", "[list][web][wé]"),
   ("ACT='sleep 9 & exit 1'\ntool list w\t", "[list][w]"),
   ("ACT=yes\ntool list w\t", "[list][w]"),
   ("ACT='sleep 9'\ntool list w\t", "[list][w]"),

@@ -30,19 +30,6 @@ pub fn run_bash(folder: Path, code: Str) -> Text {
 // alternatives.
 pub data Typing { keys: Text, expected: Text, alternatives: List<Text> = [] }
 
-pub const bind_menu = `bind '"\C-n": menu-complete'`
-
-// What a person would type for the character, after this opening quote.
-pub fn typed(char: Char, quote: Str) -> Text {
-  match (quote, char) {
-    ("", 'a'..='z' | 'è' | 'é') => "{char}"
-    ("", _) | ("\"", '"' | '\\' | '$' | '`') => "\\{char}"
-    ("\"", '!') => `"\!"`
-    ("'", '\'') => `'\''`
-    else => "{char}"
-  }
-}
-
 // Loads the script in an interactive bash, in the folder's subfolder `work`. It types `setup`, and
 // then each line of keys and Enter. Returns all that the screen showed.
 //
