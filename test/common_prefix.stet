@@ -3,7 +3,7 @@
 import io
 import tabwright { Command, compile, file, one_of }
 import ../tests/keys { at_cursor, bind_menu, insert_all, menu_next, quote_marks, quotes, typed }
-import ../tests/shell { Typing, run_bash, type_lines }
+import ../tests/shell { Typing, run_bash, to_typing, type_lines }
 
 // The characters that mean something to bash or Readline, and two that don't.
 const marks = "'\"\\$`!&;|<>()[]\{}*?~#=:@^, aé"
@@ -70,12 +70,7 @@ const file_lines: List<(Text, Text)> = [
 fn complete_files(folder: Path, settings: [Str]) {
   _ = run_bash(folder, make_files)
   script = compile(Command { name: "tool", rest: file() }).bash_script()
-  _ = type_lines(
-    folder,
-    script,
-    bind_menu(settings),
-    file_lines.map(((keys, expected)) => Typing { keys, expected }),
-  )
+  _ = type_lines(folder, script, bind_menu(settings), to_typing(file_lines))
 }
 
 fn main() {

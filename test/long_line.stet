@@ -1,8 +1,7 @@
 // Completes at the end of a line as long as Alt-* leaves in a large folder.
 import io
-import shlex
 import tabwright { Command, Option, compile, file }
-import ../tests/shell { check, run_bash }
+import ../tests/shell { check, time_completion }
 
 const word_count = 2500
 
@@ -10,18 +9,9 @@ const word_count = 2500
 const time_limit = 30s
 
 fn complete_after(folder: Path, words: Str) {
-  started = Clock.monotonic()
-  replies = run_bash(folder, """
-    source ./tool.bash
-    LC_ALL=C.UTF-8 COMP_LINE={shlex.quote("tool --json {words} --j")}
-    COMP_POINT=$\{#COMP_LINE}
-    _tabwright_tool__complete tool --j
-    echo "$\{COMPREPLY[*]}"
-    """)
-
-  took = Clock.monotonic() - started
-  check("the replies after {words.first_chars(30)}…", replies.trim(), "--jam")
-  check("whether {took} is in time", "{took < time_limit}", "true")
+  replies = time_completion(folder, "tool --json {words} --j", time_limit)
+  check("the reply after {words.first_chars(30)}…", replies.first, "--jam")
+  check("the number of replies", "{replies.count}", "1")
 }
 
 fn main() {

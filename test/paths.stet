@@ -2,7 +2,7 @@
 import io
 import tabwright { Choice, Command, Option, Value, anything, compile, file, folder }
 import ../tests/keys { at_cursor, backspace, insert_all, list_all, quotes, to_line_start }
-import ../tests/shell { Typing, check, run_bash, type_lines }
+import ../tests/shell { Typing, check, lowercase_words, run_bash, to_typing, type_lines }
 
 fn tool() -> Command {
   Command {
@@ -76,7 +76,7 @@ const lines: List<(Text, Text)> = [
 ]
 
 fn typing() -> List<Typing> {
-  var all = lines.map(((keys, expected)) => Typing { keys, expected })
+  var all = to_typing(lines)
   for name in [
     "a$(>ran)", "b`>ran`", "c';>ran;'", "d\";>ran;\"", "e\\n>ran", "f*", "g!!", "h$x", "i\\n@x",
     "j\\n>ran #",
@@ -104,11 +104,7 @@ fn typing() -> List<Typing> {
 // The user may have a variable with the same name as any of the script's, so this tries every
 // lowercase word that the script has.
 fn complete_in_variables(place: Path, script: Str) {
-  others = ascii_set_where(byte => byte is not 'a'..='z' | '_')
-  names = Set.of(script.split_in(others).map(word => copy word))
-    .keys()
-    .filter(word => not word.is_empty() and not word.starts_with("_"))
-
+  names = lowercase_words(script)
   var all = names.map(name => Typing { keys: "tool ${name}/o\t", expected: "[docs/one.md]" })
   all.push(Typing { keys: ": docs\ntool $_/o\t", expected: "[docs/one.md]" })
   _ = run_bash(place, make_files)

@@ -2,7 +2,7 @@
 import io
 import tabwright { Command, Option, anything, compile, one_of }
 import ../tests/keys { insert_all }
-import ../tests/shell { Typing, check, type_lines, use_programs, write_program }
+import ../tests/shell { check, to_typing, type_lines, use_programs, write_program }
 import ../tests/ship { ship }
 
 const lines: List<(Text, Text)> = [
@@ -56,7 +56,7 @@ fn ids() -> Command {
 fn main() {
   script = compile(ship()).bash_script() + compile(ids()).bash_script()
   functions = `ship() { tool "$@"; }; ids() { tool "$@"; }`
-  typing = lines.map(((keys, expected)) => Typing { keys, expected })
+  typing = to_typing(lines)
   for settings in ["", "set -u -f; shopt -s nocasematch extglob failglob; IFS=1"] {
     io.with_temp_folder(folder => {
       write_program(folder, "lister", "echo api")

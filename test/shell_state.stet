@@ -2,7 +2,7 @@
 import io
 import tabwright { Command, Option, compile, file, fixed, listed_by }
 import ../tests/keys { discard_line, insert_all }
-import ../tests/shell { Typing, type_lines, use_programs, write_program }
+import ../tests/shell { Typing, lowercase_words, type_lines, use_programs, write_program }
 
 // `state` prints everything but the variables that change by themselves. Bash only shows the
 // value of COMP_WORDBREAKS once it has been read.
@@ -33,12 +33,7 @@ const requests: List<Text> = [
 fn compare_environments(folder: Path, settings: Str) {
   script =
     compile(Command { name: "tool", rest: listed_by("lister", [fixed("on-tab")]) }).bash_script()
-  others = ascii_set_where(byte => byte is not 'a'..='z' | '_')
-  exports = Set.of(script.split_in(others).map(word => copy word))
-    .keys()
-    .filter(word => not word.is_empty() and not word.starts_with("_"))
-    .map(name => "{name}=mine")
-
+  exports = lowercase_words(script).map(name => "{name}=mine")
   write_program(folder, "lister", `{ pwd; env | sort; } > "$GOT.$1"; echo web`)
   start = "{use_programs}; export {exports.join(" ")} IFS TMOUT=600 SHELLOPTS BASHOPTS; {settings}"
   _ = type_lines(folder, script, start, [

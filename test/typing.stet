@@ -2,7 +2,7 @@
 import io
 import tabwright { Command, Option, anything, compile, one_of }
 import ../tests/keys { at_cursor, discard_line }
-import ../tests/shell { Typing, check, type_lines }
+import ../tests/shell { Typing, check, to_typing, type_lines }
 
 fn tool() -> Command {
   places = one_of([
@@ -100,7 +100,7 @@ fn main() {
 
   script = compile(tool()).bash_script() + compile(other()).bash_script()
   functions = `t() { tool "$@"; }; tool-x() { tool "$@"; }; `
-  typing = lines.map(((keys, expected)) => Typing { keys, expected })
+  typing = to_typing(lines)
   for settings in ["", "set -u -f; shopt -s nocasematch extglob failglob; IFS=1"] {
     io.with_temp_folder(folder => {
       screen = type_lines(folder, script, functions + settings, typing)

@@ -2,7 +2,9 @@
 import io
 import tabwright { Command, Option, compile, file, listed_by, one_of }
 import ../tests/keys { at_cursor, bind_menu, insert_all, menu_next }
-import ../tests/shell { Typing, check, run_bash, type_lines, use_programs, write_program }
+import ../tests/shell {
+  Typing, check, run_bash, to_typing, type_lines, use_programs, write_program,
+}
 
 // `lister` prints a word, and then does whatever $ACT says.
 const lister = `echo $$ > ../pid; echo web; eval "$ACT"`
@@ -90,7 +92,7 @@ const reload = `\builtin source ../tool.bash`
 
 fn try_every_name(folder: Path, kind: Str, load: Str, settings: Str) {
   setup = "{use_programs}\n{define_code}\n{settings}"
-  var lines = requests.map(((keys, expected)) => Typing { keys, expected })
+  var lines = to_typing(requests)
   lines.insert(0, Typing { keys: "_define {kind}\n{load}\ntool", expected: "[]" })
   _ = type_lines(folder, compile(tool()).bash_script(), setup, lines, has_terminal: true)
 }

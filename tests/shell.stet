@@ -1,6 +1,7 @@
 // Runs a real bash, for the scripts in test/.
 import exec
 import io
+import shlex
 
 pub data Mismatch { report: Text }
 
@@ -29,6 +30,10 @@ pub fn run_bash(folder: Path, code: Str) -> Text {
 // and with \n for a line break. Where the rules allow other answers too, those are the
 // alternatives.
 pub data Typing { keys: Text, expected: Text, alternatives: List<Text> = [] }
+
+pub fn to_typing(pairs: [(Text, Text)]) -> List<Typing> {
+  pairs.map(((keys, expected)) => Typing { keys, expected })
+}
 
 // Loads the script in an interactive bash, in the folder's subfolder `work`. It types `setup`, and
 // then each line of keys and Enter. Returns all that the screen showed.
@@ -74,6 +79,50 @@ pub fn type_lines(
   screen = io.read("{folder}/screen").utf8_lossy()
   check("errors", screen.lines().filter(is_bash_error).join("\n"), "")
   screen
+}
+
+// What Readline asks a completion for, and its number in COMP_TYPE.
+pub table Wanted | code: Int {
+  insertions     | 9
+  listing        | 63
+}
+
+pub data Replies { count: Int, first: Text, took: Duration }
+
+// Calls the completion in the folder's tool.bash as bash would at the end of the line, but with no
+// Readline, and checks that it's in time.
+pub fn time_completion(
+  folder: Path,
+  line: Str,
+  time_limit: Duration,
+  wanted: Wanted = :insertions,
+) -> Replies {
+  last_word = line.cut_last(' ').1 else panic("a space follows the program's name")
+  started = Clock.monotonic()
+  printed = run_bash(folder, """
+    source ./tool.bash
+    LC_ALL=C.UTF-8 COMP_LINE={shlex.quote(line)} COMP_TYPE={wanted.code}
+    COMP_POINT=$\{#COMP_LINE}
+    _tabwright_tool__complete tool {shlex.quote(last_word)}
+    printf '%s %s' "$\{#COMPREPLY[@]}" "$\{COMPREPLY[0]}"
+    """)
+
+  took = Clock.monotonic() - started
+  check("whether {took} is in time", "{took < time_limit}", "true")
+  (count, first) = printed.cut(' ')
+  Replies {
+    count: count.to_int() else panic("bash printed a count"),
+    first: first else panic("bash printed a space"),
+    took,
+  }
+}
+
+// Each lowercase word in a script. A user's variable may have any of them as its name.
+pub fn lowercase_words(script: Str) -> List<Text> {
+  others = ascii_set_where(byte => byte is not 'a'..='z' | '_')
+  Set.of(script.split_in(others).map(word => copy word))
+    .keys()
+    .filter(word => not word.is_empty() and not word.starts_with("_"))
 }
 
 // Writes a bash program into the folder's subfolder `bin`, which `use_programs` adds to the PATH.
