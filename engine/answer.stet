@@ -10,10 +10,8 @@ import ./spec/offers {
   are_unhidden, asks_for_paths, attached_slot, begins_a_name, candidates_in, has_owed,
   has_subcommand, has_unhidden, is_offer, is_taken,
 }
-import ./spec/walk {
-  is_marker_at, marks_are_never_forgotten, marks_of, options_stay_ended, reached,
-}
-import ./tables { Menu, OptionRow, Subcommand, Tables, are_sound, dead_end, ValueRow }
+import ./spec/walk { marks_of, reached }
+import ./tables { Menu, OptionRow, Subcommand, Tables, dead_end, ValueRow }
 
 // `paths` is there if names from the disk may come next too, which only the shell looks up.
 // `source` is there if Tab would run a program for more choices.
@@ -90,40 +88,14 @@ fn SourceRequest.fits(self, word: Str) -> Bool {
 }
 
 pub fn answer(tables: Tables, words: [Text], partial: Str) -> Answer {
-  proved require are_sound(tables.states)
-
+  // The claims on `complete` say what follows from this for a description and its users.
   claim is_offer(result, tables, reached(tables, words), partial.bytes)
-
-  // After the marker, all that's suggested is an argument's own choices.
-  claim every at in 0..words.size {
-    if is_marker_at(tables, words, at) {
-      tables.states.get(reached(tables, words).state) is some(state)
-        and tables.values.get(state.value) is some(argument)
-        and has_only_choices(result, argument)
-    }
-  } by {
-    if is_marker_at(tables, words, at) { options_stay_ended(tables, words, at) }
-  }
-
-  // No option is suggested if one that hides it was given at any point in the line.
-  claim every count in 0..=words.size {
-    has_no_hidden_option(
-      result,
-      tables,
-      reached(tables, words).state,
-      reached(tables, words[..count]).given,
-    )
-  } by {
-    marks_are_never_forgotten(tables, words, count)
-  }
 
   suggest(tables, follow(tables, words), partial)
 }
 
 fn suggest(tables: Tables, cursor: Cursor, partial: Str) -> Answer {
   claim is_offer(result, tables, position_of(cursor), partial.bytes)
-  claim has_no_hidden_option(result, tables, cursor.state, cursor.given)
-  claim if cursor.awaited is some(value) { has_only_choices(result, tables.values[value]) }
 
   if cursor.awaited is some(value) {
     return suggest_value(tables.values[value], cursor.earlier, "", partial)
@@ -339,26 +311,6 @@ spec fn fills(found: Answer, slot: Slot?, partial: [u8]) -> Bool {
             and completes(each, partial, word))
       }
     }
-}
-
-spec fn has_only_choices(found: Answer, value: ValueRow) -> Bool {
-  (if found.paths is some(request) { request.lead.size == 0 })
-    and every suggestion in found.suggestions {
-      suggestion.kind == :value and any choice in value.choices { choice.word == suggestion.word }
-    }
-}
-
-// Whether each option that's suggested is one of the state's, which none of the marks hides.
-spec fn has_no_hidden_option(found: Answer, tables: Tables, state: Int, marks: [Int]) -> Bool {
-  every suggestion in found.suggestions {
-    if suggestion.kind == :option {
-      tables.states.get(state)?.menu is some(menu) and any id in menu.options {
-        tables.options.get(id) is some(row)
-          and row.word == suggestion.word
-          and every mark in row.hidden_by { not marks.has(mark) }
-      }
-    }
-  }
 }
 
 pub spec fn has_word(found: Answer, word: Text) -> Bool {

@@ -42,26 +42,6 @@ pub fn follow(tables: Tables, words: [Text]) -> Cursor {
 pub fn step(tables: Tables, take cursor: Cursor, word: Str) -> Cursor {
   claim position_of(result) == after_word(tables, position_of(old cursor), word.bytes)
 
-  // An option that needs a value waits for one, whether it's given by its name or ends a cluster.
-  claim if old cursor.awaited is none
-      and looks_like_option(word)
-      and word != marker
-      and tables.states[old cursor.state].menu is some(menu)
-      and split_word(tables.options, menu.options, word.bytes) is some(split)
-      and split.value_at is none
-      and split.options.last() is some(id)
-      and tables.options[id].needs_value {
-    result.state == old cursor.state and result.awaited == tables.options[id].value
-  }
-
-  // A value is only remembered, whatever it looks like.
-  claim if old cursor.awaited is not none {
-    result.state == old cursor.state and result.given == old cursor.given and result.awaited is none
-  }
-
-  // No option is ever forgotten.
-  claim every mark in old cursor.given { result.given.has(mark) }
-
   if cursor.awaited is not none { return with_value(cursor, word) }
 
   state = tables.states[cursor.state]

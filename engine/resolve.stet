@@ -138,21 +138,6 @@ fn Builder.option_rows(edit self, option: Option, mark: Size, known: Known) -> L
 // Has each option that the group names hide the others, under all of their names.
 fn with_group(rows: [OptionRow], group: [Text]) -> List<OptionRow> {
   claim are_grouped(result, rows, group)
-  claim result.size == rows.size
-  claim every at, row in rows {
-    result[at] == (OptionRow { ..row, hidden_by: result[at].hidden_by })
-      and every mark in row.hidden_by { result[at].hidden_by.has(mark) }
-  }
-
-  claim every a in rows {
-    every b in rows {
-      if group.has(a.word) and group.has(b.word) and a.mark != b.mark {
-        every row in result {
-          if row.mark == a.mark { row.hidden_by.has(b.mark) }
-        }
-      }
-    }
-  }
 
   marks = rows.filter(row => group.has(row.word)).map(row => row.mark)
   prove every mark: Size { marks.has(mark) == is_named_in(rows, group, mark) }

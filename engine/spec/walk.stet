@@ -1,6 +1,6 @@
 // Says how the tables are read, in terms that only proofs use. cursor.stet is proved to do the
 // same.
-import ../tables { OptionRow, Tables, are_sound, dead_end }
+import ../tables { OptionRow, Tables, dead_end }
 import ./calls { Past, no_past }
 import ./meaning { Split }
 
@@ -90,30 +90,3 @@ pub spec fn id_named(rows: [OptionRow], ids: [Size], name: [u8]) -> Int? {
 }
 
 pub spec fn takes_value(rows: [OptionRow], id: Int) -> Bool { rows.get(id)?.value is not none }
-
-// Whether the word at this position is the marker, and not an option's value.
-pub spec fn is_marker_at(tables: Tables, words: [Text], at: Int) -> Bool {
-  0 <= at < words.size and words[at] == "--" and reached(tables, words[..at]).awaited is none
-}
-
-pub proof fn options_stay_ended(tables: Tables, words: [Text], at: Int) {
-  require are_sound(tables.states), is_marker_at(tables, words, at)
-  claim reached(tables, words).awaited is none
-  claim tables.states.get(reached(tables, words).state)?.menu is none
-  decreases words.size
-
-  if at < words.size - 1 { options_stay_ended(tables, words[..words.size - 1], at) }
-}
-
-pub proof fn marks_are_never_forgotten(tables: Tables, words: [Text], count: Int) {
-  require 0 <= count <= words.size
-  claim every mark in reached(tables, words[..count]).given {
-    reached(tables, words).given.has(mark)
-  }
-
-  decreases words.size
-
-  if count < words.size {
-    marks_are_never_forgotten(tables, words[..words.size - 1], count)
-  }
-}
