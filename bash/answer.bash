@@ -26,7 +26,7 @@ TOOL_answer() {
   elif [[ $partial == -* || (! ${TOOL_state_subcommands[state]} && ${TOOL_state_next[state]} == 0) ]]; then
     TOOL_suggest_option
   else
-    TOOL_suggest_subcommand_or_argument
+    TOOL_suggest_without_dash
   fi
 }
 
@@ -119,7 +119,7 @@ TOOL_suggest_option() {
   fi
 }
 
-TOOL_suggest_subcommand_or_argument() {
+TOOL_suggest_without_dash() {
   builtin local id word value="${TOOL_state_value[state]}" taken=$'\n'
   for id in ${TOOL_state_subcommands[state]}; do
     word=${TOOL_subcommand_word[id]}

@@ -114,7 +114,7 @@ fn suggest(tables: Tables, cursor: Cursor, partial: Str) -> Answer {
   }
 
   required = suggest_required(tables.options, menu.options, cursor.given, partial)
-  suggest_subcommand_or_argument(menu, required, argument, cursor.earlier, partial)
+  suggest_without_dash(menu, required, argument, cursor.earlier, partial)
 }
 
 // A required option needs no dash on an empty word, until it has been given or excluded.
@@ -216,8 +216,8 @@ fn has_hidden(rows: [OptionRow], ids: [Size], given: List<Size>) -> Bool {
 
 fn is_hidden(row: OptionRow, given: [Size]) -> Bool { row.hidden_by.any(mark => given.has(mark)) }
 
-// The required options go between the two.
-fn suggest_subcommand_or_argument(
+// A word with no dash may become a subcommand, a required option or an argument.
+fn suggest_without_dash(
   menu: Menu,
   required: [Suggestion],
   argument: ValueRow,
@@ -240,7 +240,7 @@ fn suggest_subcommand_or_argument(
   }
 
   subcommands = suggest_subcommands(menu.subcommands, partial)
-  with_argument(subcommands, required, argument, earlier, partial)
+  assemble_answer(subcommands, required, argument, earlier, partial)
 }
 
 fn suggest_subcommands(subcommands: [Subcommand], partial: Str) -> List<Suggestion> {
@@ -249,8 +249,9 @@ fn suggest_subcommands(subcommands: [Subcommand], partial: Str) -> List<Suggesti
     .map(each => Suggestion { word: each.word, description: each.description, kind: :subcommand })
 }
 
-// A choice is left out if it would be read as an option or as a subcommand.
-fn with_argument(
+// Puts the subcommands, the required options and the argument's choices in that order. A choice is
+// left out if it would be read as an option or as a subcommand.
+fn assemble_answer(
   take subcommands: List<Suggestion>,
   required: [Suggestion],
   argument: ValueRow,

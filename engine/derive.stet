@@ -22,7 +22,7 @@ import ./tables {
   ArgumentRow, Menu, OptionRow, OriginRow, SourceRow, State, Subcommand, Tables, ValueRow,
   are_sound, dead_end, has_ended, has_sound_links, intern, no_value,
 }
-import ./validate { printable }
+import ./text { printable }
 
 // Rows are sorted and stored once, so that two states that differ only in the order in which the
 // author listed things are equal.

@@ -4,7 +4,7 @@ import ./description { Choice }
 import ./spec/calls { may_pass, passes }
 import ./spec/offers { parts_in, word_in }
 import ./tables { ArgumentRow, OriginRow }
-import ./validate { is_word, printable }
+import ./text { is_word, printable }
 
 // A source that prints more bytes than this has failed.
 pub const output_limit = 1_000_000

@@ -5,6 +5,7 @@ part proofs/validate
 import ./description { Command, Option, Source, Value }
 import ./spec/meaning { Scope, has_name, no_scope, scope_of }
 import ./spec/valid { are_distinct, has_clear_names, has_dashed_name, is_valid, reads_as_option }
+import ./text { is_word, printable }
 
 // `command` is the path to the command that's at fault, as in "git remote add".
 pub data Problem { command: Text, fault: Fault }
@@ -205,21 +206,6 @@ fn source_fault(source: Source, declared: [read Option]) -> Fault? {
   :nul_in_source(try words.first_where(word => word.has(0)))
 }
 
-// A shell can't hold a NUL, and other control characters could send commands to the terminal.
-pub fn is_word(text: Str) -> Bool {
-  not text.is_empty() and not text.char_list().any(char => char.is_unsafe_to_print())
-}
-
 fn is_option_name(name: Str) -> Bool {
   is_word(name) and name.starts_with("-") and name != "-" and name != "--" and not name.has('=')
-}
-
-// Makes one line of the text, with a space for each character that's unsafe to send to a terminal.
-pub fn printable(text: Str) -> Text {
-  var line = ""
-  for char in text.chars {
-    line.push_char(if char.is_unsafe_to_print() { ' ' } else { char })
-  }
-
-  line
 }
