@@ -27,12 +27,9 @@
 - With `skip-completed-text` on, Tab skips only whole characters and escapes, and puts back a closing quote that it skips. It may add empty quotes for that, and then what follows them isn't skipped.
 - In a locale such as GBK or Big5, a word that isn't printable text there is written as `$'…'` with its bytes in octal, outside any quotes. In Shift JIS, so is one that has both a character of two bytes and one that the shell would act on. A word of over 256 bytes is quoted in pieces, so just a part of it may be in octal.
 - Alt-* inserts every candidate as a whole word, as in `--style=plain --style=wide`. Inside quotes, it only works at the end of the command.
-- `--config=~/` is completed in the home folder, as bash does for other commands, though the shell passes that `~` on as it is. So a source is passed the `~` too, and only the choices and the source's words that have the `~` fit. After a word's first `name=`, bash does expand it, unless it's in POSIX mode.
+- The `~` of `--config=~/` stands for the home folder only in a path. A source is passed the `~`, as the command is, and only the choices and the source's words that have the `~` fit. After a word's first `name=`, bash does expand it, unless it's in POSIX mode.
 - The script looks up `~/`, and a `$NAME` that's followed by `/` or `"`. Any other expansion counts as one unknown word, and isn't completed. Nor is a `$'…'` that's still open. A `$NAME` is taken for one word even if its value has spaces.
 - A redirection isn't an argument, and its target is completed as any file.
-- Bash itself doesn't call the script after `2>&1`, `&>`, an unquoted backtick or a second unquoted `{`, or for a command inside `$(…)` or `<(…)`. There it uses its own completion of files, which rule 4 doesn't cover: inside `"$(…` it leaves a file's name unquoted.
-- Where several lines were pasted at one prompt, bash passes them as one command, and the script reads a line break as a space.
-- Nothing is suggested where earlier quotes make Readline misjudge where the current word starts, as `$'it\'s'` and `"$(echo "it's")"` do. Through a wrapper such as sudo's completion, the script only sees such quotes if they follow the program's name.
 - A source may name an option of a command above it that isn't inherited. If the nearest option of that name takes no value, compiling is refused, whatever is above it.
 - An option that's given without its optional value keeps the value that it had. An empty value counts as given.
 - A source's argument by position counts `rest` too, and what follows `--`.

@@ -54,13 +54,6 @@ Options may be written `--name value`, `--name=value`, `-name`, `-o value`, `-ov
 
 An option with `is_required: true` needs no dash. Until it has been given, an empty word suggests each of its names, after the subcommands and before the values. From then on it's like any other option. It's still not suggested after `--`, after an option that excludes it, or in place of an option's value.
 
-## Limits
-- An expansion such as `$FLAGS` counts as one unknown word. So Tab can't take account of an option or a `--` that it holds.
-- Tab inside `$(…)` is the shell's own, which can leave a name unquoted.
-- The user's aliases and functions are never run and change no answer, whatever their names and whenever they're defined, with two exceptions. Names that begin with `_tabwright_` are the script's own. And it reaches the shell's commands through `builtin`, so while a function has that name, the script neither loads nor suggests anything.
-- With the cursor inside a word, Tab leaves the line alone between a backslash and what it escapes. So does menu-complete where going through the candidates could break a quote, an escape or a character in the rest of that word.
-- With the cursor right before `;`, `|`, `&`, `(` or `{`, bash hides the rest of the line from the script. If that character is quoted, Tab can unquote it and what follows in three cases: after the backslash that escapes it, where the text that's inserted ends in the kind of quote that's open, and with Alt-*.
-
 ## Values that are only known on Tab
 A source is a program that lists a value's choices. Each line that it prints is a word, and then perhaps a tab and a description. The words join the fixed choices, and follow their rules.
 
@@ -77,7 +70,7 @@ pods = listed_by("lister", [fixed("pods"), option_value("--namespace", flag: "--
 
 A flag is optional, and goes before the argument as a word of its own. If the line hasn't given the argument, both are left out. The source isn't run if a word to be passed from the line begins with a dash, or has an expansion that the script can't work out.
 
-It runs once for each Tab, in the user's folder and environment, with empty input and its errors hidden. If it's missing, exits with an error, outlasts its time or prints over 1,000,000 bytes, it's killed with its children, and just the other suggestions are made. Bash reads about 3 MB a second, which counts towards the time. A child that has left the source's process group is only found on Linux, and only while its parent runs.
+It runs once for each Tab, in the user's folder and environment, with empty input and its errors hidden. If it's missing, exits with an error, outlasts its time or prints over 1,000,000 bytes, it's killed with its children, and just the other suggestions are made. [The limits](#limits) have the exceptions.
 
 To test one, look at what would run, and hand over its output:
 
@@ -91,7 +84,7 @@ expect answer.with_output("api\nweb\tRunning\n").words() == ["web"]
 A state is a place in the command line: a command, the number of its arguments so far, and whether options have ended. States that offer the same words, and lead to equivalent states, are merged. The options that were given, the value that one is waiting for and the words that a source may need are kept beside the state, so adding options adds no states. The script is those tables and a fixed driver. A program with 15,000 subcommands compiles in about 0.3 s, and its 15,302 states merge into 2,302.
 
 ## What's proved
-The proofs are about the direct answer, `compile(program).complete(words, partial)`. **What Tab does in a shell is only tested.** That includes that the script gives the same answers, and that descriptions and values never run as shell code. The limits above, and the gaps in REVIEWS.md, have cases where those fail.
+The proofs are about the direct answer, `compile(program).complete(words, partial)`. **What Tab does in a shell is only tested.** That includes that the script gives the same answers, and that descriptions and values never run as shell code. [The limits](#limits) have the cases where those fail.
 
 For every description that compiles and every request, unless a call panics:
 - **It suggests exactly what the rules above allow.** No subcommand, option or choice that fits is missing, and nothing else is there. That covers inheritance, groups, required options, clusters and attached values. Paths are asked for just where the description has them, with its endings.
@@ -131,3 +124,37 @@ The claims are on `compile`, `complete`, `with_output`, `merge`, `validate` and 
   - In a terminal, a source that fails in any of its ways, or is interrupted, leaves no message and no process.
   - 20,000 lines from a source take about 1.5 times as long as 20,000 fixed choices, and a word or description of 1,000,000 bytes takes a few seconds at most, whatever its characters and whichever quote is open.
   - A line of 50 KB is completed in a few seconds.
+
+## Limits
+These are all limits of Tab in a shell, and none affects the direct answer.
+
+**Where Tab can change what a line means, or insert a name that runs:**
+- Inside `$(…)`, `<(…)` or backticks, bash uses its own completion of files and not the script. That can insert a name unquoted, so a file named `a$(reboot)` would run when the line is entered.
+- With the cursor right before `;`, `|`, `&`, `(` or `{`, bash hides the rest of the line from the script. If that character is quoted, Tab can unquote it and what follows, as bash's own completion does. That happens after the backslash that escapes it, where the text that's inserted ends in the kind of quote that's open, and with Alt-*.
+- A changed `histchars` isn't respected. Only `!` is kept from history expansion.
+
+**Where the script suggests nothing:**
+- Bash skips the script after `time`, `if`, `!`, `2>&1`, `&>`, an unquoted backtick or a second unquoted `{`. It also skips it for a partly typed word after one that ends in `;`, `|`, `&`, `(`, `{` or a backtick, even in quotes, as in `tool -m 'select 1;' --js`. It uses its own completion there.
+- Tab leaves the line alone where earlier quotes make Readline misjudge where the word starts, as `$'it\'s'` and `"$(echo "it's")"` do. Through a wrapper such as sudo's completion, the script only sees such quotes if they follow the program's name.
+- With the cursor inside a word, Tab leaves the line alone between a backslash and what it escapes. So does menu-complete where going through the candidates could break a quote, an escape or a character in the rest of that word.
+
+**What the script can't see in a line:**
+- An expansion such as `$FLAGS` or `{a,b}` counts as one unknown word. So Tab can't take account of an option or a `--` that it holds, and a source may be passed the wrong argument by position.
+- An alias's options aren't seen. After `alias tool='tool --json'`, Tab may suggest an option that `--json` excludes.
+- Lines that are pasted at one prompt are read as one command, with a space for each line break.
+- The script can't tell whether a program expands `~`. It completes `--config=~/a` in the home folder, though the shell passes that `~` on as it is.
+
+**The user's shell:**
+- The user's aliases and functions are never run and change no answer, whatever their names and whenever they're defined, with two exceptions. Names that begin with `_tabwright_` are the script's own. And it reaches the shell's commands through `builtin`, so while a function has that name, the script neither loads nor suggests anything.
+- Completion stops working under `set -k`, or if a read-only variable has the name of one of the script's locals, such as `line`. If COMP_WORDBREAKS is unset, a word such as `--to=x` isn't completed.
+- An LC_ALL that isn't installed prints warnings on each Tab.
+
+**Sources:**
+- A source gets neither the variables that begin with `COMP_` nor an assignment before the command, as in `PROFILE=prod tool`.
+- A source that fails can leave a process behind. A child that has left its process group is only found on Linux, and only while its parent runs.
+- After Ctrl-C stops a slow source, bash drops the first letter of the line that's entered next. A second Ctrl-C avoids that.
+
+**Speed:**
+- A line of 50 KB takes a few seconds only where the options are few. With 3,000 options it took 35 s.
+- One command with 15,000 subcommands and 15,000 choices took 14 s on Tab.
+- Bash reads a source's output at about 3 MB a second, which counts towards its time limit. A word of 1 MB takes a few seconds more to insert.
