@@ -1,7 +1,14 @@
 # tabwright
-Compiles a description of nested commands and their options into a bash completion script that knows what may come next. It also answers completion requests directly, so you can test yours without a shell.
+Tabwright is a Stet package that gives a command-line program Tab completion in bash. You describe the program's subcommands, options and arguments, and it writes a script that suggests only what may come next. It also answers the same requests directly, so you can test your completions without a shell.
 
-Add it to a program with `stet add PATH/TO/THIS/FOLDER local/tabwright`. Then:
+## From a description to a working Tab
+Make a small program that will print the script, and add this package to it:
+
+    stet new notes tool empty
+    cd notes
+    stet add PATH/TO/THIS/FOLDER local/tabwright
+
+Put this in src/main.stet. It describes a command named `notes`, and tests what Tab would suggest.
 
 ```stet
 import local/tabwright { Command, Option, compile, file, one_of }
@@ -29,12 +36,22 @@ test "completions" {
 }
 ```
 
-Save what it prints, and `source` that file in bash 5 (it's tested with 5.2). The script stands alone, and runs no program but your sources. A second Tab lists the descriptions. To try the larger example in demo/:
+Then run the test, save the script and load it in bash 5. The package is tested with 5.2.
+
+    stet test
+    stet run > notes.bash
+    source ./notes.bash
+
+Now type `notes l` and press Tab, and the line becomes `notes list`. Where several words fit, a second Tab lists them with their descriptions. To have this in every shell, source the file from your ~/.bashrc. The script stands alone, so your users don't need Stet.
+
+To try the larger example in demo/, run this in the package's own folder:
 
     stet build demo/main.stet -o tmp/demo
     source <(tmp/demo)    # Now type "ship " and press Tab. "ship deploy -b " lists git's branches.
 
 ## Describing a command
+A description is made of these types.
+
 | Type | Fields |
 |-|-|
 | `Command` | `name`, `aliases`, `description`, `options`, `subcommands`, `arguments` (a Value for each position), `rest` (a Value for any number more) and `exclusive` (groups of option names, of which at most one may be given) |
@@ -43,6 +60,8 @@ Save what it prints, and `source` that file in bash 5 (it's tested with 5.2). Th
 | `Source` | `program`, `arguments` and `time_limit`, which is 2 s by default |
 
 `compile` fails with a `Problem` if a name is malformed or declared twice, a group names an unknown option, or a word is empty or has a control character. It also fails if a source has no program, no time or a NUL in a word, or names an option that's unknown or takes no value.
+
+Otherwise it returns a `Completer`.
 
 | A Completer's | Gives |
 |-|-|
@@ -103,27 +122,20 @@ Two more things are proved:
 The claims are on `compile`, `complete`, `with_output`, `merge`, `validate` and `quote`, and in proved.stet. The exact rules that they use are in engine/spec/meaning.stet, and for a source's arguments in engine/spec/calls.stet.
 
 ## What's only tested
-- The order of the suggestions, their descriptions, and that none is repeated. The answers are compared with a separate model, in tests/model.tests.
-- How a source's output is read: which lines are skipped, which repeated word wins, and the limit on its size.
-- That a good description is accepted, that the other kinds of bad one are refused, bad sources included, and that none of `compile`, `complete` and `with_output` panics.
-- That no two equivalent states are left.
-- The helpers `one_of`, `file`, `folder`, `anything` and `listed_by`, those for a source's arguments, and `Answer.words`.
-- That the tables reach the script intact, with every cell quoted, and all of the script's bash code:
-  - Its answers, file endings and sources' arguments included, are compared with the direct ones on 12,000 random requests, with six programs' scripts loaded into each shell. Where there's a source, both are also given random output.
-  - Its splitting of 3,000 random lines is compared with bash's own.
-  - Hostile names, descriptions, choices, endings, file names and sources' words are completed in an interactive bash, which checks that they arrive unchanged and that nothing runs. That includes menu-complete, Alt-*, the C locale and comments.
-  - Candidates that first differ at each pair of special characters are completed in each kind of quotes, and before a closing quote.
-  - Random words are completed with the cursor inside them, by Tab and menu-complete, with `skip-completed-text` on and off. The later words have to stay as they were.
-  - Random names, choices and sources' words are completed in the GBK, GB18030, Big5 and Shift JIS locales, including ones that aren't valid there.
-  - After a `~/` in each kind of word, the suggestions are compared with the direct answer for what bash would pass on.
-  - Required options are completed and listed beside subcommands, choices, a source's words and files, even a file that has an option's name.
-  - After quotes that mislead Readline, Tab leaves the line alone.
-  - Tab changes none of the shell's variables or settings, and a typed `$name/` is the user's own, whatever its name.
-  - With an alias or a function for every builtin, keyword and word of the script, none is run and the answers are the same.
-  - A source is run once, with the right arguments and the user's environment, and not with a word that the shell would expand.
-  - In a terminal, a source that fails in any of its ways, or is interrupted, leaves no message and no process.
-  - 20,000 lines from a source take about 1.5 times as long as 20,000 fixed choices, and a word or description of 1,000,000 bytes takes a few seconds at most, whatever its characters and whichever quote is open.
-  - A line of 50 KB is completed in a few seconds.
+The tests in tests/ and engine/ need no shell. They establish that:
+- The suggestions have the right order and descriptions, and none is repeated. Random requests are compared with a separate model, in tests/model.tests.
+- A good description is accepted, the other kinds of bad one are refused, and `compile`, `complete` and `with_output` don't panic.
+- A source's output is read by its rules, no two equivalent states are left, and the small helpers, such as `one_of` and `Answer.words`, do what they say.
+
+The scripts in test/ run a real bash, mostly by typing at its prompt. Within the limits below, they establish that:
+- **The script gives the direct answers.** The two are compared on 12,000 random requests, and its splitting of lines is compared with bash's own.
+- **A completed word reaches the command unchanged, the other words stay as they were, and nothing runs.** That's tried with hostile and random text, in each kind of quotes, with each way of inserting, with the cursor inside the line, and in locales such as GBK.
+- **A source is run once, with the right arguments and environment.** One that fails or is interrupted leaves no message and no process.
+- **The user's shell is left alone.** Tab changes none of its variables or settings, and runs none of its aliases or functions.
+- **The script works however it's reached:** loaded over an older one, loaded on the first Tab, or called through a wrapper.
+- **Large inputs finish in time.** The tests have 15,000 subcommands, 20,000 choices, a word of 1 MB and a line of 50 KB.
+
+`stet prove` checks the proofs, and `stet test --scripts` runs all of the tests.
 
 ## Limits
 These are all limits of Tab in a shell, and none affects the direct answer.
