@@ -13,8 +13,8 @@ TOOL_may_skip() {
   [[ $after${open#-} && $(\builtin bind -v 2> /dev/null) == *'skip-completed-text on'* ]]
 }
 
-# Takes the rest, and the part of `start` that lines up with it. Says whether that begins with a part
-# of the next character or escape, or might skip a modifier that's hidden from the script.
+# Takes the rest, and the part of `start` that lines up with it. Says whether that begins with a
+# part of the next character or escape, or might skip a modifier that's hidden from the script.
 TOOL_could_skip_more() {
   builtin local LC_ALL=C
   if [[ $1 ]]; then

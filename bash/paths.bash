@@ -1,6 +1,6 @@
-# Adds the paths that TOOL_answer asked for to `suggestions`, and their last parts to `labels`, which
-# is what a list shows. Bash's own completion of paths won't do, since it can leave a $ in a file's
-# name unquoted.
+# Adds the paths that TOOL_answer asked for to `suggestions`, and their last parts to `labels`,
+# which is what a list shows. Bash's own completion of paths won't do, since it can leave a $ in a
+# file's name unquoted.
 TOOL_suggest_paths() {
   builtin local IFS=' ' sought folder typed_folder names name path word
   TOOL_find_sought

@@ -90,8 +90,8 @@ TOOL_copy_variables() {
   done
 }
 
-# A ~/ at the start of a word or after an = is one part. That's the home folder where the shell would
-# expand it, and otherwise stays ~/, as in --to=~/.
+# A ~/ at the start of a word or after an = is one part. That's the home folder where the shell
+# would expand it, and otherwise stays ~/, as in --to=~/.
 TOOL_read_tilde() {
   builtin local has_parts="${#parts[@]}"
   bare[at]=$char
